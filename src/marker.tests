@@ -1,0 +1,53 @@
+import ./style { hash, markup, slashes }
+
+expect Marker.begin("body", 1, 0xab).comment(hash)
+  == "# regen:begin body default=0000000000000001 above=00000000000000ab"
+
+expect Marker.end("body").comment(markup) == "<!-- regen:end body -->"
+
+test "a marker reads back, in any style" (name: Text, default: u64?, above: u64?) {
+  for style in built_in {
+    if not style.can_hold(name) { continue }
+    for marker in [Marker.begin(name, default, above), :end(name), :seal(above)] {
+      expect classify("\t {marker.comment(style)}\r\n", slashes) == :marker(marker)
+    }
+  }
+}
+
+test "a marker in a style of the generator's own is read only in that style" {
+  expect classify("REM regen:end a", Style { open: "REM" }) == :marker(:end("a"))
+  expect classify("REM regen:end a", hash) == :plain
+}
+
+test "a formatter may change a marker's spacing" {
+  expect classify(each("//regen:end a", "/*regen:end   a*/  "), slashes) == :marker(:end("a"))
+}
+
+test "a line that only mentions a marker is plain" {
+  line = each(
+    "// regen: run make",
+    "// regen: begin here",
+    "// regen:ending a",
+    "// regen:",
+    "// // regen:end a",
+    "print(\"// regen:end a\")",
+    "regen:end a",
+  )
+
+  expect classify(line, slashes) == :plain
+}
+
+test "a marker with something missing or added is damaged" {
+  line = each(
+    "// regen:begin",
+    "// regen:begin a my note",
+    "// regen:begin a default=12",
+    "// regen:begin a default=000000000000000g",
+    "// regen:end a my note",
+    "// regen:seal note",
+    "/* regen:end a",
+    "/* regen:end a */ run();",
+  )
+
+  expect classify(line, slashes) == :damaged
+}

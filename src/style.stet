@@ -1,0 +1,63 @@
+// How a kind of file writes a comment on a line of its own.
+
+// `close` is empty for a comment that runs to the end of its line.
+pub data Style { open: Text, close: Text = "" }
+  where not open.is_empty()
+    and is_one_word(open)
+    and is_one_word(close)
+    and not open.contains("regen:")
+
+pub const slashes = Style { open: "//" }
+pub const hash = Style { open: "#" }
+pub const dashes = Style { open: "--" }
+pub const semicolon = Style { open: ";" }
+pub const percent = Style { open: "%" }
+pub const slash_star = Style { open: "/*", close: "*/" }
+pub const paren_star = Style { open: "(*", close: "*)" }
+pub const markup = Style { open: "<!--", close: "-->" }
+
+pub const built_in: List<Style> = [
+  slashes,
+  hash,
+  dashes,
+  semicolon,
+  percent,
+  slash_star,
+  paren_star,
+  markup,
+]
+
+// Returns the style for a file's name or path, or none if its kind isn't known.
+pub fn Style.for_file(path: Str) -> Style? {
+  name = (path.split_in(ascii_set("/\\")).last() else path).lower_ascii()
+  (stem, extension) = name.cut_last('.')
+  match extension else stem {
+    "c" | "h" | "cc" | "cpp" | "cxx" | "hpp" | "cs" | "java" | "kt" | "scala" | "swift" => slashes
+    "go" | "rs" | "stet" | "zig" | "dart" | "proto" | "gradle" | "scss" | "jsonc" => slashes
+    "js" | "mjs" | "cjs" | "jsx" | "ts" | "tsx" => slashes
+    "py" | "rb" | "pl" | "sh" | "bash" | "ps1" | "r" | "ex" | "exs" | "nix" | "tf" => hash
+    "yaml" | "yml" | "toml" | "properties" | "env" | "graphql" | "cmake" | "mk" => hash
+    "makefile" | "dockerfile" | "gitignore" => hash
+    "sql" | "lua" | "hs" | "elm" => dashes
+    "ini" | "lisp" | "el" | "clj" | "scm" => semicolon
+    "tex" | "erl" => percent
+    "css" => slash_star
+    "ml" | "mli" => paren_star
+    "html" | "htm" | "xml" | "svg" | "md" => markup
+    else => none
+  }
+}
+
+// Whether a region's name can stand in a comment as one word, without ending the comment early.
+pub fn Style.can_hold(self, name: Str) -> Bool {
+  // In C, a backslash at the end of a comment would swallow the next line.
+  if name.is_empty() or not is_one_word(name) or name.has('\\') { return false }
+  if @close.is_empty() { return true }
+
+  // Block comments nest in some languages, and XML allows no "--" in one.
+  not (name.contains(@close) or name.contains(@open) or (self == markup and name.contains("--")))
+}
+
+fn is_one_word(text: Str) -> Bool {
+  text.chars.all(c => not c.is_space() and not c.is_unsafe_to_print())
+}
