@@ -3,8 +3,33 @@
 
 pub module
 
+import ./src/description as described
+import ./src/merge
 import ./src/style
+import ./src/writer
 
 // How a file writes a comment, as in `Style { open: "#" }` or `Style { open: "/*", close: "*/" }`.
 // `Style.for_file("user.py")` knows the common kinds of file.
 pub type Style = style.Style
+
+// What a generator wants a file to hold. `Description(style, parts)` makes one, or fails with a
+// Mistake.
+pub type Description = described.Description
+pub type Part = described.Part
+pub type Region = described.Region
+pub type Mistake = described.Mistake
+
+// Generated text. Its last line is ended if it wasn't, so "\n" is a blank line and "" is nothing.
+pub fn lines(take text: Text) -> Part { :lines(text) }
+
+// A place for handwritten text. Its name is one word, which no other region of the file has.
+// `default` may hold more regions. `indent` goes before the markers, and not before the default.
+pub fn region(take name: Text, take default: List<Part> = [], take indent: Text = "") -> Part {
+  :region(Region { name, default, indent })
+}
+
+// Returns the text of a file that doesn't exist yet.
+pub fn generate(description: Description) -> Text {
+  var contents = merge.contents(description)
+  writer.write(description, edit contents)
+}

@@ -1,0 +1,31 @@
+// What a file or a region is made of, and its fingerprint.
+
+import sha256 { Sha256 }
+
+// A nested region counts only as a slot, so that each region is judged by its own lines.
+pub type Piece = lines(Text) | slot(Slot)
+
+// Where a region stands. `indent` comes before its markers.
+pub data Slot { name: Text, indent: Text }
+
+// Covers the name of the pieces' region, which is empty outside any, their lines and the names in
+// their slots. It ignores how the lines are split into pieces, and how markers are indented.
+pub fn fingerprint(region: Str, pieces: [Piece]) -> u64 {
+  var hash = Sha256.new()
+  add_name(edit hash, region)
+  for piece in pieces {
+    match piece {
+      :lines(text) => hash.add(text)
+      :slot(slot) => add_name(edit hash, slot.name)
+    }
+  }
+
+  hash.digest().be64(0) else panic("a digest has 32 bytes")
+}
+
+// UTF-8 never has the byte 0xff, so no text can pass for a name.
+fn add_name(edit hash: Sha256, name: Str) {
+  hash.add([0xff])
+  hash.add(name)
+  hash.add([0xff])
+}
