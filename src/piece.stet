@@ -8,6 +8,16 @@ pub type Piece = lines(Text) | slot(Slot)
 // Where a region stands. `indent` comes before its markers.
 pub data Slot { name: Text, indent: Text }
 
+// Returns the lines, without those of any nested region.
+pub fn own_text(pieces: [Piece]) -> Text {
+  var all = ""
+  for piece in pieces {
+    if piece is :lines(text) { all.add(text) }
+  }
+
+  all
+}
+
 // Covers the name of the pieces' region, which is empty outside any, their lines and the names in
 // their slots. It ignores how the lines are split into pieces, and how markers are indented.
 pub fn fingerprint(region: Str, pieces: [Piece]) -> u64 {

@@ -1,0 +1,29 @@
+// Why a file can't be regenerated as it stands.
+
+// `line` is in the previous file, and counts from 1.
+pub data Conflict { line: Int, problem: Problem }
+
+pub type Problem =
+  // The generated text from the conflict's line to `last_line` isn't what was written there.
+  | edited_outside(last_line: Int)
+  // The file was cut short, or was never generated.
+  | missing_seal
+  | damaged_marker
+  | never_begun(region: Text)
+  | never_ended(region: Text)
+  | repeated(region: Text)
+
+Conflict is Shown {
+  fn text(self) -> Text {
+    message = match @problem {
+      :edited_outside(last) => "generated text was edited, between here and line {last}"
+      :missing_seal => "no regen:seal follows, so the text from here on may be handwritten"
+      :damaged_marker => "this marker has something missing or added"
+      :never_begun(region) => "region {region} ends here, but isn't open"
+      :never_ended(region) => "region {region} begins here, but isn't ended"
+      :repeated(region) => "region {region} appears a second time"
+    }
+
+    "line {@line}: {message}"
+  }
+}
