@@ -3,10 +3,10 @@
 
 pub module
 
+import ./src/carry
+import ./src/conflict
 import ./src/description as described
-import ./src/merge
 import ./src/style
-import ./src/writer
 
 // How a file writes a comment, as in `Style { open: "#" }` or `Style { open: "/*", close: "*/" }`.
 // `Style.for_file("user.py")` knows the common kinds of file.
@@ -28,8 +28,15 @@ pub fn region(take name: Text, take default: List<Part> = [], take indent: Text 
   :region(Region { name, default, indent })
 }
 
+pub type Outcome = carry.Outcome
+pub type Orphan = carry.Orphan
+pub type Conflict = conflict.Conflict
+pub type Problem = conflict.Problem
+
 // Returns the text of a file that doesn't exist yet.
-pub fn generate(description: Description) -> Text {
-  var contents = merge.contents(description)
-  writer.write(description, edit contents)
+pub fn generate(description: Description) -> Text { carry.first_version(description) }
+
+// Returns the next version of a file whose text is `file`, or "" if there's none yet.
+pub fn regenerate(description: Description, file: Str) -> Outcome {
+  carry.next_version(description, file)
 }

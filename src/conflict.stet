@@ -12,6 +12,8 @@ pub type Problem =
   | never_begun(region: Text)
   | never_ended(region: Text)
   | repeated(region: Text)
+  // An edited region now belongs inside another edited one, which has no markers for it.
+  | no_place(region: Text)
 
 Conflict is Shown {
   fn text(self) -> Text {
@@ -22,6 +24,8 @@ Conflict is Shown {
       :never_begun(region) => "region {region} ends here, but isn't open"
       :never_ended(region) => "region {region} begins here, but isn't ended"
       :repeated(region) => "region {region} appears a second time"
+      :no_place(region) =>
+        "region {region} now belongs in an edited region that has no place for it"
     }
 
     "line {@line}: {message}"

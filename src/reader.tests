@@ -1,7 +1,6 @@
+import ./carry
 import ./description { Description, Part, Region }
-import ./merge
 import ./style { hash }
-import ./writer
 
 fn region(take name: Text, take default: List<Part> = []) -> Part {
   :region(Region { name, default, indent: "" })
@@ -17,8 +16,7 @@ fn sample() -> List<Text> {
     :lines("tail"),
   ])
 
-  var contents = merge.contents(description)
-  writer.write(description, edit contents).split_inclusive('\n').map(line => copy line)
+  carry.first_version(description).split_inclusive('\n').map(line => copy line)
 }
 
 fn edited_regions(lines: [Text]) -> List<Text> {

@@ -1,4 +1,4 @@
-import regen { Description, Part, Style }
+import regen { Description, Part, Style, regenerate }
 
 pub fn describe(parts: [Part]) -> Description { Description(Style { open: "#" }, parts) }
 
@@ -11,4 +11,24 @@ pub fn bare(file: Str) -> Text {
         .join(" ")
     })
     .join("\n")
+}
+
+// Regenerates a file that should have no orphans or conflicts, and checks that it has settled.
+pub fn clean(description: Description, file: Str) -> Text {
+  outcome = regenerate(description, file)
+  :clean(text) = outcome else panic("not clean: {outcome}")
+  expect regenerate(description, text) == :clean(text)
+  text
+}
+
+// Returns the lines that aren't markers, with a space between them.
+pub fn code(file: Str) -> Text {
+  file.lines().filter(line => not line.contains("regen:")).join(" ")
+}
+
+// Returns a region along with its markers.
+pub fn block(file: Str, name: Str) -> Text {
+  start = file.bytes.find_bytes("# regen:begin {name} ") else panic("no region {name}")
+  last = "# regen:end {name}\n"
+  file[start..(file.bytes.find_bytes(last) else panic("no end of {name}")) + last.size]
 }
