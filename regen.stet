@@ -24,8 +24,14 @@ pub fn lines(take text: Text) -> Part { :lines(text) }
 
 // A place for handwritten text. Its name is one word, which no other region of the file has.
 // `default` may hold more regions. `indent` goes before the markers, and not before the default.
-pub fn region(take name: Text, take default: List<Part> = [], take indent: Text = "") -> Part {
-  :region(Region { name, default, indent })
+// `formerly` declares renames: list every name that a file may still have for this region.
+pub fn region(
+  take name: Text,
+  take default: List<Part> = [],
+  take indent: Text = "",
+  take formerly: List<Text> = [],
+) -> Part {
+  :region(Region { name, default, indent, formerly })
 }
 
 pub type Outcome = carry.Outcome

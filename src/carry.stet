@@ -20,22 +20,28 @@ pub type Outcome =
   | conflicts(List<Conflict>)
 
 pub fn first_version(description: Description) -> Text {
-  var contents = merge.contents(description, Previous {})
+  var contents = merge.contents(description, Previous {}, Map())
   writer.write(description, edit contents)
 }
 
 pub fn next_version(description: Description, file: Str) -> Outcome {
   previous = reader.parse(file, description.style) catch e { return :conflicts([e]) }
-  var unwritten = merge.contents(description, previous)
+  sources = merge.sources(description, previous)
+  var unwritten = merge.contents(description, previous, sources)
   text = writer.write(description, edit unwritten)
 
   var conflicts = previous.outside_edits.map(outside => outside.conflict), orphans = List<Orphan>()
-  for name, found in previous.regions {
+  for old_name, found in previous.regions {
     if not found.is_edited { continue }
-    if not description.regions.has(name) {
-      orphans.push(Orphan { region: name, line: found.line, text: own_text(found.pieces) })
+    name = description.current_names.get(old_name) else {
+      orphans.push(Orphan { region: old_name, line: found.line, text: own_text(found.pieces) })
+      continue
+    }
+
+    if sources[name] != old_name {
+      conflicts.push(Conflict { line: found.line, problem: :both_edited(old_name, sources[name]) })
     } else if unwritten.has(name) {
-      conflicts.push(Conflict { line: found.line, problem: :no_place(name) })
+      conflicts.push(Conflict { line: found.line, problem: :no_place(old_name) })
     }
   }
 

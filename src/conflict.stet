@@ -14,6 +14,8 @@ pub type Problem =
   | repeated(region: Text)
   // An edited region now belongs inside another edited one, which has no markers for it.
   | no_place(region: Text)
+  // A rename makes one region of two that were both edited.
+  | both_edited(region: Text, other: Text)
 
 Conflict is Shown {
   fn text(self) -> Text {
@@ -26,6 +28,8 @@ Conflict is Shown {
       :repeated(region) => "region {region} appears a second time"
       :no_place(region) =>
         "region {region} now belongs in an edited region that has no place for it"
+      :both_edited(region, other) =>
+        "regions {region} and {other} are now one, but both were edited"
     }
 
     "line {@line}: {message}"

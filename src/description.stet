@@ -5,7 +5,7 @@ import ./piece { Piece, Slot }
 import ./style { Style }
 
 pub type Part = lines(Text) | region(Region)
-pub data Region { name: Text, default: List<Part>, indent: Text }
+pub data Region { name: Text, default: List<Part>, indent: Text, formerly: List<Text> }
 
 // A fault in the generator, and not in anyone's file.
 pub type Mistake =
@@ -33,6 +33,9 @@ pub type Description {
 
   // A region comes before those that are nested in it.
   internal readonly regions: Map<Text, Declared> = Map(),
+
+  // Leads from each region's name, and from each of its former names, to its name.
+  internal readonly current_names: Map<Text, Text> = Map(),
 }
 
 pub fn Description.new(take style: Style, parts: [Part]) -> Description fails Mistake {
@@ -61,8 +64,13 @@ fn Description.add_parts(edit self, parts: [Part], parent: Str?) -> List<Piece> 
 
 fn Description.declare(edit self, region: Region, parent: Str?) fails Mistake {
   if not @style.can_hold(region.name) { fail :bad_name(region.name) }
-  if @regions.has(region.name) { fail :repeated_name(region.name) }
   if not region.indent.trim_chars(marker.indentation).is_empty() { fail :bad_indent(region.name) }
+
+  // If a former name were still in use, each run would move that region's text again.
+  for name in [region.name] + region.formerly {
+    if @current_names.put(name, region.name) is not none { fail :repeated_name(name) }
+  }
+
   @regions[region.name] = Declared { parent, default: [] }
 }
 

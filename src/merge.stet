@@ -1,16 +1,36 @@
 // Decides what goes in each region, and which regions stand inside handwritten text.
 
 import ./description { Description }
-import ./piece { Piece, fingerprint }
+import ./piece { Piece, Slot, fingerprint }
 import ./reader { Found, Previous }
 import ./writer { Content }
 
+// For each described region that the previous file has, the name that it has there.
+pub type Sources = Map<Text, Text>
+
+// If renames bring several regions together, the first edited one is chosen, or else the first.
+pub fn sources(description: Description, previous: Previous) -> Sources {
+  var chosen = Sources()
+  for old_name, found in previous.regions {
+    name = description.current_names.get(old_name) else continue
+    if not chosen.has(name) or (found.is_edited and edited(name, chosen, previous) is none) {
+      chosen[name] = old_name
+    }
+  }
+
+  chosen
+}
+
 // Returns the content of every described region.
-pub fn contents(description: Description, previous: Previous) -> Map<Text, Content> {
-  staying = staying_in_handwriting(description, previous)
+pub fn contents(
+  description: Description,
+  previous: Previous,
+  sources: Sources,
+) -> Map<Text, Content> {
+  staying = staying_in_handwriting(description, previous, sources)
   var chosen = Map<Text, Content>()
   for name, declared in description.regions {
-    chosen[name] = if previous.regions.get(name) is some(found) and found.is_edited {
+    chosen[name] = if edited(name, sources, previous) is some(found) {
       keep(name, found, staying)
     } else {
       Content { pieces: declared.default, default: fingerprint(name, declared.default) }
@@ -20,38 +40,51 @@ pub fn contents(description: Description, previous: Previous) -> Map<Text, Conte
   chosen
 }
 
+// Returns what a described region holds in the previous file, if that was edited.
+fn edited(name: Str, sources: Sources, previous: Previous) -> read Found? {
+  found = previous.regions[try sources.get(name)]
+  if found.is_edited { found } else { none }
+}
+
 // A region goes where the description puts it, if that's at the top or in a default which is in
-// use. Otherwise it stays in the edited region where it stands now, if any. This returns those.
-fn staying_in_handwriting(description: Description, previous: Previous) -> Set<Text> {
-  var staying = Set<Text>(), defaults_in_use = Set<Text>()
+// use. Otherwise it stays in the edited region where it stands now, if any. This returns those that
+// stay, as a map from their old names to their new ones.
+fn staying_in_handwriting(
+  description: Description,
+  previous: Previous,
+  sources: Sources,
+) -> Map<Text, Text> {
+  var staying = Map<Text, Text>(), defaults_in_use = Set<Text>()
   for name, declared in description.regions {
     if declared.parent is some(parent) and not defaults_in_use.has(parent) {
-      around = previous.regions.get(name)?.parent else continue
-      if not (description.regions.has(around) and is_edited(previous, around)) { continue }
-      staying.add(name)
+      old_name = sources.get(name) else continue
+      around = previous.regions[old_name].parent else continue
+      if not (description.current_names.has(around) and previous.regions[around].is_edited) {
+        continue
+      }
+
+      staying[old_name] = name
     }
 
-    if not is_edited(previous, name) { defaults_in_use.add(name) }
+    if edited(name, sources, previous) is none { defaults_in_use.add(name) }
   }
 
   staying
 }
 
-fn is_edited(previous: Previous, name: Str) -> Bool {
-  previous.regions.get(name) is some(found) and found.is_edited
-}
-
-fn keep(name: Str, found: Found, staying: Set<Text>) -> Content {
+fn keep(name: Str, found: Found, staying: Map<Text, Text>) -> Content {
   var pieces = List<Piece>()
   for piece in found.pieces {
     match piece {
       :lines(_) => pieces.push(piece)
-      :slot(slot) => if staying.has(slot.name) { pieces.push(piece) }
+      :slot(slot) => if staying.get(slot.name) is some(new_name) {
+        pieces.push(:slot(Slot { name: new_name, indent: slot.indent }))
+      }
     }
   }
 
   // The marker keeps the old default's fingerprint, so that a later default which happens to match
-  // the handwriting doesn't take it over. If losing a slot made the two match, it gets none.
+  // the handwriting doesn't take it over. If a change of slots made the two match, it gets none.
   looks_untouched = found.default == fingerprint(name, pieces)
   Content { pieces, default: if looks_untouched { none } else { found.default } }
 }

@@ -3,7 +3,7 @@ import ./description { Description, Part, Region }
 import ./style { hash }
 
 fn region(take name: Text, take default: List<Part> = []) -> Part {
-  :region(Region { name, default, indent: "" })
+  :region(Region { name, default, indent: "", formerly: [] })
 }
 
 // Lines 2 to 7 are region a, with b on 4 to 6. Region c is on 9 and 10, and the seal on 12.
