@@ -2,6 +2,7 @@
 
 import ./conflict { Conflict }
 import ./description { Description }
+import ./encoding { Encoding }
 import ./merge
 import ./piece { own_text }
 import ./reader { Previous }
@@ -21,14 +22,15 @@ pub type Outcome =
 
 pub fn first_version(description: Description) -> Text {
   var contents = merge.contents(description, Previous {}, Map())
-  writer.write(description, edit contents)
+  writer.write(description, description.encoding, edit contents)
 }
 
 pub fn next_version(description: Description, file: Str) -> Outcome {
   previous = reader.parse(file, description.style) catch e { return :conflicts([e]) }
   sources = merge.sources(description, previous)
   var unwritten = merge.contents(description, previous, sources)
-  text = writer.write(description, edit unwritten)
+  encoding = if file.is_empty() { description.encoding } else { Encoding.of_file(file) }
+  text = writer.write(description, encoding, edit unwritten)
 
   var conflicts = previous.outside_edits.map(outside => outside.conflict), orphans = List<Orphan>()
   for old_name, found in previous.regions {

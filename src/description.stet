@@ -1,5 +1,6 @@
 // What a generator wants a file to hold, checked so that it can be written and read back.
 
+import ./encoding { Encoding, byte_order_mark, first_ends_in_crlf, with_lf }
 import ./marker
 import ./piece { Piece, Slot }
 import ./style { Style }
@@ -36,6 +37,11 @@ pub type Description {
 
   // Leads from each region's name, and from each of its former names, to its name.
   internal readonly current_names: Map<Text, Text> = Map(),
+
+  // For a new file. It's taken from the start of the generated text, and its first line ending.
+  internal readonly encoding: Encoding = Encoding { has_mark: false, is_crlf: false },
+  has_lines: Bool = false,
+  has_line_ending: Bool = false,
 }
 
 pub fn Description.new(take style: Style, parts: [Part]) -> Description fails Mistake {
@@ -49,7 +55,7 @@ fn Description.add_parts(edit self, parts: [Part], parent: Str?) -> List<Piece> 
   var pieces = List<Piece>()
   for part in parts {
     match part {
-      :lines(text) => pieces.push(:lines(whole_lines(text, @style)))
+      :lines(text) => pieces.push(:lines(@checked_lines(text)))
       :region(region) => {
         @declare(region, parent)
         default = @add_parts(region.default, region.name)
@@ -74,14 +80,25 @@ fn Description.declare(edit self, region: Region, parent: Str?) fails Mistake {
   @regions[region.name] = Declared { parent, default: [] }
 }
 
-// Ends the last line, so that a marker which follows has a line of its own.
-fn whole_lines(text: Str, style: Style) -> Text fails Mistake {
-  var lines = ""
-  for line in text.split_inclusive('\n') {
-    if marker.classify(line, style) is not :plain { fail :looks_like_marker(line.trim()) }
-    lines.add(line.trim_suffix("\n"))
-    lines.push('\n')
+// Ends the last line too, so that a marker which follows has a line of its own.
+fn Description.checked_lines(edit self, given: Str) -> Text fails Mistake {
+  var text = given
+  if not @has_lines and @regions.is_empty() {
+    while text.strip_prefix(byte_order_mark) is some(rest) {
+      @encoding.has_mark = true
+      text = rest
+    }
   }
 
-  lines
+  if not @has_line_ending and text.has('\n') {
+    @encoding.is_crlf = first_ends_in_crlf(text)
+    @has_line_ending = true
+  }
+
+  for line in text.split_inclusive('\n') {
+    if marker.classify(line, @style) is not :plain { fail :looks_like_marker(line.trim()) }
+    @has_lines = true
+  }
+
+  with_lf(text)
 }

@@ -33,7 +33,8 @@ pub fn contents(
     chosen[name] = if edited(name, sources, previous) is some(found) {
       keep(name, found, staying)
     } else {
-      Content { pieces: declared.default, default: fingerprint(name, declared.default) }
+      default = fingerprint(name, declared.default)
+      Content { pieces: declared.default, default, is_handwritten: false }
     }
   }
 
@@ -86,5 +87,9 @@ fn keep(name: Str, found: Found, staying: Map<Text, Text>) -> Content {
   // The marker keeps the old default's fingerprint, so that a later default which happens to match
   // the handwriting doesn't take it over. If a change of slots made the two match, it gets none.
   looks_untouched = found.default == fingerprint(name, pieces)
-  Content { pieces, default: if looks_untouched { none } else { found.default } }
+  Content {
+    pieces,
+    default: if looks_untouched { none } else { found.default },
+    is_handwritten: true,
+  }
 }

@@ -1,6 +1,7 @@
 // What a file or a region is made of, and its fingerprint.
 
 import sha256 { Sha256 }
+import ./encoding { with_lf }
 
 // A nested region counts only as a slot, so that each region is judged by its own lines.
 pub type Piece = lines(Text) | slot(Slot)
@@ -19,13 +20,14 @@ pub fn own_text(pieces: [Piece]) -> Text {
 }
 
 // Covers the name of the pieces' region, which is empty outside any, their lines and the names in
-// their slots. It ignores how the lines are split into pieces, and how markers are indented.
+// their slots. It ignores how the lines are split into pieces, how markers are indented, and
+// whether lines end in LF or CR LF.
 pub fn fingerprint(region: Str, pieces: [Piece]) -> u64 {
   var hash = Sha256.new()
   add_name(edit hash, region)
   for piece in pieces {
     match piece {
-      :lines(text) => hash.add(text)
+      :lines(text) => if text.has('\r') { hash.add(with_lf(text)) } else { hash.add(text) }
       :slot(slot) => add_name(edit hash, slot.name)
     }
   }

@@ -1,6 +1,7 @@
 // Reads a previous file: what its regions hold, and whether the text around them was edited.
 
 import ./conflict { Conflict }
+import ./encoding { byte_order_mark }
 import ./marker { classify, indentation }
 import ./piece { Piece, Slot, fingerprint, own_text }
 import ./style { Style }
@@ -15,7 +16,9 @@ pub data OutsideEdit { conflict: Conflict, text: Text }
 pub data Previous { regions: Map<Text, Found> = Map(), outside_edits: List<OutsideEdit> = [] }
 
 // Fails at the first marker that's broken. Past it, handwritten text can't be told from the rest.
-pub fn parse(file: Str, style: Style) -> Previous fails Conflict {
+pub fn parse(whole_file: Str, style: Style) -> Previous fails Conflict {
+  file = whole_file.trim_prefix(byte_order_mark)
+
   // There's nothing to lose in an empty file.
   if file.is_empty() { return Previous {} }
 
