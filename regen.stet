@@ -44,5 +44,11 @@ pub fn generate(description: Description) -> Text { carry.first_version(descript
 
 // Returns the next version of a file whose text is `file`, or "" if there's none yet.
 pub fn regenerate(description: Description, file: Str) -> Outcome {
-  carry.next_version(description, file)
+  carry.next_version(description, file, is_forced: false)
+}
+
+// Like `regenerate`, but gets past conflicts by returning the text in question as orphans. Only a
+// broken marker is still a conflict. It suits a --force option, or taking over a handwritten file.
+pub fn regenerate_forced(description: Description, file: Str) -> Outcome {
+  carry.next_version(description, file, is_forced: true)
 }

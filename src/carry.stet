@@ -1,6 +1,6 @@
 // Carries handwritten text into a file's next version, and accounts for any that's left over.
 
-import ./conflict { Conflict }
+import ./conflict { Conflict, Problem }
 import ./description { Description }
 import ./encoding { Encoding }
 import ./merge
@@ -10,7 +10,10 @@ import ./writer
 
 // Handwritten text that isn't in the new file. It's returned only this once, so save it before you
 // replace the file. `line` is where it began in the previous file.
-pub data Orphan { region: Text, line: Int, text: Text }
+//
+// A region's text leaves out its nested regions, which are carried or orphaned by themselves. If
+// `region` is none, the text is a whole stretch between regions, with its generated lines too.
+pub data Orphan { region: Text?, line: Int, text: Text }
 
 pub type Outcome =
   // The new text holds everything that was handwritten.
@@ -25,29 +28,56 @@ pub fn first_version(description: Description) -> Text {
   writer.write(description, description.encoding, edit contents)
 }
 
-pub fn next_version(description: Description, file: Str) -> Outcome {
+// If `is_forced`, text that would be a conflict becomes an orphan, unless a marker is broken.
+pub fn next_version(description: Description, file: Str, is_forced: Bool) -> Outcome {
   previous = reader.parse(file, description.style) catch e { return :conflicts([e]) }
+  encoding = if file.is_empty() { description.encoding } else { Encoding.of_file(file) }
+  carry_over(description, previous, encoding, is_forced)
+}
+
+fn carry_over(
+  description: Description,
+  previous: Previous,
+  encoding: Encoding,
+  is_forced: Bool,
+) -> Outcome {
   sources = merge.sources(description, previous)
   var unwritten = merge.contents(description, previous, sources)
-  encoding = if file.is_empty() { description.encoding } else { Encoding.of_file(file) }
   text = writer.write(description, encoding, edit unwritten)
 
-  var conflicts = previous.outside_edits.map(outside => outside.conflict), orphans = List<Orphan>()
-  for old_name, found in previous.regions {
-    if not found.is_edited { continue }
-    name = description.current_names.get(old_name) else {
-      orphans.push(Orphan { region: old_name, line: found.line, text: own_text(found.pieces) })
-      continue
-    }
-
-    if sources[name] != old_name {
-      conflicts.push(Conflict { line: found.line, problem: :both_edited(old_name, sources[name]) })
-    } else if unwritten.has(name) {
-      conflicts.push(Conflict { line: found.line, problem: :no_place(old_name) })
+  var conflicts = List<Conflict>(), orphans = List<Orphan>()
+  for outside in previous.outside_edits {
+    if not is_forced {
+      conflicts.push(outside.conflict)
+    } else if not outside.text.is_empty() {
+      orphans.push(Orphan { region: none, line: outside.conflict.line, text: outside.text })
     }
   }
 
-  conflicts.sort_by(one => one.line)
-  if not conflicts.is_empty() { return :conflicts(conflicts) }
-  if orphans.is_empty() { :clean(text) } else { :orphaned(text, orphans) }
+  for old_name, found in previous.regions {
+    if not found.is_edited { continue }
+    if description.current_names.get(old_name) is some(name) {
+      problem: Problem = if sources[name] != old_name {
+        :both_edited(old_name, sources[name])
+      } else if unwritten.has(name) {
+        :no_place(old_name)
+      } else {
+        continue
+      }
+
+      if not is_forced {
+        conflicts.push(Conflict { line: found.line, problem })
+        continue
+      }
+    }
+
+    orphans.push(Orphan { region: old_name, line: found.line, text: own_text(found.pieces) })
+  }
+
+  if not conflicts.is_empty() {
+    return :conflicts(conflicts.sorted_by(conflict => conflict.line))
+  }
+
+  if orphans.is_empty() { return :clean(text) }
+  :orphaned(text, orphans.sorted_by(orphan => orphan.line))
 }
