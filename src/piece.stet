@@ -19,6 +19,13 @@ pub fn own_text(pieces: [Piece]) -> Text {
   all
 }
 
+// Whether `whole` has each run of the pieces' own lines, byte for byte.
+pub spec fn has_lines(whole: [u8], pieces: [Piece]) -> Bool {
+  every piece in pieces {
+    if piece is :lines(text) { whole.contains(text) }
+  }
+}
+
 // Covers the name of the pieces' region, which is empty outside any, their lines and the names in
 // their slots. It ignores how the lines are split into pieces, how markers are indented, and
 // whether lines end in LF or CR LF.

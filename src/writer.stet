@@ -3,7 +3,7 @@
 import ./description { Description }
 import ./encoding { Encoding, byte_order_mark }
 import ./marker { Marker }
-import ./piece { Piece, Slot, fingerprint }
+import ./piece { Piece, Slot, fingerprint, has_lines }
 import ./style { Style }
 
 // What goes in a region. `default` is the fingerprint for its marker.
@@ -15,9 +15,13 @@ pub fn write(
   encoding: Encoding,
   edit unwritten: Map<Text, Content>,
 ) -> Text {
+  claim accounts_for(old unwritten, unwritten, result)
+
   var out = Output { style: description.style, is_crlf: encoding.is_crlf }, start = 0
-  if encoding.has_mark { out.text.add(byte_order_mark) }
+  if encoding.has_mark { out.add(byte_order_mark) }
   for at, piece in description.top {
+    invariant accounts_for(old unwritten, unwritten, out.text)
+
     match piece {
       :lines(text) => out.add_generated(text)
       :slot(slot) => {
@@ -33,14 +37,37 @@ pub fn write(
   out.text
 }
 
+// Whether the handwriting of each region that has left the map is in the text.
+pub spec fn accounts_for(
+  before: Map<Text, Content>,
+  after: Map<Text, Content>,
+  text: [u8],
+) -> Bool {
+  (every name, content in after { before.get(name) == content }) and every name, content in before {
+    if content.is_handwritten and not after.has(name) { has_lines(text, content.pieces) }
+  }
+}
+
 type Output { style: Style, is_crlf: Bool, text: Text = "" }
 
+// allow(deep-input): only described regions are written, so the generator sets the depth.
 fn Output.add_region(edit self, slot: Slot, above: u64?, edit unwritten: Map<Text, Content>) {
+  claim terminates
+  decreases unwritten.size
+  claim unwritten.size < (old unwritten).size
+  claim loses_nothing(old @text, @text)
+  claim accounts_for(old unwritten, unwritten, @text)
+
   content = unwritten.swap_remove(slot.name) else panic("no region has two slots")
+  spec others = unwritten
   @add_marker(slot.indent, :begin(slot.name, content.default, above))
-  for piece in content.pieces {
+  for at, piece in content.pieces {
+    invariant unwritten.size <= others.size and loses_nothing(old @text, @text)
+    invariant accounts_for(others, unwritten, @text)
+    invariant if content.is_handwritten { has_lines(@text, content.pieces[..at]) }
+
     match piece {
-      :lines(text) => if content.is_handwritten { @text.add(text) } else { @add_generated(text) }
+      :lines(text) => if content.is_handwritten { @add(text) } else { @add_generated(text) }
       :slot(inner) => @add_region(inner, none, edit unwritten)
     }
   }
@@ -49,9 +76,40 @@ fn Output.add_region(edit self, slot: Slot, above: u64?, edit unwritten: Map<Tex
 }
 
 fn Output.add_marker(edit self, indent: Str, marker: Marker) {
+  claim loses_nothing(old @text, @text)
+
   @add_generated("{indent}{marker.comment(@style)}\n")
 }
 
 fn Output.add_generated(edit self, lines: Str) {
-  if @is_crlf { @text.add(lines.replace("\n", "\r\n")) } else { @text.add(lines) }
+  claim loses_nothing(old @text, @text)
+
+  if @is_crlf { @add(lines.replace("\n", "\r\n")) } else { @add(lines) }
+}
+
+fn Output.add(edit self, lines: Str) {
+  claim loses_nothing(old @text, @text) and @text.contains(lines)
+
+  spec before = @text
+  @text.add(lines)
+  prove appears_at(@text, lines, before.size)
+  prove every part: Text {
+    if before.contains(part) { @text.contains(part) }
+  } by {
+    still_contains(before, lines, part)
+  }
+}
+
+spec fn loses_nothing(before: [u8], after: [u8]) -> Bool {
+  every part: Text {
+    if before.contains(part) { after.contains(part) }
+  }
+}
+
+proof fn still_contains(text: [u8], more: [u8], part: [u8]) {
+  claim if text.contains(part) { (text + more).contains(part) }
+
+  prove every at in 0..text.size + 1 {
+    if appears_at(text, part, at) { appears_at(text + more, part, at) }
+  }
 }
