@@ -43,6 +43,7 @@ pub type Description {
   has_lines: Bool = false,
   has_line_ending: Bool = false,
 }
+  claim every _, name in @current_names { @regions.has(name) }
 
 pub fn Description.new(take style: Style, parts: [Part]) -> Description fails Mistake {
   var description = Description { style }
@@ -72,12 +73,12 @@ fn Description.declare(edit self, region: Region, parent: Str?) fails Mistake {
   if not @style.can_hold(region.name) { fail :bad_name(region.name) }
   if not region.indent.trim_chars(marker.indentation).is_empty() { fail :bad_indent(region.name) }
 
+  @regions[region.name] = Declared { parent, default: [] }
+
   // If a former name were still in use, each run would move that region's text again.
   for name in [region.name] + region.formerly {
     if @current_names.put(name, region.name) is not none { fail :repeated_name(name) }
   }
-
-  @regions[region.name] = Declared { parent, default: [] }
 }
 
 // Ends the last line too, so that a marker which follows has a line of its own.

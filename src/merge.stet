@@ -1,7 +1,7 @@
 // Decides what goes in each region, and which regions stand inside handwritten text.
 
 import ./description { Description }
-import ./piece { Piece, Slot, fingerprint }
+import ./piece { Piece, Slot, fingerprint, same_lines }
 import ./reader { Found, Previous }
 import ./writer { Content }
 
@@ -10,6 +10,17 @@ pub type Sources = Map<Text, Text>
 
 // If renames bring several regions together, the first edited one is chosen, or else the first.
 pub fn sources(description: Description, previous: Previous) -> Sources {
+  claim every name, old_name in result {
+    previous.regions.has(old_name) and description.current_names.get(old_name) == name
+  }
+
+  // A region is never passed over for one that's untouched.
+  claim every old_name, found in previous.regions {
+    if description.current_names.get(old_name) is some(name) {
+      result.has(name) and (not found.is_edited or previous.regions[result[name]].is_edited)
+    }
+  }
+
   var chosen = Sources()
   for old_name, found in previous.regions {
     name = description.current_names.get(old_name) else continue
@@ -27,6 +38,16 @@ pub fn contents(
   previous: Previous,
   sources: Sources,
 ) -> Map<Text, Content> {
+  require every _, old_name in sources { previous.regions.has(old_name) }
+  claim every name, declared in description.regions {
+    result.get(name) is some(content)
+      and if sources.get(name) is some(old_name) and previous.regions[old_name].is_edited {
+        content.is_handwritten and same_lines(content.pieces, previous.regions[old_name].pieces)
+      } else {
+        not content.is_handwritten and content.pieces == declared.default
+      }
+  }
+
   staying = staying_in_handwriting(description, previous, sources)
   var chosen = Map<Text, Content>()
   for name, declared in description.regions {
@@ -74,8 +95,15 @@ fn staying_in_handwriting(
 }
 
 fn keep(name: Str, found: Found, staying: Map<Text, Text>) -> Content {
+  claim result.is_handwritten and same_lines(result.pieces, found.pieces)
+
+  // It won't be taken for an untouched default the next time.
+  claim result.default != fingerprint(name, result.pieces)
+
   var pieces = List<Piece>()
-  for piece in found.pieces {
+  for at, piece in found.pieces {
+    invariant same_lines(pieces, found.pieces[..at])
+
     match piece {
       :lines(_) => pieces.push(piece)
       :slot(slot) => if staying.get(slot.name) is some(new_name) {

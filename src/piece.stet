@@ -26,6 +26,11 @@ pub spec fn has_lines(whole: [u8], pieces: [Piece]) -> Bool {
   }
 }
 
+// Whether the two have the same lines in the same order, whatever slots are among them.
+pub spec fn same_lines(a: [Piece], b: [Piece]) -> Bool {
+  a.filter(piece => piece is :lines(_)) == b.filter(piece => piece is :lines(_))
+}
+
 // Covers the name of the pieces' region, which is empty outside any, their lines and the names in
 // their slots. It ignores how the lines are split into pieces, how markers are indented, and
 // whether lines end in LF or CR LF.
