@@ -11,12 +11,20 @@ pub data Slot { name: Text, indent: Text }
 
 // Returns the lines, without those of any nested region.
 pub fn own_text(pieces: [Piece]) -> Text {
+  claim result.bytes == pieces.flat_map(own_bytes)
+
   var all = ""
-  for piece in pieces {
+  for at, piece in pieces {
+    invariant all.bytes == pieces[..at].flat_map(own_bytes)
+
     if piece is :lines(text) { all.add(text) }
   }
 
   all
+}
+
+spec fn own_bytes(piece: Piece) -> [u8] {
+  if piece is :lines(text) { text.bytes } else { [] }
 }
 
 // Whether `whole` has each run of the pieces' own lines, byte for byte.
