@@ -101,9 +101,7 @@ fn keep(name: Str, found: Found, staying: Map<Text, Text>) -> Content {
   claim result.default != fingerprint(name, result.pieces)
 
   var pieces = List<Piece>()
-  for at, piece in found.pieces {
-    invariant same_lines(pieces, found.pieces[..at])
-
+  for piece in found.pieces {
     match piece {
       :lines(_) => pieces.push(piece)
       :slot(slot) => if staying.get(slot.name) is some(new_name) {

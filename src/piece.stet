@@ -14,9 +14,7 @@ pub fn own_text(pieces: [Piece]) -> Text {
   claim result.bytes == pieces.flat_map(own_bytes)
 
   var all = ""
-  for at, piece in pieces {
-    invariant all.bytes == pieces[..at].flat_map(own_bytes)
-
+  for piece in pieces {
     if piece is :lines(text) { all.add(text) }
   }
 

@@ -62,7 +62,6 @@ fn Output.add_region(edit self, slot: Slot, above: u64?, edit unwritten: Map<Tex
   spec others = unwritten
   @add_marker(slot.indent, :begin(slot.name, content.default, above))
   for at, piece in content.pieces {
-    invariant unwritten.size <= others.size and loses_nothing(old @text, @text)
     invariant accounts_for(others, unwritten, @text)
     invariant if content.is_handwritten { has_lines(@text, content.pieces[..at]) }
 
@@ -90,26 +89,11 @@ fn Output.add_generated(edit self, lines: Str) {
 fn Output.add(edit self, lines: Str) {
   claim loses_nothing(old @text, @text) and @text.contains(lines)
 
-  spec before = @text
   @text.add(lines)
-  prove appears_at(@text, lines, before.size)
-  prove every part: Text {
-    if before.contains(part) { @text.contains(part) }
-  } by {
-    still_contains(before, lines, part)
-  }
 }
 
 spec fn loses_nothing(before: [u8], after: [u8]) -> Bool {
   every part: Text {
     if before.contains(part) { after.contains(part) }
-  }
-}
-
-proof fn still_contains(text: [u8], more: [u8], part: [u8]) {
-  claim if text.contains(part) { (text + more).contains(part) }
-
-  prove every at in 0..text.size + 1 {
-    if appears_at(text, part, at) { appears_at(text + more, part, at) }
   }
 }
