@@ -30,14 +30,14 @@ pub const built_in: List<Style> = [
 // Returns the style for a file's name or path, or none if its kind isn't known.
 pub fn Style.for_file(path: Str) -> Style? {
   name = (path.split_in(ascii_set("/\\")).last() else path).lower_ascii()
-  (stem, extension) = name.cut_last('.')
-  match extension else stem {
+  if name is "makefile" | "dockerfile" | "cmakelists.txt" { return hash }
+  match try name.cut_last('.').1 {
     "c" | "h" | "cc" | "cpp" | "cxx" | "hpp" | "cs" | "java" | "kt" | "scala" | "swift" => slashes
     "go" | "rs" | "stet" | "zig" | "dart" | "proto" | "gradle" | "scss" | "jsonc" => slashes
     "js" | "mjs" | "cjs" | "jsx" | "ts" | "tsx" => slashes
     "py" | "rb" | "pl" | "sh" | "bash" | "ps1" | "r" | "ex" | "exs" | "nix" | "tf" => hash
     "yaml" | "yml" | "toml" | "properties" | "env" | "graphql" | "cmake" | "mk" => hash
-    "makefile" | "dockerfile" | "gitignore" => hash
+    "gitignore" => hash
     "sql" | "lua" | "hs" | "elm" => dashes
     "ini" | "lisp" | "el" | "clj" | "scm" => semicolon
     "tex" | "erl" => percent

@@ -6,6 +6,13 @@ test Style.for_file {
   "db\\schema.sql"     => dashes
   "site.css"           => slash_star
   "index.html"         => markup
+  "app.ts"             => slashes
+  "ci.yml"             => hash
+  "CMakeLists.txt"     => hash
+  "setup.ini"          => semicolon
+  "paper.tex"          => percent
+  "types.ml"           => paren_star
+  "bin/go"             => none
   "data.json"          => none
   "scripts.py/LICENSE" => none
   ""                   => none
