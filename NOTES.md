@@ -13,3 +13,14 @@
 4. A region that I've edited is kept byte for byte, and follows its declared renames.
 5. If I edit anything outside the regions, I'm told, and it isn't overwritten unless the generator asks for that.
 6. Whatever the package writes, it can read back.
+
+## Other rules that a user would notice
+- Handwritten text is never indented anew, even if its region's `indent` changes.
+- Markers belong to the package. Their spacing and comment style are rewritten, and so is their indentation unless they're inside an edited region. Changing those isn't an edit.
+- A marker is recognized in the file's own style and in each one that `Style.for_file` knows, so a generator can change a file's style. Generated text can't contain such a line, and in handwritten text it counts as a marker.
+- Anything after the seal is an edit outside the regions, even a blank line.
+- An edited region stays edited even if a later default happens to match it. Restoring the default that it was last given makes it follow again, unless it or a region in it has been renamed since.
+- A region whose marker has no `default=` counts as edited, so deleting that word pins its text.
+- An inner region that's deleted by hand stays deleted, and one that's moved by hand into another region stays there.
+- A name has no spaces, control characters or backslashes, and nothing that would end or nest a block comment.
+- Generated lines end as the previous file's first line does. A new file takes its line ending and byte order mark from the start of the description's text.
