@@ -2,22 +2,55 @@
 // reads a file in its own simple way, and knows what was edited because it made the edits.
 
 import random { Rng }
-import regen { Orphan, Part, generate, lines, regenerate, regenerate_forced, region }
-import ./helpers { block, describe }
+import regen { Description, Orphan, Outcome, Part, Style }
+import regen { generate, lines, regenerate, regenerate_forced, region }
+import ./helpers { describe }
 
 // With so few names, they're often dropped, renamed, merged and used again.
 const names: List<Text> = ["a", "b", "c", "d", "e", "f"]
 
+// People write these too, so finding one in the new text doesn't show that it was kept.
+const common_lines: List<Text> = ["pass", "}", "", "  return é", "# regen: run make"]
+
+const indents: List<Text> = ["", "", "  ", "\t"]
+const mark = "\u{feff}"
+
+const known_styles: List<Style> = [
+  Style { open: "#" },
+  Style { open: "//" },
+  Style { open: "--" },
+  Style { open: ";" },
+  Style { open: "%" },
+  Style { open: "/*", close: "*/" },
+  Style { open: "(*", close: "*)" },
+  Style { open: "<!--", close: "-->" },
+]
+
+// A file can change to one of these, but not back.
+const own_styles: List<Style> = [Style { open: "REM" }, Style { open: "\{#", close: "#}" }]
+
+fn pick<T: Copy>(choices: [T], edit rng: Rng) -> T { choices[rng.below(choices.size)] }
+
 // The model calls the text outside all regions "".
 type Plan {
+  style: Style,
   parts: List<Part> = [],
+
+  // Each default's lines, with "<name>" where a region stands.
   defaults: Map<Text, List<Text>> = Map(),
+  indents: Map<Text, Text> = Map(),
   parents: Map<Text, Text> = Map(),
   new_names: Map<Text, Text> = Map(),
 }
 
-fn random_plan(edit rng: Rng) -> Plan {
-  var plan = Plan {}, unused = copy names
+fn random_plan(last_style: Style, edit rng: Rng) -> Plan {
+  style = if own_styles.has(last_style) {
+    last_style
+  } else {
+    pick(if rng.below(12) == 0 { own_styles } else { known_styles }, edit rng)
+  }
+
+  var plan = Plan { style }, unused = copy names
   rng.shuffle(edit unused)
   parts = random_parts("", edit plan, edit unused, edit rng)
   plan.parts = parts
@@ -32,26 +65,55 @@ fn random_parts(owner: Str, edit plan: Plan, edit unused: List<Text>, edit rng: 
       var formerly = List<Text>()
       if rng.below(4) == 0 and unused.pop() is some(former) { formerly.push(former) }
       for known in formerly + [name] { plan.new_names[known] = name }
+      indent = pick(indents, edit rng)
+      plan.indents[name] = indent
       plan.parents[name] = owner
+      plan.defaults[owner].push("<{name}>")
       default = random_parts(name, edit plan, edit unused, edit rng)
-      parts.push(region(name, default, formerly: formerly))
+      parts.push(region(name, default, indent, formerly))
     } else {
-      line = "generated{rng.below(2)}"
+      line = if rng.below(2) == 0 {
+        "generated{rng.below(2)}"
+      } else {
+        pick(common_lines, edit rng)
+      }
+
       plan.defaults[owner].push(line)
-      parts.push(lines(line))
+      parts.push(lines(line + pick(["\n", "\r\n"], edit rng)))
     }
   }
 
   parts
 }
 
+fn Plan.description(self) -> Description { Description(@style, @parts) }
+
+// ## How the model reads a file, which it holds as lines with their endings
+
+type Kind = plain | begin(Text) | end(Text) | seal
+
+fn kind(line: Str) -> Kind {
+  match line.words().list() {
+    [_, "regen:begin", name, ..] => :begin(name)
+    [_, "regen:end", name, ..] => :end(name)
+    [_, "regen:seal", ..] => :seal
+    else => :plain
+  }
+}
+
+fn split(text: Str) -> List<Text> {
+  text.trim_prefix(mark).split_inclusive('\n').map(line => copy line)
+}
+
+fn without_ending(line: Str) -> Text { line.trim_end_chars(ascii_set("\r\n")) }
+
 // Returns the innermost region that's open before each line, and after the last.
-fn owners(file: Str) -> List<Text> {
+fn owners(file: [Text]) -> List<Text> {
   var open: List<Text> = [""], all: List<Text> = [""]
-  for line in file.lines() {
-    match line.words().list() {
-      [_, "regen:begin", name, ..] => open.push(name)
-      [_, "regen:end", _] => _ = open.pop()
+  for line in file {
+    match kind(line) {
+      :begin(name) => open.push(name)
+      :end(_) => _ = open.pop()
       else => {}
     }
 
@@ -61,117 +123,251 @@ fn owners(file: Str) -> List<Text> {
   all
 }
 
-fn own_lines(file: Str) -> Map<Text, List<Text>> {
+// Returns each region's own lines, with "<name>" where another region stands.
+fn contents(file: [Text]) -> Map<Text, List<Text>> {
   var own = Map<Text, List<Text>>()
   before = owners(file)
-  for at, line in file.lines() {
+  for at, line in file {
     edit held = own.get_or_insert(before[at], [])
-    if not line.starts_with("#") { held.push(line) }
+    match kind(line) {
+      :plain => held.push(line)
+      :begin(name) => held.push("<{name}>")
+      else => {}
+    }
   }
 
   own
 }
 
-type World { plan: Plan, file: Text, edited: Set<Text> = Set(), written: Int = 0 }
+fn is_slot(item: Str) -> Bool { item.starts_with("<") }
+fn own_lines(held: [Text]) -> List<Text> { held.filter(item => not is_slot(item)) }
 
-// Inserts a line that's like no other, and then `extra`, before the line at `at`.
-fn World.write(edit self, at: Int, extra: Str = "") {
+fn handwriting(text: Str) -> List<Text> {
+  split(text).filter(line => line.starts_with("mine")).sorted()
+}
+
+// ## What people and their tools do to a file
+
+type World {
+  plan: Plan,
+  file: List<Text>,
+  has_mark: Bool = false,
+  edited: Set<Text> = Set(),
+  written: Int = 0,
+}
+
+fn World.new(edit rng: Rng) -> World {
+  plan = random_plan(known_styles[0], edit rng)
+  World { file: split(generate(plan.description())), plan }
+}
+
+fn World.text(self) -> Text {
+  (if @has_mark { mark } else { "" }) + @file.join("")
+}
+
+fn World.ending(self) -> Str {
+  if @file[0].ends_with("\r\n") { "\r\n" } else { "\n" }
+}
+
+// Inserts a line that's like no other before the line at `at`, and maybe a common one after it.
+fn World.write(edit self, at: Int, edit rng: Rng) {
   @edited.add(owners(@file)[at])
   @written += 1
-  all = @file.split_inclusive('\n')
-  @file = all[..at].join("") + "mine{@written}\n{extra}" + all[at..].join("")
+  ending = if rng.below(4) == 0 { pick(["\n", "\r\n"], edit rng) } else { copy @ending() }
+  if rng.below(2) == 0 { @file.insert(at, pick(common_lines, edit rng) + ending) }
+  @file.insert(at, "mine{@written}{ending}")
+}
+
+fn World.end_of(self, name: Str) -> Int {
+  @file.find_where(line => kind(line) == :end(name)) else panic("{name} has no end")
 }
 
 fn World.edit_inside(edit self, edit rng: Rng) {
   before = owners(@file)
   at = rng.below(before.size)
   if before[at] == "" { return }
-  line = copy @file.lines()[at]
-  if line.starts_with("generated") and rng.below(2) == 0 {
-    all = @file.split_inclusive('\n')
-    @file = all[..at].join("") + all[at + 1..].join("")
+  if @file[at].starts_with("generated") and rng.below(2) == 0 {
+    @file.remove(at)
     @edited.add(before[at])
     return
   }
 
-  @write(at)
-  if line.words().list() is [_, "regen:begin", name, ..] and rng.below(2) == 0 {
-    moved = block(@file, name)
-    @file = @file.replace(moved, "")
-    places = owners(@file)
-    var to = rng.below(places.size)
-    while places[to] == "" { to = rng.below(places.size) }
-    @write(to, moved)
+  if kind(@file[at]) is :begin(name) {
+    match rng.below(3) {
+      0 => @move(name, at, edit rng)
+      1 => @delete_markers(name, at, edit rng)
+      else => @write(at, edit rng)
+    }
+  } else {
+    @write(at, edit rng)
   }
 }
+
+fn World.move(edit self, name: Str, at: Int, edit rng: Rng) {
+  end = @end_of(name) + 1
+  moved = copy @file[at..end]
+  @file.remove_range(at, end)
+  @write(at, edit rng)
+
+  places = owners(@file)
+  var to = rng.below(places.size)
+  while places[to] == "" { to = rng.below(places.size) }
+  @file = @file[..to] + moved + @file[to..]
+  @write(to, edit rng)
+}
+
+// What the region held then belongs to the one around it.
+fn World.delete_markers(edit self, name: Str, at: Int, edit rng: Rng) {
+  @file.remove(@end_of(name))
+  @file.remove(at)
+  @edited.swap_remove(name)
+  @write(at, edit rng)
+}
+
+// None of this is an edit.
+fn World.reformat(edit self, edit rng: Rng) {
+  if rng.below(2) == 0 { @has_mark = not @has_mark }
+  ending = pick(["\n", "\r\n"], edit rng)
+  for edit line in @file {
+    if kind(line) != :plain and rng.below(3) == 0 {
+      line = pick(indents, edit rng) + line.words().list().join("  ") + " "
+    }
+
+    line = without_ending(line) + ending
+  }
+}
+
+// ## What a regeneration has to do
 
 fn World.has_edited_ancestor(self, name: Str) -> Bool {
   parent = @plan.parents.get(name) else return false
   @edited.any(old_name => @plan.new_names.get(old_name) == parent) or @has_edited_ancestor(parent)
 }
 
-fn World.regenerate(edit self) {
-  description = describe(@plan.parts)
-  plain = regenerate(description, @file)
-  forced = regenerate_forced(description, @file)
-  (text, orphans) = match forced {
-    :clean(new) => (copy new, List<Orphan>())
-    :orphaned(new, lost) => (copy new, copy lost)
-    :conflicts(_) => panic("no marker was broken")
+fn text_and_orphans(outcome: Outcome) -> (Text, List<Orphan>) {
+  match outcome {
+    :clean(text) => (copy text, List<Orphan>())
+    :orphaned(text, orphans) => (copy text, copy orphans)
+    :conflicts(conflicts) => panic("no marker was broken, but got {conflicts}")
   }
-
-  // Only text that was simply removed from the description can be orphaned without force.
-  is_simple = orphans.all(orphan => orphan.region is some(name) and not @plan.new_names.has(name))
-  expect if is_simple { plain == forced } else { plain is :conflicts(_) }
-  expect @edited.has("") == orphans.any(orphan => orphan.region is none)
-  expect regenerate(description, text) == :clean(text)
-
-  // No handwritten line is lost or doubled.
-  everything = text + orphans.map(orphan => orphan.text).join("")
-  expect handwriting(everything) == handwriting(@file)
-
-  @edited = @check_regions(own_lines(text), orphans)
-  @file = text
 }
 
-fn handwriting(text: Str) -> List<Str> {
-  text.lines().filter(line => line.starts_with("mine")).sorted()
+// No handwritten line is lost or doubled, and a second run changes nothing.
+fn check_harmless(description: Description, file: Str, outcome: Outcome) {
+  (text, orphans) = text_and_orphans(outcome)
+  expect handwriting(text + orphans.map(orphan => orphan.text).join("")) == handwriting(file)
+  expect regenerate(description, text) == :clean(text)
+}
+
+fn World.regenerate(edit self) {
+  description = @plan.description()
+  plain = regenerate(description, @text())
+  forced = regenerate_forced(description, @text())
+  check_harmless(description, @text(), forced)
+  (text, orphans) = text_and_orphans(forced)
+
+  // Only text that was simply removed from the description can be orphaned without force.
+  refused =
+    orphans.filter(orphan => orphan.region is none or @plan.new_names.has(orphan.region else ""))
+  if refused.is_empty() {
+    expect plain == forced
+  } else {
+    expect plain is :conflicts(conflicts)
+      and conflicts.map(conflict => conflict.line) == refused.map(orphan => orphan.line)
+  }
+
+  expect @edited.has("") == orphans.any(orphan => orphan.region is none)
+  expect text.starts_with(mark) == @has_mark
+
+  file = split(text)
+  @edited = @check_regions(contents(file), orphans)
+  @check_markers(file)
+  @file = file
 }
 
 // Returns the new names of the edited regions that were kept.
 fn World.check_regions(self, after: Map<Text, List<Text>>, orphans: [Orphan]) -> Set<Text> {
-  before = own_lines(@file)
+  before = contents(@file)
   var kept = Set<Text>()
   for old_name in @edited {
     if old_name == "" { continue }
     if orphans.first_where(orphan => orphan.region == old_name) is some(orphan) {
-      expect orphan.text.lines().map(line => copy line) == before[old_name]
+      expect split(orphan.text) == own_lines(before[old_name])
+      expect kind(@file[orphan.line - 1]) == :begin(old_name)
       name = @plan.new_names.get(old_name) else continue
       is_merged = @edited.count(other => @plan.new_names.get(other) == name) > 1
       expect is_merged or @has_edited_ancestor(name)
     } else {
+      // The inner regions that are still there have the same lines around them.
       name = @plan.new_names[old_name]
-      expect after[name] == before[old_name] and kept.add(name)
+      renamed = before[old_name].map(item => @renamed(item))
+      expect own_lines(after[name]) == own_lines(before[old_name]) and kept.add(name)
+      expect is_subsequence(after[name], renamed)
     }
   }
 
-  for name, held in after { expect kept.has(name) or held == @plan.defaults[name] }
+  expect orphans.all(orphan => @edited.has(orphan.region else ""))
+  for name, held in after {
+    default = @plan.defaults[name].map(item => if is_slot(item) { item } else { item + @ending() })
+    expect kept.has(name) or held == default
+  }
+
   for name, _ in @plan.defaults { expect after.has(name) or @has_edited_ancestor(name) }
   kept
 }
 
-test "every history of edits and new descriptions follows the rules" (seed: u64) {
-  var rng = random.new(seed)
-  first = random_plan(edit rng)
-  var world = World { file: generate(describe(first.parts)), plan: first }
-  for _ in 0..12 {
-    for _ in 0..rng.below(5) { world.edit_inside(edit rng) }
-    expect regenerate(describe(world.plan.parts), world.file) == :clean(world.file)
+fn World.renamed(self, item: Str) -> Text {
+  if not is_slot(item) { return item }
+  "<{@plan.new_names.get(item[1..item.size - 1]) else ""}>"
+}
 
-    if rng.below(4) == 0 { world.write(rng.below(world.file.lines().size + 1)) }
-    world.plan = random_plan(edit rng)
+fn is_subsequence(part: [Text], whole: [Text]) -> Bool {
+  var found = 0
+  for item in whole {
+    if part.get(found) == item { found += 1 }
+  }
+
+  found == part.size
+}
+
+// Each marker has the new style and the file's line ending. It has the described indent too, unless
+// it stands among handwritten lines.
+fn World.check_markers(self, file: [Text]) {
+  around = owners(file)
+  for at, line in file {
+    (name, owner) = match kind(line) {
+      :plain => continue
+      :begin(name) => (copy name, copy around[at])
+      :end(name) => (copy name, copy around[at + 1])
+      :seal => ("", "")
+    }
+
+    comment = line.trim()
+    expect comment.starts_with("{@plan.style.open} regen:") and comment.ends_with(@plan.style.close)
+    expect line.ends_with(comment + @ending())
+    expect @edited.has(owner) or line == (@plan.indents.get(name) else "") + comment + @ending()
+  }
+}
+
+// Takes a world through some edits and new descriptions. `check` sees it after each round of edits.
+fn live(seed: u64, rounds: Int, check: fn(World, edit Rng)) {
+  var rng = random.new(seed)
+  var world = World(edit rng)
+  for _ in 0..rounds {
+    for _ in 0..rng.below(5) { world.edit_inside(edit rng) }
+    check(world, edit rng)
+
+    if rng.below(3) == 0 { world.reformat(edit rng) }
+    if rng.below(4) == 0 { world.write(rng.below(world.file.size + 1), edit rng) }
+    world.plan = random_plan(world.plan.style, edit rng)
     world.regenerate()
   }
+}
+
+test "every history of edits and new descriptions follows the rules" (seed: u64) {
+  live(seed, 12, (world, edit _) => {
+    expect regenerate(world.plan.description(), world.text()) == :clean(world.text())
+  })
 }
 
 test "changing any one character of generated text or its markers is a conflict" {
