@@ -2,7 +2,7 @@
 // reads a file in its own simple way, and knows what was edited because it made the edits.
 
 import random { Rng }
-import regen { Description, Orphan, Outcome, Part, Style }
+import regen { Conflict, Description, Orphan, Outcome, Part, Style }
 import regen { generate, lines, regenerate, regenerate_forced, region }
 import ./helpers { describe }
 
@@ -367,6 +367,68 @@ fn live(seed: u64, rounds: Int, check: fn(World, edit Rng)) {
 test "every history of edits and new descriptions follows the rules" (seed: u64) {
   live(seed, 12, (world, edit _) => {
     expect regenerate(world.plan.description(), world.text()) == :clean(world.text())
+  })
+}
+
+test "a marker that's damaged, doubled or deleted stops even a forced run" (seed: u64) {
+  live(seed, 4, (world, edit rng) => {
+    at = rng.below(world.file.size)
+    if kind(world.file[at]) is :begin(_) | :end(_) { world.check_broken_marker(at) }
+  })
+}
+
+fn World.check_broken_marker(self, at: Int) {
+  line = @file[at]
+  noted = @file[..at] + ["{line.trim_end()} mine\n"] + @file[at + 1..]
+  expect @refusal(noted) == Conflict { line: at + 1, problem: :damaged_marker }
+
+  doubled = @refusal(@file[..=at] + @file[at..])
+  deleted = @refusal(@file[..at] + @file[at + 1..])
+  if kind(line) is :begin(name) {
+    expect doubled == Conflict { line: at + 2, problem: :repeated(name) }
+    expect deleted == Conflict { line: @end_of(name), problem: :never_begun(name) }
+  } else if kind(line) is :end(name) {
+    expect doubled == Conflict { line: at + 2, problem: :never_begun(name) }
+    expect deleted.problem == :never_ended(name) and kind(@file[deleted.line - 1]) == :begin(name)
+  }
+}
+
+fn World.refusal(self, file: [Text]) -> Conflict {
+  outcome = regenerate_forced(@plan.description(), file.join(""))
+  expect regenerate(@plan.description(), file.join("")) == outcome
+  :conflicts([conflict]) = outcome else panic("not one conflict: {outcome}")
+  conflict
+}
+
+// A bad merge or a slip in an editor can do this to any line, marker or not.
+fn mangle(edit file: List<Text>, edit rng: Rng) {
+  if file.is_empty() { return }
+  at = rng.below(file.size)
+  to = rng.below(file.size)
+  match rng.below(5) {
+    0 => file.remove_range(min(at, to), max(at, to))
+    1 => file.truncate(at)
+    2 => file.insert(to, copy file[at])
+    3 => file.swap(at, to)
+    else => file[at] = "{file[at].first_bytes(rng.below(file[at].size))}\n"
+  }
+}
+
+test "a mangled file loses no handwriting" (seed: u64) {
+  live(seed, 4, (world, edit rng) => {
+    var file = copy world.file
+    for _ in 0..=rng.below(2) { mangle(edit file, edit rng) }
+    text = file.join("")
+    description = random_plan(world.plan.style, edit rng).description()
+    forced = regenerate_forced(description, text)
+    plain = regenerate(description, text)
+    if forced is :conflicts(conflicts) {
+      expect plain == forced
+      expect conflicts is [conflict] and file[conflict.line - 1].contains("regen:")
+    } else {
+      check_harmless(description, text, forced)
+      expect plain == forced or plain is :conflicts(_)
+    }
   })
 }
 
