@@ -44,13 +44,18 @@ pub fn classify(line: Str, own: Style) -> Line {
   (before, after) = line.cut_text(prefix)
   rest = after else return :plain
   open = before.trim_chars(indentation)
-  style = if open == own.open {
-    own
-  } else {
-    built_in.first_where(known => known.open == open) else return :plain
-  }
+  in_own: Line = if open == own.open { classify_words(rest, own.close) } else { :plain }
+  if in_own is :marker(_) { return in_own }
 
-  inside = rest.trim_end().strip_suffix(style.close)
+  // The file's own style may open as a built-in one does, and close differently.
+  known = built_in.first_where(style => style.open == open) else return in_own
+  in_known = classify_words(rest, known.close)
+  if in_known is :plain { in_own } else { in_known }
+}
+
+// `rest` is what follows the prefix.
+fn classify_words(rest: Str, close: Str) -> Line {
+  inside = rest.trim_end().strip_suffix(close)
   words = (inside else rest).words().list()
   [keyword, ..] = words else return :plain
   if keyword is not "begin" | "end" | "seal" or not rest.starts_with(keyword) { return :plain }

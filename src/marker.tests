@@ -19,6 +19,13 @@ test "a marker in a style of the generator's own is read only in that style" {
   expect classify("REM regen:end a", hash) == :plain
 }
 
+test "a built-in style is read even if the file's own opens the same way" {
+  boxed = Style { open: "#", close: "#" }
+  expect classify(each("# regen:end a", "# regen:end a #"), boxed) == :marker(:end("a"))
+  expect classify("/* regen:end a */", Style { open: "/*" }) == :marker(:end("a"))
+  expect classify("# regen:end a # note", boxed) == :damaged
+}
+
 test "a formatter may change a marker's spacing" {
   expect classify(each("//regen:end a", "/*regen:end   a*/  "), slashes) == :marker(:end("a"))
 }

@@ -27,7 +27,11 @@ const known_styles: List<Style> = [
 ]
 
 // A file can change to one of these, but not back.
-const own_styles: List<Style> = [Style { open: "REM" }, Style { open: "\{#", close: "#}" }]
+const own_styles: List<Style> = [
+  Style { open: "REM" },
+  Style { open: "#", close: "#" },
+  Style { open: "\{#", close: "#}" },
+]
 
 fn pick<T: Copy>(choices: [T], edit rng: Rng) -> T { choices[rng.below(choices.size)] }
 
