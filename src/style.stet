@@ -1,11 +1,17 @@
 // How a kind of file writes a comment on a line of its own.
 
+import ./encoding { byte_order_mark }
+
 // `close` is empty for a comment that runs to the end of its line.
-pub data Style { open: Text, close: Text = "" }
-  where not open.is_empty()
+pub data Style { open: Text, close: Text = "" } where can_open(open) and is_one_word(close)
+
+// A marker may be a file's first line, where a byte order mark isn't read as part of it.
+fn can_open(open: Str) -> Bool {
+  not open.is_empty()
     and is_one_word(open)
-    and is_one_word(close)
     and not open.contains("regen:")
+    and not open.starts_with(byte_order_mark)
+}
 
 pub const slashes = Style { open: "//" }
 pub const hash = Style { open: "#" }

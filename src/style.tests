@@ -24,3 +24,7 @@ test "a name can't break out of its comment" {
   expect not slash_star.can_hold(each("a*/b", "a/*b"))
   expect not markup.can_hold("card--wide") and slash_star.can_hold("card--wide")
 }
+
+test "a style whose markers couldn't be read back is refused" {
+  expect not can_open(each("", "a b", "#regen:", "\u{feff}#"))
+}
