@@ -1,6 +1,6 @@
 // What a generator wants a file to hold, checked so that it can be written and read back.
 
-import ./encoding { Encoding, byte_order_mark, first_ends_in_crlf, with_lf }
+import ./encoding { Encoding, byte_order_mark, first_ends_in_crlf, with_ending }
 import ./marker
 import ./piece { Piece, Slot }
 import ./style { Style }
@@ -101,5 +101,5 @@ fn Description.checked_lines(edit self, given: Str) -> Text fails Mistake {
     @has_lines = true
   }
 
-  with_lf(text)
+  with_ending(text, "\n")
 }

@@ -1,7 +1,8 @@
 // What a file or a region is made of, and its fingerprint.
 
-import sha256 { Sha256 }
-import ./encoding { with_lf }
+import sha256
+import ./encoding { ended, has_only_lf, with_ending }
+import ./lines { joined, lines_of }
 
 // A nested region counts only as a slot, so that each region is judged by its own lines.
 pub type Piece = lines(Text) | slot(Slot)
@@ -41,21 +42,73 @@ pub spec fn same_lines(a: [Piece], b: [Piece]) -> Bool {
 // their slots. It ignores how the lines are split into pieces, how markers are indented, and
 // whether lines end in LF or CR LF.
 pub fn fingerprint(region: Str, pieces: [Piece]) -> u64 {
-  var hash = Sha256.new()
-  add_name(edit hash, region)
-  for piece in pieces {
+  claim result == fingerprint_of(region, items_of(pieces))
+
+  var input = List<u8>()
+  add_name(edit input, region)
+  for at, piece in pieces {
+    invariant input == hashed_name(region) + items_of(pieces[..at]).flat_map(hashed)
+
     match piece {
-      :lines(text) => if text.has('\r') { hash.add(with_lf(text)) } else { hash.add(text) }
-      :slot(slot) => add_name(edit hash, slot.name)
+      :lines(text) => add_lines(edit input, text)
+      :slot(slot) => add_name(edit input, slot.name)
     }
   }
 
-  hash.digest().be64(0) else panic("a digest has 32 bytes")
+  sha256.sha256(input).load_be64(0)
+}
+
+fn add_name(edit input: List<u8>, name: Str) {
+  claim input == old input + hashed_name(name)
+
+  input.push(0xff)
+  input.extend(name)
+  input.push(0xff)
+}
+
+fn add_lines(edit input: List<u8>, text: Str) {
+  claim input == old input + line_items(lines_of(text)).flat_map(hashed)
+
+  proof hashed_lines(lines_of(text))
+  if text.ends_with("\n") and not text.has('\r') {
+    proof has_only_lf(text)
+    input.extend(text)
+  } else {
+    input.extend(with_ending(text, "\n"))
+  }
+}
+
+// ## How claims see pieces
+
+// They take one line at a time, so that it doesn't matter how lines are split into pieces.
+pub spec type Item = line([u8]) | slot(name: Text, indent: [u8])
+
+pub spec fn items_of(pieces: [Piece]) -> [Item] { pieces.flat_map(items_in) }
+
+pub spec fn items_in(piece: Piece) -> [Item] {
+  match piece {
+    :lines(text) => line_items(lines_of(text))
+    :slot(slot) => [:slot(slot.name, slot.indent)]
+  }
+}
+
+pub spec fn line_items(lines: [[u8]]) -> [Item] { lines.map(line => Item.line(line)) }
+
+pub spec fn fingerprint_of(region: [u8], items: [Item]) -> u64 {
+  opaque
+  sha256.sha256_of(hashed_name(region) + items.flat_map(hashed)).be64(0) else 0
+}
+
+spec fn hashed(item: Item) -> [u8] {
+  match item {
+    :line(line) => ended(line, "\n")
+    :slot(name, _) => hashed_name(name)
+  }
 }
 
 // UTF-8 never has the byte 0xff, so no text can pass for a name.
-fn add_name(edit hash: Sha256, name: Str) {
-  hash.add([0xff])
-  hash.add(name)
-  hash.add([0xff])
+spec fn hashed_name(name: [u8]) -> [u8] { [0xff] + name + [0xff] }
+
+proof fn hashed_lines(lines: [[u8]]) {
+  claim line_items(lines).flat_map(hashed) == joined(lines.map(line => ended(line, "\n")))
 }
