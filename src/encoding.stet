@@ -49,3 +49,5 @@ pub proof fn has_only_lf(text: [u8]) {
     has_only_lf(text[end..])
   }
 }
+
+pub spec fn is_ending(ending: [u8]) -> Bool { ending == "\n" or ending == "\r\n" }

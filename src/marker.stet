@@ -7,8 +7,11 @@
 // `default` is the fingerprint of the default that the region was given. `above` is that of the
 // generated text since the last region, so a nested region has none. The seal ends the file.
 
-import codec
-import ./style { Style, built_in }
+part proofs/marker
+
+import ./encoding { byte_order_mark, ended, is_ending }
+import ./lines { is_line }
+import ./style { Style, built_in, has_no_space, is_readable, is_word }
 
 pub type Marker =
   | begin(name: Text, default: u64?, above: u64?)
@@ -25,6 +28,8 @@ const prefix = "regen:"
 
 // Returns the marker as a comment, with no indentation or line ending.
 pub fn Marker.comment(self, style: Style) -> Text {
+  claim result.bytes == comment_of(self, style)
+
   words = match self {
     :begin(name, default, above) => "begin {name}{field("default", default)}{field("above", above)}"
     :end(name) => "end {name}"
@@ -35,13 +40,43 @@ pub fn Marker.comment(self, style: Style) -> Text {
 }
 
 fn field(label: Str, fingerprint: u64?) -> Text {
-  if fingerprint is some(value) { " {label}={value.hex(16)}" } else { "" }
+  claim result.bytes == field_of(label, fingerprint)
+
+  value = fingerprint else return ""
+  digits = value.hex(16)
+  proof digits_are_unique(digits)
+  " {label}={digits}"
 }
 
 // Markers are recognized in every built-in style as well as the file's own, so that a generator can
 // change a file's style.
 pub fn classify(line: Str, own: Style) -> Line {
+  claim result == kind_of(line, own)
+
+  classify_trimmed(line.trim_end(), own)
+}
+
+fn classify_trimmed(line: Str, own: Style) -> Line {
+  claim never panics
+  claim terminates
+  claim if not line.contains(prefix) { result is :plain }
+  claim every marker: Marker {
+    if is_writable(marker) and line.bytes.trim_start_chars(indentation) == comment_of(marker, own) {
+      result == :marker(marker)
+    }
+  }
+
   (before, after) = line.cut_text(prefix)
+  prove every marker: Marker {
+    if line.bytes.trim_start_chars(indentation) == comment_of(marker, own) {
+      after is some(rest)
+        and rest.bytes == spelled(marker) + closing(own.close)
+        and before.bytes.trim_chars(indentation) == own.open.bytes
+    }
+  } by {
+    cuts_at_prefix(line, own, spelled(marker) + closing(own.close))
+  }
+
   rest = after else return :plain
   open = before.trim_chars(indentation)
   in_own: Line = if open == own.open { classify_words(rest, own.close) } else { :plain }
@@ -55,7 +90,23 @@ pub fn classify(line: Str, own: Style) -> Line {
 
 // `rest` is what follows the prefix.
 fn classify_words(rest: Str, close: Str) -> Line {
-  inside = rest.trim_end().strip_suffix(close)
+  claim every marker: Marker {
+    if is_writable(marker) and rest.bytes == spelled(marker) + closing(close) {
+      result == :marker(marker)
+    }
+  }
+
+  prove every marker: Marker {
+    if is_writable(marker) and rest.bytes == spelled(marker) + closing(close) {
+      rest.bytes.strip_suffix(close) is some(kept)
+        and kept.word_list() == words_of(marker)
+        and rest.bytes.starts_with(words_of(marker)[0])
+    }
+  } by {
+    splits_into_words(marker, close)
+  }
+
+  inside = rest.strip_suffix(close)
   words = (inside else rest).words().list()
   [keyword, ..] = words else return :plain
   if keyword is not "begin" | "end" | "seal" or not rest.starts_with(keyword) { return :plain }
@@ -63,6 +114,10 @@ fn classify_words(rest: Str, close: Str) -> Line {
 }
 
 fn parse(words: [Str]) -> Marker? {
+  claim every marker: Marker {
+    if words == words_of(marker) { result == marker }
+  }
+
   match words {
     ["begin", name] => :begin(name, none, none)
     ["begin", name, only] => if parse_field(only, "default=") is some(default) {
@@ -80,6 +135,115 @@ fn parse(words: [Str]) -> Marker? {
 }
 
 fn parse_field(word: Str, label: Str) -> u64? {
+  claim every value: u64 {
+    if word.bytes == label.bytes + hex_of(value) { result == value }
+  }
+
+  claim if not word.bytes.starts_with(label) { result is none }
+
   digits = try word.strip_prefix(label)
-  if digits.size == 16 { (try codec.from_hex(digits)).be64(0) } else { none }
+  if digits.size == 16 { digits.bytes.parse_digits_u64(16) } else { none }
+}
+
+// ## How claims see markers
+
+pub const white_space = ascii_set(" \t\n\r\u{c}")
+
+// What `classify` makes of a line, for any bytes.
+pub spec fn kind_of(line: [u8], own: Style) -> Line {
+  opaque
+  trimmed = line.trim_end_chars(white_space)
+  if trimmed.size <= 1 << 48 and is_utf8(trimmed) { classify_trimmed(trimmed, own) } else { :plain }
+}
+
+// A marker is read back as it was written, with any indent, style and line ending.
+pub proof fn marker_reads_back(
+  line: Str,
+  indent: [u8],
+  marker: Marker,
+  style: Style,
+  ending: [u8],
+) {
+  require is_indent(indent), is_writable(marker), is_ending(ending)
+  require line.bytes == indent + comment_of(marker, style) + ending
+  claim kind_of(line, style) == :marker(marker) and indent_of(line) == indent
+  claim is_line(line) and ended(line, ending) == line.bytes
+  claim not line.bytes.starts_with(byte_order_mark)
+
+  comment = comment_of(marker, style)
+  is_readable(style)
+  comment_is_one_line(marker, style)
+  prove line.bytes.skip_back(white_space) == indent.size + comment.size
+  prove line.bytes.skip(0, indentation) == indent.size
+  prove (indent + comment).skip(0, indentation) == indent.size
+  prove line.bytes.trim_end_chars(white_space) == indent + comment
+  prove is_utf8(indent + comment)
+  unfold kind_of(line, style)
+}
+
+pub proof fn ending_is_ignored(line: [u8], style: Style, ending: [u8]) {
+  require is_ending(ending)
+  claim kind_of(ended(line, ending), style) == kind_of(line, style)
+
+  prove ended(line, ending).skip_back(white_space) == line.skip_back(white_space)
+  prove ended(line, ending).trim_end_chars(white_space) == line.trim_end_chars(white_space)
+
+  unfold kind_of(line, style)
+  unfold kind_of(ended(line, ending), style)
+}
+
+pub spec fn is_indent(text: [u8]) -> Bool {
+  every byte in text { indentation.has(byte) }
+}
+
+pub spec fn indent_of(line: [u8]) -> [u8] { line[..line.skip(0, indentation)] }
+
+pub spec fn is_writable(marker: Marker) -> Bool {
+  match marker {
+    :begin(name, _, _) | :end(name) => is_word(name)
+    :seal(_) => true
+  }
+}
+
+pub spec fn comment_of(marker: Marker, style: Style) -> [u8] {
+  style.open.bytes + " regen:" + spelled(marker) + closing(style.close)
+}
+
+spec fn spelled(marker: Marker) -> [u8] {
+  match marker {
+    :begin(name, default, above) =>
+      "begin ".bytes + name.bytes + field_of("default", default) + field_of("above", above)
+    :end(name) => "end ".bytes + name.bytes
+    :seal(above) => "seal".bytes + field_of("above", above)
+  }
+}
+
+spec fn closing(close: [u8]) -> [u8] {
+  if close.size == 0 { [] } else { [' '] + close }
+}
+
+spec fn field_of(label: [u8], fingerprint: u64?) -> [u8] {
+  if fingerprint is some(value) { [' '] + label + ['='] + hex_of(value) } else { [] }
+}
+
+spec fn hex_of(value: u64) -> [u8] {
+  opaque
+
+  claim result.size == 16 and value_of_digits(result, 16) == value
+  claim every digit in result { digit_of(digit) < 16 }
+
+  hex_digits(value, 16)
+}
+
+spec fn hex_digits(value: Int, count: Int) -> [u8] {
+  require value >= 0, count >= 0
+  decreases count
+  claim result.size == count and every digit in result { digit_of(digit) < 16 }
+  claim if value < 1 << (4 * count) { value_of_digits(result, 16) == value }
+
+  if count == 0 {
+    []
+  } else {
+    hex_digits(value / 16, count - 1) + ["0123456789abcdef".bytes[value % 16]]
+  }
 }

@@ -56,6 +56,8 @@ pub fn Style.for_file(path: Str) -> Style? {
 
 // Whether a region's name can stand in a comment as one word, without ending the comment early.
 pub fn Style.can_hold(self, name: Str) -> Bool {
+  claim if result { is_word(name) }
+
   // In C, a backslash at the end of a comment would swallow the next line.
   if name.is_empty() or not is_one_word(name) or name.has('\\') { return false }
   if @close.is_empty() { return true }
@@ -64,6 +66,20 @@ pub fn Style.can_hold(self, name: Str) -> Bool {
   not (name.contains(@close) or name.contains(@open) or (self == markup and name.contains("--")))
 }
 
+pub spec fn has_no_space(text: [u8]) -> Bool {
+  every byte in text { byte is not ' ' | '\t' | '\n' | '\r' | 12 }
+}
+
+pub spec fn is_word(text: [u8]) -> Bool { text.size > 0 and has_no_space(text) }
+
+pub proof fn is_readable(style: Style) {
+  claim is_word(style.open) and has_no_space(style.close)
+  claim not style.open.bytes.contains("regen:")
+  claim not style.open.bytes.starts_with(byte_order_mark)
+}
+
 fn is_one_word(text: Str) -> Bool {
+  claim if result { has_no_space(text) }
+
   text.chars.all(c => not c.is_space() and not c.is_unsafe_to_print())
 }

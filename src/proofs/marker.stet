@@ -1,0 +1,126 @@
+part of marker
+
+spec fn words_of(marker: Marker) -> [[u8]] {
+  match marker {
+    :begin(name, default, above) =>
+      ["begin".bytes, name.bytes] + field_words("default", default) + field_words("above", above)
+    :end(name) => ["end".bytes, name.bytes]
+    :seal(above) => ["seal".bytes] + field_words("above", above)
+  }
+}
+
+spec fn field_words(label: [u8], fingerprint: u64?) -> [[u8]] {
+  if fingerprint is some(value) { [label + ['='] + hex_of(value)] } else { [] }
+}
+
+proof fn one_word(word: [u8]) {
+  require is_word(word)
+  claim word.word_list() == [word]
+}
+
+proof fn words_of_both(left: [u8], right: [u8]) {
+  decreases left.size
+  claim (left + [' '] + right).word_list() == left.word_list() + right.word_list()
+
+  both = left + [' '] + right
+  start = left.word_start(0)
+  if start < left.size {
+    end = left.word_end(start + 1)
+    prove both.word_start(0) == start and both.word_end(start + 1) == end
+    prove both[end..] == left[end..] + [' '] + right
+    words_of_both(left[end..], right)
+  } else {
+    prove both.word_start(0) == left.size + 1 + right.word_start(0)
+    if right.word_start(0) < right.size {
+      prove both.word_end(both.word_start(0) + 1)
+        == left.size + 1 + right.word_end(right.word_start(0) + 1)
+    }
+  }
+}
+
+proof fn words_with_field(left: [u8], label: [u8], fingerprint: u64?) {
+  require is_word(label)
+  claim (left + field_of(label, fingerprint)).word_list()
+    == left.word_list() + field_words(label, fingerprint)
+
+  if fingerprint is some(value) {
+    one_word(label + ['='] + hex_of(value))
+    words_of_both(left, label + ['='] + hex_of(value))
+  }
+}
+
+proof fn spelled_words(marker: Marker) {
+  require is_writable(marker)
+  claim spelled(marker).word_list() == words_of(marker)
+
+  if marker is :begin(name, default, above) {
+    one_word("begin")
+    one_word(name)
+    words_of_both("begin", name)
+    words_with_field("begin ".bytes + name.bytes, "default", default)
+    words_with_field("begin ".bytes + name.bytes + field_of("default", default), "above", above)
+  }
+
+  if marker is :end(name) {
+    one_word("end")
+    one_word(name)
+    words_of_both("end", name)
+  }
+
+  if marker is :seal(above) {
+    one_word("seal")
+    words_with_field("seal", "above", above)
+  }
+}
+
+proof fn splits_into_words(marker: Marker, close: [u8]) {
+  require is_writable(marker)
+  claim (spelled(marker) + closing(close)).strip_suffix(close) is some(kept)
+    and kept.word_list() == words_of(marker)
+  claim (spelled(marker) + closing(close)).starts_with(words_of(marker)[0])
+
+  spelled_words(marker)
+  words_of_both(spelled(marker), [])
+  prove (spelled(marker) + closing(close)).strip_suffix(close)
+    == some(if close.size == 0 { spelled(marker) } else { spelled(marker) + [' '] })
+}
+
+proof fn digits_are_unique(digits: [u8]) {
+  require every digit in digits { digit is '0'..='9' | 'a'..='f' }
+  decreases digits.size
+  claim hex_digits(value_of_digits(digits, 16), digits.size) == digits
+
+  if digits.size > 0 { digits_are_unique(digits[..digits.size - 1]) }
+}
+
+proof fn cuts_at_prefix(line: Str, style: Style, rest: [u8]) {
+  require line.bytes.trim_start_chars(indentation) == style.open.bytes + " regen:" + rest
+
+  spec at = line.bytes.skip(0, indentation) + style.open.size + 1
+  claim first_split_index(line, prefix, 0) == at and line.bytes[at + 6..] == rest
+  claim line.bytes[..at].trim_chars(indentation) == style.open.bytes
+
+  is_readable(style)
+  start = line.bytes.skip(0, indentation)
+  prove appears_at(line, prefix, at)
+  utf8_match(line, prefix, at)
+  prove every j in 0..at { not appears_at(line, prefix, j) } by {
+    prove j >= start
+    prove j + 6 < at by { prove line.bytes[at - 1] == ' ' }
+    prove appears_at(style.open, prefix, j - start)
+  }
+
+  prove line.bytes[..at].skip_back(indentation) == at - 1
+  prove line.bytes[..at - 1].skip(0, indentation) == start
+}
+
+proof fn comment_is_one_line(marker: Marker, style: Style) {
+  require is_writable(marker)
+
+  spec comment = comment_of(marker, style)
+  claim not comment.has('\n') and not white_space.has(comment[comment.size - 1])
+
+  is_readable(style)
+  prove not spelled(marker).has('\n')
+  prove not white_space.has(spelled(marker)[spelled(marker).size - 1])
+}
