@@ -10,7 +10,8 @@
 part proofs/marker
 
 import ./encoding { byte_order_mark, ended, is_ending }
-import ./lines { is_line }
+import ./lines { is_line, is_whole, lines_of }
+import ./piece { Piece }
 import ./style { Style, built_in, has_no_space, is_readable, is_word }
 
 pub type Marker =
@@ -197,6 +198,18 @@ pub spec fn is_indent(text: [u8]) -> Bool {
 }
 
 pub spec fn indent_of(line: [u8]) -> [u8] { line[..line.skip(0, indentation)] }
+
+// Whether the piece can be written as it is, and read back as the same lines or slot.
+pub spec fn is_sound(piece: Piece, style: Style) -> Bool {
+  match piece {
+    :lines(text) => is_whole(text) and is_plain(text, style)
+    :slot(slot) => is_indent(slot.indent)
+  }
+}
+
+pub spec fn is_plain(text: [u8], style: Style) -> Bool {
+  every line in lines_of(text) { kind_of(line, style) is :plain }
+}
 
 pub spec fn is_writable(marker: Marker) -> Bool {
   match marker {

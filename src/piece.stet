@@ -2,7 +2,7 @@
 
 import sha256
 import ./encoding { ended, has_only_lf, with_ending }
-import ./lines { joined, lines_of }
+import ./lines { joined, lines_of, lines_rejoin }
 
 // A nested region counts only as a slot, so that each region is judged by its own lines.
 pub type Piece = lines(Text) | slot(Slot)
@@ -12,18 +12,19 @@ pub data Slot { name: Text, indent: Text }
 
 // Returns the lines, without those of any nested region.
 pub fn own_text(pieces: [Piece]) -> Text {
-  claim result.bytes == pieces.flat_map(own_bytes)
+  claim result.bytes == text_of(items_of(pieces))
 
   var all = ""
-  for piece in pieces {
-    if piece is :lines(text) { all.add(text) }
+  for at, piece in pieces {
+    invariant all.bytes == text_of(items_of(pieces[..at]))
+
+    if piece is :lines(text) {
+      proof text_of_lines(text)
+      all.add(text)
+    }
   }
 
   all
-}
-
-spec fn own_bytes(piece: Piece) -> [u8] {
-  if piece is :lines(text) { text.bytes } else { [] }
 }
 
 // Whether `whole` has each run of the pieces' own lines, byte for byte.
@@ -80,6 +81,14 @@ fn add_lines(edit input: List<u8>, text: Str) {
 
 // ## How claims see pieces
 
+pub spec fn has_no_slot_twice(pieces: [Piece]) -> Bool {
+  every j in 0..pieces.size {
+    every i in 0..j {
+      not (pieces[i] is :slot(a) and pieces[j] is :slot(b) and a.name == b.name)
+    }
+  }
+}
+
 // They take one line at a time, so that it doesn't matter how lines are split into pieces.
 pub spec type Item = line([u8]) | slot(name: Text, indent: [u8])
 
@@ -93,6 +102,13 @@ pub spec fn items_in(piece: Piece) -> [Item] {
 }
 
 pub spec fn line_items(lines: [[u8]]) -> [Item] { lines.map(line => Item.line(line)) }
+
+// The items' lines, in order and byte for byte.
+pub spec fn text_of(items: [Item]) -> [u8] { items.flat_map(text_in) }
+
+spec fn text_in(item: Item) -> [u8] {
+  if item is :line(line) { line } else { [] }
+}
 
 pub spec fn fingerprint_of(region: [u8], items: [Item]) -> u64 {
   opaque
@@ -111,4 +127,11 @@ spec fn hashed_name(name: [u8]) -> [u8] { [0xff] + name + [0xff] }
 
 proof fn hashed_lines(lines: [[u8]]) {
   claim line_items(lines).flat_map(hashed) == joined(lines.map(line => ended(line, "\n")))
+}
+
+proof fn text_of_lines(text: [u8]) {
+  claim text_of(line_items(lines_of(text))) == text
+
+  lines_rejoin(text)
+  prove text_of(line_items(lines_of(text))) == joined(lines_of(text))
 }

@@ -1,9 +1,15 @@
 // Reads a previous file: what its regions hold, and whether the text around them was edited.
 
+part proofs/reader
+
 import ./conflict { Conflict }
 import ./encoding { byte_order_mark }
-import ./marker { classify, indentation }
-import ./piece { Piece, Slot, fingerprint, own_text }
+import ./lines { is_whole, lines_of, lines_of_both, lines_rejoin, one_line }
+import ./marker { classify, indentation, is_indent, is_plain, is_sound, kind_of }
+import ./piece { Piece, Slot, fingerprint, has_no_slot_twice, items_of, line_items, own_text }
+import ./reading {
+  Reading, is_edited, reading_of, scan, scan_one, scan_plain, scan_stopped, without_mark,
+}
 import ./style { Style }
 
 // A region as it stands in the file. `line` is that of its begin marker.
@@ -15,18 +21,59 @@ pub data OutsideEdit { conflict: Conflict, text: Text }
 // Both are in the file's order.
 pub data Previous { regions: Map<Text, Found> = Map(), outside_edits: List<OutsideEdit> = [] }
 
+// Whether this has just the file's regions and outside edits, and knows which regions were edited.
+pub spec fn Previous.agrees_with(self, reading: Reading) -> Bool {
+  @outside_edits.map(outside => outside.text.bytes) == reading.outside_edits
+    and (every name, _ in reading.regions { @regions.has(name) })
+    and every name, found in @regions {
+      reading.regions.get(name) is some(held)
+        and held.default == found.default
+        and held.items == items_of(found.pieces)
+        and (reading.open.has(name) or found.is_edited == is_edited(name, held))
+    }
+}
+
+// Whether each inner region has one slot, in its parent, and every piece could be written again.
+pub spec fn Previous.is_well_formed(self, style: Style) -> Bool {
+  every name, found in @regions {
+    (found.parent is none or @regions.has(found.parent else ""))
+      and has_no_slot_twice(found.pieces)
+      and every piece in found.pieces {
+        is_sound(piece, style)
+          and if piece is :slot(slot) {
+            @regions.get(slot.name) is some(inner) and inner.parent == name
+          }
+      }
+  }
+}
+
 // Fails at the first marker that's broken. Past it, handwritten text can't be told from the rest.
 pub fn parse(whole_file: Str, style: Style) -> Previous fails Conflict {
+  spec reading = reading_of(whole_file, style)
+  claim never panics
+  claim terminates
+  claim fails == reading.is_broken
+  claim if succeeds { result.agrees_with(reading) and reading.open.size == 0 }
+  claim if succeeds { result.is_well_formed(style) }
+
   file = whole_file.trim_prefix(byte_order_mark)
+  prove file.bytes == without_mark(whole_file)
 
   // There's nothing to lose in an empty file.
   if file.is_empty() { return Previous {} }
 
-  var reader = Reader {}, at = 0, text_start = 0, line_number = 0
+  var reader = Reader { style: proof_only(style) }, at = 0, text_start = 0, line_number = 0
   while at < file.size {
+    invariant 0 <= text_start <= at <= file.size and 0 <= line_number <= at
+    invariant is_line_start(file, text_start) and is_line_start(file, at)
+    invariant identical(reader.seen, scan(lines_of(file.bytes[..text_start]), style))
+    invariant text_start == file.size or is_whole(file.bytes[..text_start])
+    invariant is_plain(file.bytes[text_start..at], style) and identical(reader.style, style)
+
     line_start = at
     at = min(at + file.bytes[at..].find_or_end('\n') + 1, file.size)
     line_number += 1
+    proof next_line(file, text_start, line_start, at, style)
     line = file[line_start..at]
     marker = match classify(line, style) {
       :plain => continue
@@ -34,7 +81,7 @@ pub fn parse(whole_file: Str, style: Style) -> Previous fails Conflict {
       :marker(found) => found
     }
 
-    reader.add(:lines(file[text_start..line_start]))
+    reader.add_lines(file[text_start..line_start])
     text_start = at
     match marker {
       :begin(name, default, above) => {
@@ -46,10 +93,13 @@ pub fn parse(whole_file: Str, style: Style) -> Previous fails Conflict {
     }
   }
 
+  proof last_lines(file, text_start, style)
   reader.expect_none_open()
-  reader.add(:lines(file[text_start..]))
-  reader.report(Conflict { line: min(reader.stretch_line, line_number), problem: :missing_seal })
-  reader.previous
+  reader.add_lines(file[text_start..])
+  conflict = Conflict { line: min(reader.stretch_line, line_number), problem: :missing_seal }
+  var previous = take reader.previous
+  previous.outside_edits.push(OutsideEdit { conflict, text: own_text(reader.stretch) })
+  previous
 }
 
 type Reader {
@@ -61,30 +111,60 @@ type Reader {
   // The last outermost region's slot and what has followed it, starting at `stretch_line`.
   stretch: List<Piece> = [],
   stretch_line: Int = 1,
-}
 
-fn Reader.add(edit self, take piece: Piece) {
+  // What the file has said so far.
+  seen: ProofOnly<Reading> = proof_only(Reading {}),
+  style: ProofOnly<Style>,
+}
+  claim @previous.agrees_with(@seen)
+  claim @previous.is_well_formed(@style)
+  claim @seen.is_going() and @seen.open == @open and @seen.stretch == items_of(@stretch)
+
+fn Reader.add_lines(edit self, take text: Text) {
+  proved require @open.is_empty() or is_sound(:lines(text), @style)
+  claim identical(@seen, (old @seen).add(line_items(lines_of(old text))))
+  claim identical(@style, old @style)
+
+  @seen = proof_only(@seen.add(line_items(lines_of(text))))
   if @open.last() is some(name) {
-    @previous.regions[name].pieces.push(piece)
+    @previous.regions[name].pieces.push(:lines(text))
   } else {
-    @stretch.push(piece)
+    @stretch.push(:lines(text))
   }
 }
 
-fn Reader.begin(edit self, slot: Slot, default: u64?, above: u64?, line: Int) fails Conflict {
+fn Reader.begin(edit self, slot: Slot, default: u64?, above: u64?, line: Size) fails Conflict {
+  spec next = (old @seen).begin(slot.name, slot.indent, default, above)
+  proved require is_indent(slot.indent)
+  claim if succeeds {
+    identical(@seen, next) and identical(@style, old @style)
+  } else {
+    next.is_broken
+  }
+
   if @previous.regions.has(slot.name) { fail Conflict { line, problem: :repeated(slot.name) } }
-  @add(:slot(slot))
-  if @open.is_empty() {
-    @check_stretch(above, line)
+  found = Found { line, parent: @open.last(), default, pieces: [], is_edited: true }
+  @previous.regions[slot.name] = found
+  if @open.last() is some(name) {
+    @previous.regions[name].pieces.push(:slot(slot))
+  } else {
+    @stretch.push(:slot(slot))
+    @previous.check_stretch(@stretch, above, @stretch_line, line)
     @stretch = [:slot(slot)]
   }
 
-  found = Found { line, parent: @open.last(), default, pieces: [], is_edited: true }
-  @previous.regions[slot.name] = found
   @open.push(slot.name)
+  @seen = proof_only(@seen.begin(slot.name, slot.indent, default, above))
 }
 
-fn Reader.end(edit self, name: Str, line: Int) fails Conflict {
+fn Reader.end(edit self, name: Str, line: Size) fails Conflict {
+  spec next = (old @seen).end(name)
+  claim if succeeds {
+    identical(@seen, next) and identical(@style, old @style)
+  } else {
+    next.is_broken
+  }
+
   if @open.last() != name {
     if @open.has(name) { @expect_none_open() }
     fail Conflict { line, problem: :never_begun(name) }
@@ -94,18 +174,26 @@ fn Reader.end(edit self, name: Str, line: Int) fails Conflict {
   edit found = @previous.regions[name]
   found.is_edited = found.default != fingerprint(name, found.pieces)
   @stretch_line = line + 1
+  @seen = proof_only(@seen.end(name))
 }
 
-fn Reader.seal(take self, above: u64?, rest: Str, line: Int) -> Previous fails Conflict {
+fn Reader.seal(take self, above: u64?, rest: Str, line: Size) -> Previous fails Conflict {
+  spec last = Reading { ..(old @seen).seal(above), after_seal: rest }.finish()
+  claim fails == last.is_broken
+  claim if succeeds {
+    result.agrees_with(last) and result.is_well_formed(old @style)
+  }
+
   @expect_none_open()
-  @check_stretch(above, line)
+  var previous = take @previous
+  previous.check_stretch(@stretch, above, @stretch_line, line)
   if not rest.is_empty() {
     last_line = line + rest.split_inclusive('\n').size
     conflict = Conflict { line: line + 1, problem: :edited_outside(last_line) }
-    @previous.outside_edits.push(OutsideEdit { conflict, text: rest })
+    previous.outside_edits.push(OutsideEdit { conflict, text: rest })
   }
 
-  @previous
+  previous
 }
 
 fn Reader.expect_none_open(self) fails Conflict {
@@ -113,13 +201,10 @@ fn Reader.expect_none_open(self) fails Conflict {
   fail Conflict { line: @previous.regions[name].line, problem: :never_ended(name) }
 }
 
-// `line` is that of the marker which ends the stretch and holds its fingerprint.
-fn Reader.check_stretch(edit self, above: u64?, line: Int) {
-  if above != fingerprint("", @stretch) {
-    @report(Conflict { line: @stretch_line, problem: :edited_outside(line) })
+// `last` is the line of the marker which ends the stretch and holds its fingerprint.
+fn Previous.check_stretch(edit self, stretch: [Piece], above: u64?, first: Int, last: Int) {
+  if above != fingerprint("", stretch) {
+    conflict = Conflict { line: first, problem: :edited_outside(last) }
+    @outside_edits.push(OutsideEdit { conflict, text: own_text(stretch) })
   }
-}
-
-fn Reader.report(edit self, take conflict: Conflict) {
-  @previous.outside_edits.push(OutsideEdit { conflict, text: own_text(@stretch) })
 }

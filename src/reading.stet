@@ -1,0 +1,160 @@
+// What a file says, defined one line at a time. The claims about files are stated in these terms,
+// and the reader is proved to find the same. None of this is built, and it should stay plain.
+
+import ./encoding { byte_order_mark }
+import ./lines { joined, lines_of }
+import ./marker { indent_of, kind_of }
+import ./piece { Item, fingerprint_of, line_items, text_of }
+import ./style { Style }
+
+// What stands between a region's markers, and the fingerprint that its begin marker has.
+pub spec data Held { default: u64?, items: [Item] }
+
+pub spec fn is_edited(name: Text, held: Held) -> Bool {
+  held.default != fingerprint_of(name, held.items)
+}
+
+pub spec data Reading {
+  regions: SpecMap<Text, Held> = SpecMap<Text, Held>(),
+  outside: [Item] = [],
+
+  // The text of each stretch outside the regions that no fingerprint vouches for.
+  outside_edits: [[u8]] = [],
+
+  // A marker is damaged, unmatched or repeated. Nothing after it is read.
+  is_broken: Bool = false,
+  is_sealed: Bool = false,
+  after_seal: [u8] = [],
+  open: [Text] = [],
+  stretch: [Item] = [],
+} where every name in open { regions.has(name) }
+
+pub spec fn reading_of(file: [u8], style: Style) -> Reading {
+  body = without_mark(file)
+  if body.size == 0 { Reading {} } else { scan(lines_of(body), style).finish() }
+}
+
+pub spec fn without_mark(file: [u8]) -> [u8] {
+  if file.starts_with(byte_order_mark) { file[byte_order_mark.size..] } else { file }
+}
+
+pub spec fn scan(lines: [[u8]], style: Style) -> Reading {
+  last = lines.last() else return Reading {}
+  scan(lines[..lines.size - 1], style).step(last, style)
+}
+
+pub spec fn Reading.step(self, line: [u8], style: Style) -> Reading {
+  if @is_broken { return self }
+  if @is_sealed { return Reading { ..self, after_seal: @after_seal + line } }
+  match kind_of(line, style) {
+    :plain => @add([:line(line)])
+    :damaged => @broken()
+    :marker(:begin(name, default, above)) => @begin(name, indent_of(line), default, above)
+    :marker(:end(name)) => @end(name)
+    :marker(:seal(above)) => @seal(above)
+  }
+}
+
+// Whatever comes next belongs to the innermost region that's open.
+pub spec fn Reading.add(self, items: [Item]) -> Reading {
+  name = @open.last()
+    else return Reading { ..self, outside: @outside + items, stretch: @stretch + items }
+
+  held = @regions[name]
+  Reading { ..self, regions: @regions.with_entry(name, Held { ..held, items: held.items + items }) }
+}
+
+pub spec fn Reading.begin(self, name: Text, indent: [u8], default: u64?, above: u64?) -> Reading {
+  if @regions.has(name) { return @broken() }
+  slot = Item.slot(name, indent)
+  placed = @declare(name, default).add([slot])
+  checked = if @open.size == 0 {
+    Reading { ..placed.check(above), stretch: [slot] }
+  } else {
+    placed
+  }
+
+  Reading { ..checked, open: @open + [name] }
+}
+
+pub spec fn Reading.declare(self, name: Text, default: u64?) -> Reading {
+  Reading { ..self, regions: @regions.with_entry(name, Held { default, items: [] }) }
+}
+
+pub spec fn Reading.end(self, name: Text) -> Reading {
+  if @open.last() == name { Reading { ..self, open: @open[..@open.size - 1] } } else { @broken() }
+}
+
+pub spec fn Reading.seal(self, above: u64?) -> Reading {
+  if @open.size == 0 { Reading { ..@check(above), is_sealed: true } } else { @broken() }
+}
+
+pub spec fn Reading.finish(self) -> Reading {
+  if @is_broken or @open.size > 0 { return @broken() }
+  if not @is_sealed { return @report(text_of(@stretch)) }
+  if @after_seal.size > 0 { @report(@after_seal) } else { self }
+}
+
+pub spec fn Reading.check(self, above: u64?) -> Reading {
+  if above == fingerprint_of("", @stretch) { self } else { @report(text_of(@stretch)) }
+}
+
+pub spec fn Reading.report(self, text: [u8]) -> Reading {
+  Reading { ..self, outside_edits: @outside_edits + [text] }
+}
+
+spec fn Reading.broken(self) -> Reading { Reading { ..self, is_broken: true } }
+
+pub spec fn Reading.is_going(self) -> Bool {
+  not @is_broken and not @is_sealed and @after_seal.size == 0
+}
+
+pub proof fn scan_plain(before: [[u8]], lines: [[u8]], style: Style) {
+  require scan(before, style).is_going(), every line in lines { kind_of(line, style) is :plain }
+  decreases lines.size
+  claim identical(scan(before + lines, style), scan(before, style).add(line_items(lines)))
+
+  if lines.last() is some(last) {
+    first = lines[..lines.size - 1]
+    scan_plain(before, first, style)
+    scan_one(before + first, last, style)
+    adds_join(scan(before, style), line_items(first), [:line(last)])
+    prove before + first + [last] == before + lines
+    prove line_items(first) + [Item.line(last)] == line_items(lines)
+  } else {
+    adds_nothing(scan(before, style))
+  }
+}
+
+pub proof fn scan_one(before: [[u8]], line: [u8], style: Style) {
+  claim identical(scan(before + [line], style), scan(before, style).step(line, style))
+}
+
+proof fn adds_nothing(reading: Reading) { claim identical(reading.add([]), reading) }
+
+proof fn adds_join(reading: Reading, first: [Item], second: [Item]) {
+  claim identical(reading.add(first).add(second), reading.add(first + second))
+}
+
+pub proof fn scan_stopped(before: [[u8]], lines: [[u8]], style: Style) {
+  spec stopped = scan(before, style)
+
+  require stopped.is_broken or stopped.is_sealed
+  decreases lines.size
+
+  claim identical(
+    scan(before + lines, style),
+    if stopped.is_broken {
+      stopped
+    } else {
+      Reading { ..stopped, after_seal: stopped.after_seal + joined(lines) }
+    },
+  )
+
+  if lines.last() is some(last) {
+    first = lines[..lines.size - 1]
+    scan_stopped(before, first, style)
+    scan_one(before + first, last, style)
+    prove before + first + [last] == before + lines
+  }
+}
