@@ -1,9 +1,14 @@
 // What a generator wants a file to hold, checked so that it can be written and read back.
 
-import ./encoding { Encoding, byte_order_mark, first_ends_in_crlf, with_ending }
-import ./marker
-import ./piece { Piece, Slot }
-import ./style { Style }
+part proofs/description
+
+import ./encoding {
+  Encoding, byte_order_mark, ended, ended_lines, ends_again, first_ends_in_crlf, with_ending,
+}
+import ./lines { is_whole, lines_are_as_split, lines_of }
+import ./marker { ending_is_ignored, is_indent, is_plain, is_sound, kind_of }
+import ./piece { Item, Piece, Slot, has_no_slot_twice, has_slot, items_in, items_of }
+import ./style { Style, is_word }
 
 pub type Part = lines(Text) | region(Region)
 pub data Region { name: Text, default: List<Part>, indent: Text, formerly: List<Text> }
@@ -30,38 +35,67 @@ pub data Declared { parent: Text?, default: List<Piece> }
 
 pub type Description {
   internal readonly style: Style,
-  internal readonly top: List<Piece> = [],
+  internal readonly top: List<Piece>,
 
   // A region comes before those that are nested in it.
-  internal readonly regions: Map<Text, Declared> = Map(),
+  internal readonly regions: Map<Text, Declared>,
 
   // Leads from each region's name, and from each of its former names, to its name.
-  internal readonly current_names: Map<Text, Text> = Map(),
+  internal readonly current_names: Map<Text, Text>,
 
   // For a new file. It's taken from the start of the generated text, and its first line ending.
-  internal readonly encoding: Encoding = Encoding { has_mark: false, is_crlf: false },
+  internal readonly encoding: Encoding,
+}
+  claim names_agree(@regions, @current_names)
+  claim is_generated(@top, none, @regions, @style) and not starts_with_mark(items_of(@top))
+  claim every name, declared in @regions {
+    is_generated(declared.default, name, @regions, @style)
+      and if declared.parent is none { has_slot(@top, name) } else { is_in_parent(name, @regions) }
+  }
+
+pub fn Description.new(take style: Style, parts: [Part]) -> Description fails Mistake {
+  claim never panics except ["deep recursion"]
+
+  var builder = Builder { style }
+  top = builder.add_parts(parts, none)
+  Description {
+    style: take builder.style,
+    top,
+    regions: take builder.regions,
+    current_names: take builder.current_names,
+    encoding: builder.encoding,
+  }
+}
+
+type Builder {
+  style: Style,
+  regions: Map<Text, Declared> = Map(),
+  current_names: Map<Text, Text> = Map(),
+  encoding: Encoding = Encoding { has_mark: false, is_crlf: false },
   has_lines: Bool = false,
   has_line_ending: Bool = false,
 }
-  claim every _, name in @current_names { @regions.has(name) }
 
-pub fn Description.new(take style: Style, parts: [Part]) -> Description fails Mistake {
-  var description = Description { style }
-  top = description.add_parts(parts, none)
-  description.top = top
-  description
-}
+fn Builder.add_parts(edit self, parts: [Part], parent: Str?) -> List<Piece> fails Mistake {
+  proved require names_agree(@regions, @current_names)
+  claim if succeeds { @has_added(old self, result, parent) }
 
-fn Description.add_parts(edit self, parts: [Part], parent: Str?) -> List<Piece> fails Mistake {
   var pieces = List<Piece>()
   for part in parts {
+    invariant @has_added(old self, pieces, parent)
+
+    spec before = self
     match part {
-      :lines(text) => pieces.push(:lines(@checked_lines(text)))
+      :lines(text) => {
+        piece: Piece = :lines(@checked_lines(text))
+        proof adds_lines(old self, before, self, pieces, piece, parent)
+        pieces.push(piece)
+      }
       :region(region) => {
-        @declare(region, parent)
-        default = @add_parts(region.default, region.name)
-        @regions[region.name].default = default
-        pieces.push(:slot(Slot { name: region.name, indent: region.indent }))
+        @add_region(region, parent)
+        slot = Slot { name: region.name, indent: region.indent }
+        proof adds_region(old self, before, self, pieces, slot, parent)
+        pieces.push(:slot(slot))
       }
     }
   }
@@ -69,26 +103,81 @@ fn Description.add_parts(edit self, parts: [Part], parent: Str?) -> List<Piece> 
   pieces
 }
 
-fn Description.declare(edit self, region: Region, parent: Str?) fails Mistake {
+fn Builder.add_region(edit self, region: Region, parent: Str?) fails Mistake {
+  proved require names_agree(@regions, @current_names)
+  claim if succeeds {
+    is_indent(region.indent) and @has_added_region(old self, region.name, parent)
+  }
+
+  @declare(region, parent)
+  spec declared = self
+  default = @add_parts(region.default, region.name)
+  spec nested = self
+  @regions[region.name].default = default
+  proof fills_region(
+    old self,
+    declared,
+    nested,
+    self,
+    region.name,
+    @regions[region.name].default,
+    parent,
+  )
+}
+
+fn Builder.declare(edit self, region: Region, parent: Str?) fails Mistake {
+  proved require names_agree(@regions, @current_names)
+  claim if succeeds {
+    is_indent(region.indent)
+      and not (old @regions).has(region.name)
+      and names_agree(@regions, @current_names)
+      and @keeps(old self)
+      and @regions.get(region.name) is some(declared)
+      and declared.parent == parent
+      and (every name, _ in @regions { name == region.name or (old @regions).has(name) })
+  }
+
   if not @style.can_hold(region.name) { fail :bad_name(region.name) }
   if not region.indent.trim_chars(marker.indentation).is_empty() { fail :bad_indent(region.name) }
 
-  @regions[region.name] = Declared { parent, default: [] }
-
   // If a former name were still in use, each run would move that region's text again.
-  for name in [region.name] + region.formerly {
+  for at, name in [region.name] + region.formerly {
+    invariant every known, current in old @current_names { @current_names.get(known) == current }
+    invariant every known, current in @current_names {
+      (old @current_names).has(known) or current == region.name
+    }
+
+    invariant at == 0
+      or (@current_names.get(region.name) == region.name
+        and not (old @current_names).has(region.name))
+
     if @current_names.put(name, region.name) is not none { fail :repeated_name(name) }
   }
+
+  @regions[region.name] = Declared { parent, default: [] }
 }
 
 // Ends the last line too, so that a marker which follows has a line of its own.
-fn Description.checked_lines(edit self, given: Str) -> Text fails Mistake {
+fn Builder.checked_lines(edit self, given: Str) -> Text fails Mistake {
+  claim identical(@regions, old @regions) and identical(@current_names, old @current_names)
+  claim identical(@style, old @style)
+  claim if succeeds { is_sound(:lines(result), @style) and has_lf_endings(result) }
+  claim if succeeds and (old self).is_at_start() {
+    if lines_of(result).first() is some(line) {
+      not line.starts_with(byte_order_mark)
+    } else {
+      @is_at_start()
+    }
+  }
+
   var text = given
-  if not @has_lines and @regions.is_empty() {
+  if @is_at_start() {
     while text.strip_prefix(byte_order_mark) is some(rest) {
       @encoding.has_mark = true
       text = rest
     }
+
+    proof if text.bytes.starts_with(byte_order_mark) { utf8_match(text, byte_order_mark, 0) }
   }
 
   if not @has_line_ending and text.has('\n') {
@@ -96,10 +185,57 @@ fn Description.checked_lines(edit self, given: Str) -> Text fails Mistake {
     @has_line_ending = true
   }
 
-  for line in text.split_inclusive('\n') {
+  proof lines_are_as_split(text)
+  for at, line in text.split_inclusive('\n') {
+    invariant every done in lines_of(text)[..at] { kind_of(done, @style) is :plain }
+
     if marker.classify(line, @style) is not :plain { fail :looks_like_marker(line.trim()) }
-    @has_lines = true
   }
 
+  if not text.is_empty() { @has_lines = true }
+  proof stays_plain(text, @style)
+  proof if not text.bytes.starts_with(byte_order_mark) { stays_unmarked(text) }
   with_ending(text, "\n")
 }
+
+fn Builder.is_at_start(self) -> Bool { not @has_lines and @regions.is_empty() }
+
+// ## What a Description promises
+
+spec fn names_agree(regions: Map<Text, Declared>, current_names: Map<Text, Text>) -> Bool {
+  (every _, name in current_names { regions.has(name) })
+    and every name, _ in regions { is_word(name) and current_names.get(name) == name }
+}
+
+// Whether the pieces can be written and read back, and their slots are those of `owner`'s children.
+pub spec fn is_generated(
+  pieces: [Piece],
+  owner: Text?,
+  regions: Map<Text, Declared>,
+  style: Style,
+) -> Bool {
+  has_no_slot_twice(pieces) and every piece in pieces {
+    is_sound(piece, style) and match piece {
+      :lines(text) => has_lf_endings(text)
+      :slot(slot) => regions.get(slot.name) is some(inner) and inner.parent == owner
+    }
+  }
+}
+
+pub spec fn has_lf_endings(text: [u8]) -> Bool {
+  every line in lines_of(text) { ended(line, "\n") == line }
+}
+
+pub spec fn starts_with_mark(items: [Item]) -> Bool {
+  items.first() is some(:line(line)) and line.starts_with(byte_order_mark)
+}
+
+spec fn is_in_parent(name: Text, regions: Map<Text, Declared>) -> Bool {
+  regions.get(name) is some(declared)
+    and declared.parent is some(parent)
+    and regions.get(parent) is some(outer)
+    and has_slot(outer.default, name)
+    and rank(parent, regions) < rank(name, regions)
+}
+
+pub spec fn rank(name: Text, regions: Map<Text, Declared>) -> Int { regions.position(name) else 0 }

@@ -1,6 +1,6 @@
 // What an editor or a checkout may change in a file without anyone having edited it.
 
-import ./lines { is_whole, joined, lines_are_as_split, lines_of }
+import ./lines { is_line, is_whole, joined, lines_are_as_split, lines_of, lines_of_joined }
 
 pub const byte_order_mark = "\u{feff}"
 
@@ -22,9 +22,13 @@ const line_breaks = ascii_set("\r\n")
 // Gives every line this ending. All the CRs at its end go, or one that was left would be taken for
 // part of the ending when the line is read again.
 pub fn with_ending(lines: Str, ending: Str) -> Text {
-  claim result.bytes == joined(lines_of(lines).map(line => ended(line, ending)))
+  claim result.bytes == joined(ended_lines(lines, ending))
+  claim if is_ending(ending) {
+    is_whole(result) and lines_of(result) == ended_lines(lines, ending)
+  }
 
   proof lines_are_as_split(lines)
+  proof if is_ending(ending) { ended_lines_are_whole(lines, ending) }
   var out = ""
   for at, line in lines.split_inclusive('\n') {
     invariant out.bytes == joined(lines_of(lines)[..at].map(done => ended(done, ending)))
@@ -38,10 +42,34 @@ pub fn with_ending(lines: Str, ending: Str) -> Text {
 
 pub spec fn ended(line: [u8], ending: [u8]) -> [u8] { line.trim_end_chars(line_breaks) + ending }
 
+pub spec fn ended_lines(text: [u8], ending: [u8]) -> [[u8]] {
+  lines_of(text).map(line => ended(line, ending))
+}
+
+pub spec fn is_ending(ending: [u8]) -> Bool { ending == "\n" or ending == "\r\n" }
+
+pub proof fn ends_again(line: [u8], first: [u8], second: [u8]) {
+  require is_ending(first)
+  claim ended(ended(line, first), second) == ended(line, second)
+
+  prove ended(line, first).skip_back(line_breaks) == line.skip_back(line_breaks)
+}
+
+pub proof fn ended_lines_are_whole(text: [u8], ending: [u8]) {
+  require is_ending(ending)
+
+  spec lines = ended_lines(text, ending)
+  claim every line in lines { is_line(line) }
+  claim is_whole(joined(lines)) and lines_of(joined(lines)) == lines
+
+  prove every line in lines_of(text) { is_line(ended(line, ending)) }
+  lines_of_joined(lines)
+}
+
 pub proof fn has_only_lf(text: [u8]) {
   require is_whole(text), not text.has('\r')
   decreases text.size
-  claim joined(lines_of(text).map(line => ended(line, "\n"))) == text
+  claim joined(ended_lines(text, "\n")) == text
 
   if text.size > 0 {
     end = text.find_or_end('\n') + 1
@@ -49,5 +77,3 @@ pub proof fn has_only_lf(text: [u8]) {
     has_only_lf(text[end..])
   }
 }
-
-pub spec fn is_ending(ending: [u8]) -> Bool { ending == "\n" or ending == "\r\n" }

@@ -3,6 +3,9 @@
 // Each line keeps its ending, and only the last one can lack it.
 pub spec fn lines_of(text: [u8]) -> [[u8]] {
   decreases text.size
+  claim every line in result {
+    line.size > 0 and every i in 0..line.size - 1 { line[i] != '\n' }
+  }
 
   if text.size == 0 { return [] }
   end = min(text.find_or_end('\n') + 1, text.size)

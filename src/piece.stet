@@ -81,6 +81,10 @@ fn add_lines(edit input: List<u8>, text: Str) {
 
 // ## How claims see pieces
 
+pub spec fn has_slot(pieces: [Piece], name: Str) -> Bool {
+  any piece in pieces { piece is :slot(slot) and slot.name == name }
+}
+
 pub spec fn has_no_slot_twice(pieces: [Piece]) -> Bool {
   every j in 0..pieces.size {
     every i in 0..j {

@@ -1,0 +1,172 @@
+part of description
+
+// Whether everything that was declared before is as it was.
+spec fn Builder.keeps(self, before: Builder) -> Bool {
+  identical(@style, before.style)
+    and (every name, declared in before.regions {
+      identical(@regions.get(name), declared) and rank(name, @regions) == rank(name, before.regions)
+    })
+    and (every name, _ in @regions {
+      before.regions.has(name) or rank(name, @regions) >= before.regions.size
+    })
+    and @regions.size >= before.regions.size
+}
+
+// Whether the new regions are complete, and each stands in `pieces` or in another new one.
+spec fn Builder.has_added(self, before: Builder, pieces: [Piece], parent: Text?) -> Bool {
+  @keeps(before)
+    and names_agree(@regions, @current_names)
+    and is_generated(pieces, parent, @regions, @style)
+    and (every piece in pieces {
+      if piece is :slot(slot) { not before.regions.has(slot.name) }
+    })
+    and (if before.is_at_start() {
+      not starts_with_mark(items_of(pieces)) and (items_of(pieces).size > 0 or @is_at_start())
+    })
+    and every name, declared in @regions {
+      if not before.regions.has(name) {
+        is_generated(declared.default, name, @regions, @style)
+          and ((declared.parent == parent and has_slot(pieces, name))
+            or (is_in_parent(name, @regions) and not before.regions.has(declared.parent else "")))
+      }
+    }
+}
+
+proof fn stays_plain(text: [u8], style: Style) {
+  require is_plain(text, style)
+  claim every line in ended_lines(text, "\n") {
+    kind_of(line, style) is :plain and ended(line, "\n") == line
+  }
+
+  prove every line in lines_of(text) {
+    kind_of(ended(line, "\n"), style) is :plain
+      and ended(ended(line, "\n"), "\n") == ended(line, "\n")
+  } by {
+    ending_is_ignored(line, style, "\n")
+    ends_again(line, "\n", "\n")
+  }
+}
+
+proof fn stays_unmarked(text: [u8]) {
+  require not text.starts_with(byte_order_mark)
+  claim if ended_lines(text, "\n").first() is some(line) { not line.starts_with(byte_order_mark) }
+
+  if text.size > 0 {
+    first = lines_of(text)[0]
+    prove not first.starts_with(byte_order_mark)
+    prove not ended(first, "\n").starts_with(byte_order_mark)
+  }
+}
+
+// Whether the new regions are complete, and are `top` and those nested in it.
+spec fn Builder.has_added_region(self, before: Builder, top: Text, parent: Text?) -> Bool {
+  @keeps(before)
+    and names_agree(@regions, @current_names)
+    and not before.regions.has(top)
+    and @regions.get(top) is some(added)
+    and added.parent == parent
+    and every name, declared in @regions {
+      if not before.regions.has(name) {
+        is_generated(declared.default, name, @regions, @style)
+          and (name == top
+            or (is_in_parent(name, @regions) and not before.regions.has(declared.parent else "")))
+      }
+    }
+}
+
+proof fn fills_region(
+  first: Builder,
+  declared: Builder,
+  nested: Builder,
+  last: Builder,
+  top: Text,
+  default: List<Piece>,
+  parent: Text?,
+) {
+  require declared.keeps(first), not first.regions.has(top)
+  require declared.regions.get(top) is some(added) and added.parent == parent
+  require every name, _ in declared.regions { name == top or first.regions.has(name) }
+  require nested.has_added(declared, default, top)
+  require identical(last.style, nested.style), identical(last.current_names, nested.current_names)
+  require last.regions.get(top) is some(filled)
+    and filled.parent == parent
+    and identical(filled.default, default)
+  require last.regions.size == nested.regions.size
+  require every name: Text {
+    rank(name, last.regions) == rank(name, nested.regions)
+      and (name == top or identical(last.regions.get(name), nested.regions.get(name)))
+  }
+
+  claim last.has_added_region(first, top, parent)
+
+  prove last.keeps(first)
+  prove is_generated(default, top, last.regions, last.style)
+  prove every name, inner in last.regions {
+    if not first.regions.has(name) and name != top {
+      is_generated(inner.default, name, last.regions, last.style)
+        and is_in_parent(name, last.regions)
+        and not first.regions.has(inner.parent else "")
+    }
+  } by {
+    prove not declared.regions.has(name) and identical(nested.regions.get(name), inner)
+    prove is_generated(inner.default, name, nested.regions, nested.style)
+    prove rank(top, nested.regions) < declared.regions.size
+    cases inner.parent == top
+  }
+}
+
+proof fn adds_lines(
+  first: Builder,
+  before: Builder,
+  last: Builder,
+  pieces: [Piece],
+  piece: Piece,
+  parent: Text?,
+) {
+  require before.has_added(first, pieces, parent)
+  require identical(last.regions, before.regions),
+    identical(last.current_names, before.current_names)
+  require identical(last.style, before.style)
+  require piece is :lines(text) and is_sound(piece, last.style) and has_lf_endings(text)
+  require if before.is_at_start() {
+    not starts_with_mark(items_in(piece)) and (items_in(piece).size > 0 or last.is_at_start())
+  }
+
+  claim last.has_added(first, pieces + [piece], parent)
+
+  prove items_of(pieces + [piece]) == items_of(pieces) + items_in(piece)
+  prove every name: Text {
+    if has_slot(pieces, name) { has_slot(pieces + [piece], name) }
+  }
+
+  prove is_generated(pieces + [piece], parent, last.regions, last.style)
+}
+
+proof fn adds_region(
+  first: Builder,
+  before: Builder,
+  last: Builder,
+  pieces: [Piece],
+  slot: Slot,
+  parent: Text?,
+) {
+  require before.has_added(first, pieces, parent), last.has_added_region(before, slot.name, parent)
+  require is_indent(slot.indent)
+  claim last.has_added(first, pieces + [Piece.slot(slot)], parent)
+
+  all = pieces + [Piece.slot(slot)]
+  prove items_of(all) == items_of(pieces) + [Item.slot(slot.name, slot.indent)]
+  prove every name: Text {
+    if has_slot(pieces, name) { has_slot(all, name) }
+  }
+
+  prove has_slot(all, slot.name) by { prove all[pieces.size] == :slot(slot) }
+  prove last.keeps(first)
+  prove is_generated(all, parent, last.regions, last.style)
+  prove every name, declared in before.regions {
+    if not first.regions.has(name) {
+      is_generated(declared.default, name, last.regions, last.style)
+        and (not is_in_parent(name, before.regions) or is_in_parent(name, last.regions))
+    }
+  }
+}
