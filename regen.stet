@@ -40,15 +40,26 @@ pub type Conflict = conflict.Conflict
 pub type Problem = conflict.Problem
 
 // Returns the text of a file that doesn't exist yet.
-pub fn generate(description: Description) -> Text { carry.first_version(description) }
+pub fn generate(description: Description) -> Text {
+  claim never panics except ["deep recursion"]
+  claim terminates
+
+  carry.first_version(description)
+}
 
 // Returns the next version of a file whose text is `file`, or "" if there's none yet.
 pub fn regenerate(description: Description, file: Str) -> Outcome {
+  claim never panics except ["deep recursion"]
+  claim terminates
+
   carry.next_version(description, file, is_forced: false)
 }
 
 // Like `regenerate`, but gets past conflicts by returning the text in question as orphans. Only a
 // broken marker is still a conflict. It suits a --force option, or taking over a handwritten file.
 pub fn regenerate_forced(description: Description, file: Str) -> Outcome {
+  claim never panics except ["deep recursion"]
+  claim terminates
+
   carry.next_version(description, file, is_forced: true)
 }

@@ -1,61 +1,70 @@
 // Decides what goes in each region, and which regions stand inside handwritten text.
 
-import ./description { Description }
-import ./piece { Piece, Slot, fingerprint, same_lines }
+part proofs/merge
+
+import ./description { Description, is_generated, rank }
+import ./marker { is_sound }
+import ./piece {
+  Piece, Slot, fingerprint, fingerprint_of, has_no_slot_twice, has_slot, items_of, same_lines,
+  text_of,
+}
 import ./reader { Found, Previous }
-import ./writer { Content }
+import ./writer { Content, holds_children, is_tree }
 
 // For each described region that the previous file has, the name that it has there.
 pub type Sources = Map<Text, Text>
 
-// If renames bring several regions together, the first edited one is chosen, or else the first.
-pub fn sources(description: Description, previous: Previous) -> Sources {
-  claim every name, old_name in result {
-    previous.regions.has(old_name) and description.current_names.get(old_name) == name
-  }
+// Each described region has a content, or else is left out because it has nowhere to stand.
+pub data Merged { sources: Sources, contents: Map<Text, Content>, left_out: Set<Text> }
 
-  // A region is never passed over for one that's untouched.
-  claim every old_name, found in previous.regions {
-    if description.current_names.get(old_name) is some(name) {
-      result.has(name) and (not found.is_edited or previous.regions[result[name]].is_edited)
+pub fn merge(description: Description, previous: Previous) -> Merged {
+  proved require previous.is_well_formed(description.style)
+  claim never panics
+  claim result.follows_from(description, previous)
+  claim is_tree(description.top, result.contents, description.style)
+
+  sources = choose_sources(description, previous)
+  placement = place(description, previous, sources)
+  var contents = Map<Text, Content>()
+  for name, declared in description.regions {
+    invariant every done, content in contents {
+      description.regions.has(done)
+        and not placement.left_out.has(done)
+        and is_content(done, content, description, previous, sources, placement)
+    }
+
+    invariant every done, _ in description.regions {
+      _rest.has(done) or placement.left_out.has(done) or contents.has(done)
+    }
+
+    if placement.left_out.has(name) { continue }
+    parent: ProofOnly<Text?> =
+      proof_only(new_parent(name, description, previous, sources, placement))
+    contents[name] = if edited(name, sources, previous) is some(found) {
+      keep(name, found, placement.staying, parent)
+    } else {
+      default = fingerprint(name, declared.default)
+      Content { pieces: declared.default, default, is_handwritten: false, parent }
     }
   }
+
+  proof contents_fit(Work { description, previous, sources, placement, contents })
+  Merged { sources, contents, left_out: take placement.left_out }
+}
+
+// If renames bring several regions together, the first edited one is chosen, or else the first.
+fn choose_sources(description: Description, previous: Previous) -> Sources {
+  claim are_sources(result, description, previous)
 
   var chosen = Sources()
   for old_name, found in previous.regions {
+    invariant every name, source in chosen {
+      previous.regions.has(source) and description.current_names.get(source) == name
+    }
+
     name = description.current_names.get(old_name) else continue
     if not chosen.has(name) or (found.is_edited and edited(name, chosen, previous) is none) {
       chosen[name] = old_name
-    }
-  }
-
-  chosen
-}
-
-// Returns the content of every described region.
-pub fn contents(
-  description: Description,
-  previous: Previous,
-  sources: Sources,
-) -> Map<Text, Content> {
-  require every _, old_name in sources { previous.regions.has(old_name) }
-  claim every name, declared in description.regions {
-    result.get(name) is some(content)
-      and if sources.get(name) is some(old_name) and previous.regions[old_name].is_edited {
-        content.is_handwritten and same_lines(content.pieces, previous.regions[old_name].pieces)
-      } else {
-        not content.is_handwritten and content.pieces == declared.default
-      }
-  }
-
-  staying = staying_in_handwriting(description, previous, sources)
-  var chosen = Map<Text, Content>()
-  for name, declared in description.regions {
-    chosen[name] = if edited(name, sources, previous) is some(found) {
-      keep(name, found, staying)
-    } else {
-      default = fingerprint(name, declared.default)
-      Content { pieces: declared.default, default, is_handwritten: false }
     }
   }
 
@@ -68,40 +77,49 @@ fn edited(name: Str, sources: Sources, previous: Previous) -> read Found? {
   if found.is_edited { found } else { none }
 }
 
-// A region goes where the description puts it, if that's at the top or in a default which is in
-// use. Otherwise it stays in the edited region where it stands now, if any. This returns those that
-// stay, as a map from their old names to their new ones.
-fn staying_in_handwriting(
-  description: Description,
-  previous: Previous,
-  sources: Sources,
-) -> Map<Text, Text> {
-  var staying = Map<Text, Text>(), defaults_in_use = Set<Text>()
-  for name, declared in description.regions {
-    if declared.parent is some(parent) and not defaults_in_use.has(parent) {
-      old_name = sources.get(name) else continue
-      around = previous.regions[old_name].parent else continue
-      if not (description.current_names.has(around) and previous.regions[around].is_edited) {
-        continue
-      }
+// `staying` leads from old names to new ones.
+data Placement { staying: Map<Text, Text> = Map(), left_out: Set<Text> = Set() }
 
-      staying[old_name] = name
+// A region goes where the description puts it, if that's at the top or in a default which is in
+// use. Otherwise it stays in the edited region where it stands now, or else it's left out.
+fn place(description: Description, previous: Previous, sources: Sources) -> Placement {
+  proved require previous.is_well_formed(description.style)
+    and are_sources(sources, description, previous)
+  claim result.covers(description.regions.size, description, previous, sources)
+
+  var placement = Placement {}
+  for at in 0..description.regions.size {
+    invariant placement.covers(at, description, previous, sources)
+
+    name = description.regions.key_at(at)
+    prove rank(name, description.regions) == at
+    prove every other, _ in description.regions {
+      other == name or rank(other, description.regions) != at
     }
 
-    if edited(name, sources, previous) is none { defaults_in_use.add(name) }
+    parent = description.regions.value_at(at).parent else continue
+    prove rank(parent, description.regions) < at
+    if not placement.left_out.has(parent) and edited(parent, sources, previous) is none { continue }
+    if sources.get(name) is some(old_name)
+        and previous.regions[old_name].parent is some(around)
+        and description.current_names.has(around)
+        and previous.regions[around].is_edited {
+      placement.staying[old_name] = name
+    } else {
+      placement.left_out.add(name)
+    }
   }
 
-  staying
+  placement
 }
 
-fn keep(name: Str, found: Found, staying: Map<Text, Text>) -> Content {
-  claim result.is_handwritten and same_lines(result.pieces, found.pieces)
-
-  // It won't be taken for an untouched default the next time.
-  claim result.default != fingerprint(name, result.pieces)
+fn keep(name: Str, found: Found, staying: Map<Text, Text>, parent: ProofOnly<Text?>) -> Content {
+  claim is_kept(name, result, found, staying) and result.parent == parent
 
   var pieces = List<Piece>()
-  for piece in found.pieces {
+  for at, piece in found.pieces {
+    invariant pieces == kept_pieces(found.pieces[..at], staying)
+
     match piece {
       :lines(_) => pieces.push(piece)
       :slot(slot) => if staying.get(slot.name) is some(new_name) {
@@ -117,5 +135,45 @@ fn keep(name: Str, found: Found, staying: Map<Text, Text>) -> Content {
     pieces,
     default: if looks_untouched { none } else { found.default },
     is_handwritten: true,
+    parent,
   }
+}
+
+// ## What a merge promises
+
+pub spec fn Merged.follows_from(self, description: Description, previous: Previous) -> Bool {
+  are_sources(@sources, description, previous)
+    and (every name, _ in description.regions { @contents.has(name) != @left_out.has(name) })
+    and every name, content in @contents {
+      description.regions.get(name) is some(declared)
+        and content.is_handwritten == has_edits(name, @sources, previous)
+        and if content.is_handwritten {
+          same_lines(content.pieces, previous.regions[@sources[name]].pieces)
+            and text_of(items_of(content.pieces))
+              == text_of(items_of(previous.regions[@sources[name]].pieces))
+            // It won't be taken for an untouched default the next time.
+            and content.default != fingerprint_of(name, items_of(content.pieces))
+        } else {
+          content.pieces == declared.default
+            and content.default == fingerprint_of(name, items_of(declared.default))
+        }
+    }
+}
+
+// A source has its region's name or a former one, and is never chosen over one that was edited.
+pub spec fn are_sources(sources: Sources, description: Description, previous: Previous) -> Bool {
+  (every name, old_name in sources {
+    previous.regions.has(old_name) and description.current_names.get(old_name) == name
+  })
+    and every old_name, found in previous.regions {
+      if description.current_names.get(old_name) is some(name) {
+        sources.has(name) and (not found.is_edited or has_edits(name, sources, previous))
+      }
+    }
+}
+
+pub spec fn has_edits(name: Text, sources: Sources, previous: Previous) -> Bool {
+  sources.get(name) is some(old_name)
+    and previous.regions.get(old_name) is some(found)
+    and found.is_edited
 }
