@@ -6,6 +6,7 @@ pub module
 import ./src/carry
 import ./src/conflict
 import ./src/description as described
+import ./src/rules { Run }
 import ./src/style
 
 // How a file writes a comment, as in `Style { open: "#" }` or `Style { open: "/*", close: "*/" }`.
@@ -43,6 +44,7 @@ pub type Problem = conflict.Problem
 pub fn generate(description: Description) -> Text {
   claim never panics except ["deep recursion"]
   claim terminates
+  claim Run { description, file: "", is_forced: false, outcome: :clean(result) }.keeps_every_rule()
 
   carry.first_version(description)
 }
@@ -51,6 +53,7 @@ pub fn generate(description: Description) -> Text {
 pub fn regenerate(description: Description, file: Str) -> Outcome {
   claim never panics except ["deep recursion"]
   claim terminates
+  claim Run { description, file, is_forced: false, outcome: result }.keeps_every_rule()
 
   carry.next_version(description, file, is_forced: false)
 }
@@ -60,6 +63,7 @@ pub fn regenerate(description: Description, file: Str) -> Outcome {
 pub fn regenerate_forced(description: Description, file: Str) -> Outcome {
   claim never panics except ["deep recursion"]
   claim terminates
+  claim Run { description, file, is_forced: true, outcome: result }.keeps_every_rule()
 
   carry.next_version(description, file, is_forced: true)
 }

@@ -8,6 +8,8 @@ pub data Encoding { has_mark: Bool, is_crlf: Bool }
 
 // The first line's ending stands for the whole file's.
 pub fn Encoding.of_file(file: Str) -> Encoding {
+  claim result == encoding_of(file)
+
   Encoding { has_mark: file.starts_with(byte_order_mark), is_crlf: first_ends_in_crlf(file) }
 }
 
@@ -46,6 +48,17 @@ pub spec fn ended_lines(text: [u8], ending: [u8]) -> [[u8]] {
   lines_of(text).map(line => ended(line, ending))
 }
 
+pub spec fn encoding_of(file: [u8]) -> Encoding {
+  Encoding {
+    has_mark: file.starts_with(byte_order_mark),
+    is_crlf: file.cut('\n').0.ends_with("\r"),
+  }
+}
+
+pub spec fn mark_of(encoding: Encoding) -> [u8] {
+  if encoding.has_mark { byte_order_mark.bytes } else { [] }
+}
+
 pub spec fn is_ending(ending: [u8]) -> Bool { ending == "\n" or ending == "\r\n" }
 
 pub proof fn ends_again(line: [u8], first: [u8], second: [u8]) {
@@ -76,4 +89,29 @@ pub proof fn has_only_lf(text: [u8]) {
     prove ended(text[..end], "\n") == text[..end]
     has_only_lf(text[end..])
   }
+}
+
+// Whether a file that starts with this line is taken to have this line ending, and no mark.
+pub spec fn can_start(line: [u8], ending: [u8]) -> Bool {
+  not line.starts_with(byte_order_mark) and ended(line, ending) == line
+}
+
+pub proof fn ended_can_start(line: [u8], ending: [u8]) {
+  require is_ending(ending), not line.starts_with(byte_order_mark)
+  claim can_start(ended(line, ending), ending)
+
+  ends_again(line, ending, ending)
+}
+
+pub proof fn encoding_reads_back(file: [u8], encoding: Encoding, first: [u8], rest: [u8]) {
+  require file == mark_of(encoding) + first + rest,
+    is_line(first),
+    can_start(first, encoding.ending())
+  claim encoding_of(file) == encoding
+  claim file.starts_with(byte_order_mark) == encoding.has_mark
+
+  end = mark_of(encoding).size + first.size - 1
+  prove file.find('\n') == end
+  prove file[..end].ends_with("\r") == encoding.is_crlf
+  prove file.starts_with(byte_order_mark) == encoding.has_mark
 }

@@ -5,8 +5,7 @@ part proofs/merge
 import ./description { Description, is_generated, rank }
 import ./marker { is_sound }
 import ./piece {
-  Piece, Slot, fingerprint, fingerprint_of, has_no_slot_twice, has_slot, items_of, same_lines,
-  text_of,
+  Piece, Slot, fingerprint, fingerprint_of, has_no_slot_twice, has_slot, items_of, text_of,
 }
 import ./reader { Found, Previous }
 import ./writer { Content, holds_children, is_tree }
@@ -21,12 +20,14 @@ pub fn merge(description: Description, previous: Previous) -> Merged {
   proved require previous.is_well_formed(description.style)
   claim never panics
   claim result.follows_from(description, previous)
+  claim result.contents.size <= description.regions.size
   claim is_tree(description.top, result.contents, description.style)
 
   sources = choose_sources(description, previous)
   placement = place(description, previous, sources)
   var contents = Map<Text, Content>()
   for name, declared in description.regions {
+    invariant contents.size + _rest.size() <= description.regions.size
     invariant every done, content in contents {
       description.regions.has(done)
         and not placement.left_out.has(done)
@@ -148,8 +149,7 @@ pub spec fn Merged.follows_from(self, description: Description, previous: Previo
       description.regions.get(name) is some(declared)
         and content.is_handwritten == has_edits(name, @sources, previous)
         and if content.is_handwritten {
-          same_lines(content.pieces, previous.regions[@sources[name]].pieces)
-            and text_of(items_of(content.pieces))
+          text_of(items_of(content.pieces))
               == text_of(items_of(previous.regions[@sources[name]].pieces))
             // It won't be taken for an untouched default the next time.
             and content.default != fingerprint_of(name, items_of(content.pieces))

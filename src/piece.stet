@@ -1,7 +1,7 @@
 // What a file or a region is made of, and its fingerprint.
 
 import sha256
-import ./encoding { ended, has_only_lf, with_ending }
+import ./encoding { ended, ends_again, has_only_lf, is_ending, with_ending }
 import ./lines { joined, lines_of, lines_rejoin }
 
 // A nested region counts only as a slot, so that each region is judged by its own lines.
@@ -25,18 +25,6 @@ pub fn own_text(pieces: [Piece]) -> Text {
   }
 
   all
-}
-
-// Whether `whole` has each run of the pieces' own lines, byte for byte.
-pub spec fn has_lines(whole: [u8], pieces: [Piece]) -> Bool {
-  every piece in pieces {
-    if piece is :lines(text) { whole.contains(text) }
-  }
-}
-
-// Whether the two have the same lines in the same order, whatever slots are among them.
-pub spec fn same_lines(a: [Piece], b: [Piece]) -> Bool {
-  a.filter(piece => piece is :lines(_)) == b.filter(piece => piece is :lines(_))
 }
 
 // Covers the name of the pieces' region, which is empty outside any, their lines and the names in
@@ -107,6 +95,11 @@ pub spec fn items_in(piece: Piece) -> [Item] {
 
 pub spec fn line_items(lines: [[u8]]) -> [Item] { lines.map(line => Item.line(line)) }
 
+// The items as they're generated in a file that has this line ending.
+pub spec fn ended_items(items: [Item], ending: [u8]) -> [Item] {
+  items.map(item => if item is :line(line) { Item.line(ended(line, ending)) } else { item })
+}
+
 // The items' lines, in order and byte for byte.
 pub spec fn text_of(items: [Item]) -> [u8] { items.flat_map(text_in) }
 
@@ -138,4 +131,19 @@ proof fn text_of_lines(text: [u8]) {
 
   lines_rejoin(text)
   prove text_of(line_items(lines_of(text))) == joined(lines_of(text))
+}
+
+// A change of line endings isn't an edit.
+pub proof fn fingerprint_ignores_endings(region: [u8], items: [Item], ending: [u8]) {
+  require is_ending(ending)
+  claim fingerprint_of(region, ended_items(items, ending)) == fingerprint_of(region, items)
+
+  changed = ended_items(items, ending)
+  prove every i in 0..items.size { hashed(changed[i]) == hashed(items[i]) } by {
+    if items[i] is :line(line) { ends_again(line, ending, "\n") }
+  }
+
+  flat_map_same(changed, hashed, items, hashed)
+  unfold fingerprint_of(region, items)
+  unfold fingerprint_of(region, changed)
 }

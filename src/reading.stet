@@ -3,7 +3,7 @@
 
 import ./encoding { byte_order_mark }
 import ./lines { joined, lines_of }
-import ./marker { indent_of, kind_of }
+import ./marker { Marker, indent_of, kind_of }
 import ./piece { Item, fingerprint_of, line_items, text_of }
 import ./style { Style }
 
@@ -30,9 +30,13 @@ pub spec data Reading {
 } where every name in open { regions.has(name) }
 
 pub spec fn reading_of(file: [u8], style: Style) -> Reading {
+  opaque
   body = without_mark(file)
   if body.size == 0 { Reading {} } else { scan(lines_of(body), style).finish() }
 }
+
+// Whether all the markers match, and nothing outside the regions was edited.
+pub spec fn Reading.is_intact(self) -> Bool { not @is_broken and @outside_edits.size == 0 }
 
 pub spec fn without_mark(file: [u8]) -> [u8] {
   if file.starts_with(byte_order_mark) { file[byte_order_mark.size..] } else { file }
@@ -49,9 +53,15 @@ pub spec fn Reading.step(self, line: [u8], style: Style) -> Reading {
   match kind_of(line, style) {
     :plain => @add([:line(line)])
     :damaged => @broken()
-    :marker(:begin(name, default, above)) => @begin(name, indent_of(line), default, above)
-    :marker(:end(name)) => @end(name)
-    :marker(:seal(above)) => @seal(above)
+    :marker(marker) => @meet(marker, indent_of(line))
+  }
+}
+
+pub spec fn Reading.meet(self, marker: Marker, indent: [u8]) -> Reading {
+  match marker {
+    :begin(name, default, above) => @begin(name, indent, default, above)
+    :end(name) => @end(name)
+    :seal(above) => @seal(above)
   }
 }
 

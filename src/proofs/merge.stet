@@ -105,7 +105,6 @@ spec fn is_content(
 
 proof fn keeps_lines(pieces: [Piece], staying: Map<Text, Text>) {
   decreases pieces.size
-  claim same_lines(kept_pieces(pieces, staying), pieces)
   claim text_of(items_of(kept_pieces(pieces, staying))) == text_of(items_of(pieces))
 
   if pieces.last() is some(last) {
@@ -236,8 +235,7 @@ proof fn contents_fit(work: Work) {
   prove every name, content in work.contents {
     if content.is_handwritten {
       pieces = work.previous.regions[work.sources[name]].pieces
-      same_lines(content.pieces, pieces)
-        and text_of(items_of(content.pieces)) == text_of(items_of(pieces))
+      text_of(items_of(content.pieces)) == text_of(items_of(pieces))
     }
   } by {
     keeps_lines(work.previous.regions[work.sources[name]].pieces, work.placement.staying)

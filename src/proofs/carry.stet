@@ -1,0 +1,158 @@
+part of carry
+
+// ## What `account` promises
+
+spec fn accounts_for(
+  outcome: Outcome,
+  text: Text,
+  description: Description,
+  previous: Previous,
+  rest: Merged,
+  is_forced: Bool,
+) -> Bool {
+  has_cause = not is_forced
+    and (previous.outside_edits.size > 0 or any name, found in previous.regions {
+      found.is_edited
+        and description.current_names.has(name)
+        and not is_carried(name, description, rest)
+    })
+
+  if outcome is :conflicts(conflicts) {
+    return has_cause
+      and conflicts.size > 0
+      and every outside in previous.outside_edits { conflicts.has(outside.conflict) }
+  }
+
+  orphans = outcome.orphans()
+  not has_cause
+    and outcome.text() == text
+    and outcome is not :orphaned(_, [])
+    and (every orphan in orphans { is_due(orphan, description, previous, rest, is_forced) })
+    and (every outside in previous.outside_edits { is_reported(outside, true, [], orphans) })
+    and every name, found in previous.regions {
+      if found.is_edited {
+        is_carried(name, description, rest) or holds(orphans, name, text_of(items_of(found.pieces)))
+      }
+    }
+}
+
+// Whether the region's content was chosen, and then written.
+spec fn is_carried(old_name: Text, description: Description, rest: Merged) -> Bool {
+  description.current_names.get(old_name) is some(name)
+    and rest.sources.get(name) == old_name
+    and not rest.left_out.has(name)
+    and not rest.contents.has(name)
+}
+
+spec fn is_due(
+  orphan: Orphan,
+  description: Description,
+  previous: Previous,
+  rest: Merged,
+  is_forced: Bool,
+) -> Bool {
+  name = orphan.region else return is_forced and previous.outside_edits.size > 0
+  previous.regions.get(name) is some(found)
+    and found.is_edited
+    and not is_carried(name, description, rest)
+    and (is_forced or not description.current_names.has(name))
+}
+
+spec fn is_reported(
+  outside: OutsideEdit,
+  is_forced: Bool,
+  conflicts: [Conflict],
+  orphans: [Orphan],
+) -> Bool {
+  if is_forced {
+    outside.text.is_empty() or holds(orphans, none, outside.text)
+  } else {
+    conflicts.has(outside.conflict)
+  }
+}
+
+// ## From each step's promise to the rules
+
+// Everything that `next_version` works out, if no marker is broken.
+spec data Work { run: Run, previous: Previous, merged: Merged, rest: Merged, text: Text }
+
+spec fn Work.is_done(self) -> Bool {
+  description = @run.description
+  not @run.before().is_broken
+    and @run.before().open.size == 0
+    and @previous.agrees_with(@run.before())
+    and @merged.follows_from(description, @previous)
+    and identical(@rest, Merged { ..@merged, contents: @rest.contents })
+    and is_written(@text, description, @run.encoding(), @merged.contents, @rest.contents)
+    and accounts_for(@run.outcome, @text, description, @previous, @rest, @run.is_forced)
+}
+
+proof fn keeps_rules(work: Work) {
+  require work.is_done()
+  claim work.run.keeps_every_rule()
+
+  keeps_handwriting(work)
+  reports_outside_edits(work)
+  follows_defaults(work)
+  prove work.run.reads_back()
+  has_causes(work)
+}
+
+proof fn keeps_handwriting(work: Work) {
+  require work.is_done()
+  claim work.run.keeps_handwriting()
+
+  after = reading_of(work.text, work.run.description.style)
+  prove every old_name, held in work.run.before().regions {
+    if is_edited(old_name, held) and is_carried(old_name, work.run.description, work.rest) {
+      work.run.has_kept(after, old_name, held)
+    }
+  } by {
+    name = work.run.description.current_names[old_name]
+    prove work.previous.regions.get(old_name) is some(found) and found.is_edited
+    prove work.merged.contents.get(name) is some(content) and content.is_handwritten
+    prove after.regions.has(name)
+  }
+}
+
+proof fn reports_outside_edits(work: Work) {
+  require work.is_done()
+  claim work.run.reports_outside_edits()
+
+  edits = work.run.before().outside_edits
+  prove edits.size == work.previous.outside_edits.size
+  prove every i in 0..edits.size { edits[i] == work.previous.outside_edits[i].text.bytes }
+}
+
+proof fn follows_defaults(work: Work) {
+  require work.is_done()
+  claim work.run.follows_defaults()
+
+  description = work.run.description
+  prove every name, held in reading_of(work.text, description.style).regions {
+    description.regions.has(name)
+      and (work.run.was_edited(name)
+        or (held == default_of(name, description, work.run.encoding())
+          and not is_edited(name, held)))
+  } by {
+    prove work.merged.contents.has(name)
+    if has_edits(name, work.merged.sources, work.previous) {
+      old_name = work.merged.sources[name]
+      prove work.run.before().regions.get(old_name) is some(was) and is_edited(old_name, was)
+    } else {
+      fingerprint_ignores_endings(
+        name,
+        items_of(description.regions[name].default),
+        work.run.encoding().ending(),
+      )
+    }
+  }
+}
+
+proof fn has_causes(work: Work) {
+  require work.is_done()
+  claim work.run.orphans_only_with_cause()
+  claim work.run.refuses_only_with_cause()
+
+  prove work.run.before().outside_edits.size == work.previous.outside_edits.size
+}

@@ -1,0 +1,121 @@
+// The rules that a regeneration keeps, stated of the text that goes in and the text that comes out.
+// None of this is built.
+
+import ./carry { Orphan, Outcome }
+import ./description { Description }
+import ./encoding { Encoding, encoding_of }
+import ./piece { ended_items, fingerprint_of, items_of, text_of }
+import ./reading { Held, Reading, is_edited, reading_of }
+
+// One call.
+pub spec data Run { description: Description, file: [u8], is_forced: Bool, outcome: Outcome }
+
+// An edited region's lines are, in order and byte for byte, all the lines between the markers of
+// its new name, where they still count as edited. Or else they're an orphan, or there's no new
+// text.
+pub spec fn Run.keeps_handwriting(self) -> Bool {
+  after = @after() else return true
+  every old_name, held in @before().regions {
+    if is_edited(old_name, held) {
+      @has_kept(after, old_name, held) or holds(@outcome.orphans(), old_name, text_of(held.items))
+    }
+  }
+}
+
+pub spec fn Run.has_kept(self, after: Reading, old_name: Text, held: Held) -> Bool {
+  @description.current_names.get(old_name) is some(name)
+    and after.regions.get(name) is some(kept)
+    and text_of(kept.items) == text_of(held.items)
+    and is_edited(name, kept)
+}
+
+pub spec fn holds(orphans: [Orphan], region: Text?, text: [u8]) -> Bool {
+  any orphan in orphans { orphan.region == region and orphan.text.bytes == text }
+}
+
+// An edit outside the regions is a conflict, or with force an orphan. A broken marker is a
+// conflict.
+pub spec fn Run.reports_outside_edits(self) -> Bool {
+  before = @before()
+  if before.is_broken { return @outcome is :conflicts([_]) }
+  if @is_forced {
+    every text in before.outside_edits { text.size == 0 or holds(@outcome.orphans(), none, text) }
+  } else {
+    before.outside_edits.size == 0 or @outcome is :conflicts(_)
+  }
+}
+
+// The new text has just the described lines and regions outside. Each region in it is described,
+// and holds just its new default, unless it was edited under its name or a former one.
+pub spec fn Run.follows_defaults(self) -> Bool {
+  after = @after() else return true
+  after.outside == ended_items(items_of(@description.top), @encoding().ending())
+    and every name, held in after.regions {
+      @description.regions.has(name)
+        and (@was_edited(name)
+          or (held == default_of(name, @description, @encoding()) and not is_edited(name, held)))
+    }
+}
+
+pub spec fn default_of(name: Text, description: Description, encoding: Encoding) -> Held {
+  items =
+    items_of(if description.regions.get(name) is some(declared) { declared.default } else { [] })
+  Held { default: fingerprint_of(name, items), items: ended_items(items, encoding.ending()) }
+}
+
+pub spec fn Run.was_edited(self, name: Text) -> Bool {
+  any old_name, held in @before().regions {
+    @description.current_names.get(old_name) == name and is_edited(old_name, held)
+  }
+}
+
+// The new text has no broken marker and no edit outside its regions, and keeps the file's encoding.
+pub spec fn Run.reads_back(self) -> Bool {
+  text = @outcome.text() else return true
+  text.size > 0
+    and reading_of(text, @description.style).is_intact()
+    and encoding_of(text) == @encoding()
+}
+
+// Whatever is returned as an orphan was edited. Without force, it's a region that's not described.
+pub spec fn Run.orphans_only_with_cause(self) -> Bool {
+  before = @before()
+  (@outcome is not :orphaned(_, [])) and every orphan in @outcome.orphans() {
+    if orphan.region is some(old_name) {
+      before.regions.get(old_name) is some(held)
+        and is_edited(old_name, held)
+        and (not @description.current_names.has(old_name) or @is_forced)
+    } else {
+      @is_forced and before.outside_edits.size > 0
+    }
+  }
+}
+
+// Only a broken marker stops a forced run, and nothing stops one on a file that has no edits.
+pub spec fn Run.refuses_only_with_cause(self) -> Bool {
+  :conflicts(conflicts) = @outcome else return true
+  before = @before()
+  if conflicts.size == 0 { return false }
+  if before.is_broken { return true }
+  not @is_forced
+    and (before.outside_edits.size > 0 or any old_name, held in before.regions {
+      is_edited(old_name, held) and @description.current_names.has(old_name)
+    })
+}
+
+pub spec fn Run.keeps_every_rule(self) -> Bool {
+  @keeps_handwriting()
+    and @reports_outside_edits()
+    and @follows_defaults()
+    and @reads_back()
+    and @orphans_only_with_cause()
+    and @refuses_only_with_cause()
+}
+
+pub spec fn Run.before(self) -> Reading { reading_of(@file, @description.style) }
+
+pub spec fn Run.after(self) -> Reading? { reading_of(try @outcome.text(), @description.style) }
+
+pub spec fn Run.encoding(self) -> Encoding {
+  if @file.size == 0 { @description.encoding } else { encoding_of(@file) }
+}
