@@ -3,12 +3,14 @@
 part proofs/carry
 
 import ./conflict { Conflict, Problem }
-import ./description { Description }
+import ./description { Description, rank }
 import ./encoding { Encoding }
 import ./merge { Merged, are_sources, has_edits }
-import ./piece { fingerprint_ignores_endings, items_of, own_text, text_of }
+import ./piece {
+  fingerprint_ignores_endings, has_slot, holds_slot, items_of, own_text, same_slots, text_of,
+}
 import ./reader { OutsideEdit, Previous }
-import ./reading { is_edited, reading_of }
+import ./reading { is_edited, reading_is_closed, reading_of }
 import ./rules { Run, default_of, holds }
 import ./writer { is_written }
 

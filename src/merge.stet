@@ -20,6 +20,7 @@ pub fn merge(description: Description, previous: Previous) -> Merged {
   proved require previous.is_well_formed(description.style)
   claim never panics
   claim result.follows_from(description, previous)
+  claim result.keeps_inner_regions(description, previous)
   claim result.contents.size <= description.regions.size
   claim is_tree(description.top, result.contents, description.style)
 
@@ -50,6 +51,7 @@ pub fn merge(description: Description, previous: Previous) -> Merged {
   }
 
   proof contents_fit(Work { description, previous, sources, placement, contents })
+  proof keeps_inner_regions(Work { description, previous, sources, placement, contents })
   Merged { sources, contents, left_out: take placement.left_out }
 }
 
@@ -158,6 +160,30 @@ pub spec fn Merged.follows_from(self, description: Description, previous: Previo
             and content.default == fingerprint_of(name, items_of(declared.default))
         }
     }
+}
+
+// An edited region keeps the slot of each inner one that the description has no other place for.
+pub spec fn Merged.keeps_inner_regions(self, description: Description, previous: Previous) -> Bool {
+  opaque
+  every name, content in @contents {
+    if content.is_handwritten {
+      every inner, _ in description.regions {
+        has_slot(content.pieces, inner)
+          == (@displaces(inner, description)
+            and @sources.get(name) is some(old_name)
+            and previous.regions.get(old_name) is some(found)
+            and @sources.get(inner) is some(old_inner)
+            and has_slot(found.pieces, old_inner))
+      }
+    }
+  }
+}
+
+// Whether the description puts the region in a default that isn't in use.
+pub spec fn Merged.displaces(self, name: Text, description: Description) -> Bool {
+  description.regions.get(name) is some(declared)
+    and declared.parent is some(parent)
+    and not (@contents.get(parent) is some(outer) and not outer.is_handwritten)
 }
 
 // A source has its region's name or a former one, and is never chosen over one that was edited.

@@ -95,6 +95,10 @@ pub spec fn items_in(piece: Piece) -> [Item] {
 
 pub spec fn line_items(lines: [[u8]]) -> [Item] { lines.map(line => Item.line(line)) }
 
+pub spec fn holds_slot(items: [Item], name: Text) -> Bool {
+  any item in items { item is :slot(inner, _) and inner == name }
+}
+
 // The items as they're generated in a file that has this line ending.
 pub spec fn ended_items(items: [Item], ending: [u8]) -> [Item] {
   items.map(item => if item is :line(line) { Item.line(ended(line, ending)) } else { item })
@@ -146,4 +150,31 @@ pub proof fn fingerprint_ignores_endings(region: [u8], items: [Item], ending: [u
   flat_map_same(changed, hashed, items, hashed)
   unfold fingerprint_of(region, items)
   unfold fingerprint_of(region, changed)
+}
+
+pub proof fn same_slots(pieces: [Piece], name: Text, ending: [u8]) {
+  claim holds_slot(items_of(pieces), name) == has_slot(pieces, name)
+  claim holds_slot(ended_items(items_of(pieces), ending), name) == has_slot(pieces, name)
+
+  slot_of_items(pieces, name)
+  items = items_of(pieces)
+  prove every i in 0..items.size {
+    if items[i] is :slot(_, _) { ended_items(items, ending)[i] == items[i] }
+  }
+}
+
+proof fn slot_of_items(pieces: [Piece], name: Text) {
+  decreases pieces.size
+  claim holds_slot(items_of(pieces), name) == has_slot(pieces, name)
+
+  if pieces.last() is some(last) {
+    first = pieces[..pieces.size - 1]
+    slot_of_items(first, name)
+    prove items_of(pieces) == items_of(first) + items_in(last)
+    prove holds_slot(items_in(last), name) == (last is :slot(slot) and slot.name == name)
+    prove holds_slot(items_of(first) + items_in(last), name)
+      == (holds_slot(items_of(first), name) or holds_slot(items_in(last), name))
+    prove has_slot(pieces, name)
+      == (has_slot(first, name) or (last is :slot(slot) and slot.name == name))
+  }
 }

@@ -168,3 +168,49 @@ pub proof fn scan_stopped(before: [[u8]], lines: [[u8]], style: Style) {
     prove before + first + [last] == before + lines
   }
 }
+
+pub spec fn has_slots_of(regions: SpecMap<Text, Held>, items: [Item]) -> Bool {
+  every item in items {
+    if item is :slot(name, _) { regions.has(name) }
+  }
+}
+
+// Whether each slot in these regions belongs to one of them.
+pub spec fn is_closed(regions: SpecMap<Text, Held>) -> Bool {
+  every _, held in regions { has_slots_of(regions, held.items) }
+}
+
+pub proof fn reading_is_closed(file: [u8], style: Style) {
+  spec reading = reading_of(file, style)
+  claim is_closed(reading.regions) and has_slots_of(reading.regions, reading.outside)
+
+  scan_is_closed(lines_of(without_mark(file)), style)
+  unfold reading_of(file, style)
+}
+
+proof fn scan_is_closed(lines: [[u8]], style: Style) {
+  spec reading = scan(lines, style)
+
+  decreases lines.size
+
+  claim is_closed(reading.regions) and has_slots_of(reading.regions, reading.outside)
+
+  if lines.last() is some(last) {
+    before = scan(lines[..lines.size - 1], style)
+    scan_is_closed(lines[..lines.size - 1], style)
+    add_is_closed(before, [:line(last)])
+    if kind_of(last, style) is :marker(:begin(name, default, _)) {
+      add_is_closed(before.declare(name, default), [:slot(name, indent_of(last))])
+    }
+  }
+}
+
+proof fn add_is_closed(before: Reading, items: [Item]) {
+  spec reading = before.add(items)
+
+  require is_closed(before.regions),
+    has_slots_of(before.regions, before.outside),
+    has_slots_of(before.regions, items)
+
+  claim is_closed(reading.regions) and has_slots_of(reading.regions, reading.outside)
+}

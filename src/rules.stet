@@ -2,9 +2,9 @@
 // None of this is built.
 
 import ./carry { Orphan, Outcome }
-import ./description { Description }
+import ./description { Description, rank }
 import ./encoding { Encoding, encoding_of }
-import ./piece { ended_items, fingerprint_of, items_of, text_of }
+import ./piece { ended_items, fingerprint_of, holds_slot, items_of, text_of }
 import ./reading { Held, Reading, is_edited, reading_of }
 
 // One call.
@@ -77,36 +77,77 @@ pub spec fn Run.reads_back(self) -> Bool {
     and encoding_of(text) == @encoding()
 }
 
-// Whatever is returned as an orphan was edited. Without force, it's a region that's not described.
+// Whatever is returned as an orphan was edited. It's a region that's no longer described, or with
+// force, something that would have been a conflict.
 pub spec fn Run.orphans_only_with_cause(self) -> Bool {
   before = @before()
   (@outcome is not :orphaned(_, [])) and every orphan in @outcome.orphans() {
     if orphan.region is some(old_name) {
       before.regions.get(old_name) is some(held)
         and is_edited(old_name, held)
-        and (not @description.current_names.has(old_name) or @is_forced)
+        and (not @description.current_names.has(old_name) or (@is_forced and @is_stuck(old_name)))
     } else {
       @is_forced and before.outside_edits.size > 0
     }
   }
 }
 
-// Only a broken marker stops a forced run, and nothing stops one on a file that has no edits.
+// There are conflicts only for a broken marker or, without force, for an edit outside the regions
+// or an edited region that's stuck.
 pub spec fn Run.refuses_only_with_cause(self) -> Bool {
   :conflicts(conflicts) = @outcome else return true
   before = @before()
   if conflicts.size == 0 { return false }
   if before.is_broken { return true }
   not @is_forced
-    and (before.outside_edits.size > 0 or any old_name, held in before.regions {
-      is_edited(old_name, held) and @description.current_names.has(old_name)
-    })
+    and (before.outside_edits.size > 0
+      or any old_name, held in before.regions { is_edited(old_name, held) and @is_stuck(old_name) })
+}
+
+// Whether the region is still described, but has no place, or becomes one with another edited one.
+pub spec fn Run.is_stuck(self, old_name: Text) -> Bool {
+  name = @description.current_names.get(old_name) else return false
+  not @has_place(name) or any other, held in @before().regions {
+    other != old_name and @description.current_names.get(other) == name and is_edited(other, held)
+  }
+}
+
+// Whether each edited region that the description puts around this one, at any depth, already has
+// markers for the next region on the way in. They don't count if another region is merged into
+// that.
+pub spec fn Run.has_place(self, name: Text) -> Bool {
+  decreases rank(name, @description.regions)
+
+  declared = @description.regions.get(name) else return false
+  parent = declared.parent else return true
+  @has_place(parent) and every old_parent, held in @before().regions {
+    if @description.current_names.get(old_parent) == parent and is_edited(old_parent, held) {
+      any inner, _ in @before().regions {
+        holds_slot(held.items, inner) and @is_only_source(inner, name)
+      }
+    }
+  }
+}
+
+pub spec fn Run.is_only_source(self, old_name: Text, name: Text) -> Bool {
+  every other, _ in @before().regions {
+    (@description.current_names.get(other) == name) == (other == old_name)
+  }
+}
+
+// A described region is left out of the new text only if it has no place.
+pub spec fn Run.writes_regions(self) -> Bool {
+  after = @after() else return true
+  every name, _ in @description.regions {
+    if @has_place(name) { after.regions.has(name) }
+  }
 }
 
 pub spec fn Run.keeps_every_rule(self) -> Bool {
   @keeps_handwriting()
     and @reports_outside_edits()
     and @follows_defaults()
+    and @writes_regions()
     and @reads_back()
     and @orphans_only_with_cause()
     and @refuses_only_with_cause()

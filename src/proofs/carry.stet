@@ -82,6 +82,7 @@ spec fn Work.is_done(self) -> Bool {
     and @run.before().open.size == 0
     and @previous.agrees_with(@run.before())
     and @merged.follows_from(description, @previous)
+    and @merged.keeps_inner_regions(description, @previous)
     and identical(@rest, Merged { ..@merged, contents: @rest.contents })
     and is_written(@text, description, @run.encoding(), @merged.contents, @rest.contents)
     and accounts_for(@run.outcome, @text, description, @previous, @rest, @run.is_forced)
@@ -95,6 +96,14 @@ proof fn keeps_rules(work: Work) {
   reports_outside_edits(work)
   follows_defaults(work)
   prove work.run.reads_back()
+  prove every name, _ in work.run.description.regions {
+    if work.run.has_place(name) {
+      reading_of(work.text, work.run.description.style).regions.has(name)
+    }
+  } by {
+    writes_region(work, name)
+  }
+
   has_causes(work)
 }
 
@@ -155,4 +164,70 @@ proof fn has_causes(work: Work) {
   claim work.run.refuses_only_with_cause()
 
   prove work.run.before().outside_edits.size == work.previous.outside_edits.size
+  prove every old_name, found in work.previous.regions {
+    if found.is_edited
+        and work.run.description.current_names.has(old_name)
+        and not is_carried(old_name, work.run.description, work.rest) {
+      work.run.is_stuck(old_name)
+    }
+  } by {
+    is_carried_unless_stuck(work, old_name)
+  }
+}
+
+proof fn is_carried_unless_stuck(work: Work, old_name: Text) {
+  require work.is_done(), work.previous.regions.get(old_name) is some(found) and found.is_edited
+  require work.run.description.current_names.has(old_name)
+  claim is_carried(old_name, work.run.description, work.rest) or work.run.is_stuck(old_name)
+
+  name = work.run.description.current_names[old_name]
+  source = work.merged.sources[name]
+  prove work.run.before().regions.get(source) is some(held) and is_edited(source, held)
+  if work.run.has_place(name) { writes_region(work, name) }
+}
+
+proof fn writes_region(work: Work, name: Text) {
+  spec description = work.run.description
+
+  require work.is_done(), description.regions.has(name), work.run.has_place(name)
+  decreases rank(name, description.regions)
+
+  claim reading_of(work.text, description.style).regions.has(name)
+
+  after = reading_of(work.text, description.style)
+  ending = work.run.encoding().ending()
+  reading_is_closed(work.text, description.style)
+  if description.regions[name].parent is some(parent) {
+    writes_region(work, parent)
+    content = work.merged.contents[parent]
+    if content.is_handwritten { stays_in_parent(work, name, parent) }
+    prove has_slot(content.pieces, name)
+    same_slots(content.pieces, name, ending)
+    prove holds_slot(after.regions[parent].items, name)
+  } else {
+    same_slots(description.top, name, ending)
+    prove holds_slot(after.outside, name)
+  }
+}
+
+proof fn stays_in_parent(work: Work, name: Text, parent: Text) {
+  spec description = work.run.description
+
+  require work.is_done(), work.run.has_place(name)
+  require description.regions.get(name) is some(declared) and declared.parent == parent
+  require work.merged.contents.get(parent) is some(content) and content.is_handwritten
+
+  claim has_slot(work.merged.contents[parent].pieces, name)
+
+  old_parent = work.merged.sources[parent]
+  held = work.run.before().regions[old_parent]
+  prove is_edited(old_parent, held) and description.current_names.get(old_parent) == parent
+  prove any inner, _ in work.run.before().regions {
+    holds_slot(held.items, inner) and work.run.is_only_source(inner, name)
+  }
+
+  prove work.merged.sources.has(name)
+  prove holds_slot(held.items, work.merged.sources[name])
+  same_slots(work.previous.regions[old_parent].pieces, work.merged.sources[name], "")
+  unfold work.merged.keeps_inner_regions(description, work.previous)
 }

@@ -159,6 +159,10 @@ spec fn Work.is_done(self) -> Bool {
     }
 }
 
+spec fn Work.merged(self) -> Merged {
+  Merged { sources: @sources, contents: @contents, left_out: @placement.left_out }
+}
+
 proof fn is_placed_once(work: Work, name: Text) {
   spec description = work.description
   spec is_moved =
@@ -221,15 +225,10 @@ proof fn handwriting_fits(work: Work, name: Text) {
 
 proof fn contents_fit(work: Work) {
   spec description = work.description
-  spec merged = Merged {
-    sources: work.sources,
-    contents: work.contents,
-    left_out: work.placement.left_out,
-  }
 
   require work.is_done()
 
-  claim merged.follows_from(description, work.previous)
+  claim work.merged().follows_from(description, work.previous)
   claim is_tree(description.top, work.contents, description.style)
 
   prove every name, content in work.contents {
@@ -252,4 +251,77 @@ proof fn contents_fit(work: Work) {
   }
 
   default_fits(work, description.top, none)
+}
+
+proof fn keeps_slot(pieces: [Piece], staying: Map<Text, Text>, old_name: Text) {
+  require has_slot(pieces, old_name), staying.has(old_name)
+  decreases pieces.size
+  claim has_slot(kept_pieces(pieces, staying), staying[old_name])
+
+  first = pieces[..pieces.size - 1]
+  kept = kept_pieces(pieces, staying)
+  if has_slot(first, old_name) {
+    keeps_slot(first, staying, old_name)
+    prove kept_pieces(first, staying).is_prefix_of(kept)
+  } else {
+    prove kept[kept.size - 1] is :slot(slot) and slot.name == staying[old_name]
+  }
+}
+
+proof fn is_displaced_alike(work: Work, name: Text) {
+  require work.is_done(), work.description.regions.has(name)
+  claim work.merged().displaces(name, work.description)
+    == is_displaced(name, work.description, work.previous, work.sources, work.placement.left_out)
+
+  if work.description.regions[name].parent is some(parent) { is_placed_once(work, parent) }
+}
+
+proof fn keeps_inner_region(work: Work, name: Text, inner: Text) {
+  require work.is_done(),
+    has_edits(name, work.sources, work.previous),
+    work.description.regions.has(inner)
+
+  spec pieces = work.previous.regions[work.sources[name]].pieces
+  claim has_slot(kept_pieces(pieces, work.placement.staying), inner)
+    == (work.merged().displaces(inner, work.description)
+      and work.sources.get(inner) is some(old_inner)
+      and has_slot(pieces, old_inner))
+
+  is_placed_once(work, inner)
+  is_displaced_alike(work, inner)
+  keeps_slots(pieces, work.placement.staying, work.sources)
+  if work.sources.get(inner) is some(source)
+      and has_slot(pieces, source)
+      and work.merged().displaces(inner, work.description) {
+    prove work.previous.regions.get(source) is some(found) and found.parent == work.sources[name]
+    prove edited_around(inner, work.description, work.previous, work.sources) == name
+    keeps_slot(pieces, work.placement.staying, source)
+  }
+}
+
+proof fn keeps_inner_regions(work: Work) {
+  require work.is_done()
+  claim work.merged().keeps_inner_regions(work.description, work.previous)
+
+  prove every name, content in work.contents {
+    if content.is_handwritten {
+      every inner, _ in work.description.regions {
+        has_slot(content.pieces, inner)
+          == (work.merged().displaces(inner, work.description)
+            and work.sources.get(inner) is some(old_inner)
+            and has_slot(work.previous.regions[work.sources[name]].pieces, old_inner))
+      }
+    }
+  } by {
+    prove every inner, _ in work.description.regions {
+      has_slot(content.pieces, inner)
+        == (work.merged().displaces(inner, work.description)
+          and work.sources.get(inner) is some(old_inner)
+          and has_slot(work.previous.regions[work.sources[name]].pieces, old_inner))
+    } by {
+      keeps_inner_region(work, name, inner)
+    }
+  }
+
+  unfold work.merged().keeps_inner_regions(work.description, work.previous)
 }
