@@ -67,3 +67,16 @@ pub fn regenerate_forced(description: Description, file: Str) -> Outcome {
 
   carry.next_version(description, file, is_forced: true)
 }
+
+// Regenerating with the same description changes nothing, whatever the first run was given.
+pub proof fn second_run_changes_nothing(description: Description, file: Str) {
+  claim if regenerate(description, file) is :clean(text) | :orphaned(text, _) {
+    regenerate(description, text) == :clean(text)
+  }
+
+  claim if regenerate_forced(description, file) is :clean(text) | :orphaned(text, _) {
+    regenerate(description, text) == :clean(text)
+  }
+
+  claim regenerate(description, generate(description)) == :clean(generate(description))
+}

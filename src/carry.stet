@@ -1,18 +1,20 @@
 // Carries handwritten text into a file's next version, and accounts for any that's left over.
 
-part proofs/carry
+part proofs/carry, proofs/settling
 
 import ./conflict { Conflict, Problem }
 import ./description { Description, rank }
 import ./encoding { Encoding }
+import ./layout { file_of, same_file }
 import ./merge { Merged, are_sources, has_edits }
 import ./piece {
-  fingerprint_ignores_endings, has_slot, holds_slot, items_of, own_text, same_slots, text_of,
+  ended_items, fingerprint_ignores_endings, has_slot, holds_slot, items_of, own_text, same_slots,
+  text_of,
 }
 import ./reader { OutsideEdit, Previous }
 import ./reading { is_edited, reading_is_closed, reading_of }
-import ./rules { Run, default_of, holds }
-import ./writer { is_written }
+import ./rules { Run, default_of, has_no_other_place, holds, is_settled }
+import ./writer { held_by, held_is_closed, held_of, is_tree, is_written }
 
 // Handwritten text that isn't in the new file. It's returned only this once, so save it before you
 // replace the file. `line` is where it began in the previous file.
@@ -54,7 +56,11 @@ pub fn next_version(description: Description, file: Str, is_forced: Bool) -> Out
   claim never panics except ["deep recursion"]
   claim Run { description, file, is_forced, outcome: result }.keeps_every_rule()
 
-  previous = reader.parse(file, description.style) catch e { return :conflicts([e]) }
+  previous = reader.parse(file, description.style) catch e {
+    proof unfold is_settled(description, file)
+    return :conflicts([e])
+  }
+
   encoding = if file.is_empty() { description.encoding } else { Encoding.of_file(file) }
   var rest = merge.merge(description, previous)
   spec merged = rest

@@ -5,7 +5,7 @@ import ./encoding { Encoding, ended_lines, mark_of }
 import ./lines { joined }
 import ./marker { Marker, comment_of }
 import ./piece { Item, Piece, fingerprint_of, items_of }
-import ./reading { Held }
+import ./reading { Held, has_slots_of, is_closed }
 import ./style { Style }
 
 pub spec data Layout { regions: SpecMap<Text, Held>, style: Style, ending: [u8] }
@@ -67,4 +67,63 @@ pub spec fn stretch_start(pieces: [Piece]) -> Int {
 
 pub spec fn stretch_fingerprint(pieces: [Piece]) -> u64 {
   fingerprint_of("", items_of(pieces[stretch_start(pieces)..]))
+}
+
+// ## The text depends only on the regions that are in it
+
+pub spec fn agree(one: SpecMap<Text, Held>, other: SpecMap<Text, Held>) -> Bool {
+  is_closed(one)
+    and is_closed(other)
+    and every name, held in one { other.get(name) is none or other.get(name) == held }
+}
+
+pub proof fn same_file(
+  description: Description,
+  encoding: Encoding,
+  one: SpecMap<Text, Held>,
+  other: SpecMap<Text, Held>,
+) {
+  require agree(one, other)
+  require every piece in description.top {
+    if piece is :slot(slot) { one.has(slot.name) and other.has(slot.name) }
+  }
+
+  claim file_of(description, encoding, one) == file_of(description, encoding, other)
+
+  layout = Layout { regions: one, style: description.style, ending: encoding.ending() }
+  same_top(layout, other, description.top, description.regions.size)
+}
+
+proof fn same_top(layout: Layout, other: SpecMap<Text, Held>, pieces: [Piece], depth: Int) {
+  require agree(layout.regions, other)
+  require every piece in pieces {
+    if piece is :slot(slot) { layout.regions.has(slot.name) and other.has(slot.name) }
+  }
+
+  decreases pieces.size
+  claim layout.top_lines(pieces, depth)
+    == Layout { ..layout, regions: other }.top_lines(pieces, depth)
+
+  if pieces.last() is some(last) {
+    same_top(layout, other, pieces[..pieces.size - 1], depth)
+    if last is :slot(slot) { same_inner(layout, other, other[slot.name].items, depth - 1) }
+  }
+}
+
+proof fn same_inner(layout: Layout, other: SpecMap<Text, Held>, items: [Item], depth: Int) {
+  require agree(layout.regions, other),
+    has_slots_of(layout.regions, items),
+    has_slots_of(other, items)
+  decreases (max(depth, 0), items.size)
+  claim layout.inner_lines(items, depth)
+    == Layout { ..layout, regions: other }.inner_lines(items, depth)
+
+  if items.last() is some(last) {
+    same_inner(layout, other, items[..items.size - 1], depth)
+    if depth > 0 and last is :slot(name, indent) {
+      same_inner(layout, other, other[name].items, depth - 1)
+      prove layout.region_lines(name, indent, none, depth)
+        == Layout { ..layout, regions: other }.region_lines(name, indent, none, depth)
+    }
+  }
 }

@@ -21,6 +21,7 @@ pub fn merge(description: Description, previous: Previous) -> Merged {
   claim never panics
   claim result.follows_from(description, previous)
   claim result.keeps_inner_regions(description, previous)
+  claim result.adds_nothing(description, previous)
   claim result.contents.size <= description.regions.size
   claim is_tree(description.top, result.contents, description.style)
 
@@ -50,8 +51,13 @@ pub fn merge(description: Description, previous: Previous) -> Merged {
     }
   }
 
-  proof contents_fit(Work { description, previous, sources, placement, contents })
-  proof keeps_inner_regions(Work { description, previous, sources, placement, contents })
+  proof {
+    work = Work { description, previous, sources, placement, contents }
+    contents_fit(work)
+    keeps_inner_regions(work)
+    adds_nothing(work)
+  }
+
   Merged { sources, contents, left_out: take placement.left_out }
 }
 
@@ -175,6 +181,30 @@ pub spec fn Merged.keeps_inner_regions(self, description: Description, previous:
             and @sources.get(inner) is some(old_inner)
             and has_slot(found.pieces, old_inner))
       }
+    }
+  }
+}
+
+// A displaced region isn't made anew, and an edited one whose inner regions all stay is unchanged.
+pub spec fn Merged.adds_nothing(self, description: Description, previous: Previous) -> Bool {
+  opaque
+  every name, content in @contents {
+    (@sources.has(name) or not @displaces(name, description))
+      and if content.is_handwritten
+          and @sources.get(name) == name
+          and previous.regions.get(name) is some(found)
+          and @all_stay(found.pieces, description) {
+            content.pieces == found.pieces
+              and (content.default == found.default
+                or found.default == fingerprint_of(name, items_of(found.pieces)))
+          }
+  }
+}
+
+pub spec fn Merged.all_stay(self, pieces: [Piece], description: Description) -> Bool {
+  every piece in pieces {
+    if piece is :slot(slot) {
+      @displaces(slot.name, description) and @sources.get(slot.name) == slot.name
     }
   }
 }

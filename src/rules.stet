@@ -4,6 +4,7 @@
 import ./carry { Orphan, Outcome }
 import ./description { Description, rank }
 import ./encoding { Encoding, encoding_of }
+import ./layout { file_of }
 import ./piece { ended_items, fingerprint_of, holds_slot, items_of, text_of }
 import ./reading { Held, Reading, is_edited, reading_of }
 
@@ -75,6 +76,40 @@ pub spec fn Run.reads_back(self) -> Bool {
   text.size > 0
     and reading_of(text, @description.style).is_intact()
     and encoding_of(text) == @encoding()
+}
+
+// The new text is settled, and a settled file is returned as it is. So a second run changes
+// nothing.
+pub spec fn Run.settles(self) -> Bool {
+  (if @outcome.text() is some(text) { is_settled(@description, text) })
+    and if is_settled(@description, @file) { @outcome is :clean(same) and same.bytes == @file }
+}
+
+// Whether the file is just as the package would write it, whatever lines its edited regions have.
+pub spec fn is_settled(description: Description, file: [u8]) -> Bool {
+  opaque
+  reading = reading_of(file, description.style)
+  encoding = encoding_of(file)
+  file.size > 0
+    and reading.is_intact()
+    and reading.outside == ended_items(items_of(description.top), encoding.ending())
+    and file == file_of(description, encoding, reading.regions)
+    and every name, held in reading.regions {
+      description.regions.has(name)
+        and if is_edited(name, held) {
+          every inner, _ in reading.regions {
+            if holds_slot(held.items, inner) { has_no_other_place(inner, description, reading) }
+          }
+        } else {
+          held == default_of(name, description, encoding)
+        }
+    }
+}
+
+pub spec fn has_no_other_place(name: Text, description: Description, reading: Reading) -> Bool {
+  description.regions.get(name) is some(declared)
+    and declared.parent is some(parent)
+    and not (reading.regions.get(parent) is some(held) and not is_edited(parent, held))
 }
 
 // Whatever is returned as an orphan was edited. It's a region that's no longer described, or with
@@ -149,6 +184,7 @@ pub spec fn Run.keeps_every_rule(self) -> Bool {
     and @follows_defaults()
     and @writes_regions()
     and @reads_back()
+    and @settles()
     and @orphans_only_with_cause()
     and @refuses_only_with_cause()
 }

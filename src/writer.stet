@@ -15,9 +15,11 @@ import ./marker {
 }
 import ./piece {
   Item, Piece, Slot, ended_items, fingerprint, fingerprint_ignores_endings, fingerprint_of,
-  has_no_slot_twice, items_in, items_of, line_items,
+  has_no_slot_twice, has_slot, items_in, items_of, line_items, same_slots,
 }
-import ./reading { Held, Reading, reading_of, scan, scan_one, scan_plain, without_mark }
+import ./reading {
+  Held, Reading, has_slots_of, is_closed, reading_of, scan, scan_one, scan_plain, without_mark,
+}
 import ./style { Style, is_word }
 
 // What goes in a region. `default` is the fingerprint for its marker, and `parent` is the region

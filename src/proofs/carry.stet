@@ -83,6 +83,8 @@ spec fn Work.is_done(self) -> Bool {
     and @previous.agrees_with(@run.before())
     and @merged.follows_from(description, @previous)
     and @merged.keeps_inner_regions(description, @previous)
+    and @merged.adds_nothing(description, @previous)
+    and is_tree(description.top, @merged.contents, description.style)
     and identical(@rest, Merged { ..@merged, contents: @rest.contents })
     and is_written(@text, description, @run.encoding(), @merged.contents, @rest.contents)
     and accounts_for(@run.outcome, @text, description, @previous, @rest, @run.is_forced)
@@ -105,6 +107,8 @@ proof fn keeps_rules(work: Work) {
   }
 
   has_causes(work)
+  writes_settled(work)
+  if is_settled(work.run.description, work.run.file) { leaves_settled(work) }
 }
 
 proof fn keeps_handwriting(work: Work) {

@@ -325,3 +325,63 @@ proof fn keeps_inner_regions(work: Work) {
 
   unfold work.merged().keeps_inner_regions(work.description, work.previous)
 }
+
+proof fn keeps_all(pieces: [Piece], staying: Map<Text, Text>) {
+  require every piece in pieces {
+    if piece is :slot(slot) { staying.get(slot.name) == slot.name }
+  }
+
+  decreases pieces.size
+  claim kept_pieces(pieces, staying) == pieces
+
+  if pieces.size > 0 { keeps_all(pieces[..pieces.size - 1], staying) }
+}
+
+proof fn is_unchanged(work: Work, name: Text) {
+  require work.is_done(),
+    has_edits(name, work.sources, work.previous),
+    work.sources.get(name) == name
+
+  spec pieces = work.previous.regions[name].pieces
+
+  require work.merged().all_stay(pieces, work.description)
+
+  claim kept_pieces(pieces, work.placement.staying) == pieces
+
+  prove every piece in pieces {
+    if piece is :slot(slot) { work.placement.staying.get(slot.name) == slot.name }
+  } by {
+    if piece is :slot(slot) {
+      is_placed_once(work, slot.name)
+      is_displaced_alike(work, slot.name)
+      prove work.previous.regions.get(slot.name) is some(found) and found.parent == name
+      prove edited_around(slot.name, work.description, work.previous, work.sources) == name
+    }
+  }
+
+  keeps_all(pieces, work.placement.staying)
+}
+
+proof fn adds_nothing(work: Work) {
+  require work.is_done()
+  claim work.merged().adds_nothing(work.description, work.previous)
+
+  prove every name, _ in work.contents {
+    work.sources.has(name) or not work.merged().displaces(name, work.description)
+  } by {
+    is_placed_once(work, name)
+    is_displaced_alike(work, name)
+  }
+
+  prove every name, content in work.contents {
+    if content.is_handwritten
+        and work.sources.get(name) == name
+        and work.merged().all_stay(work.previous.regions[name].pieces, work.description) {
+      content.pieces == work.previous.regions[name].pieces
+    }
+  } by {
+    is_unchanged(work, name)
+  }
+
+  unfold work.merged().adds_nothing(work.description, work.previous)
+}

@@ -333,3 +333,27 @@ proof fn reads_as_seen(out: Output) {
   encoding_reads_back(out.text, out.encoding, out.lines[0], joined(out.lines[1..]))
   prove without_mark(out.text) == joined(out.lines)
 }
+
+pub proof fn held_is_closed(
+  top: [Piece],
+  contents: Map<Text, Content>,
+  style: Style,
+  ending: [u8],
+) {
+  spec wanted = held_by(contents, ending)
+
+  require is_tree(top, contents, style)
+
+  claim is_closed(wanted)
+
+  prove every name, held in wanted { has_slots_of(wanted, held.items) } by {
+    prove every item in held.items {
+      if item is :slot(inner, _) { wanted.has(inner) }
+    } by {
+      if item is :slot(inner, _) {
+        same_slots(contents[name].pieces, inner, ending)
+        prove has_slot(contents[name].pieces, inner)
+      }
+    }
+  }
+}
