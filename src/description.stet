@@ -55,6 +55,7 @@ pub type Description {
 
 pub fn Description.new(take style: Style, parts: [Part]) -> Description fails Mistake {
   claim never panics except ["deep recursion"]
+  claim if succeeds { result.says(parts) and result.style == old style }
 
   var builder = Builder { style }
   top = builder.add_parts(parts, none)
@@ -79,10 +80,17 @@ type Builder {
 fn Builder.add_parts(edit self, parts: [Part], parent: Str?) -> List<Piece> fails Mistake {
   proved require names_agree(@regions, @current_names)
   claim if succeeds { @has_added(old self, result, parent) }
+  claim if succeeds {
+    @has_declared(old self, regions_in(parts))
+      and is_made_from(result, parts, (old self).is_at_start())
+  }
 
   var pieces = List<Piece>()
-  for part in parts {
+  for at, part in parts {
     invariant @has_added(old self, pieces, parent)
+    invariant @has_declared(old self, regions_in(parts[..at]))
+    invariant is_made_from(pieces, parts[..at], (old self).is_at_start())
+    invariant (old self).is_at_start() or not @is_at_start()
 
     spec before = self
     match part {
@@ -98,6 +106,8 @@ fn Builder.add_parts(edit self, parts: [Part], parent: Str?) -> List<Piece> fail
         pieces.push(:slot(slot))
       }
     }
+
+    proof declares_next(old self, before, self, parts, at)
   }
 
   pieces
@@ -107,6 +117,10 @@ fn Builder.add_region(edit self, region: Region, parent: Str?) fails Mistake {
   proved require names_agree(@regions, @current_names)
   claim if succeeds {
     is_indent(region.indent) and @has_added_region(old self, region.name, parent)
+  }
+
+  claim if succeeds {
+    @has_declared(old self, [region] + regions_in(region.default))
   }
 
   @declare(region, parent)
@@ -123,6 +137,7 @@ fn Builder.add_region(edit self, region: Region, parent: Str?) fails Mistake {
     @regions[region.name].default,
     parent,
   )
+  proof declares_region(old self, declared, nested, self, region)
 }
 
 fn Builder.declare(edit self, region: Region, parent: Str?) fails Mistake {
@@ -137,6 +152,8 @@ fn Builder.declare(edit self, region: Region, parent: Str?) fails Mistake {
       and (every name, _ in @regions { name == region.name or (old @regions).has(name) })
   }
 
+  claim if succeeds { @has_named(old self, [region]) }
+
   if not @style.can_hold(region.name) { fail :bad_name(region.name) }
   if not region.indent.trim_chars(marker.indentation).is_empty() { fail :bad_indent(region.name) }
 
@@ -145,6 +162,14 @@ fn Builder.declare(edit self, region: Region, parent: Str?) fails Mistake {
     invariant every known, current in old @current_names { @current_names.get(known) == current }
     invariant every known, current in @current_names {
       (old @current_names).has(known) or current == region.name
+    }
+
+    invariant every known in ([region.name] + region.formerly)[..at] {
+      @current_names.get(known) == region.name
+    }
+
+    invariant every known, _ in @current_names {
+      (old @current_names).has(known) or goes_by(region, known)
     }
 
     invariant at == 0
@@ -160,7 +185,8 @@ fn Builder.declare(edit self, region: Region, parent: Str?) fails Mistake {
 // Ends the last line too, so that a marker which follows has a line of its own.
 fn Builder.checked_lines(edit self, given: Str) -> Text fails Mistake {
   claim identical(@regions, old @regions) and identical(@current_names, old @current_names)
-  claim identical(@style, old @style)
+  claim identical(@style, old @style) and ((old self).is_at_start() or not @is_at_start())
+  claim if succeeds { has_same_lines(result, given, (old self).is_at_start()) }
   claim if succeeds { is_sound(:lines(result), @style) and has_lf_endings(result) }
   claim if succeeds and (old self).is_at_start() {
     if lines_of(result).first() is some(line) {
@@ -173,6 +199,8 @@ fn Builder.checked_lines(edit self, given: Str) -> Text fails Mistake {
   var text = given
   if @is_at_start() {
     while text.strip_prefix(byte_order_mark) is some(rest) {
+      invariant text == given or given.bytes.starts_with(byte_order_mark)
+
       @encoding.has_mark = true
       text = rest
     }
@@ -201,6 +229,46 @@ fn Builder.checked_lines(edit self, given: Str) -> Text fails Mistake {
 fn Builder.is_at_start(self) -> Bool { not @has_lines and @regions.is_empty() }
 
 // ## What a Description promises
+
+// Whether its tables have the lines, regions and former names that the generator gave, and no
+// others.
+spec fn Description.says(self, parts: [Part]) -> Bool {
+  is_made_from(@top, parts, true)
+    and (every region in regions_in(parts) {
+      @regions.get(region.name) is some(declared)
+        and is_made_from(declared.default, region.default, false)
+        and every known in region.formerly { @current_names.get(known) == region.name }
+    })
+    and every known, _ in @current_names {
+      any region in regions_in(parts) { goes_by(region, known) }
+    }
+}
+
+spec fn regions_in(parts: [Part]) -> [Region] { parts.flat_map(part => regions_of(part)) }
+
+spec fn regions_of(part: Part) -> [Region] {
+  if part is :region(region) { [region] + regions_in(region.default) } else { [] }
+}
+
+spec fn goes_by(region: Region, name: Text) -> Bool {
+  region.name == name or region.formerly.has(name)
+}
+
+spec fn is_made_from(pieces: [Piece], parts: [Part], is_top: Bool) -> Bool {
+  pieces.size == parts.size and every i in 0..parts.size {
+    match parts[i] {
+      :lines(given) => pieces[i] is :lines(text) and has_same_lines(text, given, is_top)
+      :region(region) =>
+        pieces[i] is :slot(slot) and slot.name == region.name and slot.indent == region.indent
+    }
+  }
+}
+
+// This leaves out text that starts with a byte order mark outside the regions, which is only
+// tested.
+spec fn has_same_lines(text: [u8], given: [u8], is_top: Bool) -> Bool {
+  lines_of(text) == ended_lines(given, "\n") or (is_top and given.starts_with(byte_order_mark))
+}
 
 spec fn names_agree(regions: Map<Text, Declared>, current_names: Map<Text, Text>) -> Bool {
   (every _, name in current_names { regions.has(name) })

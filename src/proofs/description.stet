@@ -170,3 +170,75 @@ proof fn adds_region(
     }
   }
 }
+
+// ## The tables say what the parts did
+
+// Whether the names that are new are just those of these regions.
+spec fn Builder.has_named(self, before: Builder, added: [Region]) -> Bool {
+  (every known, name in before.current_names { @current_names.get(known) == name })
+    and (every region in added {
+      every known in region.formerly { @current_names.get(known) == region.name }
+    })
+    and every known, _ in @current_names {
+      before.current_names.has(known) or any region in added { goes_by(region, known) }
+    }
+}
+
+spec fn Builder.has_declared(self, before: Builder, added: [Region]) -> Bool {
+  @has_named(before, added) and every region in added {
+    not before.regions.has(region.name)
+      and @regions.get(region.name) is some(declared)
+      and is_made_from(declared.default, region.default, false)
+  }
+}
+
+proof fn names_join(
+  first: Builder,
+  middle: Builder,
+  last: Builder,
+  one: [Region],
+  other: [Region],
+) {
+  require middle.has_named(first, one), last.has_named(middle, other)
+  claim last.has_named(first, one + other)
+
+  prove every region in one { (one + other).has(region) }
+  prove every region in other { (one + other).has(region) }
+}
+
+proof fn declares_next(first: Builder, before: Builder, last: Builder, parts: [Part], at: Int) {
+  require 0 <= at < parts.size, before.keeps(first), last.keeps(before)
+  require before.has_declared(first, regions_in(parts[..at]))
+
+  require last.has_declared(before, regions_of(parts[at]))
+
+  claim last.has_declared(first, regions_in(parts[..at + 1]))
+
+  prove regions_in(parts[..at + 1]) == regions_in(parts[..at]) + regions_of(parts[at])
+
+  names_join(first, before, last, regions_in(parts[..at]), regions_of(parts[at]))
+}
+
+proof fn declares_region(
+  first: Builder,
+  declared: Builder,
+  nested: Builder,
+  last: Builder,
+  region: Region,
+) {
+  require declared.keeps(first),
+    not first.regions.has(region.name),
+    declared.regions.has(region.name)
+  require declared.has_named(first, [region]),
+    nested.has_declared(declared, regions_in(region.default))
+  require identical(last.current_names, nested.current_names)
+  require last.regions.get(region.name) is some(filled)
+    and is_made_from(filled.default, region.default, false)
+  require every name: Text {
+    name == region.name or identical(last.regions.get(name), nested.regions.get(name))
+  }
+
+  claim last.has_declared(first, [region] + regions_in(region.default))
+
+  names_join(first, declared, last, [region], regions_in(region.default))
+}
