@@ -60,7 +60,13 @@ pub fn classify(line: Str, own: Style) -> Line {
 fn classify_trimmed(line: Str, own: Style) -> Line {
   claim never panics
   claim terminates
+
+  // Markers are rewritten, so a line that has anything else on it is never taken for one.
   claim if not line.contains(prefix) { result is :plain }
+  claim if result is :marker(found) {
+    has_only(line, found, own) or any style in built_in { has_only(line, found, style) }
+  }
+
   claim every marker: Marker {
     if is_writable(marker) and line.bytes.trim_start_chars(indentation) == comment_of(marker, own) {
       result == :marker(marker)
@@ -91,6 +97,10 @@ fn classify_trimmed(line: Str, own: Style) -> Line {
 
 // `rest` is what follows the prefix.
 fn classify_words(rest: Str, close: Str) -> Line {
+  claim if result is :marker(found) {
+    rest.bytes.strip_suffix(close) is some(kept) and are_only(kept.word_list(), found)
+  }
+
   claim every marker: Marker {
     if is_writable(marker) and rest.bytes == spelled(marker) + closing(close) {
       result == :marker(marker)
@@ -115,6 +125,7 @@ fn classify_words(rest: Str, close: Str) -> Line {
 }
 
 fn parse(words: [Str]) -> Marker? {
+  claim if result is some(found) { are_only(words, found) }
   claim every marker: Marker {
     if words == words_of(marker) { result == marker }
   }
@@ -136,6 +147,7 @@ fn parse(words: [Str]) -> Marker? {
 }
 
 fn parse_field(word: Str, label: Str) -> u64? {
+  claim if result is not none { is_field(word, label) }
   claim every value: u64 {
     if word.bytes == label.bytes + hex_of(value) { result == value }
   }
@@ -229,6 +241,28 @@ spec fn spelled(marker: Marker) -> [u8] {
     :end(name) => "end ".bytes + name.bytes
     :seal(above) => "seal".bytes + field_of("above", above)
   }
+}
+
+// Whether the line is a comment in this style, with the marker's words and no others.
+spec fn has_only(line: [u8], marker: Marker, style: Style) -> Bool {
+  at = first_split_index(line, prefix, 0)
+  at >= 0
+    and line[..at].trim_chars(indentation) == style.open.bytes
+    and line[at + prefix.size..].strip_suffix(style.close) is some(inside)
+    and are_only(inside.word_list(), marker)
+}
+
+spec fn are_only(words: [[u8]], marker: Marker) -> Bool {
+  expected = words_of(marker)
+  words.size == expected.size and every i, word in words {
+    word == expected[i] or is_field(word, "default=") or is_field(word, "above=")
+  }
+}
+
+spec fn is_field(word: [u8], label: [u8]) -> Bool {
+  word.strip_prefix(label) is some(digits)
+    and digits.size == 16
+    and every digit in digits { digit_of(digit) < 16 }
 }
 
 spec fn closing(close: [u8]) -> [u8] {
