@@ -3,6 +3,9 @@
 
 pub module
 
+// It reads files that anyone may have edited.
+must only panic explicitly
+
 import ./src/carry
 import ./src/conflict
 import ./src/description as described

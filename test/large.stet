@@ -34,7 +34,7 @@ fn many_regions(count: Int) {
   check("conflicts", edited is :conflicts(conflicts) and conflicts.size == count)
 }
 
-// Anyone can edit a file, so its depth mustn't decide how much stack is used.
+// Anyone can edit a file, so the regions that they add mustn't decide how much stack is used.
 fn deep_file(depth: Int) {
   description = Description(style, [region("top", [lines("// to do")])])
   var nested = ""
@@ -42,6 +42,17 @@ fn deep_file(depth: Int) {
   for n in reverse 0..depth { nested.add("// regen:end r{n}\n") }
   outcome = regenerate(description, generate(description).replace("// to do\n", nested))
   check("deep file", outcome is :orphaned(_, orphans) and orphans.size == depth)
+}
+
+// Described regions do use the stack, and someone could move each into the one before it.
+fn nested_by_hand(depth: Int) {
+  description = Description(style, [region("top", List.filled_by(depth, n => region("r{n}")))])
+  fresh = generate(description)
+  var file = "{fresh.cut('\n').0}\n"
+  for n in 0..depth { file.add("// regen:begin r{n}\nmine();\n") }
+  for n in reverse 0..depth { file.add("// regen:end r{n}\n") }
+  file.add("// regen:end top\n{fresh.trim_end().cut_last('\n').1 else ""}\n")
+  check("nested by hand", regenerate(description, file) == :clean(file))
 }
 
 fn deep_description(depth: Int) {
@@ -55,5 +66,6 @@ fn deep_description(depth: Int) {
 fn main() {
   many_regions(100_000)
   deep_file(200_000)
+  nested_by_hand(100_000)
   deep_description(1000)
 }
