@@ -31,6 +31,18 @@ test "a new file takes its mark and line endings from the start of the generated
   expect clean(windows, generate(unix)) == generate(unix)
 }
 
+test "a later line ending or mark in the generated text doesn't decide a new file's" {
+  expect generate(describe([lines("one\n"), lines("two\r\n")]))
+    == generate(describe([lines("one\ntwo")]))
+  expect generate(describe([lines("one"), lines("\u{feff}two")])).starts_with("one\n\u{feff}two\n")
+  expect generate(describe([region("a"), lines("\u{feff}two")])).contains("end a\n\u{feff}two\n")
+}
+
+test "text that starts with a mark is generated whole" {
+  expect generate(describe([lines("\u{feff}one\ntwo")]))
+    == "\u{feff}" + generate(describe([lines("one\ntwo")]))
+}
+
 test "stray CRs and marks in generated text read back" {
   text = each("a\n\r\r\nb\r", "a\rb", "\u{feff}\u{feff}a", "a\n\u{feff}b", "\r")
   description = describe([lines(text), region("a", [lines(text)])])
