@@ -56,10 +56,7 @@ pub fn next_version(description: Description, file: Str, is_forced: Bool) -> Out
   claim never panics except ["deep recursion"]
   claim Run { description, file, is_forced, outcome: result }.keeps_every_rule()
 
-  previous = reader.parse(file, description.style) catch e {
-    proof unfold is_settled(description, file)
-    return :conflicts([e])
-  }
+  previous = reader.parse(file, description.style) catch e { return :conflicts([e]) }
 
   encoding = if file.is_empty() { description.encoding } else { Encoding.of_file(file) }
   var rest = merge.merge(description, previous)

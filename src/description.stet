@@ -2,12 +2,10 @@
 
 part proofs/description
 
-import ./encoding {
-  Encoding, byte_order_mark, ended, ended_lines, ends_again, first_ends_in_crlf, with_ending,
-}
-import ./lines { is_whole, lines_are_as_split, lines_of }
+import ./encoding { Encoding, byte_order_mark, ended, ended_lines, first_ends_in_crlf, with_ending }
+import ./lines { lines_are_as_split, lines_of }
 import ./marker { ending_is_ignored, is_indent, is_plain, is_sound, kind_of }
-import ./piece { Item, Piece, Slot, has_no_slot_twice, has_slot, items_in, items_of }
+import ./piece { Item, Piece, Slot, has_no_slot_twice, has_slot, items_of }
 import ./style { Style, is_word }
 
 pub type Part = lines(Text) | region(Region)
@@ -89,16 +87,11 @@ fn Builder.add_parts(edit self, parts: [Part], parent: Str?) -> List<Piece> fail
   for at, part in parts {
     invariant @has_added(old self, pieces, parent)
     invariant @has_declared(old self, regions_in(parts[..at]))
-    invariant is_made_from(pieces, parts[..at], (old self).is_at_start())
     invariant (old self).is_at_start() or not @is_at_start()
 
     spec before = self
     match part {
-      :lines(text) => {
-        piece: Piece = :lines(@checked_lines(text))
-        proof adds_lines(old self, before, self, pieces, piece, parent)
-        pieces.push(piece)
-      }
+      :lines(text) => pieces.push(:lines(@checked_lines(text)))
       :region(region) => {
         @add_region(region, parent)
         slot = Slot { name: region.name, indent: region.indent }
@@ -214,9 +207,7 @@ fn Builder.checked_lines(edit self, given: Str) -> Text fails Mistake {
   }
 
   proof lines_are_as_split(text)
-  for at, line in text.split_inclusive('\n') {
-    invariant every done in lines_of(text)[..at] { kind_of(done, @style) is :plain }
-
+  for line in text.split_inclusive('\n') {
     if marker.classify(line, @style) is not :plain { fail :looks_like_marker(line.trim()) }
   }
 

@@ -64,8 +64,6 @@ pub spec fn is_ending(ending: [u8]) -> Bool { ending == "\n" or ending == "\r\n"
 pub proof fn ends_again(line: [u8], first: [u8], second: [u8]) {
   require is_ending(first)
   claim ended(ended(line, first), second) == ended(line, second)
-
-  prove ended(line, first).skip_back(line_breaks) == line.skip_back(line_breaks)
 }
 
 pub proof fn ended_lines_are_whole(text: [u8], ending: [u8]) {
@@ -75,7 +73,6 @@ pub proof fn ended_lines_are_whole(text: [u8], ending: [u8]) {
   claim every line in lines { is_line(line) }
   claim is_whole(joined(lines)) and lines_of(joined(lines)) == lines
 
-  prove every line in lines_of(text) { is_line(ended(line, ending)) }
   lines_of_joined(lines)
 }
 
@@ -99,8 +96,6 @@ pub spec fn can_start(line: [u8], ending: [u8]) -> Bool {
 pub proof fn ended_can_start(line: [u8], ending: [u8]) {
   require is_ending(ending), not line.starts_with(byte_order_mark)
   claim can_start(ended(line, ending), ending)
-
-  ends_again(line, ending, ending)
 }
 
 pub proof fn encoding_reads_back(file: [u8], encoding: Encoding, first: [u8], rest: [u8]) {
@@ -109,9 +104,4 @@ pub proof fn encoding_reads_back(file: [u8], encoding: Encoding, first: [u8], re
     can_start(first, encoding.ending())
   claim encoding_of(file) == encoding
   claim file.starts_with(byte_order_mark) == encoding.has_mark
-
-  end = mark_of(encoding).size + first.size - 1
-  prove file.find('\n') == end
-  prove file[..end].ends_with("\r") == encoding.is_crlf
-  prove file.starts_with(byte_order_mark) == encoding.has_mark
 }

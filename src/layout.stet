@@ -122,8 +122,6 @@ proof fn same_inner(layout: Layout, other: SpecMap<Text, Held>, items: [Item], d
     same_inner(layout, other, items[..items.size - 1], depth)
     if depth > 0 and last is :slot(name, indent) {
       same_inner(layout, other, other[name].items, depth - 1)
-      prove layout.region_lines(name, indent, none, depth)
-        == Layout { ..layout, regions: other }.region_lines(name, indent, none, depth)
     }
   }
 }

@@ -48,7 +48,6 @@ pub proof fn lines_of_both(first: [u8], second: [u8]) {
   if first.size > 0 {
     end = first.find_or_end('\n') + 1
     prove (first + second).find_or_end('\n') + 1 == end
-    prove (first + second)[end..] == first[end..] + second
     lines_of_both(first[end..], second)
   }
 }
@@ -76,6 +75,5 @@ pub proof fn lines_of_joined(lines: [[u8]]) {
     lines_of_joined(before)
     one_line(last)
     lines_of_both(joined(before), last)
-    prove joined(lines) == joined(before) + last
   }
 }

@@ -12,7 +12,7 @@ part proofs/marker
 import ./encoding { byte_order_mark, ended, is_ending }
 import ./lines { is_line, is_whole, lines_of }
 import ./piece { Piece }
-import ./style { Style, built_in, has_no_space, is_readable, is_word }
+import ./style { Style, built_in, is_readable, is_word }
 
 pub type Marker =
   | begin(name: Text, default: u64?, above: u64?)
@@ -197,12 +197,6 @@ pub proof fn marker_reads_back(
 pub proof fn ending_is_ignored(line: [u8], style: Style, ending: [u8]) {
   require is_ending(ending)
   claim kind_of(ended(line, ending), style) == kind_of(line, style)
-
-  prove ended(line, ending).skip_back(white_space) == line.skip_back(white_space)
-  prove ended(line, ending).trim_end_chars(white_space) == line.trim_end_chars(white_space)
-
-  unfold kind_of(line, style)
-  unfold kind_of(ended(line, ending), style)
 }
 
 pub spec fn is_indent(text: [u8]) -> Bool {

@@ -3,7 +3,6 @@
 part proofs/merge
 
 import ./description { Description, is_generated, rank }
-import ./marker { is_sound }
 import ./piece {
   Piece, Slot, fingerprint, fingerprint_of, has_no_slot_twice, has_slot, items_of, text_of,
 }

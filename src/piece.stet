@@ -1,8 +1,8 @@
 // What a file or a region is made of, and its fingerprint.
 
 import sha256
-import ./encoding { ended, ends_again, has_only_lf, is_ending, with_ending }
-import ./lines { joined, lines_of, lines_rejoin }
+import ./encoding { ended, has_only_lf, is_ending, with_ending }
+import ./lines { joined, lines_of }
 
 // A nested region counts only as a slot, so that each region is judged by its own lines.
 pub type Piece = lines(Text) | slot(Slot)
@@ -130,12 +130,7 @@ proof fn hashed_lines(lines: [[u8]]) {
   claim line_items(lines).flat_map(hashed) == joined(lines.map(line => ended(line, "\n")))
 }
 
-proof fn text_of_lines(text: [u8]) {
-  claim text_of(line_items(lines_of(text))) == text
-
-  lines_rejoin(text)
-  prove text_of(line_items(lines_of(text))) == joined(lines_of(text))
-}
+proof fn text_of_lines(text: [u8]) { claim text_of(line_items(lines_of(text))) == text }
 
 // A change of line endings isn't an edit.
 pub proof fn fingerprint_ignores_endings(region: [u8], items: [Item], ending: [u8]) {
@@ -143,38 +138,11 @@ pub proof fn fingerprint_ignores_endings(region: [u8], items: [Item], ending: [u
   claim fingerprint_of(region, ended_items(items, ending)) == fingerprint_of(region, items)
 
   changed = ended_items(items, ending)
-  prove every i in 0..items.size { hashed(changed[i]) == hashed(items[i]) } by {
-    if items[i] is :line(line) { ends_again(line, ending, "\n") }
-  }
 
   flat_map_same(changed, hashed, items, hashed)
-  unfold fingerprint_of(region, items)
-  unfold fingerprint_of(region, changed)
 }
 
 pub proof fn same_slots(pieces: [Piece], name: Text, ending: [u8]) {
   claim holds_slot(items_of(pieces), name) == has_slot(pieces, name)
   claim holds_slot(ended_items(items_of(pieces), ending), name) == has_slot(pieces, name)
-
-  slot_of_items(pieces, name)
-  items = items_of(pieces)
-  prove every i in 0..items.size {
-    if items[i] is :slot(_, _) { ended_items(items, ending)[i] == items[i] }
-  }
-}
-
-proof fn slot_of_items(pieces: [Piece], name: Text) {
-  decreases pieces.size
-  claim holds_slot(items_of(pieces), name) == has_slot(pieces, name)
-
-  if pieces.last() is some(last) {
-    first = pieces[..pieces.size - 1]
-    slot_of_items(first, name)
-    prove items_of(pieces) == items_of(first) + items_in(last)
-    prove holds_slot(items_in(last), name) == (last is :slot(slot) and slot.name == name)
-    prove holds_slot(items_of(first) + items_in(last), name)
-      == (holds_slot(items_of(first), name) or holds_slot(items_in(last), name))
-    prove has_slot(pieces, name)
-      == (has_slot(first, name) or (last is :slot(slot) and slot.name == name))
-  }
 }

@@ -127,10 +127,7 @@ pub proof fn scan_plain(before: [[u8]], lines: [[u8]], style: Style) {
   if lines.last() is some(last) {
     first = lines[..lines.size - 1]
     scan_plain(before, first, style)
-    scan_one(before + first, last, style)
     adds_join(scan(before, style), line_items(first), [:line(last)])
-    prove before + first + [last] == before + lines
-    prove line_items(first) + [Item.line(last)] == line_items(lines)
   } else {
     adds_nothing(scan(before, style))
   }
@@ -164,8 +161,6 @@ pub proof fn scan_stopped(before: [[u8]], lines: [[u8]], style: Style) {
   if lines.last() is some(last) {
     first = lines[..lines.size - 1]
     scan_stopped(before, first, style)
-    scan_one(before + first, last, style)
-    prove before + first + [last] == before + lines
   }
 }
 
@@ -185,7 +180,6 @@ pub proof fn reading_is_closed(file: [u8], style: Style) {
   claim is_closed(reading.regions) and has_slots_of(reading.regions, reading.outside)
 
   scan_is_closed(lines_of(without_mark(file)), style)
-  unfold reading_of(file, style)
 }
 
 proof fn scan_is_closed(lines: [[u8]], style: Style) {

@@ -4,22 +4,17 @@ part proofs/writer
 
 import ./description { Description, has_lf_endings, starts_with_mark }
 import ./encoding {
-  Encoding, byte_order_mark, can_start, ended, ended_can_start, ended_lines, ended_lines_are_whole,
-  encoding_of, encoding_reads_back, is_ending, mark_of, with_ending,
+  Encoding, byte_order_mark, can_start, ended, ended_can_start, ended_lines, encoding_of,
+  encoding_reads_back, is_ending, mark_of, with_ending,
 }
-import ./layout { Layout, file_of, stretch_fingerprint, stretch_start }
+import ./layout { Layout, file_of, stretch_start }
 import ./lines { is_line, is_whole, joined, lines_of, lines_of_joined, lines_rejoin, whole_lines }
-import ./marker {
-  Marker, ending_is_ignored, indent_of, is_indent, is_plain, is_sound, is_writable, kind_of,
-  marker_reads_back,
-}
+import ./marker { Marker, is_indent, is_plain, is_sound, is_writable, kind_of, marker_reads_back }
 import ./piece {
   Item, Piece, Slot, ended_items, fingerprint, fingerprint_ignores_endings, fingerprint_of,
-  has_no_slot_twice, has_slot, items_in, items_of, line_items, same_slots,
+  has_no_slot_twice, items_in, items_of, line_items, same_slots,
 }
-import ./reading {
-  Held, Reading, has_slots_of, is_closed, reading_of, scan, scan_one, scan_plain, without_mark,
-}
+import ./reading { Held, Reading, has_slots_of, is_closed, reading_of, scan, scan_plain }
 import ./style { Style, is_word }
 
 // What goes in a region. `default` is the fingerprint for its marker, and `parent` is the region
@@ -45,9 +40,6 @@ pub fn write(
 
   var out = Output(description.style, encoding, proof_only(unwritten)), start = 0
   for at, piece in description.top {
-    invariant identical(out.all, old unwritten)
-      and identical(out.style, description.style)
-      and out.encoding == encoding
     invariant out.keeps_up(unwritten)
       and are_unwritten(description.top[at..], unwritten)
       and unwritten.size <= description.regions.size
@@ -57,7 +49,6 @@ pub fn write(
     invariant out.lines.size > 0 or items_of(description.top[..at]).size == 0
 
     spec before = out.seen
-    prove description.top[..at + 1] == description.top[..at] + [piece]
     match piece {
       :lines(text) => {
         proof if out.lines.size == 0 { starts_file(description.top, at, encoding.ending()) }
@@ -68,7 +59,6 @@ pub fn write(
         // With the slots on both sides in it, this also shows a region that's deleted or moved.
         above = fingerprint("", description.top[start..at + 1])
         out.add_region(slot, above, edit unwritten, proof_only(description.regions.size))
-        prove description.top[..at + 1][start..] == description.top[start..at + 1]
         proof reads_top_slot(
           before,
           out.seen,
@@ -84,7 +74,6 @@ pub fn write(
   }
 
   spec unsealed = out.seen
-  prove description.top[..description.top.size] == description.top
   out.add_marker("", :seal(fingerprint("", description.top[start..])))
   proof fingerprint_ignores_endings("", items_of(description.top[start..]), encoding.ending())
   prove identical(out.seen.finish(), Reading { ..unsealed, is_sealed: true })
@@ -185,7 +174,6 @@ fn Output.add_marker(edit self, indent: Str, marker: Marker) {
 
   line = "{indent}{marker.comment(@style)}{@encoding.ending()}"
   proof marker_reads_back(line, indent, marker, @style, @encoding.ending())
-  proof scan_one(@lines, line, @style)
   @text.add(line)
   @lines = proof_only(@lines + [line.bytes])
   @seen = proof_only(@seen.step(line, @style))

@@ -94,10 +94,11 @@ proof fn keeps_rules(work: Work) {
   require work.is_done()
   claim work.run.keeps_every_rule()
 
+  // These two follow at once from what `account` and the writer promise.
+  prove work.run.reports_outside_edits() and work.run.reads_back()
+
   keeps_handwriting(work)
-  reports_outside_edits(work)
   follows_defaults(work)
-  prove work.run.reads_back()
   prove every name, _ in work.run.description.regions {
     if work.run.has_place(name) {
       reading_of(work.text, work.run.description.style).regions.has(name)
@@ -126,15 +127,6 @@ proof fn keeps_handwriting(work: Work) {
     prove work.merged.contents.get(name) is some(content) and content.is_handwritten
     prove after.regions.has(name)
   }
-}
-
-proof fn reports_outside_edits(work: Work) {
-  require work.is_done()
-  claim work.run.reports_outside_edits()
-
-  edits = work.run.before().outside_edits
-  prove edits.size == work.previous.outside_edits.size
-  prove every i in 0..edits.size { edits[i] == work.previous.outside_edits[i].text.bytes }
 }
 
 proof fn follows_defaults(work: Work) {
@@ -205,12 +197,10 @@ proof fn writes_region(work: Work, name: Text) {
     writes_region(work, parent)
     content = work.merged.contents[parent]
     if content.is_handwritten { stays_in_parent(work, name, parent) }
-    prove has_slot(content.pieces, name)
     same_slots(content.pieces, name, ending)
     prove holds_slot(after.regions[parent].items, name)
   } else {
     same_slots(description.top, name, ending)
-    prove holds_slot(after.outside, name)
   }
 }
 
@@ -230,8 +220,6 @@ proof fn stays_in_parent(work: Work, name: Text, parent: Text) {
     holds_slot(held.items, inner) and work.run.is_only_source(inner, name)
   }
 
-  prove work.merged.sources.has(name)
   prove holds_slot(held.items, work.merged.sources[name])
   same_slots(work.previous.regions[old_parent].pieces, work.merged.sources[name], "")
-  unfold work.merged.keeps_inner_regions(description, work.previous)
 }

@@ -43,19 +43,12 @@ proof fn stays_plain(text: [u8], style: Style) {
       and ended(ended(line, "\n"), "\n") == ended(line, "\n")
   } by {
     ending_is_ignored(line, style, "\n")
-    ends_again(line, "\n", "\n")
   }
 }
 
 proof fn stays_unmarked(text: [u8]) {
   require not text.starts_with(byte_order_mark)
   claim if ended_lines(text, "\n").first() is some(line) { not line.starts_with(byte_order_mark) }
-
-  if text.size > 0 {
-    first = lines_of(text)[0]
-    prove not first.starts_with(byte_order_mark)
-    prove not ended(first, "\n").starts_with(byte_order_mark)
-  }
 }
 
 // Whether the new regions are complete, and are `top` and those nested in it.
@@ -113,33 +106,6 @@ proof fn fills_region(
     prove rank(top, nested.regions) < declared.regions.size
     cases inner.parent == top
   }
-}
-
-proof fn adds_lines(
-  first: Builder,
-  before: Builder,
-  last: Builder,
-  pieces: [Piece],
-  piece: Piece,
-  parent: Text?,
-) {
-  require before.has_added(first, pieces, parent)
-  require identical(last.regions, before.regions),
-    identical(last.current_names, before.current_names)
-  require identical(last.style, before.style)
-  require piece is :lines(text) and is_sound(piece, last.style) and has_lf_endings(text)
-  require if before.is_at_start() {
-    not starts_with_mark(items_in(piece)) and (items_in(piece).size > 0 or last.is_at_start())
-  }
-
-  claim last.has_added(first, pieces + [piece], parent)
-
-  prove items_of(pieces + [piece]) == items_of(pieces) + items_in(piece)
-  prove every name: Text {
-    if has_slot(pieces, name) { has_slot(pieces + [piece], name) }
-  }
-
-  prove is_generated(pieces + [piece], parent, last.regions, last.style)
 }
 
 proof fn adds_region(
@@ -201,9 +167,6 @@ proof fn names_join(
 ) {
   require middle.has_named(first, one), last.has_named(middle, other)
   claim last.has_named(first, one + other)
-
-  prove every region in one { (one + other).has(region) }
-  prove every region in other { (one + other).has(region) }
 }
 
 proof fn declares_next(first: Builder, before: Builder, last: Builder, parts: [Part], at: Int) {
@@ -213,8 +176,6 @@ proof fn declares_next(first: Builder, before: Builder, last: Builder, parts: [P
   require last.has_declared(before, regions_of(parts[at]))
 
   claim last.has_declared(first, regions_in(parts[..at + 1]))
-
-  prove regions_in(parts[..at + 1]) == regions_in(parts[..at]) + regions_of(parts[at])
 
   names_join(first, before, last, regions_in(parts[..at]), regions_of(parts[at]))
 }
@@ -239,6 +200,4 @@ proof fn declares_region(
   }
 
   claim last.has_declared(first, [region] + regions_in(region.default))
-
-  names_join(first, declared, last, [region], regions_in(region.default))
 }

@@ -22,19 +22,10 @@ proof fn words_of_both(left: [u8], right: [u8]) {
   decreases left.size
   claim (left + [' '] + right).word_list() == left.word_list() + right.word_list()
 
-  both = left + [' '] + right
   start = left.word_start(0)
   if start < left.size {
     end = left.word_end(start + 1)
-    prove both.word_start(0) == start and both.word_end(start + 1) == end
-    prove both[end..] == left[end..] + [' '] + right
     words_of_both(left[end..], right)
-  } else {
-    prove both.word_start(0) == left.size + 1 + right.word_start(0)
-    if right.word_start(0) < right.size {
-      prove both.word_end(both.word_start(0) + 1)
-        == left.size + 1 + right.word_end(right.word_start(0) + 1)
-    }
   }
 }
 
@@ -43,10 +34,7 @@ proof fn words_with_field(left: [u8], label: [u8], fingerprint: u64?) {
   claim (left + field_of(label, fingerprint)).word_list()
     == left.word_list() + field_words(label, fingerprint)
 
-  if fingerprint is some(value) {
-    one_word(label + ['='] + hex_of(value))
-    words_of_both(left, label + ['='] + hex_of(value))
-  }
+  if fingerprint is some(value) { one_word(label + ['='] + hex_of(value)) }
 }
 
 proof fn spelled_words(marker: Marker) {
@@ -61,16 +49,7 @@ proof fn spelled_words(marker: Marker) {
     words_with_field("begin ".bytes + name.bytes + field_of("default", default), "above", above)
   }
 
-  if marker is :end(name) {
-    one_word("end")
-    one_word(name)
-    words_of_both("end", name)
-  }
-
-  if marker is :seal(above) {
-    one_word("seal")
-    words_with_field("seal", "above", above)
-  }
+  if marker is :end(name) { words_of_both("end", name) }
 }
 
 proof fn splits_into_words(marker: Marker, close: [u8]) {
@@ -80,7 +59,6 @@ proof fn splits_into_words(marker: Marker, close: [u8]) {
   claim (spelled(marker) + closing(close)).starts_with(words_of(marker)[0])
 
   spelled_words(marker)
-  words_of_both(spelled(marker), [])
   prove (spelled(marker) + closing(close)).strip_suffix(close)
     == some(if close.size == 0 { spelled(marker) } else { spelled(marker) + [' '] })
 }
@@ -100,18 +78,13 @@ proof fn cuts_at_prefix(line: Str, style: Style, rest: [u8]) {
   claim first_split_index(line, prefix, 0) == at and line.bytes[at + 6..] == rest
   claim line.bytes[..at].trim_chars(indentation) == style.open.bytes
 
-  is_readable(style)
   start = line.bytes.skip(0, indentation)
   prove appears_at(line, prefix, at)
-  utf8_match(line, prefix, at)
   prove every j in 0..at { not appears_at(line, prefix, j) } by {
-    prove j >= start
-    prove j + 6 < at by { prove line.bytes[at - 1] == ' ' }
     prove appears_at(style.open, prefix, j - start)
   }
 
   prove line.bytes[..at].skip_back(indentation) == at - 1
-  prove line.bytes[..at - 1].skip(0, indentation) == start
 }
 
 proof fn comment_is_one_line(marker: Marker, style: Style) {
@@ -119,8 +92,4 @@ proof fn comment_is_one_line(marker: Marker, style: Style) {
 
   spec comment = comment_of(marker, style)
   claim not comment.has('\n') and not white_space.has(comment[comment.size - 1])
-
-  is_readable(style)
-  prove not spelled(marker).has('\n')
-  prove not white_space.has(spelled(marker)[spelled(marker).size - 1])
 }

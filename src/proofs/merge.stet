@@ -178,8 +178,6 @@ proof fn is_placed_once(work: Work, name: Text) {
   claim if work.contents.get(name) is some(content) {
     content.parent == (if is_moved { around } else { description.regions[name].parent })
   }
-
-  prove rank(name, description.regions) < description.regions.size
 }
 
 proof fn default_fits(work: Work, pieces: [Piece], owner: Text?) {
@@ -190,14 +188,6 @@ proof fn default_fits(work: Work, pieces: [Piece], owner: Text?) {
   }
 
   claim holds_children(pieces, owner, work.contents, work.description.style)
-
-  prove every piece in pieces {
-    if piece is :slot(slot) {
-      work.contents.get(slot.name) is some(inner) and inner.parent == owner
-    }
-  } by {
-    if piece is :slot(slot) { is_placed_once(work, slot.name) }
-  }
 }
 
 proof fn handwriting_fits(work: Work, name: Text) {
@@ -208,18 +198,12 @@ proof fn handwriting_fits(work: Work, name: Text) {
   claim holds_children(kept, name, work.contents, work.description.style)
 
   keeps_slots(pieces, work.placement.staying, work.sources)
-  prove every piece in kept { is_sound(piece, work.description.style) }
   prove every piece in kept {
     if piece is :slot(slot) {
       work.contents.get(slot.name) is some(inner) and inner.parent == name
     }
   } by {
-    if piece is :slot(slot) {
-      is_placed_once(work, slot.name)
-      prove work.previous.regions.get(work.sources[slot.name]) is some(inner)
-        and inner.parent == work.sources[name]
-      prove edited_around(slot.name, work.description, work.previous, work.sources) == name
-    }
+    if piece is :slot(slot) { is_placed_once(work, slot.name) }
   }
 }
 
@@ -249,8 +233,6 @@ proof fn contents_fit(work: Work) {
       default_fits(work, content.pieces, name)
     }
   }
-
-  default_fits(work, description.top, none)
 }
 
 proof fn keeps_slot(pieces: [Piece], staying: Map<Text, Text>, old_name: Text) {
@@ -259,21 +241,13 @@ proof fn keeps_slot(pieces: [Piece], staying: Map<Text, Text>, old_name: Text) {
   claim has_slot(kept_pieces(pieces, staying), staying[old_name])
 
   first = pieces[..pieces.size - 1]
-  kept = kept_pieces(pieces, staying)
-  if has_slot(first, old_name) {
-    keeps_slot(first, staying, old_name)
-    prove kept_pieces(first, staying).is_prefix_of(kept)
-  } else {
-    prove kept[kept.size - 1] is :slot(slot) and slot.name == staying[old_name]
-  }
+  if has_slot(first, old_name) { keeps_slot(first, staying, old_name) }
 }
 
 proof fn is_displaced_alike(work: Work, name: Text) {
   require work.is_done(), work.description.regions.has(name)
   claim work.merged().displaces(name, work.description)
     == is_displaced(name, work.description, work.previous, work.sources, work.placement.left_out)
-
-  if work.description.regions[name].parent is some(parent) { is_placed_once(work, parent) }
 }
 
 proof fn keeps_inner_region(work: Work, name: Text, inner: Text) {
@@ -287,14 +261,11 @@ proof fn keeps_inner_region(work: Work, name: Text, inner: Text) {
       and work.sources.get(inner) is some(old_inner)
       and has_slot(pieces, old_inner))
 
-  is_placed_once(work, inner)
   is_displaced_alike(work, inner)
   keeps_slots(pieces, work.placement.staying, work.sources)
   if work.sources.get(inner) is some(source)
       and has_slot(pieces, source)
       and work.merged().displaces(inner, work.description) {
-    prove work.previous.regions.get(source) is some(found) and found.parent == work.sources[name]
-    prove edited_around(inner, work.description, work.previous, work.sources) == name
     keeps_slot(pieces, work.placement.staying, source)
   }
 }
@@ -369,7 +340,6 @@ proof fn adds_nothing(work: Work) {
   prove every name, _ in work.contents {
     work.sources.has(name) or not work.merged().displaces(name, work.description)
   } by {
-    is_placed_once(work, name)
     is_displaced_alike(work, name)
   }
 

@@ -52,6 +52,5 @@ proof fn last_lines(file: Str, text_start: Int, style: Style) {
   claim identical(scan(lines_of(all), style), seen.add(line_items(lines_of(all[text_start..]))))
 
   if text_start < all.size { lines_of_both(all[..text_start], all[text_start..]) }
-  prove all[..text_start] + all[text_start..] == all
   scan_plain(lines_of(all[..text_start]), lines_of(all[text_start..]), style)
 }

@@ -21,10 +21,7 @@ proof fn is_laid_out_alike(work: Work, file: [u8]) {
   prove every piece in description.top {
     if piece is :slot(slot) { reading.regions.has(slot.name) and wanted.has(slot.name) }
   } by {
-    if piece is :slot(slot) {
-      same_slots(description.top, slot.name, ending)
-      prove holds_slot(reading.outside, slot.name)
-    }
+    if piece is :slot(slot) { same_slots(description.top, slot.name, ending) }
   }
 
   same_file(description, work.run.encoding(), reading.regions, wanted)
@@ -47,7 +44,6 @@ proof fn writes_settled(work: Work) {
         held == default_of(name, description, work.run.encoding())
       }
   } by {
-    reads_as_chosen(work, name)
     if is_edited(name, held) {
       prove every inner, _ in after.regions {
         if holds_slot(held.items, inner) { has_no_other_place(inner, description, after) }
@@ -56,8 +52,6 @@ proof fn writes_settled(work: Work) {
       }
     }
   }
-
-  unfold is_settled(description, work.text)
 }
 
 proof fn reads_as_chosen(work: Work, name: Text) {
@@ -90,12 +84,9 @@ proof fn stays_for_cause(work: Work, name: Text, inner: Text) {
   claim has_no_other_place(inner, description, after)
 
   reads_as_chosen(work, name)
-  reads_as_chosen(work, inner)
   same_slots(work.merged.contents[name].pieces, inner, "")
   prove has_slot(work.merged.contents[name].pieces, inner)
-  prove work.merged.displaces(inner, description) by {
-    unfold work.merged.keeps_inner_regions(description, work.previous)
-  }
+  prove work.merged.displaces(inner, description)
 
   if description.regions[inner].parent is some(parent) and after.regions.has(parent) {
     reads_as_chosen(work, parent)
@@ -111,7 +102,6 @@ proof fn leaves_settled(work: Work) {
 
   before = work.run.before()
   wanted = held_by(work.merged.contents, work.run.encoding().ending())
-  unfold is_settled(description, work.run.file)
   prove every name, held in before.regions {
     wanted.get(name) is none or wanted.get(name) == held
   } by {
@@ -228,9 +218,7 @@ proof fn stays_again(work: Work, name: Text, inner: Text) {
   same_slots(work.previous.regions[name].pieces, inner, "")
   prove holds_slot(before.regions[name].items, inner) and before.regions.has(inner)
   is_own_source(work, inner)
-  prove has_no_other_place(inner, description, before) by {
-    unfold is_settled(description, work.run.file)
-  }
+  prove has_no_other_place(inner, description, before)
 
   if description.regions[inner].parent is some(parent) and work.merged.contents.has(parent) {
     was_there(work, parent)

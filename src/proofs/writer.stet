@@ -128,8 +128,6 @@ proof fn reads_begin(
   claim every name: Text {
     begun.regions.has(name) == (name == slot.name or before.regions.has(name))
   }
-
-  unfold is_inside(begun, begun, slot.name, [], wanted)
 }
 
 proof fn reads_lines(
@@ -145,9 +143,6 @@ proof fn reads_lines(
   claim before.add(lines).is_going() and every other: Text {
     before.add(lines).regions.has(other) == before.regions.has(other)
   }
-
-  unfold is_inside(begun, before, name, done, wanted)
-  unfold is_inside(begun, before.add(lines), name, done + lines, wanted)
 }
 
 proof fn reads_inner(
@@ -165,10 +160,6 @@ proof fn reads_inner(
     has_read_region(before, now, slot, none, wanted)
 
   claim is_inside(begun, now, name, items, wanted)
-
-  unfold is_inside(begun, before, name, done, wanted)
-  unfold has_read_region(before, now, slot, none, wanted)
-  unfold is_inside(begun, now, name, items, wanted)
 }
 
 proof fn reads_end(
@@ -187,9 +178,6 @@ proof fn reads_end(
 
   claim has_read_region(before, now.end(slot.name), slot, above, wanted)
   claim now.end(slot.name).is_going() and identical(now.end(slot.name).regions, now.regions)
-
-  unfold is_inside(begun, now, slot.name, held.items, wanted)
-  unfold has_read_region(before, now.end(slot.name), slot, above, wanted)
 }
 
 spec fn written_lines(text: [u8], is_handwritten: Bool, ending: [u8]) -> [[u8]] {
@@ -227,7 +215,6 @@ proof fn lays_out_lines(layout: Layout, done: [Item], lines: [[u8]], depth: Int)
   if lines.last() is some(last) {
     first = lines[..lines.size - 1]
     lays_out_lines(layout, done, first, depth)
-    prove done + line_items(lines) == done + line_items(first) + [Item.line(last)]
   }
 }
 
@@ -236,9 +223,7 @@ proof fn generated_is_plain(text: [u8], style: Style, ending: [u8]) {
   claim every line in ended_lines(text, ending) { kind_of(line, style) is :plain }
   claim ended_lines(text, "\n") == lines_of(text)
 
-  prove every line in lines_of(text) { kind_of(ended(line, ending), style) is :plain } by {
-    ending_is_ignored(line, style, ending)
-  }
+  prove every line in lines_of(text) { kind_of(ended(line, ending), style) is :plain }
 }
 
 // ## What a reader makes of the whole file
@@ -314,9 +299,6 @@ proof fn starts_file(top: [Piece], at: Int, ending: [u8]) {
     can_start(first, ending)
   }
 
-  prove top == top[..at] + [top[at]] + top[at + 1..]
-  prove items_of(top) == items_in(top[at]) + items_of(top[at + 1..])
-
   if top[at] is :lines(text) and lines_of(text).first() is some(line) {
     ended_can_start(line, ending)
   }
@@ -328,10 +310,7 @@ proof fn reads_as_seen(out: Output) {
   claim out.text.size > 0 and encoding_of(out.text) == out.encoding
 
   lines_of_joined(out.lines)
-  prove out.lines == [out.lines[0]] + out.lines[1..]
-  prove joined(out.lines) == out.lines[0] + joined(out.lines[1..])
   encoding_reads_back(out.text, out.encoding, out.lines[0], joined(out.lines[1..]))
-  prove without_mark(out.text) == joined(out.lines)
 }
 
 pub proof fn held_is_closed(
@@ -350,10 +329,7 @@ pub proof fn held_is_closed(
     prove every item in held.items {
       if item is :slot(inner, _) { wanted.has(inner) }
     } by {
-      if item is :slot(inner, _) {
-        same_slots(contents[name].pieces, inner, ending)
-        prove has_slot(contents[name].pieces, inner)
-      }
+      if item is :slot(inner, _) { same_slots(contents[name].pieces, inner, ending) }
     }
   }
 }
