@@ -23,6 +23,20 @@ pub spec fn Run.keeps_handwriting(self) -> Bool {
   }
 }
 
+// A region that was edited holds one edit's lines, even if force had to choose among several.
+pub spec fn Run.invents_nothing(self) -> Bool {
+  after = @after() else return true
+  every name, _ in after.regions {
+    if @was_edited(name) {
+      any old_name, held in @before().regions {
+        @description.current_names.get(old_name) == name
+          and is_edited(old_name, held)
+          and @has_kept(after, old_name, held)
+      }
+    }
+  }
+}
+
 pub spec fn Run.has_kept(self, after: Reading, old_name: Text, held: Held) -> Bool {
   @description.current_names.get(old_name) is some(name)
     and after.regions.get(name) is some(kept)
@@ -180,6 +194,7 @@ pub spec fn Run.writes_regions(self) -> Bool {
 
 pub spec fn Run.keeps_every_rule(self) -> Bool {
   @keeps_handwriting()
+    and @invents_nothing()
     and @reports_outside_edits()
     and @follows_defaults()
     and @writes_regions()

@@ -98,6 +98,7 @@ proof fn keeps_rules(work: Work) {
   prove work.run.reports_outside_edits() and work.run.reads_back()
 
   keeps_handwriting(work)
+  invents_nothing(work)
   follows_defaults(work)
   prove every name, _ in work.run.description.regions {
     if work.run.has_place(name) {
@@ -126,6 +127,23 @@ proof fn keeps_handwriting(work: Work) {
     prove work.previous.regions.get(old_name) is some(found) and found.is_edited
     prove work.merged.contents.get(name) is some(content) and content.is_handwritten
     prove after.regions.has(name)
+  }
+}
+
+proof fn invents_nothing(work: Work) {
+  require work.is_done()
+  claim work.run.invents_nothing()
+
+  after = reading_of(work.text, work.run.description.style)
+  prove every name, _ in after.regions {
+    if work.run.was_edited(name) {
+      work.merged.sources.get(name) is some(source)
+        and work.run.before().regions.get(source) is some(held)
+        and is_edited(source, held)
+        and work.run.has_kept(after, source, held)
+    }
+  } by {
+    prove has_edits(name, work.merged.sources, work.previous) and work.merged.contents.has(name)
   }
 }
 
