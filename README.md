@@ -73,14 +73,33 @@ demo/main.stet is a whole generator. Build it with `stet build demo/main.stet -o
 | Line endings changed, or a byte order mark was added | That isn't an edit, and the new text keeps them. |
 
 ## What's proved
-These hold whenever a call returns, given the description's table of names and defaults, and the regions and outside edits that were found in the previous file:
-- Each run of lines in an edited region appears byte for byte in the new text, or that region is returned as an orphan with all its lines, or there are conflicts and no new text.
-- Every edit outside the regions is a conflict. In a forced run, its text is an orphan.
-- Without force, the only orphans are regions that aren't described under any name, old or new.
-- A file with no edits regenerates cleanly, and a forced run has no conflicts.
-- The content that's chosen for a region is its old lines, in order, if it was edited under its name or a former one, and otherwise its new default. If several edited regions become one, it's that of one of them.
+These hold of the text that `generate`, `regenerate` and `regenerate_forced` return, for every description and every previous file. src/rules.stet states them.
+- **Handwriting is never lost.** An edited region's own lines are, in order and byte for byte, its own lines in the new text, under its new name, and it still counts as edited. Or else they're an orphan, or there are conflicts and no new text.
+- **An edit outside the regions is a conflict.** In a forced run, its text is an orphan. A broken marker is a conflict in both.
+- **An untouched default follows the new one.** Each region in the new text that wasn't edited holds just its new default, and outside the regions there are just the described lines, with the file's line ending. A described region is left out only if it has no place.
+- **What's written reads back,** with no broken marker and no edit outside the regions, and with the previous file's line ending and byte order mark.
+- **Regenerating the new text with the same description changes nothing.**
+- **Nothing is refused without cause.** There are conflicts only for a broken marker or, without force, for an edit outside the regions, two edited regions that become one, or an edited region that has no place. Without force, the only orphans are edited regions that aren't described under any name.
+- **No file makes a call panic or loop forever,** short of running out of memory or stack.
+
+A region has a place if each edited region that the description puts around it already has markers for the next region on the way in, and no other region of the file is merged into that one.
+
+### Where the proofs stop
+- **"Edited" means that the fingerprint differs.** That's 64 bits of SHA-256 over the lines, without their endings, and the names of the regions among them. An edit with the same fingerprint goes unnoticed.
+- **What a file says is defined in src/reading.stet,** one line at a time, and the reader is proved to find the same. That definition uses the package's own test for a marker. It's proved that each marker is recognized as it was written, and that a line with anything else on it is never taken for one.
+- **A description is proved to hold the lines, regions and former names that it was given,** apart from text outside the regions that starts with a byte order mark. Nothing is proved about which descriptions are accepted.
 
 ## What's only tested
-Building that table and finding the regions and the edits are only tested. So is where each region's content lands in the new text, and that regenerating with the same description changes nothing. Random histories of edits, moves, renames and new descriptions check those against a model. Comment styles and line endings have example tests.
+- Which descriptions are accepted, and the `Mistake` for the rest. Also `lines`, `region`, `Style.for_file`, and a new file's line ending and byte order mark.
+- Recognizing a marker that has other spacing or an earlier style, and telling a damaged marker from a plain line.
+- Each conflict's kind, and the line numbers and order of conflicts and orphans.
+- That an inner region stays between the same handwritten lines.
+- That regenerating with the same description changes nothing right after regions were edited or moved by hand.
 
-That no region is written twice is checked at run time. An edit goes unnoticed if it has the same fingerprint, which is 64 bits of SHA-256. A script regenerates a 42 MB file of 100,000 regions, which took about 0.3 s when we measured it.
+Random histories check most of that against a model. They use every built-in style and three others, both line endings, byte order marks and indents, and they move, delete, double and damage markers. The rest has example tests.
+
+## What's checked at run time
+- Building a `Style` panics unless its `open` and `close` could be read back.
+- Nested regions use the stack, and running out is a panic. Only described regions count, though someone can nest those by hand. A script tries a description that's 1,000 deep, and 100,000 regions that were nested by hand.
+
+That script also regenerates a 42 MB file of 100,000 regions, which took 0.2 to 0.3 s when we measured it.
