@@ -85,6 +85,7 @@ fn Builder.add_parts(edit self, parts: [Part], parent: Str?) -> List<Piece> fail
 
   var pieces = List<Piece>()
   for at, part in parts {
+    // These are the claims, for the parts so far.
     invariant @has_added(old self, pieces, parent)
     invariant @has_declared(old self, regions_in(parts[..at]))
     invariant (old self).is_at_start() or not @is_at_start()

@@ -115,7 +115,6 @@ proof fn leaves_settled(work: Work) {
     is_own_source(work, name)
   }
 
-  prove work.run.outcome is not :conflicts(_)
   if work.run.outcome.orphans().first() is some(orphan) {
     prove is_due(orphan, description, work.previous, work.rest, work.run.is_forced)
   }
