@@ -1,10 +1,7 @@
 # Notes
 
 ## Open questions about the spec
-- **Is a removed region an orphan if nobody edited it?** We say no. It holds only the generator's own default, and reporting it would bury the orphans that matter.
-- **What does nesting mean for an edit?** We judge each region by its own lines. Editing an inner region leaves the outer one untouched, and an untouched inner region follows its default inside an edited outer one.
-- **What if a new default puts a region inside one that was edited?** We don't guess where it goes among handwritten lines, so it's left out. If it holds handwritten text itself, that's a conflict.
-- **May a rename's old name be used again at once, as in a swap?** We refuse that description, since a second run would rename the region again.
+None.
 
 ## Rules that must always hold
 1. What I wrote by hand is never lost. It's in the new file, or it's returned as an orphan, or I get conflicts and no new file.
@@ -13,8 +10,13 @@
 4. A region that I've edited is kept byte for byte, and follows its declared renames.
 5. If I edit anything outside the regions, I'm told, and it isn't overwritten unless the generator asks for that.
 6. Whatever the package writes, it can read back.
+7. If I follow the README in a new program, I can add the package, build my generator and release it.
 
 ## Other rules that a user would notice
+- A removed region that nobody edited isn't an orphan.
+- Each region is judged by its own lines. Editing an inner region leaves the outer one untouched, and an untouched inner region follows its default inside an edited outer one.
+- A new inner region isn't put among handwritten lines. It's left out, or is a conflict if it holds handwriting itself.
+- A description that uses a rename's old name again, as in a swap, is refused.
 - Handwritten text is never indented anew, even if its region's `indent` changes.
 - Markers belong to the package. Their spacing and comment style are rewritten, and so is their indentation unless they're inside an edited region. Changing those isn't an edit.
 - A marker is recognized in the file's own style and in each one that `Style.for_file` knows, so a generator can change a file's style. Generated text can't contain such a line, and in handwritten text it counts as a marker.
