@@ -1,5 +1,5 @@
 import regen { Conflict, Description, Orphan, generate, lines, regenerate, region }
-import ./helpers { block, clean, code, describe }
+import ./helpers { bare, block, clean, code, describe }
 
 fn version(n: Int) -> Description {
   describe([region("outer", [lines("up{n}"), region("inner", [lines("in{n}")]), lines("down{n}")])])
@@ -46,6 +46,13 @@ test "a new default isn't put among handwritten lines" {
   wrapped =
     describe([region("outer", [region("new", [lines("new"), region("inner", [lines("in2")])])])])
   expect code(clean(wrapped, with_edit("up1"))) == "mine in2 down1"
+}
+
+test "an edited region gets no new inner one, and the one it has follows its default" {
+  before = describe([region("o", [lines("top"), region("i", [lines("one")])])])
+  after = describe([region("o", [lines("top"), region("i", [lines("two")]), region("n")])])
+  expect bare(clean(after, generate(before).replace("top\n", "mine\n")))
+    == "# regen:begin o\nmine\n# regen:begin i\ntwo\n# regen:end i\n# regen:end o\n# regen:seal\n"
 }
 
 test "handwriting that has no place is a conflict, until it's moved by hand" {
