@@ -1,8 +1,11 @@
 #!/bin/sh
-# Checks that someone who follows the README in a new program gets a generator that works.
+# Checks that someone who follows the README in a new program gets a generator that works,
+# whichever of the package's functions it calls.
 set -eu
 . test/outside/helpers.sh
 
-new_readme_program
-stet build
-check_readme_program tmp/main
+for name in readme demo every_call; do
+  "new_${name}_program"
+  stet build
+  "check_${name}_program" tmp/main
+done

@@ -25,7 +25,7 @@ new_program() {
   if grep 'error:' ../added; then fail "adding the package reported an error"; fi
 
   rm -r src/* test
-  cp "$1" src/main.stet
+  sed 's|^import regen|import tools/regen|' "$1" > src/main.stet
   awk -v limit="$2" '{ print } /^limits / { print "  " limit }' package.stet > ../package.stet
   mv ../package.stet .
 }
@@ -47,4 +47,21 @@ check_readme_program() {
   "$1"
   cmp edited.py user.py
   [ ! -e user.py.orphans ] || fail "an edit that has a place became an orphan"
+}
+
+new_demo_program() { new_program "$package/demo/main.stet" "may edit anything"; }
+
+# Checks that the demo, built as $1, takes over a handwritten file when it's forced to.
+check_demo_program() {
+  echo mine > record.py
+  "$1" record.py name --force
+  grep -q 'def set_name' record.py
+  grep -qx mine record.py.orphans
+}
+
+new_every_call_program() { new_program "$package/test/outside/every_call.stet" "may edit nothing"; }
+
+check_every_call_program() {
+  "$1" > printed
+  readme_block python | diff - printed
 }

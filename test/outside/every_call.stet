@@ -1,0 +1,19 @@
+// Makes the calls that the README's example and the demo leave out, and rests a claim of its own on
+// the package's. It prints the file that the README shows.
+
+import regen { Description, Style, lines, region }
+
+fn forced(description: Description, file: Str) -> Text? {
+  claim if result is some(text) { regen.regenerate(description, text) == :clean(text) }
+
+  proof regen.second_run_changes_nothing(description, file)
+  if regen.regenerate_forced(description, file) is :clean(text) { text } else { none }
+}
+
+fn main() {
+  style = Style.for_file("user.py") else panic("Python's style is built in")
+  description =
+    Description(style, [lines("class User:"), region("methods", [lines("    pass")], "    ")])
+  text = forced(description, regen.generate(description)) else panic("a new file has no edits")
+  Console.print(text.trim_suffix("\n"))
+}
