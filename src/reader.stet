@@ -113,7 +113,7 @@ type Reader {
   stretch_line: Int = 1,
 
   // What the file has said so far.
-  seen: ProofOnly<Reading> = proof_only(Reading {}),
+  seen: ProofOnly<Reading> = proof_only(Reading()),
   style: ProofOnly<Style>,
 }
   claim @previous.agrees_with(@seen)
@@ -178,7 +178,7 @@ fn Reader.end(edit self, name: Str, line: Size) fails Conflict {
 }
 
 fn Reader.seal(take self, above: u64?, rest: Str, line: Size) -> Previous fails Conflict {
-  spec last = Reading { ..(old @seen).seal(above), after_seal: rest }.finish()
+  spec last = (old @seen).seal(above).with_after_seal(rest).finish()
   claim fails == last.is_broken
   claim if succeeds {
     result.agrees_with(last) and result.is_well_formed(old @style)

@@ -14,20 +14,25 @@ pub spec fn is_edited(name: Text, held: Held) -> Bool {
   held.default != fingerprint_of(name, held.items)
 }
 
-pub spec data Reading {
-  regions: SpecMap<Text, Held> = SpecMap<Text, Held>(),
-  outside: [Item] = [],
+pub spec type Reading {
+  pub readonly regions: SpecMap<Text, Held> = SpecMap<Text, Held>(),
+  pub readonly outside: [Item] = [],
 
   // The text of each stretch outside the regions that no fingerprint vouches for.
-  outside_edits: [[u8]] = [],
+  pub readonly outside_edits: [[u8]] = [],
 
   // A marker is damaged, unmatched or repeated. Nothing after it is read.
-  is_broken: Bool = false,
-  is_sealed: Bool = false,
-  after_seal: [u8] = [],
-  open: [Text] = [],
-  stretch: [Item] = [],
-} where every name in open { regions.has(name) }
+  pub readonly is_broken: Bool = false,
+  pub readonly is_sealed: Bool = false,
+  pub readonly after_seal: [u8] = [],
+  pub readonly open: [Text] = [],
+  pub readonly stretch: [Item] = [],
+}
+  // This can't be a `where`, which an importer's build takes for code, with guards it can't prove.
+  claim every name in @open { @regions.has(name) }
+
+// What has been said before the first line.
+pub spec fn Reading.new() -> Reading { Reading {} }
 
 pub spec fn reading_of(file: [u8], style: Style) -> Reading {
   opaque
@@ -96,7 +101,11 @@ pub spec fn Reading.end(self, name: Text) -> Reading {
 }
 
 pub spec fn Reading.seal(self, above: u64?) -> Reading {
-  if @open.size == 0 { Reading { ..@check(above), is_sealed: true } } else { @broken() }
+  if @open.size == 0 { @check(above).sealed() } else { @broken() }
+}
+
+pub spec fn Reading.with_after_seal(self, text: [u8]) -> Reading {
+  Reading { ..self, after_seal: text }
 }
 
 pub spec fn Reading.finish(self) -> Reading {
@@ -112,6 +121,8 @@ pub spec fn Reading.check(self, above: u64?) -> Reading {
 pub spec fn Reading.report(self, text: [u8]) -> Reading {
   Reading { ..self, outside_edits: @outside_edits + [text] }
 }
+
+pub spec fn Reading.sealed(self) -> Reading { Reading { ..self, is_sealed: true } }
 
 spec fn Reading.broken(self) -> Reading { Reading { ..self, is_broken: true } }
 

@@ -76,7 +76,7 @@ pub fn write(
   spec unsealed = out.seen
   out.add_marker("", :seal(fingerprint("", description.top[start..])))
   proof fingerprint_ignores_endings("", items_of(description.top[start..]), encoding.ending())
-  prove identical(out.seen.finish(), Reading { ..unsealed, is_sealed: true })
+  prove identical(out.seen.finish(), unsealed.sealed())
   proof reads_as_seen(out)
   out.text
 }
@@ -89,7 +89,7 @@ type Output {
   // Every region's content, the lines that have been written, and what a reader makes of those.
   all: ProofOnly<Map<Text, Content>>,
   lines: ProofOnly<[[u8]]> = proof_only([]),
-  seen: ProofOnly<Reading> = proof_only(Reading {}),
+  seen: ProofOnly<Reading> = proof_only(Reading()),
 }
   claim @text.bytes == mark_of(@encoding) + joined(@lines)
     and every line in @lines { is_line(line) }

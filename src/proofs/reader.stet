@@ -23,7 +23,7 @@ proof fn next_line(file: Str, text_start: Int, start: Int, end: Int, style: Styl
   claim identical(scan(lines_of(all[..end]), style), next)
   claim if next.is_broken { whole.is_broken }
   claim if next.is_sealed and not next.is_broken {
-    identical(whole, Reading { ..next, after_seal: all[end..] })
+    identical(whole, next.with_after_seal(all[end..]))
   }
 
   one_line(line)
@@ -35,11 +35,15 @@ proof fn next_line(file: Str, text_start: Int, start: Int, end: Int, style: Styl
   prove all[..start] + line == all[..end]
   scan_plain(lines_of(all[..text_start]), lines_of(all[text_start..start]), style)
   scan_one(lines_of(all[..start]), line, style)
+  prove identical(scan(lines_of(all[..end]), style), next)
+  prove next.after_seal.size == 0
   if end < all.size and (next.is_broken or next.is_sealed) {
     lines_of_both(all[..end], all[end..])
     prove all[..end] + all[end..] == all
     scan_stopped(lines_of(all[..end]), lines_of(all[end..]), style)
     lines_rejoin(all[end..])
+  } else if end == all.size {
+    prove all[..end] == all and identical(whole, next)
   }
 }
 
