@@ -2,8 +2,9 @@
 # Checks that someone who follows the README in a new program gets a generator that works,
 # whichever of the package's functions it calls.
 set -eu
-. test/outside/helpers.sh
+. outside/helpers.sh
 
+add_package
 for name in readme demo every_call; do
   "new_${name}_program"
   stet build

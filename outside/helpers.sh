@@ -16,15 +16,21 @@ readme_block() {
   sed -n "/^\`\`\`$1\$/,/^\`\`\`\$/p" "$package/README.md" | sed '1d;$d'
 }
 
-# Makes a program from the main file $1 and the limit $2, and goes to its folder.
-new_program() {
-  cd "$(mktemp -d "$work/XXXXXX")"
+# Adding the package proves much of it, which takes a minute, so the programs are copies of one.
+add_package() {
+  cd "$work"
   stet new app tool > /dev/null
   cd app
   stet add "$package" tools/regen > ../added 2>&1 || fail "can't be added: $(cat ../added)"
   if grep 'error:' ../added; then fail "adding the package reported an error"; fi
-
   rm -r src/* test
+}
+
+# Makes a program from the main file $1 and the limit $2, and goes to its folder.
+new_program() {
+  cd "$(mktemp -d "$work/XXXXXX")"
+  cp -R ../app .
+  cd app
   sed 's|^import regen|import tools/regen|' "$1" > src/main.stet
   awk -v limit="$2" '{ print } /^limits / { print "  " limit }' package.stet > ../package.stet
   mv ../package.stet .
@@ -59,7 +65,7 @@ check_demo_program() {
   grep -qx mine record.py.orphans
 }
 
-new_every_call_program() { new_program "$package/test/outside/every_call.stet" "may edit nothing"; }
+new_every_call_program() { new_program "$package/outside/every_call.stet" "may edit nothing"; }
 
 check_every_call_program() {
   "$1" > printed
