@@ -10,3 +10,7 @@ for name in readme demo every_call; do
   stet build
   "check_${name}_program" tmp/main
 done
+
+new_readme_program
+stet release
+check_readme_program out/main
