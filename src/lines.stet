@@ -22,7 +22,10 @@ pub spec fn is_line(line: [u8]) -> Bool {
   line.size > 0 and line[line.size - 1] == '\n' and every i in 0..line.size - 1 { line[i] != '\n' }
 }
 
+// A lemma that needs its text to be short enough for code has to say so. Our own proofs would infer
+// that, but an importer's release may not.
 pub proof fn lines_are_as_split(text: [u8]) {
+  require text.size <= Size.max_items()
   decreases text.size
   claim lines_of(text) == text.split_inclusive('\n')
 

@@ -178,7 +178,7 @@ pub proof fn marker_reads_back(
   ending: [u8],
 ) {
   require is_indent(indent), is_writable(marker), is_ending(ending)
-  require line.bytes == indent + comment_of(marker, style) + ending
+  require line.size <= Size.max_items(), line.bytes == indent + comment_of(marker, style) + ending
   claim kind_of(line, style) == :marker(marker) and indent_of(line) == indent
   claim is_line(line) and ended(line, ending) == line.bytes
   claim not line.bytes.starts_with(byte_order_mark)

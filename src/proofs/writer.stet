@@ -251,7 +251,7 @@ proof fn reads_top_lines(
 ) {
   spec next = done + [Piece.lines(text)]
 
-  require has_read_top(before, done, wanted, ending)
+  require text.size <= Size.max_items(), has_read_top(before, done, wanted, ending)
 
   claim has_read_top(before.add(line_items(ended_lines(text, ending))), next, wanted, ending)
   claim stretch_start(next) == stretch_start(done)
