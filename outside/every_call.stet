@@ -6,6 +6,7 @@ import regen { Description, Style, lines, region }
 fn forced(description: Description, file: Str) -> Text? {
   claim if result is some(text) { regen.regenerate(description, text) == :clean(text) }
 
+  // The claim holds without this, but citing it makes the release prove it.
   proof regen.second_run_changes_nothing(description, file)
   if regen.regenerate_forced(description, file) is :clean(text) { text } else { none }
 }

@@ -30,7 +30,6 @@ proof fn next_line(file: Str, text_start: Int, start: Int, end: Int, style: Styl
   lines_of_both(all[..text_start], all[text_start..start])
   prove all[..text_start] + all[text_start..start] == all[..start]
   lines_of_both(all[text_start..start], line)
-  prove all[text_start..start] + line == all[text_start..end]
   lines_of_both(all[..start], line)
   prove all[..start] + line == all[..end]
   scan_plain(lines_of(all[..text_start]), lines_of(all[text_start..start]), style)
@@ -39,11 +38,8 @@ proof fn next_line(file: Str, text_start: Int, start: Int, end: Int, style: Styl
   prove next.after_seal.size == 0
   if end < all.size and (next.is_broken or next.is_sealed) {
     lines_of_both(all[..end], all[end..])
-    prove all[..end] + all[end..] == all
     scan_stopped(lines_of(all[..end]), lines_of(all[end..]), style)
     lines_rejoin(all[end..])
-  } else if end == all.size {
-    prove all[..end] == all and identical(whole, next)
   }
 }
 
