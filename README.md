@@ -2,7 +2,7 @@
 A Stet package for generators whose files have places for people to fill in. You describe the new file, with named regions, and pass in the previous one. It carries the handwritten text over, follows renames, and tells you if anything outside the regions was edited. It works on text, and reads and writes no files itself.
 
 ## Using it
-Add it with `stet add DIR tools/regen`, where DIR is this folder. For this example, also put `may edit user.py, user.py.orphans` among your program's limits in package.stet.
+Add it with `stet add DIR tools/regen`, where DIR is this folder. For this example, also put `may edit user.py, user.py.orphans` among your program's limits in package.stet. Then `stet build` and `stet release` work as usual. Adding it takes a minute or two, because Stet proves much of the package again.
 
 ```stet
 import io
@@ -97,6 +97,8 @@ A region has a place if each edited region that the description puts around it a
 - That regenerating with the same description changes nothing right after regions were edited or moved by hand.
 
 Random histories check most of that against a model. They use every built-in style and three others, both line endings, byte order marks and indents, and they move, delete, double and damage markers. The rest has example tests.
+
+It's also only tested that a new program can add the package, build and release. Stet checks a dependency differently, so the proofs here don't show that. test/new_program.sh builds the example above, the demo and a program that makes the remaining calls, and releases the example. slow/release.sh releases all three with an empty cache. That takes about seven minutes and isn't part of `stet test`, so run it after you change a claim or a proof.
 
 ## What's checked at run time
 - Building a `Style` panics unless its `open` and `close` could be read back.
