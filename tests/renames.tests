@@ -38,6 +38,15 @@ test "two regions can become one, unless both were edited" {
     == :conflicts([Conflict { line: 4, problem: :both_edited("b", "a") }])
 }
 
+test "a region that's merged into an inner one takes its markers, inside an edited one" {
+  a = region("a", [lines("a1")])
+  outer = region("outer", [lines("up"), region("b", [lines("b1")]), lines("down")])
+  file = generate(describe(each([a, outer], [outer, a]))).replace("up\n", "mine\n")
+  merged = describe([region("outer", [region("b", [lines("b2")], formerly: ["a"])])])
+  expect code(clean(merged, file)) == "mine b2 down"
+  expect code(clean(merged, file.replace(each("a1\n", "b1\n"), "ours\n"))) == "mine ours down"
+}
+
 test "a former name can't be in use, or lead to two regions" {
   expect describe([
     region("a", formerly: ["b"]),
