@@ -162,8 +162,7 @@ pub spec fn Run.is_stuck(self, old_name: Text) -> Bool {
 }
 
 // Whether each edited region that the description puts around this one, at any depth, already has
-// markers for the next region on the way in. They don't count if another region is merged into
-// that.
+// markers for the next region on the way in, under its name or a former one.
 pub spec fn Run.has_place(self, name: Text) -> Bool {
   decreases rank(name, @description.regions)
 
@@ -172,15 +171,9 @@ pub spec fn Run.has_place(self, name: Text) -> Bool {
   @has_place(parent) and every old_parent, held in @before().regions {
     if @description.current_names.get(old_parent) == parent and is_edited(old_parent, held) {
       any inner, _ in @before().regions {
-        holds_slot(held.items, inner) and @is_only_source(inner, name)
+        holds_slot(held.items, inner) and @description.current_names.get(inner) == name
       }
     }
-  }
-}
-
-pub spec fn Run.is_only_source(self, old_name: Text, name: Text) -> Bool {
-  every other, _ in @before().regions {
-    (@description.current_names.get(other) == name) == (other == old_name)
   }
 }
 

@@ -275,6 +275,7 @@ fn World.regenerate(edit self) {
     orphans.filter(orphan => orphan.region is none or @plan.new_names.has(orphan.region else ""))
   if refused.is_empty() {
     expect plain == forced
+    @check_none_vanished(contents(split(text)))
   } else {
     expect plain is :conflicts(conflicts)
       and conflicts.map(conflict => conflict.line) == refused.map(orphan => orphan.line)
@@ -318,6 +319,16 @@ fn World.check_regions(self, after: Map<Text, List<Text>>, orphans: [Orphan]) ->
 
   for name, _ in @plan.defaults { expect after.has(name) or @has_edited_ancestor(name) }
   kept
+}
+
+// A region that stands in handwritten text is in the new file too, if both are still described.
+fn World.check_none_vanished(self, after: Map<Text, List<Text>>) {
+  for old_name, held in contents(@file) {
+    if not @edited.has(old_name) or not @plan.new_names.has(old_name) { continue }
+    for slot in held.filter(item => is_slot(item)) {
+      if @plan.new_names.get(slot[1..slot.size - 1]) is some(inner) { expect after.has(inner) }
+    }
+  }
 }
 
 fn World.renamed(self, item: Str) -> Text {

@@ -235,7 +235,7 @@ proof fn stays_in_parent(work: Work, name: Text, parent: Text) {
   held = work.run.before().regions[old_parent]
   prove is_edited(old_parent, held) and description.current_names.get(old_parent) == parent
   prove any inner, _ in work.run.before().regions {
-    holds_slot(held.items, inner) and work.run.is_only_source(inner, name)
+    holds_slot(held.items, inner) and description.current_names.get(inner) == name
   }
 
   prove holds_slot(held.items, work.merged.sources[name])
