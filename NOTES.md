@@ -16,6 +16,7 @@ None.
 - A removed region that nobody edited isn't an orphan.
 - Each region is judged by its own lines. Editing an inner region leaves the outer one untouched, and an untouched inner region follows its default inside an edited outer one.
 - A new inner region isn't put among handwritten lines. It's left out, or is a conflict if it holds handwriting itself.
+- If regions are merged into one that's described inside an edited region, it keeps the markers that any of them had there, or failing that in another edited region. Those around the edited text come first.
 - A description that uses a rename's old name again, as in a swap, is refused.
 - Handwritten text is never indented anew, even if its region's `indent` changes.
 - Markers belong to the package. Their spacing and comment style are rewritten, and so is their indentation unless they're inside an edited region. Changing those isn't an edit.

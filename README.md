@@ -68,7 +68,8 @@ demo/main.stet is a whole generator. Build it with `stet build demo/main.stet -o
 | An edited region is no longer described | It's an orphan. |
 | Only an inner or an outer region was edited | The other still follows its default. An edited region isn't given new inner ones. |
 | Generated text was edited, or the seal is missing | A conflict for each stretch, with its lines. |
-| Two edited regions are renamed to one, or one moves into an edited region that has no markers for it | A conflict. Move the text by hand, or force it. |
+| Two edited regions are renamed to one | A conflict. Move the text by hand, or force it. |
+| A region moves into an edited one that has no markers for it | If it stands in another edited region that's kept, it stays there. Otherwise it's left out, or is a conflict if it was edited. |
 | A marker is damaged, unmatched or repeated | A conflict, for the first such marker. |
 | Line endings changed, or a byte order mark was added | That isn't an edit, and the new text keeps them. |
 
@@ -82,7 +83,7 @@ These hold of the text that `generate`, `regenerate` and `regenerate_forced` ret
 - **Nothing is refused without cause.** There are conflicts only for a broken marker or, without force, for an edit outside the regions, two edited regions that become one, or an edited region that has no place. Without force, the only orphans are edited regions that aren't described under any name.
 - **No file makes a call panic or loop forever,** short of running out of memory or stack.
 
-A region has a place if each edited region that the description puts around it already has markers for the next region on the way in, and no other region of the file is merged into that one.
+A region has a place if each edited region that the description puts around it already has markers for the next region on the way in, under its name or a former one.
 
 ### Where the proofs stop
 - **"Edited" means that the fingerprint differs.** That's 64 bits of SHA-256 over the lines, without their endings, and the names of the regions among them. An edit with the same fingerprint goes unnoticed.

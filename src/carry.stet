@@ -6,7 +6,7 @@ import ./conflict { Conflict, Problem }
 import ./description { Description, rank }
 import ./encoding { Encoding }
 import ./layout { file_of, same_file }
-import ./merge { Merged, are_sources, has_edits }
+import ./merge { Merged, are_sources, has_edits, kept_from, renames_nothing }
 import ./piece {
   ended_items, fingerprint_ignores_endings, has_slot, holds_slot, items_of, own_text, same_slots,
   text_of,

@@ -25,14 +25,15 @@ pub fn merge(description: Description, previous: Previous) -> Merged {
   claim is_tree(description.top, result.contents, description.style)
 
   sources = choose_sources(description, previous)
-  placement = place(description, previous, sources)
+  stands = choose_stands(description, previous, sources)
+  placement = place(description, previous, sources, stands)
   var contents = Map<Text, Content>()
   for name, declared in description.regions {
     invariant contents.size + _rest.size() <= description.regions.size
     invariant every done, content in contents {
       description.regions.has(done)
         and not placement.left_out.has(done)
-        and is_content(done, content, description, previous, sources, placement)
+        and is_content(done, content, description, previous, sources, stands, placement)
     }
 
     invariant every done, _ in description.regions {
@@ -41,7 +42,7 @@ pub fn merge(description: Description, previous: Previous) -> Merged {
 
     if placement.left_out.has(name) { continue }
     parent: ProofOnly<Text?> =
-      proof_only(new_parent(name, description, previous, sources, placement))
+      proof_only(new_parent(name, description, previous, sources, stands, placement))
     contents[name] = if edited(name, sources, previous) is some(found) {
       keep(name, found, placement.staying, parent)
     } else {
@@ -51,7 +52,7 @@ pub fn merge(description: Description, previous: Previous) -> Merged {
   }
 
   proof {
-    work = Work { description, previous, sources, placement, contents }
+    work = Work { description, previous, sources, stands, placement, contents }
     contents_fit(work)
     keeps_inner_regions(work)
     adds_nothing(work)
@@ -85,19 +86,70 @@ fn edited(name: Str, sources: Sources, previous: Previous) -> read Found? {
   if found.is_edited { found } else { none }
 }
 
+// A region's markers in handwritten text. They're in the region that's now called `around`.
+data Stand { old_name: Text, around: Text }
+
+// For each described region that has markers in handwritten text, the ones that it would keep.
+type Stands = Map<Text, Stand>
+
+// If renames bring several regions together, the markers needn't be those of the one whose text is
+// kept.
+fn choose_stands(description: Description, previous: Previous, sources: Sources) -> Stands {
+  proved require are_sources(sources, description, previous)
+  claim are_stands(result, description, previous, sources)
+
+  var chosen = Stands()
+  for around, _ in description.regions {
+    invariant are_in_handwriting(chosen, description, previous, sources)
+    invariant every done, _ in description.regions {
+      _rest.has(done) or has_weighed(chosen, done, kept_from(done, sources, previous), description)
+    }
+
+    found = edited(around, sources, previous) else continue
+    spec before = chosen
+    for at, piece in found.pieces {
+      invariant are_in_handwriting(chosen, description, previous, sources)
+      invariant has_weighed(chosen, around, found.pieces[..at], description)
+      invariant every name, stand in before { has_as_good(chosen, name, stand.around, description) }
+
+      :slot(slot) = piece else continue
+      name = description.current_names.get(slot.name) else continue
+      stand = Stand { old_name: slot.name, around }
+      if chosen.get(name) is some(best)
+          and best.merit(name, description, sources) >= stand.merit(name, description, sources) {
+        continue
+      }
+
+      chosen[name] = stand
+    }
+  }
+
+  chosen
+}
+
+// Markers in the described parent come first, and then those around the text that's kept.
+fn Stand.merit(self, name: Str, description: Description, sources: Sources) -> (Bool, Bool) {
+  (description.regions[name].parent == @around, sources.get(name) == @old_name)
+}
+
 // `staying` leads from old names to new ones.
 data Placement { staying: Map<Text, Text> = Map(), left_out: Set<Text> = Set() }
 
 // A region goes where the description puts it, if that's at the top or in a default which is in
 // use. Otherwise it stays in the edited region where it stands now, or else it's left out.
-fn place(description: Description, previous: Previous, sources: Sources) -> Placement {
-  proved require previous.is_well_formed(description.style)
-    and are_sources(sources, description, previous)
-  claim result.covers(description.regions.size, description, previous, sources)
+fn place(
+  description: Description,
+  previous: Previous,
+  sources: Sources,
+  stands: Stands,
+) -> Placement {
+  proved require are_sources(sources, description, previous)
+    and are_in_handwriting(stands, description, previous, sources)
+  claim result.covers(description.regions.size, description, previous, sources, stands)
 
   var placement = Placement {}
   for at in 0..description.regions.size {
-    invariant placement.covers(at, description, previous, sources)
+    invariant placement.covers(at, description, previous, sources, stands)
 
     name = description.regions.key_at(at)
     prove rank(name, description.regions) == at
@@ -108,11 +160,8 @@ fn place(description: Description, previous: Previous, sources: Sources) -> Plac
     parent = description.regions.value_at(at).parent else continue
     prove rank(parent, description.regions) < at
     if not placement.left_out.has(parent) and edited(parent, sources, previous) is none { continue }
-    if sources.get(name) is some(old_name)
-        and previous.regions[old_name].parent is some(around)
-        and description.current_names.has(around)
-        and previous.regions[around].is_edited {
-      placement.staying[old_name] = name
+    if stands.get(name) is some(stand) {
+      placement.staying[stand.old_name] = name
     } else {
       placement.left_out.add(name)
     }
@@ -167,30 +216,33 @@ pub spec fn Merged.follows_from(self, description: Description, previous: Previo
     }
 }
 
-// An edited region keeps the slot of each inner one that the description has no other place for.
+// An edited region has slots only for regions that the description has no other place for. It has
+// one for each that's described in it, and that it had markers for.
 pub spec fn Merged.keeps_inner_regions(self, description: Description, previous: Previous) -> Bool {
   opaque
   every name, content in @contents {
     if content.is_handwritten {
-      every inner, _ in description.regions {
-        has_slot(content.pieces, inner)
-          == (@displaces(inner, description)
-            and @sources.get(name) is some(old_name)
-            and previous.regions.get(old_name) is some(found)
-            and @sources.get(inner) is some(old_inner)
-            and has_slot(found.pieces, old_inner))
-      }
+      (every inner, _ in description.regions {
+        if has_slot(content.pieces, inner) { @displaces(inner, description) }
+      })
+        and every old_inner, inner in description.current_names {
+          if has_slot(kept_from(name, @sources, previous), old_inner)
+              and is_described_in(inner, name, description) {
+            has_slot(content.pieces, inner)
+          }
+        }
     }
   }
 }
 
-// A displaced region isn't made anew, and an edited one whose inner regions all stay is unchanged.
+// A displaced region isn't made anew. If nothing is renamed, an edited one whose inner regions all
+// stay is unchanged.
 pub spec fn Merged.adds_nothing(self, description: Description, previous: Previous) -> Bool {
   opaque
   every name, content in @contents {
     (@sources.has(name) or not @displaces(name, description))
       and if content.is_handwritten
-          and @sources.get(name) == name
+          and renames_nothing(description, previous)
           and previous.regions.get(name) is some(found)
           and @all_stay(found.pieces, description) {
             content.pieces == found.pieces
@@ -202,10 +254,12 @@ pub spec fn Merged.adds_nothing(self, description: Description, previous: Previo
 
 pub spec fn Merged.all_stay(self, pieces: [Piece], description: Description) -> Bool {
   every piece in pieces {
-    if piece is :slot(slot) {
-      @displaces(slot.name, description) and @sources.get(slot.name) == slot.name
-    }
+    if piece is :slot(slot) { @displaces(slot.name, description) }
   }
+}
+
+pub spec fn renames_nothing(description: Description, previous: Previous) -> Bool {
+  every name, _ in previous.regions { description.current_names.get(name) == name }
 }
 
 // Whether the description puts the region in a default that isn't in use.
@@ -231,4 +285,13 @@ pub spec fn has_edits(name: Text, sources: Sources, previous: Previous) -> Bool 
   sources.get(name) is some(old_name)
     and previous.regions.get(old_name) is some(found)
     and found.is_edited
+}
+
+// What a described region holds in the previous file, if that was edited.
+pub spec fn kept_from(name: Text, sources: Sources, previous: Previous) -> [Piece] {
+  if has_edits(name, sources, previous) { previous.regions[sources[name]].pieces } else { [] }
+}
+
+pub spec fn is_described_in(name: Text, parent: Text, description: Description) -> Bool {
+  description.regions.get(name) is some(declared) and declared.parent == parent
 }

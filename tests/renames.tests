@@ -47,6 +47,30 @@ test "a region that's merged into an inner one takes its markers, inside an edit
   expect code(clean(merged, file.replace(each("a1\n", "b1\n"), "ours\n"))) == "mine ours down"
 }
 
+test "merged regions keep the markers in their described parent, or else the edited one's" {
+  before = describe([
+    region("x", [
+      lines("x1"),
+      region("a", [lines("a1")]),
+      lines("between"),
+      region("b", [lines("b1")]),
+    ]),
+    region("y", [lines("y1"), region("c", [lines("c1")])]),
+  ])
+
+  file = generate(before).replace("x1\n", "X\n").replace("y1\n", "Y\n").replace("b1\n", "mine\n")
+  merged = region("a", formerly: ["b", "c"])
+  expect code(clean(describe([region("x", [merged]), region("y")]), file)) == "X between mine Y"
+  expect code(clean(describe([region("x"), region("y", [merged])]), file)) == "X between Y mine"
+}
+
+test "a region that moves from one edited region to another stays where it is" {
+  inner = region("inner", [lines("in1")])
+  before = describe([region("x", [lines("x1"), inner]), region("y", [lines("y1")])])
+  file = generate(before).replace("x1\n", "X\n").replace("y1\n", "Y\n").replace("in1\n", "mine\n")
+  expect clean(describe([region("x"), region("y", [inner])]), file) == file
+}
+
 test "a former name can't be in use, or lead to two regions" {
   expect describe([
     region("a", formerly: ["b"]),

@@ -238,6 +238,13 @@ proof fn stays_in_parent(work: Work, name: Text, parent: Text) {
     holds_slot(held.items, inner) and description.current_names.get(inner) == name
   }
 
-  prove holds_slot(held.items, work.merged.sources[name])
-  same_slots(work.previous.regions[old_parent].pieces, work.merged.sources[name], "")
+  pieces = work.previous.regions[old_parent].pieces
+  prove every inner, _ in work.run.before().regions {
+    holds_slot(held.items, inner) == has_slot(pieces, inner)
+  } by {
+    same_slots(pieces, inner, "")
+  }
+
+  prove pieces == kept_from(parent, work.merged.sources, work.previous)
+  unfold work.merged.keeps_inner_regions(description, work.previous)
 }

@@ -13,19 +13,47 @@ spec fn is_displaced(
     and (left_out.has(parent) or has_edits(parent, sources, previous))
 }
 
-// The new name of the edited region where this one stands now, if there is one.
-spec fn edited_around(
-  name: Text,
+spec fn are_stands(
+  stands: Stands,
   description: Description,
   previous: Previous,
   sources: Sources,
-) -> Text? {
-  around = try (try previous.regions.get(try sources.get(name))).parent
-  if (try previous.regions.get(around)).is_edited {
-    description.current_names.get(around)
-  } else {
-    none
+) -> Bool {
+  are_in_handwriting(stands, description, previous, sources)
+    and every around, _ in description.regions {
+      has_weighed(stands, around, kept_from(around, sources, previous), description)
+    }
+}
+
+spec fn are_in_handwriting(
+  stands: Stands,
+  description: Description,
+  previous: Previous,
+  sources: Sources,
+) -> Bool {
+  every name, stand in stands {
+    description.current_names.get(stand.old_name) == name
+      and has_slot(kept_from(stand.around, sources, previous), stand.old_name)
   }
+}
+
+// Whether each described region among these pieces of `around` has a stand that's as good.
+spec fn has_weighed(
+  stands: Stands,
+  around: Text,
+  pieces: [Piece],
+  description: Description,
+) -> Bool {
+  every piece in pieces {
+    if piece is :slot(slot) and description.current_names.get(slot.name) is some(name) {
+      has_as_good(stands, name, around, description)
+    }
+  }
+}
+
+spec fn has_as_good(stands: Stands, name: Text, around: Text, description: Description) -> Bool {
+  stands.get(name) is some(stand)
+    and (stand.around == around or not is_described_in(name, around, description))
 }
 
 // Whether this is right for the first `count` regions, and says nothing of the others.
@@ -35,6 +63,7 @@ spec fn Placement.covers(
   description: Description,
   previous: Previous,
   sources: Sources,
+  stands: Stands,
 ) -> Bool {
   (every name in @left_out {
     description.regions.has(name) and rank(name, description.regions) < count
@@ -42,14 +71,15 @@ spec fn Placement.covers(
     and (every old_name, name in @staying {
       description.regions.has(name)
         and rank(name, description.regions) < count
-        and sources.get(name) == old_name
+        and stands.get(name) is some(stand)
+        and stand.old_name == old_name
     })
     and every name, _ in description.regions {
       is_moved = is_displaced(name, description, previous, sources, @left_out)
-      can_stay = edited_around(name, description, previous, sources) is not none
+      can_stay = stands.has(name)
       if rank(name, description.regions) < count {
         @left_out.has(name) == (is_moved and not can_stay)
-          and (sources.get(name) is some(old_name) and @staying.has(old_name))
+          and (stands.get(name) is some(stand) and @staying.has(stand.old_name))
             == (is_moved and can_stay)
       }
     }
@@ -60,10 +90,11 @@ spec fn new_parent(
   description: Description,
   previous: Previous,
   sources: Sources,
+  stands: Stands,
   placement: Placement,
 ) -> Text? {
   if is_displaced(name, description, previous, sources, placement.left_out) {
-    edited_around(name, description, previous, sources)
+    (try stands.get(name)).around
   } else {
     (try description.regions.get(name)).parent
   }
@@ -90,9 +121,10 @@ spec fn is_content(
   description: Description,
   previous: Previous,
   sources: Sources,
+  stands: Stands,
   placement: Placement,
 ) -> Bool {
-  content.parent == new_parent(name, description, previous, sources, placement)
+  content.parent == new_parent(name, description, previous, sources, stands, placement)
     and if has_edits(name, sources, previous) {
       is_kept(name, content, previous.regions[sources[name]], placement.staying)
     } else {
@@ -114,9 +146,11 @@ proof fn keeps_lines(pieces: [Piece], staying: Map<Text, Text>) {
   }
 }
 
-proof fn keeps_slots(pieces: [Piece], staying: Map<Text, Text>, sources: Sources) {
+proof fn keeps_slots(pieces: [Piece], staying: Map<Text, Text>, stands: Stands) {
   require has_no_slot_twice(pieces),
-    every old_name, name in staying { sources.get(name) == old_name }
+    every old_name, name in staying {
+      stands.get(name) is some(stand) and stand.old_name == old_name
+    }
 
   spec kept = kept_pieces(pieces, staying)
 
@@ -125,15 +159,15 @@ proof fn keeps_slots(pieces: [Piece], staying: Map<Text, Text>, sources: Sources
   claim every piece in kept {
     match piece {
       :lines(_) => pieces.has(piece)
-      :slot(slot) => sources.get(slot.name) is some(old_name)
-        and staying.get(old_name) == slot.name
-        and pieces.has(:slot(Slot { name: old_name, indent: slot.indent }))
+      :slot(slot) => stands.get(slot.name) is some(stand)
+        and staying.get(stand.old_name) == slot.name
+        and pieces.has(:slot(Slot { name: stand.old_name, indent: slot.indent }))
     }
   }
 
   claim has_no_slot_twice(kept)
 
-  if pieces.size > 0 { keeps_slots(pieces[..pieces.size - 1], staying, sources) }
+  if pieces.size > 0 { keeps_slots(pieces[..pieces.size - 1], staying, stands) }
 }
 
 // Everything that `merge` works out.
@@ -141,6 +175,7 @@ spec data Work {
   description: Description,
   previous: Previous,
   sources: Sources,
+  stands: Stands,
   placement: Placement,
   contents: Map<Text, Content>,
 }
@@ -148,11 +183,12 @@ spec data Work {
 spec fn Work.is_done(self) -> Bool {
   @previous.is_well_formed(@description.style)
     and are_sources(@sources, @description, @previous)
-    and @placement.covers(@description.regions.size, @description, @previous, @sources)
+    and are_stands(@stands, @description, @previous, @sources)
+    and @placement.covers(@description.regions.size, @description, @previous, @sources, @stands)
     and (every name, content in @contents {
       @description.regions.has(name)
         and not @placement.left_out.has(name)
-        and is_content(name, content, @description, @previous, @sources, @placement)
+        and is_content(name, content, @description, @previous, @sources, @stands, @placement)
     })
     and every name, _ in @description.regions {
       @placement.left_out.has(name) or @contents.has(name)
@@ -167,13 +203,13 @@ proof fn is_placed_once(work: Work, name: Text) {
   spec description = work.description
   spec is_moved =
     is_displaced(name, description, work.previous, work.sources, work.placement.left_out)
-  spec around = edited_around(name, description, work.previous, work.sources)
+  spec around = work.stands.get(name)?.around
 
   require work.is_done(), description.regions.has(name)
 
   claim work.contents.has(name) == (not is_moved or around is not none)
   claim work.contents.has(name) != work.placement.left_out.has(name)
-  claim (work.sources.get(name) is some(old_name) and work.placement.staying.has(old_name))
+  claim (work.stands.get(name) is some(stand) and work.placement.staying.has(stand.old_name))
     == (is_moved and around is not none)
   claim if work.contents.get(name) is some(content) {
     content.parent == (if is_moved { around } else { description.regions[name].parent })
@@ -197,14 +233,37 @@ proof fn handwriting_fits(work: Work, name: Text) {
   spec kept = kept_pieces(pieces, work.placement.staying)
   claim holds_children(kept, name, work.contents, work.description.style)
 
-  keeps_slots(pieces, work.placement.staying, work.sources)
+  keeps_slots(pieces, work.placement.staying, work.stands)
   prove every piece in kept {
     if piece is :slot(slot) {
       work.contents.get(slot.name) is some(inner) and inner.parent == name
     }
   } by {
-    if piece is :slot(slot) { is_placed_once(work, slot.name) }
+    if piece is :slot(slot) {
+      is_placed_once(work, slot.name)
+      stands_in(work, slot.name, name)
+    }
   }
+}
+
+proof fn was_in_file(work: Work, name: Text) {
+  require work.is_done(), work.stands.has(name)
+  claim work.previous.regions.has(work.stands[name].old_name) and work.sources.has(name)
+
+  stand = work.stands[name]
+  prove has_slot(kept_from(stand.around, work.sources, work.previous), stand.old_name)
+}
+
+// Markers are in just one region.
+proof fn stands_in(work: Work, name: Text, around: Text) {
+  require work.is_done(), work.stands.has(name)
+  require has_slot(kept_from(around, work.sources, work.previous), work.stands[name].old_name)
+  claim work.stands[name].around == around
+
+  stand = work.stands[name]
+  prove has_slot(kept_from(stand.around, work.sources, work.previous), stand.old_name)
+  prove work.previous.regions[stand.old_name].parent == work.sources[around]
+  prove work.previous.regions[stand.old_name].parent == work.sources[stand.around]
 }
 
 proof fn contents_fit(work: Work) {
@@ -250,24 +309,30 @@ proof fn is_displaced_alike(work: Work, name: Text) {
     == is_displaced(name, work.description, work.previous, work.sources, work.placement.left_out)
 }
 
-proof fn keeps_inner_region(work: Work, name: Text, inner: Text) {
-  require work.is_done(),
-    has_edits(name, work.sources, work.previous),
-    work.description.regions.has(inner)
+proof fn keeps_only_displaced(work: Work, name: Text, inner: Text) {
+  require work.is_done(), work.description.regions.has(inner)
+  require work.contents.get(name) is some(content) and content.is_handwritten
+  require has_slot(work.contents[name].pieces, inner)
 
-  spec pieces = work.previous.regions[work.sources[name]].pieces
-  claim has_slot(kept_pieces(pieces, work.placement.staying), inner)
-    == (work.merged().displaces(inner, work.description)
-      and work.sources.get(inner) is some(old_inner)
-      and has_slot(pieces, old_inner))
+  claim work.merged().displaces(inner, work.description)
 
   is_displaced_alike(work, inner)
-  keeps_slots(pieces, work.placement.staying, work.sources)
-  if work.sources.get(inner) is some(source)
-      and has_slot(pieces, source)
-      and work.merged().displaces(inner, work.description) {
-    keeps_slot(pieces, work.placement.staying, source)
-  }
+  is_placed_once(work, inner)
+  keeps_slots(kept_from(name, work.sources, work.previous), work.placement.staying, work.stands)
+}
+
+proof fn keeps_inner_region(work: Work, name: Text, old_inner: Text, inner: Text) {
+  spec pieces = kept_from(name, work.sources, work.previous)
+
+  require work.is_done(), work.contents.has(name), has_slot(pieces, old_inner)
+  require work.description.current_names.get(old_inner) == inner,
+    is_described_in(inner, name, work.description)
+
+  claim has_slot(work.contents[name].pieces, inner)
+
+  prove has_as_good(work.stands, inner, name, work.description)
+  is_placed_once(work, inner)
+  keeps_slot(pieces, work.placement.staying, work.stands[inner].old_name)
 }
 
 proof fn keeps_inner_regions(work: Work) {
@@ -275,23 +340,24 @@ proof fn keeps_inner_regions(work: Work) {
   claim work.merged().keeps_inner_regions(work.description, work.previous)
 
   prove every name, content in work.contents {
-    if content.is_handwritten {
-      every inner, _ in work.description.regions {
-        has_slot(content.pieces, inner)
-          == (work.merged().displaces(inner, work.description)
-            and work.sources.get(inner) is some(old_inner)
-            and has_slot(work.previous.regions[work.sources[name]].pieces, old_inner))
+    every inner, _ in work.description.regions {
+      if content.is_handwritten and has_slot(content.pieces, inner) {
+        work.merged().displaces(inner, work.description)
       }
     }
   } by {
-    prove every inner, _ in work.description.regions {
-      has_slot(content.pieces, inner)
-        == (work.merged().displaces(inner, work.description)
-          and work.sources.get(inner) is some(old_inner)
-          and has_slot(work.previous.regions[work.sources[name]].pieces, old_inner))
-    } by {
-      keeps_inner_region(work, name, inner)
+    keeps_only_displaced(work, name, inner)
+  }
+
+  prove every name, content in work.contents {
+    every old_inner, inner in work.description.current_names {
+      if has_slot(kept_from(name, work.sources, work.previous), old_inner)
+          and is_described_in(inner, name, work.description) {
+        has_slot(content.pieces, inner)
+      }
     }
+  } by {
+    keeps_inner_region(work, name, old_inner, inner)
   }
 
   unfold work.merged().keeps_inner_regions(work.description, work.previous)
@@ -311,7 +377,7 @@ proof fn keeps_all(pieces: [Piece], staying: Map<Text, Text>) {
 proof fn is_unchanged(work: Work, name: Text) {
   require work.is_done(),
     has_edits(name, work.sources, work.previous),
-    work.sources.get(name) == name
+    renames_nothing(work.description, work.previous)
 
   spec pieces = work.previous.regions[name].pieces
 
@@ -325,8 +391,9 @@ proof fn is_unchanged(work: Work, name: Text) {
     if piece is :slot(slot) {
       is_placed_once(work, slot.name)
       is_displaced_alike(work, slot.name)
-      prove work.previous.regions.get(slot.name) is some(found) and found.parent == name
-      prove edited_around(slot.name, work.description, work.previous, work.sources) == name
+      prove work.sources.get(name) == name and work.previous.regions.has(slot.name)
+      prove has_as_good(work.stands, slot.name, name, work.description)
+      was_in_file(work, slot.name)
     }
   }
 
@@ -341,13 +408,16 @@ proof fn adds_nothing(work: Work) {
     work.sources.has(name) or not work.merged().displaces(name, work.description)
   } by {
     is_displaced_alike(work, name)
+    is_placed_once(work, name)
+    if work.stands.has(name) { was_in_file(work, name) }
   }
 
   prove every name, content in work.contents {
     if content.is_handwritten
-        and work.sources.get(name) == name
-        and work.merged().all_stay(work.previous.regions[name].pieces, work.description) {
-      content.pieces == work.previous.regions[name].pieces
+        and renames_nothing(work.description, work.previous)
+        and work.previous.regions.get(name) is some(found)
+        and work.merged().all_stay(found.pieces, work.description) {
+      content.pieces == found.pieces
     }
   } by {
     is_unchanged(work, name)

@@ -125,6 +125,7 @@ proof fn is_own_source(work: Work, name: Text) {
 
   require work.is_done(), is_settled(work.run.description, work.run.file)
 
+  claim renames_nothing(work.run.description, work.previous)
   claim work.merged.sources.has(name) == before.regions.has(name)
   claim if before.regions.get(name) is some(held) {
     work.merged.sources.get(name) == name
@@ -187,10 +188,7 @@ proof fn is_chosen_again(work: Work, name: Text) {
   if is_edited(name, work.run.before().regions[name]) {
     pieces = work.previous.regions[name].pieces
     prove every piece in pieces {
-      if piece is :slot(slot) {
-        work.merged.displaces(slot.name, description)
-          and work.merged.sources.get(slot.name) == slot.name
-      }
+      if piece is :slot(slot) { work.merged.displaces(slot.name, description) }
     } by {
       if piece is :slot(slot) { stays_again(work, name, slot.name) }
     }
@@ -211,7 +209,7 @@ proof fn stays_again(work: Work, name: Text, inner: Text) {
     and is_edited(name, held)
     and has_slot(work.previous.regions[name].pieces, inner)
 
-  claim work.merged.displaces(inner, description) and work.merged.sources.get(inner) == inner
+  claim work.merged.displaces(inner, description)
 
   reading_is_closed(work.run.file, description.style)
   same_slots(work.previous.regions[name].pieces, inner, "")
