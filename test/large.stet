@@ -1,7 +1,8 @@
 // Regenerates files far larger than real ones, where any work that grows faster than the file does
 // would run out the script's time.
 
-import regen { Description, Part, Style, generate, lines, regenerate, region }
+import regen { Description, Part, Style, generate, lines, regenerate, regenerate_forced, region }
+import tasks
 
 const style = Style { open: "//" }
 
@@ -63,9 +64,51 @@ fn deep_description(depth: Int) {
   check("deep description", regenerate(description, file) == :clean(file))
 }
 
+// The parts of a region that whoever edits a file can make as long as they like.
+type Long = name | indent | spacing | line
+
+// One long part mustn't be copied or read again for each of many regions, in it or after it.
+fn long_and_many(long: Long, is_around: Bool, are_described: Bool) {
+  count = 100_000
+  padded = Padded(long, 4_000_000)
+  inner = List.filled_by(count, n => region("r{n}"))
+  description = Description(style, [region("top", if are_described { inner } else { [] })])
+  many = List.filled_by(count, n => "// regen:begin r{n}\nmine();\n// regen:end r{n}\n").join("")
+  file = generate(Description(style, [region("top", [lines("// to do")])])).replace(
+    "// to do\n",
+    if is_around { padded.start + many + padded.end } else { padded.start + padded.end + many },
+  )
+
+  // It takes a fraction of these. Doing 4 MB of work for each region takes many times as much.
+  limits = tasks.Limits { cpu: :total(10s), memory: 500 << 20 }
+  outcome = tasks.isolated(limits: limits, () => regenerate_forced(description, file))
+  kept = if are_described and not is_around { count } else { 0 }
+  check(
+    "a long {long}",
+    outcome is :orphaned(text, orphans)
+      and text.count("mine();") == kept
+      and orphans.size == 1 + count - kept,
+  )
+}
+
+type Padded { start: Text, end: Text }
+
+fn Padded.new(long: Long, size: Int) -> Padded {
+  name = "n".repeat(if long is :name { size } else { 1 })
+  indent = " ".repeat(if long is :indent { size } else { 1 })
+  spacing = " ".repeat(if long is :spacing { size } else { 1 })
+  line = "x".repeat(if long is :line { size } else { 1 })
+  Padded { start: "{indent}// regen:begin{spacing}{name}\n{line}\n", end: "// regen:end {name}\n" }
+}
+
 fn main() {
   many_regions(100_000)
   deep_file(200_000)
   nested_by_hand(100_000)
   deep_description(1000)
+  for long in Long.all {
+    for is_around in [false, true] {
+      for are_described in [false, true] { long_and_many(long, is_around, are_described) }
+    }
+  }
 }
