@@ -13,7 +13,13 @@ import ./reading {
 import ./style { Style }
 
 // A region as it stands in the file. `line` is that of its begin marker.
-pub data Found { line: Int, parent: Text?, default: u64?, pieces: List<Piece>, is_edited: Bool }
+pub data Found {
+  line: Int,
+  parent: ProofOnly<Text?>,
+  default: u64?,
+  pieces: List<Piece>,
+  is_edited: Bool,
+}
 
 // A stretch outside the regions that doesn't match its fingerprint.
 pub data OutsideEdit { conflict: Conflict, text: Text }
@@ -105,8 +111,9 @@ pub fn parse(whole_file: Str, style: Style) -> Previous fails Conflict {
 type Reader {
   previous: Previous = Previous {},
 
-  // The regions that have begun and not ended, outermost first.
-  open: List<Text> = [],
+  // The regions that have begun and not ended, outermost first. These are their positions, because
+  // a name may be long, and looking it up for each inner region would take quadratic time.
+  open: List<Int> = [],
 
   // The last outermost region's slot and what has followed it, starting at `stretch_line`.
   stretch: List<Piece> = [],
@@ -118,7 +125,9 @@ type Reader {
 }
   claim @previous.agrees_with(@seen)
   claim @previous.is_well_formed(@style)
-  claim @seen.is_going() and @seen.open == @open and @seen.stretch == items_of(@stretch)
+  claim @seen.is_going() and @seen.stretch == items_of(@stretch)
+  claim @seen.open.size == @open.size
+    and every i, name in @seen.open { @previous.regions.position(name) == @open[i] }
 
 fn Reader.add_lines(edit self, take text: Text) {
   proved require @open.is_empty() or is_sound(:lines(text), @style)
@@ -126,8 +135,8 @@ fn Reader.add_lines(edit self, take text: Text) {
   claim identical(@style, old @style)
 
   @seen = proof_only(@seen.add(line_items(lines_of(text))))
-  if @open.last() is some(name) {
-    @previous.regions[name].pieces.push(:lines(text))
+  if @open.last() is some(at) {
+    @previous.regions.value_at(at).pieces.push(:lines(text))
   } else {
     @stretch.push(:lines(text))
   }
@@ -143,17 +152,24 @@ fn Reader.begin(edit self, slot: Slot, default: u64?, above: u64?, line: Size) f
   }
 
   if @previous.regions.has(slot.name) { fail Conflict { line, problem: :repeated(slot.name) } }
-  found = Found { line, parent: @open.last(), default, pieces: [], is_edited: true }
+  found = Found {
+    line,
+    parent: proof_only(@seen.open.last()),
+    default,
+    pieces: [],
+    is_edited: true,
+  }
+
   @previous.regions[slot.name] = found
-  if @open.last() is some(name) {
-    @previous.regions[name].pieces.push(:slot(slot))
+  if @open.last() is some(at) {
+    @previous.regions.value_at(at).pieces.push(:slot(slot))
   } else {
     @stretch.push(:slot(slot))
     @previous.check_stretch(@stretch, above, @stretch_line, line)
     @stretch = [:slot(slot)]
   }
 
-  @open.push(slot.name)
+  @open.push(@previous.regions.size - 1)
   @seen = proof_only(@seen.begin(slot.name, slot.indent, default, above))
 }
 
@@ -165,8 +181,9 @@ fn Reader.end(edit self, name: Str, line: Size) fails Conflict {
     next.is_broken
   }
 
-  if @open.last() != name {
-    if @open.has(name) { @expect_none_open() }
+  at = @previous.regions.position(name) else fail Conflict { line, problem: :never_begun(name) }
+  if @open.last() != at {
+    if @open.has(at) { @expect_none_open() }
     fail Conflict { line, problem: :never_begun(name) }
   }
 
@@ -197,7 +214,7 @@ fn Reader.seal(take self, above: u64?, rest: Str, line: Size) -> Previous fails 
 }
 
 fn Reader.expect_none_open(self) fails Conflict {
-  name = @open.last() else return
+  name = @previous.regions.key_at(@open.last() else return)
   fail Conflict { line: @previous.regions[name].line, problem: :never_ended(name) }
 }
 
