@@ -25,6 +25,6 @@ None.
 - An edited region stays edited even if a later default happens to match it. Restoring the default that it was last given makes it follow again, unless it or a region in it has been renamed since.
 - A region whose marker has no `default=` counts as edited, so deleting that word pins its text.
 - An inner region that's deleted by hand stays deleted, and one that's moved by hand into another region stays there.
-- A name has no spaces, control characters or backslashes, and nothing that would end or nest a block comment.
+- A name has no spaces, control characters or backslashes, and nothing that would end or nest a block comment. In a `//` comment it doesn't end with `??/`, and in a `(*` one it has no `"`, nor both `{` and `|`.
 - A comment style's `open` and `close` have no spaces or control characters, and `open` isn't empty, doesn't contain `regen:` and doesn't start with a byte order mark.
 - Generated lines end as the previous file's first line does. A new file takes its line ending and byte order mark from the start of the description's text.

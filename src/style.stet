@@ -54,13 +54,18 @@ pub fn Style.for_file(path: Str) -> Style? {
   }
 }
 
-// Whether a region's name can stand in a comment as one word, without ending the comment early.
+// Whether a region's name can stand in a comment as one word, without moving the comment's end.
 pub fn Style.can_hold(self, name: Str) -> Bool {
   claim if result { is_word(name) }
 
-  // In C, a backslash at the end of a comment would swallow the next line.
-  if name.is_empty() or not is_one_word(name) or name.has('\\') { return false }
+  if name.is_empty() or not is_one_word(name) { return false }
+
+  // In C, a backslash or its trigraph at the end of a comment would swallow the next line.
+  if name.has('\\') or (self == slashes and name.ends_with("??/")) { return false }
   if @close.is_empty() { return true }
+
+  // OCaml reads strings inside comments, and one that starts in a marker would run past its end.
+  if self == paren_star and (name.has('"') or (name.has('{') and name.has('|'))) { return false }
 
   // Block comments nest in some languages, and XML allows no "--" in one.
   not (name.contains(@close) or name.contains(@open) or (self == markup and name.contains("--")))
