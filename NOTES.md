@@ -1,7 +1,8 @@
 # Notes
 
 ## Open questions about the spec
-None.
+- **Should a region that I paste into my own text be an orphan?** If I copy a block with its markers and its untouched default from another file, and the description doesn't have that region, it's removed and the run is clean. That follows from "a removed region that nobody edited isn't an orphan", since the file doesn't show who put it there, but to me it breaks rules 1 and 2. The alternative is to return every undescribed region that stood in an edited one as an orphan, which would also report some defaults that the generator dropped.
+- **Should I be told when the generator moves a region from one edited region to another?** It stays where it was, and the run is clean, since that looks the same as a move by hand. The alternative is a conflict, which a move by hand would then get too.
 
 ## Rules that must always hold
 1. What I wrote by hand is never lost. It's in the new file, or it's returned as an orphan, or I get conflicts and no new file.
@@ -19,10 +20,10 @@ None.
 - If regions are merged into one that's described inside an edited region, it keeps the markers that any of them had there, or failing that in another edited region. Those around the edited text come first.
 - A description that uses a rename's old name again, as in a swap, is refused.
 - Handwritten text is never indented anew, even if its region's `indent` changes.
-- Markers belong to the package. Their spacing and comment style are rewritten, and so is their indentation unless they're inside an edited region. Changing those isn't an edit.
-- A marker is recognized in the file's own style and in each one that `Style.for_file` knows, so a generator can change a file's style. Generated text can't contain such a line, and in handwritten text it counts as a marker.
+- Markers belong to the package. Their spacing and comment style are rewritten, and so is their indentation unless they're inside an edited region, where an end marker takes its begin marker's. Changing those isn't an edit.
+- A marker is recognized in the file's own style and in each one that `Style.for_file` knows, so a generator can change a file's style, though not from one of its own. Generated text can't contain such a line, and in handwritten text it counts as a marker.
 - Anything after the seal is an edit outside the regions, even a blank line.
-- An edited region stays edited even if a later default happens to match it. Restoring the default that it was last given makes it follow again, unless it or a region in it has been renamed since.
+- An edited region stays edited even if a later default happens to match it. Restoring the default that it was last given makes it follow again, unless it has been renamed since, or a region in it has been renamed or taken out.
 - A region whose marker has no `default=` counts as edited, so deleting that word pins its text.
 - An inner region that's deleted by hand stays deleted, and one that's moved by hand into another region stays there.
 - A name has no spaces, control characters or backslashes, and nothing that would end or nest a block comment. In a `//` comment it doesn't end with `??/`, and in a `(*` one it has no `"`, nor both `{` and `|`.

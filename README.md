@@ -71,12 +71,12 @@ demo/main.stet is a whole generator. Build it with `stet build demo/main.stet -o
 | Two edited regions are renamed to one | A conflict. Move the text by hand, or force it. |
 | A region moves into an edited one that has no markers for it | If it stands in another edited region that's kept, it stays there. Otherwise it's left out, or is a conflict if it was edited. |
 | A marker is damaged, unmatched or repeated | A conflict, for the first such marker. |
-| Line endings changed, or a byte order mark was added | That isn't an edit, and the new text keeps them. |
+| Line endings changed between LF and CR LF, or a byte order mark was added | That isn't an edit, and the new text keeps them. |
 
 ## What's proved
 These hold of the text that `generate`, `regenerate` and `regenerate_forced` return, for every description and every previous file. src/rules.stet states them.
 - **Handwriting is never lost.** An edited region's own lines are, in order and byte for byte, its own lines in the new text, under its new name, and it still counts as edited. Or else they're an orphan, or there are conflicts and no new text.
-- **An edit outside the regions is a conflict.** In a forced run, its text is an orphan. A broken marker is a conflict in both.
+- **An edit outside the regions is a conflict.** In a forced run, its text is an orphan. A broken marker before the seal is a conflict in both.
 - **An untouched default follows the new one.** Each region in the new text that wasn't edited holds just its new default, and outside the regions there are just the described lines, with the file's line ending. A described region is left out only if it has no place.
 - **What's written reads back,** with no broken marker and no edit outside the regions, and with the previous file's line ending and byte order mark.
 - **Regenerating the new text with the same description changes nothing.**
@@ -86,15 +86,18 @@ These hold of the text that `generate`, `regenerate` and `regenerate_forced` ret
 A region has a place if each edited region that the description puts around it already has markers for the next region on the way in, under its name or a former one.
 
 ### Where the proofs stop
-- **"Edited" means that the fingerprint differs.** That's 64 bits of SHA-256 over the lines, without their endings, and the names of the regions among them. An edit with the same fingerprint goes unnoticed.
+- **"Edited" means that the fingerprint differs.** That's 64 bits of SHA-256 over the lines, without their endings, and the names of the regions among them. An edit with the same fingerprint goes unnoticed. So a region that's pasted in with its markers and its default counts as untouched, and goes if it isn't described.
+- **Markers aren't handwriting,** even if you typed them. They're rewritten, or removed with their region.
 - **What a file says is defined in src/reading.stet,** one line at a time, and the reader is proved to find the same. That definition uses the package's own test for a marker. It's proved that each marker is recognized as it was written, and that a line with anything else on it is never taken for one.
 - **A description is proved to hold the lines, regions and former names that it was given,** apart from text outside the regions that starts with a byte order mark. Nothing is proved about which descriptions are accepted.
 
 ## What's only tested
-- Which descriptions are accepted, and the `Mistake` for the rest. Also `lines`, `region`, `Style.for_file`, and a new file's line ending and byte order mark.
+- Which descriptions are accepted, the `Mistake` for the rest, and that a marker is just a comment in C, CSS, OCaml and XML. Also `lines`, `region`, `Style.for_file`, and a new file's line ending and byte order mark.
 - Recognizing a marker that has other spacing or an earlier style, and telling a damaged marker from a plain line.
 - Each conflict's kind, and the line numbers and order of conflicts and orphans.
-- That an inner region stays between the same handwritten lines.
+- That an inner region stays between the same handwritten lines, and stays in an edited region that the description doesn't put it in.
+- That undoing an edit makes a region follow its default again.
+- Time and memory. No long name or line in a file is paid for again by each region.
 - That regenerating with the same description changes nothing right after regions were edited or moved by hand.
 
 Random histories check most of that against a model. They use every built-in style and three others, both line endings, byte order marks and indents, and they move, delete, double and damage markers. The rest has example tests.
@@ -103,6 +106,6 @@ It's also only tested that a new program can add the package, build and release.
 
 ## What's checked at run time
 - Building a `Style` panics unless its `open` and `close` could be read back.
-- Nested regions use the stack, and running out is a panic. Only described regions count, though someone can nest those by hand. A script tries a description that's 1,000 deep, and 100,000 regions that were nested by hand.
+- Nested regions use the stack, and running out is a panic. Only described regions count, though someone can nest those by hand. A script tries a description that's 1,000 deep, and 100,000 regions that were nested by hand. When we measured it, 300,000 ran out.
 
 That script also regenerates a 42 MB file of 100,000 regions, which took 0.2 to 0.3 s when we measured it.
