@@ -246,5 +246,4 @@ proof fn stays_in_parent(work: Work, name: Text, parent: Text) {
   }
 
   prove pieces == kept_from(parent, work.merged.sources, work.previous)
-  unfold work.merged.keeps_inner_regions(description, work.previous)
 }

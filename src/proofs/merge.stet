@@ -249,9 +249,6 @@ proof fn handwriting_fits(work: Work, name: Text) {
 proof fn was_in_file(work: Work, name: Text) {
   require work.is_done(), work.stands.has(name)
   claim work.previous.regions.has(work.stands[name].old_name) and work.sources.has(name)
-
-  stand = work.stands[name]
-  prove has_slot(kept_from(stand.around, work.sources, work.previous), stand.old_name)
 }
 
 // Markers are in just one region.
@@ -262,6 +259,8 @@ proof fn stands_in(work: Work, name: Text, around: Text) {
 
   stand = work.stands[name]
   prove has_slot(kept_from(stand.around, work.sources, work.previous), stand.old_name)
+
+  // Both are the region's parent in the file.
   prove work.previous.regions[stand.old_name].parent == work.sources[around]
   prove work.previous.regions[stand.old_name].parent == work.sources[stand.around]
 }
@@ -316,8 +315,6 @@ proof fn keeps_only_displaced(work: Work, name: Text, inner: Text) {
 
   claim work.merged().displaces(inner, work.description)
 
-  is_displaced_alike(work, inner)
-  is_placed_once(work, inner)
   keeps_slots(kept_from(name, work.sources, work.previous), work.placement.staying, work.stands)
 }
 

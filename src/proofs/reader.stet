@@ -33,6 +33,8 @@ proof fn next_line(file: Str, text_start: Int, start: Int, end: Int, style: Styl
   lines_of_both(all[..start], line)
   prove all[..start] + line == all[..end]
   scan_plain(lines_of(all[..text_start]), lines_of(all[text_start..start]), style)
+
+  // After the plain text, the line itself is one more step.
   scan_one(lines_of(all[..start]), line, style)
   prove identical(scan(lines_of(all[..end]), style), next)
   prove next.after_seal.size == 0

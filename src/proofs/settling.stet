@@ -214,7 +214,6 @@ proof fn stays_again(work: Work, name: Text, inner: Text) {
   reading_is_closed(work.run.file, description.style)
   same_slots(work.previous.regions[name].pieces, inner, "")
   prove holds_slot(before.regions[name].items, inner) and before.regions.has(inner)
-  is_own_source(work, inner)
   prove has_no_other_place(inner, description, before)
 
   if description.regions[inner].parent is some(parent) and work.merged.contents.has(parent) {
