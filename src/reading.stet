@@ -4,7 +4,7 @@
 import ./encoding { byte_order_mark }
 import ./lines { joined, lines_of }
 import ./marker { Marker, indent_of, kind_of }
-import ./piece { Item, fingerprint_of, line_items, text_of }
+import ./piece { Item, fingerprint_of, holds_slot, line_items, text_of }
 import ./style { Style }
 
 // What stands between a region's markers, and the fingerprint that its begin marker has.
@@ -42,6 +42,16 @@ pub spec fn reading_of(file: [u8], style: Style) -> Reading {
 
 // Whether all the markers match, and nothing outside the regions was edited.
 pub spec fn Reading.is_intact(self) -> Bool { not @is_broken and @outside_edits.size == 0 }
+
+// Whether an edited region is around this one, at most `depth` levels out. Regions can't be nested
+// deeper than their number.
+pub spec fn Reading.is_in_edited(self, name: Text, depth: Int) -> Bool {
+  decreases max(depth, 0)
+
+  depth > 0 and any outer, held in @regions {
+    holds_slot(held.items, name) and (is_edited(outer, held) or @is_in_edited(outer, depth - 1))
+  }
+}
 
 pub spec fn without_mark(file: [u8]) -> [u8] {
   if file.starts_with(byte_order_mark) { file[byte_order_mark.size..] } else { file }

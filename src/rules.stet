@@ -23,6 +23,39 @@ pub spec fn Run.keeps_handwriting(self) -> Bool {
   }
 }
 
+// An untouched region that may have been pasted in is an orphan, with its own lines byte for byte.
+pub spec fn Run.returns_pasted_regions(self) -> Bool {
+  @outcome is :conflicts(_) or every name, held in @before().regions {
+    if @may_be_pasted(name, held) { holds(@outcome.orphans(), name, text_of(held.items)) }
+  }
+}
+
+// Whether the region has lines and isn't described, and stands where someone has been editing.
+pub spec fn Run.may_be_pasted(self, name: Text, held: Held) -> Bool {
+  before = @before()
+  not @description.current_names.has(name)
+    and text_of(held.items).size > 0
+    and (before.is_in_edited(name, before.regions.size())
+      or (@is_forced and before.outside_edits.size > 0))
+}
+
+// Adding a region changes the fingerprint of what it's added to. So an undescribed region's lines
+// go unreturned only if the fingerprints show that the generator both wrote them and put them
+// there.
+pub spec fn Run.drops_only_generated_regions(self) -> Bool {
+  before = @before()
+  @outcome is :conflicts(_) or every name, held in before.regions {
+    @description.current_names.has(name)
+      or text_of(held.items).size == 0
+      or holds(@outcome.orphans(), name, text_of(held.items))
+      or (before.is_intact()
+        and not is_edited(name, held)
+        and every outer, around in before.regions {
+          if holds_slot(around.items, name) { not is_edited(outer, around) }
+        })
+  }
+}
+
 // A region that was edited holds one edit's lines, even if force had to choose among several.
 pub spec fn Run.invents_nothing(self) -> Bool {
   after = @after() else return true
@@ -126,15 +159,18 @@ pub spec fn has_no_other_place(name: Text, description: Description, reading: Re
     and not (reading.regions.get(parent) is some(held) and not is_edited(parent, held))
 }
 
-// Whatever is returned as an orphan was edited. It's a region that's no longer described, or with
-// force, something that would have been a conflict.
+// Whatever is returned as an orphan was edited, or may have been pasted in. It's a region that
+// isn't described, or with force, something that would have been a conflict.
 pub spec fn Run.orphans_only_with_cause(self) -> Bool {
   before = @before()
   (@outcome is not :orphaned(_, [])) and every orphan in @outcome.orphans() {
     if orphan.region is some(old_name) {
       before.regions.get(old_name) is some(held)
-        and is_edited(old_name, held)
-        and (not @description.current_names.has(old_name) or (@is_forced and @is_stuck(old_name)))
+        and if is_edited(old_name, held) {
+          not @description.current_names.has(old_name) or (@is_forced and @is_stuck(old_name))
+        } else {
+          @may_be_pasted(old_name, held)
+        }
     } else {
       @is_forced and before.outside_edits.size > 0
     }
@@ -187,6 +223,8 @@ pub spec fn Run.writes_regions(self) -> Bool {
 
 pub spec fn Run.keeps_every_rule(self) -> Bool {
   @keeps_handwriting()
+    and @returns_pasted_regions()
+    and @drops_only_generated_regions()
     and @invents_nothing()
     and @reports_outside_edits()
     and @follows_defaults()

@@ -228,6 +228,29 @@ fn World.delete_markers(edit self, name: Str, at: Int, edit rng: Rng) {
   @write(at, edit rng)
 }
 
+// Inserts an untouched block from another generated file before the line at `at`.
+fn World.paste(edit self, at: Int, edit rng: Rng) {
+  @edited.add(owners(@file)[at])
+  foreign = @foreign_region(edit rng)
+  other = split(generate(Description(pick(known_styles, edit rng), [foreign])))
+  block = other[..other.size - 1].map(line => without_ending(line) + @ending())
+  @file = @file[..at] + block + @file[at..]
+}
+
+// No plan has its name. Its lines are like no others, so they're tracked as handwriting is.
+fn World.foreign_region(edit self, edit rng: Rng) -> Part {
+  var default = List<Part>()
+  for _ in 0..rng.below(4) {
+    @written += 1
+    default.push(
+      if rng.below(3) == 0 { @foreign_region(edit rng) } else { lines("mine{@written}") }
+    )
+  }
+
+  @written += 1
+  region("pasted{@written}", default, pick(indents, edit rng))
+}
+
 // None of this is an edit.
 fn World.reformat(edit self, edit rng: Rng) {
   if rng.below(2) == 0 { @has_mark = not @has_mark }
@@ -284,10 +307,37 @@ fn World.regenerate(edit self) {
   expect @edited.has("") == orphans.any(orphan => orphan.region is none)
   expect text.starts_with(mark) == @has_mark
 
+  expect orphans.filter(orphan => not @edited.has(orphan.region else "")) == @untouched_orphans()
+  expect orphans.map(orphan => orphan.line).is_sorted()
+
   file = split(text)
   @edited = @check_regions(contents(file), orphans)
   @check_markers(file)
   @file = file
+}
+
+// Returns the orphans that a forced run makes of regions that weren't edited.
+fn World.untouched_orphans(self) -> List<Orphan> {
+  var around: List<Text> = [""], due = List<Orphan>()
+  before = contents(@file)
+  for at, line in @file {
+    match kind(line) {
+      :begin(name) => {
+        text = own_lines(before[name]).join("")
+        is_left_over = not @edited.has(name) and not @plan.new_names.has(name)
+        if is_left_over and text != "" and around.any(outer => @edited.has(outer)) {
+          due.push(Orphan { region: name, line: at + 1, text })
+        }
+
+        around.push(name)
+      }
+      :end(_) => _ = around.pop()
+      :seal => break
+      :plain => {}
+    }
+  }
+
+  due
 }
 
 // Returns the new names of the edited regions that were kept.
@@ -311,7 +361,6 @@ fn World.check_regions(self, after: Map<Text, List<Text>>, orphans: [Orphan]) ->
     }
   }
 
-  expect orphans.all(orphan => @edited.has(orphan.region else ""))
   for name, held in after {
     default = @plan.defaults[name].map(item => if is_slot(item) { item } else { item + @ending() })
     expect kept.has(name) or held == default
@@ -372,6 +421,7 @@ fn live(seed: u64, rounds: Int, check: fn(World, edit Rng)) {
     for _ in 0..rng.below(5) { world.edit_inside(edit rng) }
     check(world, edit rng)
 
+    while rng.below(4) == 0 { world.paste(rng.below(world.file.size + 1), edit rng) }
     if rng.below(3) == 0 { world.reformat(edit rng) }
     if rng.below(4) == 0 { world.write(rng.below(world.file.size + 1), edit rng) }
     world.plan = random_plan(world.plan.style, edit rng)
@@ -382,6 +432,15 @@ fn live(seed: u64, rounds: Int, check: fn(World, edit Rng)) {
 test "every history of edits and new descriptions follows the rules" (seed: u64) {
   live(seed, 12, (world, edit _) => {
     expect regenerate(world.plan.description(), world.text()) == :clean(world.text())
+  })
+}
+
+test "with the same description, a pasted block is taken out and nothing else is" (seed: u64) {
+  live(seed, 4, (world, edit rng) => {
+    var pasted = copy world
+    pasted.paste(rng.below(world.file.size + 1), edit rng)
+    pasted.regenerate()
+    expect contents(pasted.file) == contents(world.file)
   })
 }
 
@@ -431,7 +490,9 @@ fn mangle(edit file: List<Text>, edit rng: Rng) {
 
 test "a mangled file loses no handwriting" (seed: u64) {
   live(seed, 4, (world, edit rng) => {
-    var file = copy world.file
+    var pasted = copy world
+    if rng.below(2) == 0 { pasted.paste(rng.below(world.file.size + 1), edit rng) }
+    var file = take pasted.file
     for _ in 0..=rng.below(2) { mangle(edit file, edit rng) }
     text = file.join("")
     description = random_plan(world.plan.style, edit rng).description()
