@@ -1,12 +1,12 @@
 # Notes
 
 ## Open questions about the spec
-- **Should a region that I paste into my own text be an orphan?** If I copy a block with its markers and its untouched default from another file, and the description doesn't have that region, it's removed and the run is clean. That follows from "a removed region that nobody edited isn't an orphan", since the file doesn't show who put it there, but to me it breaks rules 1 and 2. The alternative is to return every undescribed region that stood in an edited one as an orphan, which would also report some defaults that the generator dropped.
+- **Is it all right to lose an undescribed region that comes inside a described block?** If I replace a whole untouched `methods` block with another file's `methods` block, which holds an undescribed `check`, the file can be byte for byte what an older description would have generated. So `check` goes in silence, although I added it. The only way to keep rule 1 there is to return every default that the generator drops.
 - **Should I be told when the generator moves a region from one edited region to another?** It stays where it was, and the run is clean, since that looks the same as a move by hand. The alternative is a conflict, which a move by hand would then get too.
 
 ## Rules that must always hold
-1. What I wrote by hand is never lost. It's in the new file, or it's returned as an orphan, or I get conflicts and no new file.
-2. Regenerating with the same description changes nothing, even after I've edited regions.
+1. What I wrote by hand is never lost. It's in the new file, or it's returned as an orphan, or I get conflicts and no new file. That includes the lines of a region that I add and that isn't described, even if they're an untouched default.
+2. Regenerating with the same description changes nothing, even after I've edited regions. The exception is a region that I add myself and that isn't described, which is taken out once and returned.
 3. A default that I haven't touched follows the new default.
 4. A region that I've edited is kept byte for byte, and follows its declared renames.
 5. If I edit anything outside the regions, I'm told, and it isn't overwritten unless the generator asks for that.
@@ -14,7 +14,6 @@
 7. If I follow the README in a new program, I can add the package, build my generator and release it.
 
 ## Other rules that a user would notice
-- A removed region that nobody edited isn't an orphan.
 - Each region is judged by its own lines. Editing an inner region leaves the outer one untouched, and an untouched inner region follows its default inside an edited outer one.
 - A new inner region isn't put among handwritten lines. It's left out, or is a conflict if it holds handwriting itself.
 - If regions are merged into one that's described inside an edited region, it keeps the markers that any of them had there, or failing that in another edited region. Those around the edited text come first.

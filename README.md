@@ -63,7 +63,8 @@ demo/main.stet is a whole generator. Build it with `stet build demo/main.stet -o
 ## What happens to an edit
 | In the previous file | Result |
 |-|-|
-| A region wasn't touched | It gets the new default, or goes if it's no longer described. |
+| A described region wasn't touched | It gets the new default. |
+| An untouched region isn't described, because it was pasted in or the generator dropped it | It's an orphan if any region around it was edited, at any depth, or if the run is forced and the file has an edit outside the regions or no seal. Otherwise, or if it has no lines of its own, it just goes. |
 | A region was edited, or emptied | It's kept byte for byte, wherever it moves and under its new name. |
 | An edited region is no longer described | It's an orphan. |
 | Only an inner or an outer region was edited | The other still follows its default. An edited region isn't given new inner ones. |
@@ -73,20 +74,25 @@ demo/main.stet is a whole generator. Build it with `stet build demo/main.stet -o
 | A marker is damaged, unmatched or repeated | A conflict, for the first such marker. |
 | Line endings changed between LF and CR LF, or a byte order mark was added | That isn't an edit, and the new text keeps them. |
 
+Pasting a block with its markers is an edit of whatever it's pasted into. But the file can't show who put a region there, which has two effects:
+- A default that the generator itself dropped from the middle of your text is returned as an orphan too.
+- A pasted, untouched block whose name is described, or is a former name, can't be told from an older default. It follows the new default, and its lines aren't returned. If it replaced a block of the same name, the file may show no edit at all, and then the undescribed regions in it go in silence too.
+
 ## What's proved
 These hold of the text that `generate`, `regenerate` and `regenerate_forced` return, for every description and every previous file. src/rules.stet states them.
 - **Handwriting is never lost.** An edited region's own lines are, in order and byte for byte, its own lines in the new text, under its new name, and it still counts as edited. Or else they're an orphan, or there are conflicts and no new text.
+- **A pasted region isn't lost.** An untouched region that isn't described is an orphan, with its own lines byte for byte, in just the cases that the table gives, unless there are conflicts and no new text.
 - **An edit outside the regions is a conflict.** In a forced run, its text is an orphan. A broken marker before the seal is a conflict in both.
 - **An untouched default follows the new one.** Each region in the new text that wasn't edited holds just its new default, and outside the regions there are just the described lines, with the file's line ending. A described region is left out only if it has no place.
 - **What's written reads back,** with no broken marker and no edit outside the regions, and with the previous file's line ending and byte order mark.
 - **Regenerating the new text with the same description changes nothing.**
-- **Nothing is refused without cause.** There are conflicts only for a broken marker or, without force, for an edit outside the regions, two edited regions that become one, or an edited region that has no place. Without force, the only orphans are edited regions that aren't described under any name.
+- **Nothing is refused without cause.** There are conflicts only for a broken marker or, without force, for an edit outside the regions, two edited regions that become one, or an edited region that has no place. Without force, the only orphans are regions that aren't described under any name, and that were edited or stood in one that was.
 - **No file makes a call panic or loop forever,** short of running out of memory or stack.
 
 A region has a place if each edited region that the description puts around it already has markers for the next region on the way in, under its name or a former one.
 
 ### Where the proofs stop
-- **"Edited" means that the fingerprint differs.** That's 64 bits of SHA-256 over the lines, without their endings, and the names of the regions among them. An edit with the same fingerprint goes unnoticed. So a region that's pasted in with its markers and its default counts as untouched, and goes if it isn't described.
+- **"Edited" means that the fingerprint differs.** That's 64 bits of SHA-256 over the lines, without their endings, and the names of the regions among them. An edit with the same fingerprint goes unnoticed.
 - **Markers aren't handwriting,** even if you typed them. They're rewritten, or removed with their region.
 - **What a file says is defined in src/reading.stet,** one line at a time, and the reader is proved to find the same. That definition uses the package's own test for a marker. It's proved that each marker is recognized as it was written, and that a line with anything else on it is never taken for one.
 - **A description is proved to hold the lines, regions and former names that it was given,** apart from text outside the regions that starts with a byte order mark. Nothing is proved about which descriptions are accepted.
@@ -98,9 +104,9 @@ A region has a place if each edited region that the description puts around it a
 - That an inner region stays between the same handwritten lines, and stays in an edited region that the description doesn't put it in.
 - That undoing an edit makes a region follow its default again.
 - Time and memory. No long name or line in a file is paid for again by each region.
-- That regenerating with the same description changes nothing right after regions were edited or moved by hand.
+- That regenerating with the same description changes nothing right after regions were edited or moved by hand, and takes out nothing but an undescribed block that was pasted in.
 
-Random histories check most of that against a model. They use every built-in style and three others, both line endings, byte order marks and indents, and they move, delete, double and damage markers. The rest has example tests.
+Random histories check most of that against a model. They use every built-in style and three others, both line endings, byte order marks and indents, and they paste blocks, and move, delete, double and damage markers. The rest has example tests.
 
 It's also only tested that a new program can add the package, build and release. Stet checks a dependency differently, so the proofs here don't show that. test/new_program.sh builds the example above, the demo and a program that makes the remaining calls, and releases the example. slow/release.sh releases all three with an empty cache. That takes about seven minutes and isn't part of `stet test`, so run it after you change a claim or a proof.
 

@@ -11,13 +11,14 @@ import ./piece {
   ended_items, fingerprint_ignores_endings, has_slot, holds_slot, items_of, own_text, same_slots,
   text_of,
 }
-import ./reader { OutsideEdit, Previous }
+import ./reader { OutsideEdit, Previous, nests_alike }
 import ./reading { is_edited, reading_is_closed, reading_of }
 import ./rules { Run, default_of, has_no_other_place, holds, is_settled }
 import ./writer { held_by, held_is_closed, held_of, is_tree, is_written }
 
-// Handwritten text that isn't in the new file. It's returned only this once, so save it before you
-// replace the file. `line` is where it began in the previous file.
+// Text that isn't in the new file, and was handwritten or may have been pasted in. It's returned
+// only this once, so save it before you replace the file. `line` is where it began in the previous
+// file.
 //
 // A region's text leaves out its nested regions, which are carried or orphaned by themselves. If
 // `region` is none, the text is a whole stretch between regions, with its generated lines too.
@@ -83,7 +84,7 @@ fn account(
   rest: Merged,
   is_forced: Bool,
 ) -> Outcome {
-  proved require are_sources(rest.sources, description, previous)
+  proved require are_sources(rest.sources, description, previous) and previous.is_outer_first()
   claim accounts_for(result, old text, description, previous, rest, is_forced)
 
   var conflicts = List<Conflict>(), orphans = List<Orphan>()
@@ -102,6 +103,8 @@ fn account(
     }
   }
 
+  in_edited = previous.regions_in_edited()
+  overwrites_outside = is_forced and not previous.outside_edits.is_empty()
   for old_name, found in previous.regions {
     invariant (conflicts.size > 0)
       == (not is_forced
@@ -118,13 +121,21 @@ fn account(
 
     invariant every orphan in orphans { is_due(orphan, description, previous, rest, is_forced) }
     invariant conflicts.size > 0 or every done, held in previous.regions {
-      if held.is_edited and not _rest.has(done) {
+      if (held.is_edited or may_be_pasted(done, description, previous, is_forced))
+          and not _rest.has(done) {
         is_carried(done, description, rest) or holds(orphans, done, text_of(items_of(held.pieces)))
       }
     }
 
-    if not found.is_edited { continue }
-    if description.current_names.get(old_name) is some(name) {
+    if not found.is_edited {
+      // The file can't show who put a region there, so one among edits may have been pasted in.
+      is_among_edits = overwrites_outside or in_edited.has(old_name)
+      if not is_among_edits
+          or description.current_names.has(old_name)
+          or own_text(found.pieces).is_empty() {
+        continue
+      }
+    } else if description.current_names.get(old_name) is some(name) {
       problem: Problem = if rest.sources[name] != old_name {
         :both_edited(old_name, rest.sources[name])
       } else if rest.left_out.has(name) or rest.contents.has(name) {

@@ -6,7 +6,10 @@ import ./conflict { Conflict }
 import ./encoding { byte_order_mark }
 import ./lines { is_whole, lines_of, lines_of_both, lines_rejoin, one_line }
 import ./marker { classify, indentation, is_indent, is_plain, is_sound, kind_of }
-import ./piece { Piece, Slot, fingerprint, has_no_slot_twice, items_of, line_items, own_text }
+import ./piece {
+  Piece, Slot, fingerprint, has_no_slot_twice, has_slot, holds_slot, items_of, line_items, own_text,
+  same_slots,
+}
 import ./reading {
   Reading, is_edited, reading_of, scan, scan_one, scan_plain, scan_stopped, without_mark,
 }
@@ -30,6 +33,7 @@ pub data Previous { regions: Map<Text, Found> = Map(), outside_edits: List<Outsi
 // Whether this has just the file's regions and outside edits, and knows which regions were edited.
 pub spec fn Previous.agrees_with(self, reading: Reading) -> Bool {
   @outside_edits.map(outside => outside.text.bytes) == reading.outside_edits
+    and @regions.size == reading.regions.size()
     and (every name, _ in reading.regions { @regions.has(name) })
     and every name, found in @regions {
       reading.regions.get(name) is some(held)
@@ -53,6 +57,62 @@ pub spec fn Previous.is_well_formed(self, style: Style) -> Bool {
   }
 }
 
+// Whether each region comes before those that are nested in it.
+pub spec fn Previous.is_outer_first(self) -> Bool {
+  every name, found in @regions {
+    every piece in found.pieces {
+      if piece is :slot(slot) { @rank(name) < @rank(slot.name) }
+    }
+  }
+}
+
+pub spec fn Previous.rank(self, name: Text) -> Int { @regions.position(name) else 0 }
+
+// Whether an edited region is around this one. The ranks are compared only to show that this ends.
+pub spec fn Previous.is_in_edited(self, name: Text) -> Bool {
+  decreases @rank(name)
+
+  any outer, found in @regions {
+    @rank(outer) < @rank(name)
+      and has_slot(found.pieces, name)
+      and (found.is_edited or @is_in_edited(outer))
+  }
+}
+
+// Returns the regions that have an edited one around them, at any depth. One pass is enough, since
+// outer regions come first.
+pub fn Previous.regions_in_edited(self) -> Set<Text> {
+  proved require @is_outer_first()
+  claim every name, _ in @regions { result.has(name) == @is_in_edited(name) }
+
+  var inside = Set<Text>()
+  for at in 0..@regions.size {
+    invariant every name, _ in @regions {
+      inside.has(name) == any outer, done in @regions {
+        @rank(outer) < at
+          and has_slot(done.pieces, name)
+          and (done.is_edited or @is_in_edited(outer))
+      }
+    }
+
+    around = @regions.key_at(at)
+    found = @regions.value_at(at)
+    prove every other, _ in @regions { (other == around) == (@rank(other) == at) }
+    prove inside.has(around) == @is_in_edited(around)
+    if not found.is_edited and not inside.has(around) { continue }
+    spec before = inside
+    for i, piece in found.pieces {
+      invariant every name, _ in @regions {
+        inside.has(name) == (before.has(name) or has_slot(found.pieces[..i], name))
+      }
+
+      if piece is :slot(slot) { inside.add(slot.name) }
+    }
+  }
+
+  inside
+}
+
 // Fails at the first marker that's broken. Past it, handwritten text can't be told from the rest.
 pub fn parse(whole_file: Str, style: Style) -> Previous fails Conflict {
   spec reading = reading_of(whole_file, style)
@@ -60,7 +120,7 @@ pub fn parse(whole_file: Str, style: Style) -> Previous fails Conflict {
   claim terminates
   claim fails == reading.is_broken
   claim if succeeds { result.agrees_with(reading) and reading.open.size == 0 }
-  claim if succeeds { result.is_well_formed(style) }
+  claim if succeeds { result.is_well_formed(style) and result.is_outer_first() }
 
   file = whole_file.trim_prefix(byte_order_mark)
   prove file.bytes == without_mark(whole_file)
@@ -124,7 +184,7 @@ type Reader {
   style: ProofOnly<Style>,
 }
   claim @previous.agrees_with(@seen)
-  claim @previous.is_well_formed(@style)
+  claim @previous.is_well_formed(@style) and @previous.is_outer_first()
   claim @seen.is_going() and @seen.stretch == items_of(@stretch)
   claim @seen.open.size == @open.size
     and every i, name in @seen.open { @previous.regions.position(name) == @open[i] }
@@ -198,7 +258,7 @@ fn Reader.seal(take self, above: u64?, rest: Str, line: Size) -> Previous fails 
   spec last = (old @seen).seal(above).with_after_seal(rest).finish()
   claim fails == last.is_broken
   claim if succeeds {
-    result.agrees_with(last) and result.is_well_formed(old @style)
+    result.agrees_with(last) and result.is_well_formed(old @style) and result.is_outer_first()
   }
 
   @expect_none_open()

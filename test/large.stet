@@ -45,6 +45,24 @@ fn deep_file(depth: Int) {
   check("deep file", outcome is :orphaned(_, orphans) and orphans.size == depth)
 }
 
+// Only the outermost region is edited, so the others mustn't each search outward for it.
+fn deep_paste(depth: Int) {
+  description = Description(style, [region("top", [lines("// to do")])])
+  var nested = ""
+  for n in 0..depth {
+    var default: List<Part> = [lines("theirs();")]
+    if n + 1 < depth { default.push(region("r{n + 1}")) }
+    begin = generate(Description(style, [region("r{n}", default)])).cut('\n').0
+    nested.add("{begin}\ntheirs();\n")
+  }
+
+  for n in reverse 0..depth { nested.add("// regen:end r{n}\n") }
+  file = generate(description).replace("// to do\n", nested)
+  limits = tasks.Limits { cpu: :total(10s) }
+  outcome = tasks.isolated(limits: limits, () => regenerate(description, file))
+  check("deep paste", outcome is :orphaned(_, orphans) and orphans.size == depth)
+}
+
 // Described regions do use the stack, and someone could move each into the one before it.
 fn nested_by_hand(depth: Int) {
   description = Description(style, [region("top", List.filled_by(depth, n => region("r{n}")))])
@@ -104,6 +122,7 @@ fn Padded.new(long: Long, size: Int) -> Padded {
 fn main() {
   many_regions(100_000)
   deep_file(200_000)
+  deep_paste(200_000)
   nested_by_hand(100_000)
   deep_description(1000)
   for long in Long.all {

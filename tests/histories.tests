@@ -111,19 +111,22 @@ fn split(text: Str) -> List<Text> {
 
 fn without_ending(line: Str) -> Text { line.trim_end_chars(ascii_set("\r\n")) }
 
-// Returns the innermost region that's open before each line, and after the last.
+// Returns the innermost region that's open before each line, and after the last. Markers after the
+// seal are just text.
 fn owners(file: [Text]) -> List<Text> {
   var open: List<Text> = [""], all: List<Text> = [""]
   for line in file {
     match kind(line) {
       :begin(name) => open.push(name)
       :end(_) => _ = open.pop()
-      else => {}
+      :seal => break
+      :plain => {}
     }
 
     all.push(open[open.size - 1])
   }
 
+  all.grow_to(file.size + 1, "")
   all
 }
 
@@ -296,15 +299,17 @@ fn World.regenerate(edit self) {
   // Only text that was simply removed from the description can be orphaned without force.
   refused =
     orphans.filter(orphan => orphan.region is none or @plan.new_names.has(orphan.region else ""))
-  if refused.is_empty() {
+  emptied = @empty_edited_stretches()
+  if refused.is_empty() and emptied.is_empty() {
     expect plain == forced
     @check_none_vanished(contents(split(text)))
   } else {
     expect plain is :conflicts(conflicts)
-      and conflicts.map(conflict => conflict.line) == refused.map(orphan => orphan.line)
+      and conflicts.map(conflict => conflict.line)
+        == (refused.map(orphan => orphan.line) + emptied).sorted()
   }
 
-  expect @edited.has("") == orphans.any(orphan => orphan.region is none)
+  expect @edited.has("") == (orphans.any(orphan => orphan.region is none) or emptied.size > 0)
   expect text.starts_with(mark) == @has_mark
 
   expect orphans.filter(orphan => not @edited.has(orphan.region else "")) == @untouched_orphans()
@@ -314,6 +319,21 @@ fn World.regenerate(edit self) {
   @edited = @check_regions(contents(file), orphans)
   @check_markers(file)
   @file = file
+}
+
+// A block that's pasted right against an outermost marker leaves a stretch with no text, which is a
+// conflict and never an orphan. Returns their lines.
+fn World.empty_edited_stretches(self) -> List<Int> {
+  var found = List<Int>()
+  around = owners(@file)
+  for at, line in @file {
+    if kind(line) is :seal { break }
+    if kind(line) is not :end(_) or around[at + 1] != "" { continue }
+    next = @file[at + 1]
+    if kind(next) != :plain and (line + next).contains("pasted") { found.push(at + 2) }
+  }
+
+  found
 }
 
 // Returns the orphans that a forced run makes of regions that weren't edited.

@@ -30,7 +30,7 @@ spec fn accounts_for(
     and (every orphan in orphans { is_due(orphan, description, previous, rest, is_forced) })
     and (every outside in previous.outside_edits { is_reported(outside, true, [], orphans) })
     and every name, found in previous.regions {
-      if found.is_edited {
+      if found.is_edited or may_be_pasted(name, description, previous, is_forced) {
         is_carried(name, description, rest) or holds(orphans, name, text_of(items_of(found.pieces)))
       }
     }
@@ -53,9 +53,21 @@ spec fn is_due(
 ) -> Bool {
   name = orphan.region else return is_forced and previous.outside_edits.size > 0
   previous.regions.get(name) is some(found)
-    and found.is_edited
+    and (found.is_edited or may_be_pasted(name, description, previous, is_forced))
     and not is_carried(name, description, rest)
     and (is_forced or not description.current_names.has(name))
+}
+
+spec fn may_be_pasted(
+  name: Text,
+  description: Description,
+  previous: Previous,
+  is_forced: Bool,
+) -> Bool {
+  previous.regions.get(name) is some(found)
+    and not description.current_names.has(name)
+    and text_of(items_of(found.pieces)).size > 0
+    and (previous.is_in_edited(name) or (is_forced and previous.outside_edits.size > 0))
 }
 
 spec fn is_reported(
@@ -81,6 +93,7 @@ spec fn Work.is_done(self) -> Bool {
   not @run.before().is_broken
     and @run.before().open.size == 0
     and @previous.agrees_with(@run.before())
+    and @previous.is_outer_first()
     and @merged.follows_from(description, @previous)
     and @merged.keeps_inner_regions(description, @previous)
     and @merged.adds_nothing(description, @previous)
@@ -98,6 +111,7 @@ proof fn keeps_rules(work: Work) {
   prove work.run.reports_outside_edits() and work.run.reads_back()
 
   keeps_handwriting(work)
+  returns_pasted_regions(work)
   invents_nothing(work)
   follows_defaults(work)
   prove every name, _ in work.run.description.regions {
@@ -127,6 +141,24 @@ proof fn keeps_handwriting(work: Work) {
     prove work.previous.regions.get(old_name) is some(found) and found.is_edited
     prove work.merged.contents.get(name) is some(content) and content.is_handwritten
     prove after.regions.has(name)
+  }
+}
+
+proof fn returns_pasted_regions(work: Work) {
+  require work.is_done()
+  claim work.run.returns_pasted_regions()
+  claim work.run.drops_only_generated_regions()
+
+  finds_pasted(work)
+}
+
+proof fn finds_pasted(work: Work) {
+  require work.is_done()
+  claim every name, held in work.run.before().regions {
+    work.run.may_be_pasted(name, held)
+      == may_be_pasted(name, work.run.description, work.previous, work.run.is_forced)
+  } by {
+    nests_alike(work.previous, work.run.before(), name, work.run.before().regions.size())
   }
 }
 
@@ -177,6 +209,7 @@ proof fn has_causes(work: Work) {
   claim work.run.orphans_only_with_cause()
   claim work.run.refuses_only_with_cause()
 
+  finds_pasted(work)
   prove work.run.before().outside_edits.size == work.previous.outside_edits.size
   prove every old_name, found in work.previous.regions {
     if found.is_edited

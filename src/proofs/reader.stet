@@ -56,3 +56,27 @@ proof fn last_lines(file: Str, text_start: Int, style: Style) {
   if text_start < all.size { lines_of_both(all[..text_start], all[text_start..]) }
   scan_plain(lines_of(all[..text_start]), lines_of(all[text_start..]), style)
 }
+
+// No more regions can be around one than come before it.
+pub proof fn nests_alike(previous: Previous, reading: Reading, name: Text, depth: Int) {
+  require previous.agrees_with(reading), previous.is_outer_first(), reading.open.size == 0
+  require previous.regions.has(name), depth >= previous.rank(name)
+  decreases previous.rank(name)
+
+  claim reading.is_in_edited(name, depth) == previous.is_in_edited(name)
+
+  prove every outer, found in previous.regions {
+    holds_slot(reading.regions[outer].items, name) == has_slot(found.pieces, name)
+  } by {
+    same_slots(found.pieces, name, "")
+  }
+
+  prove every outer, found in previous.regions {
+    if has_slot(found.pieces, name) {
+      previous.rank(outer) < previous.rank(name)
+        and reading.is_in_edited(outer, depth - 1) == previous.is_in_edited(outer)
+    }
+  } by {
+    nests_alike(previous, reading, outer, depth - 1)
+  }
+}
