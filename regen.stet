@@ -11,6 +11,7 @@ import ./src/conflict
 import ./src/description as described
 import ./src/rules { Run }
 import ./src/style
+import ./src/mistake
 
 // How a file writes a comment, as in `Style { open: "#" }` or `Style { open: "/*", close: "*/" }`.
 // `Style.for_file("user.py")` knows the common kinds of file.
@@ -21,7 +22,7 @@ pub type Style = style.Style
 pub type Description = described.Description
 pub type Part = described.Part
 pub type Region = described.Region
-pub type Mistake = described.Mistake
+pub type Mistake = mistake.Mistake
 
 // Generated text. Its last line is ended if it wasn't, so "\n" is a blank line and "" is nothing.
 pub fn lines(take text: Text) -> Part { :lines(text) }

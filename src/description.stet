@@ -7,27 +7,10 @@ import ./lines { lines_are_as_split, lines_of }
 import ./marker { ending_is_ignored, is_indent, is_plain, is_sound, kind_of }
 import ./piece { Item, Piece, Slot, has_no_slot_twice, has_slot, items_of }
 import ./style { Style, is_word }
+import ./mistake { Mistake }
 
 pub type Part = lines(Text) | region(Region)
 pub data Region { name: Text, default: List<Part>, indent: Text, formerly: List<Text> }
-
-// A fault in the generator, and not in anyone's file.
-pub type Mistake =
-  | bad_name(name: Text)
-  | repeated_name(name: Text)
-  | bad_indent(region: Text)
-  | looks_like_marker(line: Text)
-
-Mistake is Shown {
-  fn text(self) -> Text {
-    match self {
-      :bad_name(name) => "the name \"{name}\" can't stand in a comment as one word"
-      :repeated_name(name) => "the name {name} is used twice"
-      :bad_indent(region) => "region {region} has an indent that isn't all spaces and tabs"
-      :looks_like_marker(line) => "this generated line would be read as a marker: {line}"
-    }
-  }
-}
 
 pub data Declared { parent: Text?, default: List<Piece> }
 
