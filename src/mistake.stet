@@ -1,11 +1,13 @@
 // Why the package refuses what a generator gives it.
 
-// A fault in the generator, and not in anyone's file.
+// A fault in the generator or its settings, and not in the file that's regenerated.
 pub type Mistake =
   | bad_name(name: Text)
   | repeated_name(name: Text)
   | bad_indent(region: Text)
   | looks_like_marker(line: Text)
+  | bad_open(open: Text)
+  | bad_close(close: Text)
 
 Mistake is Shown {
   fn text(self) -> Text {
@@ -14,6 +16,10 @@ Mistake is Shown {
       :repeated_name(name) => "the name {name} is used twice"
       :bad_indent(region) => "region {region} has an indent that isn't all spaces and tabs"
       :looks_like_marker(line) => "this generated line would be read as a marker: {line}"
+      :bad_open(open) => "a comment can't open with \"{open}\": use one or more characters, "
+        + "with no spaces, control characters or regen: among them, and no byte order mark first"
+      :bad_close(close) => "a comment can't close with \"{close}\": use text with no spaces or "
+        + "control characters, or leave it empty if the comment runs to the end of its line"
     }
   }
 }

@@ -8,6 +8,15 @@ test "a mistake says what the generator got wrong" {
     == "this generated line would be read as a marker: # regen:seal"
 }
 
+test "a mistake in a style quotes the text, and says what's allowed" {
+  expect "{Mistake.bad_open("# ")}"
+    == "a comment can't open with \"# \": use one or more characters, with no spaces, "
+      + "control characters or regen: among them, and no byte order mark first"
+  expect "{Mistake.bad_close("* /")}"
+    == "a comment can't close with \"* /\": use text with no spaces or control characters, "
+      + "or leave it empty if the comment runs to the end of its line"
+}
+
 test "a conflict between regions names them" {
   expect "{Conflict { line: 3, problem: :no_place("a") }}"
     == "line 3: region a now belongs in an edited region that has no place for it"
