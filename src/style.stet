@@ -6,7 +6,15 @@ import ./mistake { Mistake }
 // `close` is empty for a comment that runs to the end of its line.
 pub data Style { open: Text, close: Text = "" } where can_open(open) and is_one_word(close)
 
-pub fn Style.new(open: Str, close: Str = "") -> Style fails Mistake { Style { open, close } }
+pub fn Style.new(open: Str, close: Str = "") -> Style fails Mistake {
+  claim never panics
+  claim if succeeds { result.open == open and result.close == close }
+  claim if fails {
+    every style: Style { style.open != open or style.close != close }
+  }
+
+  Style { open, close }
+}
 
 // A marker may be a file's first line, where a byte order mark isn't read as part of it.
 fn can_open(open: Str) -> Bool {
