@@ -12,6 +12,7 @@
 5. If I edit anything outside the regions, I'm told, and it isn't overwritten unless the generator asks for that.
 6. Whatever the package writes, it can read back.
 7. If I follow the README in a new program, I can add the package, build my generator and release it.
+8. No text that's offered as a comment style makes `Style(open, close)` panic.
 
 ## Other rules that a user would notice
 - Each region is judged by its own lines. Editing an inner region leaves the outer one untouched, and an untouched inner region follows its default inside an edited outer one.
@@ -26,5 +27,4 @@
 - A region whose marker has no `default=` counts as edited, so deleting that word pins its text.
 - An inner region that's deleted by hand stays deleted, and one that's moved by hand into another region stays there.
 - A name has no spaces, control characters or backslashes, and nothing that would end or nest a block comment. In a `//` comment it doesn't end with `??/`, and in a `(*` one it has no `"`, nor both `{` and `|`.
-- A comment style's `open` and `close` have no spaces or control characters, and `open` isn't empty, doesn't contain `regen:` and doesn't start with a byte order mark.
 - Generated lines end as the previous file's first line does. A new file takes its line ending and byte order mark from the start of the description's text.

@@ -50,9 +50,19 @@ class User:
 | `region(name, default, indent, formerly)` | A place for handwriting. Its name is one word, and unique in the file. Its default is a list of lines and regions. `formerly` lists its old names. |
 | `Description(style, parts)` | Checks the parts. It fails with a `Mistake` for a bad or repeated name, a bad indent, or a line that looks like a marker. |
 | `Style { open, close }`, `Style.for_file(path)` | The file's comment syntax, given outright or looked up by the file's name. |
+| `Style(open, close)` | The same style as `Style { open, close }`, but it fails with a `Mistake` where that would panic. |
 | `regenerate(description, previous)` | Returns `:clean`, `:orphaned` or `:conflicts`. Pass `""` if there's no file yet. |
 | `regenerate_forced(description, previous)` | Returns conflicting text as orphans and carries on, unless a marker is broken. Use it for a `--force` option, or to take over a handwritten file. |
 | `generate(description)` | Returns the text of a new file. |
+
+If the comment syntax comes from a user's settings, make the style with parentheses:
+
+    style = Style(settings.open, settings.close) catch mistake {
+      io.print_error("{mistake}")  // a comment can't open with "# ": use one or more characters, …
+      return 1
+    }
+
+Nothing is trimmed. Neither text may have spaces or control characters, and `open` can't be empty, contain `regen:` or start with a byte order mark. The mistake is `:bad_open`, or `:bad_close` if only `close` is at fault.
 
 demo/main.stet is a whole generator. Build it with `stet build demo/main.stet -o tmp/demo`, and then:
 
@@ -91,6 +101,8 @@ These hold of the text that `generate`, `regenerate` and `regenerate_forced` ret
 
 A region has a place if each edited region that the description puts around it already has markers for the next region on the way in, under its name or a former one.
 
+**No text makes `Style(open, close)` panic.** It gives a style with just those two texts, and fails only for a pair that `Style { open, close }` wouldn't accept. src/style.stet states that.
+
 ### Where the proofs stop
 - **"Edited" means that the fingerprint differs.** That's 64 bits of SHA-256 over the lines, without their endings, and the names of the regions among them. An edit with the same fingerprint goes unnoticed.
 - **Markers aren't handwriting,** even if you typed them. They're rewritten, or removed with their region.
@@ -99,6 +111,7 @@ A region has a place if each edited region that the description puts around it a
 
 ## What's only tested
 - Which descriptions are accepted, the `Mistake` for the rest, and that a marker is just a comment in C, CSS, OCaml and XML. Also `lines`, `region`, `Style.for_file`, and a new file's line ending and byte order mark.
+- Which texts a style may have, and the `Mistake` and message for the rest.
 - Recognizing a marker that has other spacing or an earlier style, and telling a damaged marker from a plain line.
 - Each conflict's kind, and the line numbers and order of conflicts and orphans.
 - That an inner region stays between the same handwritten lines, and stays in an edited region that the description doesn't put it in.
@@ -111,7 +124,7 @@ Random histories check most of that against a model. They use every built-in sty
 It's also only tested that a new program can add the package, build and release. Stet checks a dependency differently, so the proofs here don't show that. test/new_program.sh builds the example above, the demo and a program that makes the remaining calls, and releases the example. slow/release.sh releases all three with an empty cache. That takes about seven minutes and isn't part of `stet test`, so run it after you change a claim or a proof.
 
 ## What's checked at run time
-- Building a `Style` panics unless its `open` and `close` could be read back.
+- Writing `Style { open, close }` outright panics unless its `open` and `close` could be read back.
 - Nested regions use the stack, and running out is a panic. Only described regions count, though someone can nest those by hand. A script tries a description that's 1,000 deep, and 100,000 regions that were nested by hand. When we measured it, 300,000 ran out.
 
 That script also regenerates a 42 MB file of 100,000 regions, which took 0.2 to 0.3 s when we measured it.

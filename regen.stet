@@ -14,7 +14,8 @@ import ./src/style
 import ./src/mistake
 
 // How a file writes a comment, as in `Style { open: "#" }` or `Style { open: "/*", close: "*/" }`.
-// `Style.for_file("user.py")` knows the common kinds of file.
+// `Style.for_file("user.py")` knows the common kinds of file. For text from a user's settings, call
+// `Style(open, close)`, which fails with a Mistake where the braces would panic.
 pub type Style = style.Style
 
 // What a generator wants a file to hold. `Description(style, parts)` makes one, or fails with a

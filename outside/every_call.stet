@@ -11,8 +11,15 @@ fn forced(description: Description, file: Str) -> Text? {
   if regen.regenerate_forced(description, file) is :clean(text) { text } else { none }
 }
 
+fn from_settings(open: Str, close: Str) -> Style? {
+  claim never panics
+
+  Style(open, close) catch _ { return none }
+}
+
 fn main() {
   style = Style.for_file("user.py") else panic("Python's style is built in")
+  if from_settings("#", "") != style or from_settings("# ", "") is not none { panic("wrong style") }
   description =
     Description(style, [lines("class User:"), region("methods", [lines("    pass")], "    ")])
   text = forced(description, regen.generate(description)) else panic("a new file has no edits")

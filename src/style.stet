@@ -6,6 +6,7 @@ import ./mistake { Mistake }
 // `close` is empty for a comment that runs to the end of its line.
 pub data Style { open: Text, close: Text = "" } where can_open(open) and is_one_word(close)
 
+// Like `Style { open, close }`, but fails where that would panic. Use it for a user's settings.
 pub fn Style.new(open: Str, close: Str = "") -> Style fails Mistake {
   claim never panics
   claim if succeeds { result.open == open and result.close == close }
@@ -13,6 +14,8 @@ pub fn Style.new(open: Str, close: Str = "") -> Style fails Mistake {
     every style: Style { style.open != open or style.close != close }
   }
 
+  if not can_open(open) { fail :bad_open(open) }
+  if not is_one_word(close) { fail :bad_close(close) }
   Style { open, close }
 }
 
