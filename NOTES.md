@@ -2,7 +2,6 @@
 
 ## Open questions about the spec
 - **Is it all right to lose an undescribed region that comes inside a described block?** If I replace a whole untouched `methods` block with another file's `methods` block, which holds an undescribed `check`, the file can be byte for byte what an older description would have generated. So `check` goes in silence, although I added it. The only way to keep rule 1 there is to return every default that the generator drops.
-- **Should I be told when the generator moves a region from one edited region to another?** It stays where it was, and the run is clean, since that looks the same as a move by hand. The alternative is a conflict, which a move by hand would then get too.
 
 ## Rules that must always hold
 1. What I wrote by hand is never lost. It's in the new file, or it's returned as an orphan, or I get conflicts and no new file. That includes the lines of a region that I add and that isn't described, even if they're an untouched default.
@@ -26,5 +25,6 @@
 - An edited region stays edited even if a later default happens to match it. Restoring the default that it was last given makes it follow again, unless it has been renamed since, or a region in it has been renamed or taken out.
 - A region whose marker has no `default=` counts as edited, so deleting that word pins its text.
 - An inner region that's deleted by hand stays deleted, and one that's moved by hand into another region stays there.
+- A region that the generator moves from one edited region to another stays where it is, with no conflict, because a move by hand must not be one.
 - A name has no spaces, control characters or backslashes, and nothing that would end or nest a block comment. In a `//` comment it doesn't end with `??/`, and in a `(*` one it has no `"`, nor both `{` and `|`.
 - Generated lines end as the previous file's first line does. A new file takes its line ending and byte order mark from the start of the description's text.

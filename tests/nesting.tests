@@ -42,6 +42,15 @@ test "an inner region that was moved or indented by hand stays there" {
   expect clean(description, file) == file
 }
 
+test "a region that the generator moves between two edited ones stays where it is" {
+  inner = region("i", [lines("i1")])
+  before = describe([region("x", [lines("x1"), inner]), region("y", [lines("y1")])])
+  after = describe([region("x", [lines("x1")]), region("y", [lines("y1"), inner])])
+  edited = generate(before).replace("x1\n", "mine\n").replace("y1\n", "ours\n")
+  file = edited.replace("i1\n", each("i1\n", "theirs\n"))
+  expect clean(after, file) == file
+}
+
 test "a new default isn't put among handwritten lines" {
   wrapped =
     describe([region("outer", [region("new", [lines("new"), region("inner", [lines("in2")])])])])
