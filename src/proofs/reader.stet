@@ -31,12 +31,10 @@ proof fn next_line(file: Str, text_start: Int, start: Int, end: Int, style: Styl
   prove all[..text_start] + all[text_start..start] == all[..start]
   lines_of_both(all[text_start..start], line)
   lines_of_both(all[..start], line)
-  prove all[..start] + line == all[..end]
   scan_plain(lines_of(all[..text_start]), lines_of(all[text_start..start]), style)
 
   // After the plain text, the line itself is one more step.
   scan_one(lines_of(all[..start]), line, style)
-  prove identical(scan(lines_of(all[..end]), style), next)
   prove next.after_seal.size == 0
   if end < all.size and (next.is_broken or next.is_sealed) {
     lines_of_both(all[..end], all[end..])

@@ -211,7 +211,6 @@ proof fn stays_again(work: Work, name: Text, inner: Text) {
 
   claim work.merged.displaces(inner, description)
 
-  reading_is_closed(work.run.file, description.style)
   same_slots(work.previous.regions[name].pieces, inner, "")
   prove holds_slot(before.regions[name].items, inner) and before.regions.has(inner)
   prove has_no_other_place(inner, description, before)
