@@ -91,7 +91,7 @@ Pasting a block with its markers is an edit of whatever it's pasted into. But th
 ## What's proved
 These hold of the text that `generate`, `regenerate` and `regenerate_forced` return, for every description and every previous file. src/rules.stet states them.
 - **Handwriting is never lost.** An edited region's own lines are, in order and byte for byte, its own lines in the new text, under its new name, and it still counts as edited. Or else they're an orphan, or there are conflicts and no new text.
-- **A pasted region isn't lost.** An untouched region that isn't described is an orphan, with its own lines byte for byte, in just the cases that the table gives, unless there are conflicts and no new text.
+- **An undescribed region that stands among edits isn't lost.** An untouched one is an orphan, with its own lines byte for byte, in just the cases that the table gives, unless there are conflicts and no new text.
 - **An edit outside the regions is a conflict.** In a forced run, its text is an orphan. A broken marker before the seal is a conflict in both.
 - **An untouched default follows the new one.** Each region in the new text that wasn't edited holds just its new default, and outside the regions there are just the described lines, with the file's line ending. A described region is left out only if it has no place.
 - **What's written reads back,** with no broken marker and no edit outside the regions, and with the previous file's line ending and byte order mark.
@@ -104,7 +104,7 @@ A region has a place if each edited region that the description puts around it a
 **No text makes `Style(open, close)` panic.** It gives a style with just those two texts, and fails only for a pair that `Style { open, close }` wouldn't accept. src/style.stet states that.
 
 ### Where the proofs stop
-- **"Edited" means that the fingerprint differs.** That's 64 bits of SHA-256 over the lines, without their endings, and the names of the regions among them. An edit with the same fingerprint goes unnoticed.
+- **"Edited" means that the fingerprint differs.** That's 64 bits of SHA-256 over the lines, without their endings, and the names of the regions among them. An edit with the same fingerprint goes unnoticed. So it's only tested that pasting a block counts as an edit.
 - **Markers aren't handwriting,** even if you typed them. They're rewritten, or removed with their region.
 - **What a file says is defined in src/reading.stet,** one line at a time, and the reader is proved to find the same. That definition uses the package's own test for a marker. It's proved that each marker is recognized as it was written, and that a line with anything else on it is never taken for one.
 - **A description is proved to hold the lines, regions and former names that it was given,** apart from text outside the regions that starts with a byte order mark. Nothing is proved about which descriptions are accepted.
