@@ -12,6 +12,7 @@ import ./src/description as described
 import ./src/rules { Run }
 import ./src/style
 import ./src/mistake
+import ./src/survey as surveying
 
 // How a file writes a comment, as in `Style { open: "#" }` or `Style { open: "/*", close: "*/" }`.
 // `Style.for_file("user.py")` knows the common kinds of file. For text from a user's settings, call
@@ -71,6 +72,19 @@ pub fn regenerate_forced(description: Description, file: Str) -> Outcome {
   claim Run { description, file, is_forced: true, outcome: result }.keeps_every_rule()
 
   carry.next_version(description, file, is_forced: true)
+}
+
+pub type Entry = surveying.Entry
+pub type InFile = surveying.InFile
+pub type State = surveying.State
+
+// Lists every described region, outer before inner, and says how it stands in the file. Use it to
+// find the edits that hide a newer default. It fails only for a broken marker.
+pub fn survey(description: Description, file: Str) -> List<Entry> fails Conflict {
+  claim never panics except ["deep recursion"]
+  claim terminates
+
+  surveying.survey(description, file)
 }
 
 // Regenerating with the same description changes nothing, whatever the first run was given.

@@ -57,12 +57,10 @@ pub fn next_version(description: Description, file: Str, is_forced: Bool) -> Out
   claim never panics except ["deep recursion"]
   claim Run { description, file, is_forced, outcome: result }.keeps_every_rule()
 
-  previous = reader.parse(file, description.style) catch e { return :conflicts([e]) }
+  Draft { previous, merged, rest, text, .. } = Draft(description, file) catch e {
+    return :conflicts([e])
+  }
 
-  encoding = if file.is_empty() { description.encoding } else { Encoding.of_file(file) }
-  var rest = merge.merge(description, previous)
-  spec merged = rest
-  text = writer.write(description, encoding, edit rest.contents)
   spec written = text
   outcome = account(text, description, previous, rest, is_forced)
   proof keeps_rules(Work {
@@ -74,6 +72,26 @@ pub fn next_version(description: Description, file: Str, is_forced: Bool) -> Out
   })
 
   outcome
+}
+
+// The next version's text, before anything that's missing from it has been accounted for. `rest` is
+// `merged` with only the contents that weren't written.
+pub data Draft {
+  previous: Previous,
+  encoding: Encoding,
+  merged: ProofOnly<Merged>,
+  rest: Merged,
+  text: Text,
+}
+
+// Fails at the first marker that's broken.
+pub fn Draft.new(description: Description, file: Str) -> Draft fails Conflict {
+  previous = reader.parse(file, description.style)
+  encoding = if file.is_empty() { description.encoding } else { Encoding.of_file(file) }
+  var rest = merge.merge(description, previous)
+  spec merged = rest
+  text = writer.write(description, encoding, edit rest.contents)
+  Draft { previous, encoding, merged: proof_only(merged), rest, text }
 }
 
 // Reports whatever didn't get into `text`. `rest` has only the contents that weren't written.
@@ -138,7 +156,7 @@ fn account(
     } else if description.current_names.get(old_name) is some(name) {
       problem: Problem = if rest.sources[name] != old_name {
         :both_edited(old_name, rest.sources[name])
-      } else if rest.left_out.has(name) or rest.contents.has(name) {
+      } else if rest.leaves_out(name) {
         :no_place(old_name)
       } else {
         continue

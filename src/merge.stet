@@ -15,6 +15,10 @@ pub type Sources = Map<Text, Text>
 // Each described region has a content, or else is left out because it has nowhere to stand.
 pub data Merged { sources: Sources, contents: Map<Text, Content>, left_out: Set<Text> }
 
+// Whether the region is missing from the text, once the writer has taken the contents that it
+// wrote.
+pub fn Merged.leaves_out(self, name: Str) -> Bool { @left_out.has(name) or @contents.has(name) }
+
 pub fn merge(description: Description, previous: Previous) -> Merged {
   proved require previous.is_well_formed(description.style)
   claim never panics

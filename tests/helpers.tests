@@ -1,4 +1,4 @@
-import regen { Description, Part, Style, regenerate }
+import regen { Description, Part, Style, regenerate, survey }
 
 pub fn describe(parts: [Part]) -> Description { Description(Style { open: "#" }, parts) }
 
@@ -31,4 +31,15 @@ pub fn block(file: Str, name: Str) -> Text {
   start = file.bytes.find_bytes("# regen:begin {name} ") else panic("no region {name}")
   last = "# regen:end {name}\n"
   file[start..(file.bytes.find_bytes(last) else panic("no end of {name}")) + last.size]
+}
+
+// Returns each region's name and state, as in "a new, b edited".
+pub fn states(description: Description, file: Str) -> Text {
+  survey(description, file).map(entry => "{entry.name} {entry.state}").join(", ")
+}
+
+// Deletes the `default=` word of a region's marker.
+pub fn pin(file: Str, name: Str) -> Text {
+  word = block(file, name).words().get(3) else panic("{name} has no default")
+  file.replace(" {word}", "")
 }
