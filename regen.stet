@@ -7,6 +7,7 @@ pub module
 must only panic explicitly
 
 import ./src/carry
+import ./src/choices { Choices }
 import ./src/conflict
 import ./src/description as described
 import ./src/rules { Run }
@@ -61,7 +62,7 @@ pub fn regenerate(description: Description, file: Str) -> Outcome {
   claim terminates
   claim Run { description, file, is_forced: false, outcome: result }.keeps_every_rule()
 
-  carry.next_version(description, file, is_forced: false)
+  carry.next_version(description, file, Choices {}, is_forced: false)
 }
 
 // Like `regenerate`, but gets past conflicts by returning the text in question as orphans. Only a
@@ -71,7 +72,22 @@ pub fn regenerate_forced(description: Description, file: Str) -> Outcome {
   claim terminates
   claim Run { description, file, is_forced: true, outcome: result }.keeps_every_rule()
 
-  carry.next_version(description, file, is_forced: true)
+  carry.next_version(description, file, Choices {}, is_forced: true)
+}
+
+// Like `regenerate`, or with `is_forced` like `regenerate_forced`, but settles the regions that are
+// named. One that's reset gets today's default, and what was handwritten in it becomes an orphan.
+// Use today's names. Any other is a Mistake, whatever the file holds.
+pub fn regenerate_with(
+  description: Description,
+  file: Str,
+  reset: [Text] = [],
+  is_forced: Bool = false,
+) -> Outcome fails Mistake {
+  claim never panics except ["deep recursion"]
+  claim terminates
+
+  carry.next_version(description, file, Choices(description, reset), is_forced)
 }
 
 pub type Entry = surveying.Entry

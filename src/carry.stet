@@ -2,6 +2,7 @@
 
 part proofs/carry, proofs/settling
 
+import ./choices { Choices }
 import ./conflict { Conflict, Problem }
 import ./description { Description, rank }
 import ./encoding { Encoding }
@@ -47,22 +48,27 @@ pub fn first_version(description: Description) -> Text {
   claim Run { description, file: "", is_forced: false, outcome: :clean(result) }.keeps_every_rule()
 
   proof unfold reading_of("", description.style)
-  :clean(text) =
-    next_version(description, "", is_forced: false) else panic("an empty file has no edits")
+  :clean(text) = next_version(description, "", Choices {}, is_forced: false)
+    else panic("an empty file has no edits")
   text
 }
 
 // If `is_forced`, text that would be a conflict becomes an orphan, unless a marker is broken.
-pub fn next_version(description: Description, file: Str, is_forced: Bool) -> Outcome {
+pub fn next_version(
+  description: Description,
+  file: Str,
+  choices: Choices,
+  is_forced: Bool,
+) -> Outcome {
   claim never panics except ["deep recursion"]
   claim Run { description, file, is_forced, outcome: result }.keeps_every_rule()
 
-  Draft { previous, merged, rest, text, .. } = Draft(description, file) catch e {
+  Draft { previous, merged, rest, text, .. } = Draft(description, file, choices) catch e {
     return :conflicts([e])
   }
 
   spec written = text
-  outcome = account(text, description, previous, rest, is_forced)
+  outcome = account(text, description, previous, rest, choices, is_forced)
   proof keeps_rules(Work {
     run: Run { description, file, is_forced, outcome },
     previous,
@@ -85,10 +91,10 @@ pub data Draft {
 }
 
 // Fails at the first marker that's broken.
-pub fn Draft.new(description: Description, file: Str) -> Draft fails Conflict {
+pub fn Draft.new(description: Description, file: Str, choices: Choices) -> Draft fails Conflict {
   previous = reader.parse(file, description.style)
   encoding = if file.is_empty() { description.encoding } else { Encoding.of_file(file) }
-  var rest = merge.merge(description, previous)
+  var rest = merge.merge(description, previous, choices)
   spec merged = rest
   text = writer.write(description, encoding, edit rest.contents)
   Draft { previous, encoding, merged: proof_only(merged), rest, text }
@@ -100,6 +106,7 @@ fn account(
   description: Description,
   previous: Previous,
   rest: Merged,
+  choices: Choices,
   is_forced: Bool,
 ) -> Outcome {
   proved require are_sources(rest.sources, description, previous) and previous.is_outer_first()
@@ -153,9 +160,10 @@ fn account(
           or own_text(found.pieces).is_empty() {
         continue
       }
-    } else if description.current_names.get(old_name) is some(name) {
-      problem: Problem = if rest.sources[name] != old_name {
-        :both_edited(old_name, rest.sources[name])
+    } else if description.current_names.get(old_name) is some(name)
+        and not choices.reset.has(name) {
+      problem: Problem = if rest.sources[name].old_name != old_name {
+        :both_edited(old_name, rest.sources[name].old_name)
       } else if rest.leaves_out(name) {
         :no_place(old_name)
       } else {

@@ -2,6 +2,7 @@
 
 part proofs/merge
 
+import ./choices { Choices }
 import ./description { Description, is_generated, rank }
 import ./piece {
   Piece, Slot, fingerprint, fingerprint_of, has_no_slot_twice, has_slot, items_of, text_of,
@@ -9,8 +10,12 @@ import ./piece {
 import ./reader { Found, Previous }
 import ./writer { Content, holds_children, is_tree }
 
-// For each described region that the previous file has, the name that it has there.
-pub type Sources = Map<Text, Text>
+// Where a described region is in the previous file. Its text is kept if it's edited and isn't
+// reset.
+pub data Source { old_name: Text, is_kept: Bool }
+
+// Each described region that the previous file has.
+pub type Sources = Map<Text, Source>
 
 // Each described region has a content, or else is left out because it has nowhere to stand.
 pub data Merged { sources: Sources, contents: Map<Text, Content>, left_out: Set<Text> }
@@ -19,7 +24,7 @@ pub data Merged { sources: Sources, contents: Map<Text, Content>, left_out: Set<
 // wrote.
 pub fn Merged.leaves_out(self, name: Str) -> Bool { @left_out.has(name) or @contents.has(name) }
 
-pub fn merge(description: Description, previous: Previous) -> Merged {
+pub fn merge(description: Description, previous: Previous, choices: Choices) -> Merged {
   proved require previous.is_well_formed(description.style)
   claim never panics
   claim result.follows_from(description, previous)
@@ -28,7 +33,7 @@ pub fn merge(description: Description, previous: Previous) -> Merged {
   claim result.contents.size <= description.regions.size
   claim is_tree(description.top, result.contents, description.style)
 
-  sources = choose_sources(description, previous)
+  sources = choose_sources(description, previous, choices)
   stands = choose_stands(description, previous, sources)
   placement = place(description, previous, sources, stands)
   var contents = Map<Text, Content>()
@@ -65,29 +70,31 @@ pub fn merge(description: Description, previous: Previous) -> Merged {
   Merged { sources, contents, left_out: take placement.left_out }
 }
 
-// If renames bring several regions together, the first edited one is chosen, or else the first.
-fn choose_sources(description: Description, previous: Previous) -> Sources {
+// If renames bring several regions together, the first whose text is kept is chosen, or else the
+// first.
+fn choose_sources(description: Description, previous: Previous, choices: Choices) -> Sources {
   claim are_sources(result, description, previous)
 
   var chosen = Sources()
   for old_name, found in previous.regions {
     invariant every name, source in chosen {
-      previous.regions.has(source) and description.current_names.get(source) == name
+      previous.regions.has(source.old_name)
+        and description.current_names.get(source.old_name) == name
     }
 
     name = description.current_names.get(old_name) else continue
-    if not chosen.has(name) or (found.is_edited and edited(name, chosen, previous) is none) {
-      chosen[name] = old_name
-    }
+    is_kept = found.is_edited and not choices.reset.has(name)
+    if chosen.get(name) is some(first) and (first.is_kept or not is_kept) { continue }
+    chosen[name] = Source { old_name, is_kept }
   }
 
   chosen
 }
 
-// Returns what a described region holds in the previous file, if that was edited.
+// Returns what a described region holds in the previous file, if that's an edit which is kept.
 fn edited(name: Str, sources: Sources, previous: Previous) -> read Found? {
-  found = previous.regions[try sources.get(name)]
-  if found.is_edited { found } else { none }
+  source = try sources.get(name)
+  if source.is_kept { previous.regions[source.old_name] } else { none }
 }
 
 // A region's markers in handwritten text. They're in the region that's now called `around`.
@@ -133,7 +140,7 @@ fn choose_stands(description: Description, previous: Previous, sources: Sources)
 
 // Markers in the described parent come first, and then those around the text that's kept.
 fn Stand.merit(self, name: Str, description: Description, sources: Sources) -> (Bool, Bool) {
-  (description.regions[name].parent == @around, sources.get(name) == @old_name)
+  (description.regions[name].parent == @around, sources.get(name)?.old_name == @old_name)
 }
 
 // `staying` leads from old names to new ones.
@@ -210,7 +217,7 @@ pub spec fn Merged.follows_from(self, description: Description, previous: Previo
         and content.is_handwritten == has_edits(name, @sources, previous)
         and if content.is_handwritten {
           text_of(items_of(content.pieces))
-              == text_of(items_of(previous.regions[@sources[name]].pieces))
+              == text_of(items_of(previous.regions[@sources[name].old_name].pieces))
             // It won't be taken for an untouched default the next time.
             and content.default != fingerprint_of(name, items_of(content.pieces))
         } else {
@@ -275,8 +282,8 @@ pub spec fn Merged.displaces(self, name: Text, description: Description) -> Bool
 
 // A source has its region's name or a former one, and is never chosen over one that was edited.
 pub spec fn are_sources(sources: Sources, description: Description, previous: Previous) -> Bool {
-  (every name, old_name in sources {
-    previous.regions.has(old_name) and description.current_names.get(old_name) == name
+  (every name, source in sources {
+    previous.regions.has(source.old_name) and description.current_names.get(source.old_name) == name
   })
     and every old_name, found in previous.regions {
       if description.current_names.get(old_name) is some(name) {
@@ -286,14 +293,16 @@ pub spec fn are_sources(sources: Sources, description: Description, previous: Pr
 }
 
 pub spec fn has_edits(name: Text, sources: Sources, previous: Previous) -> Bool {
-  sources.get(name) is some(old_name)
-    and previous.regions.get(old_name) is some(found)
-    and found.is_edited
+  sources.get(name) is some(source) and source.is_kept and previous.regions.has(source.old_name)
 }
 
 // What a described region holds in the previous file, if that was edited.
 pub spec fn kept_from(name: Text, sources: Sources, previous: Previous) -> [Piece] {
-  if has_edits(name, sources, previous) { previous.regions[sources[name]].pieces } else { [] }
+  if has_edits(name, sources, previous) {
+    previous.regions[sources[name].old_name].pieces
+  } else {
+    []
+  }
 }
 
 pub spec fn is_described_in(name: Text, parent: Text, description: Description) -> Bool {

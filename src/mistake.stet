@@ -8,6 +8,7 @@ pub type Mistake =
   | looks_like_marker(line: Text)
   | bad_open(open: Text)
   | bad_close(close: Text)
+  | unknown_region(name: Text)
 
 Mistake is Shown {
   fn text(self) -> Text {
@@ -20,6 +21,7 @@ Mistake is Shown {
         + "with no spaces, control characters or regen: among them, and no byte order mark first"
       :bad_close(close) => "a comment can't close with \"{close}\": use text with no spaces or "
         + "control characters, or leave it empty if the comment runs to the end of its line"
+      :unknown_region(name) => "no region is called {name} in today's description"
     }
   }
 }

@@ -1,6 +1,7 @@
 // Says how each described region stands in a file, without changing anything.
 
 import ./carry { Draft }
+import ./choices { Choices }
 import ./conflict { Conflict }
 import ./description { Description }
 import ./encoding { with_ending }
@@ -35,7 +36,7 @@ State is Shown {
 }
 
 pub fn survey(description: Description, file: Str) -> List<Entry> fails Conflict {
-  entries(description, Draft(description, file))
+  entries(description, Draft(description, file, Choices {}))
 }
 
 fn entries(description: Description, draft: Draft) -> List<Entry> {
@@ -58,7 +59,7 @@ fn entries(description: Description, draft: Draft) -> List<Entry> {
 
 // Returns what a described region holds in the previous file, under whichever name.
 fn source_of(name: Str, draft: Draft) -> read Found? {
-  draft.previous.regions[try draft.rest.sources.get(name)]
+  draft.previous.regions[(try draft.rest.sources.get(name)).old_name]
 }
 
 table state_in_file(is_edited: Bool, has_default: Bool, is_up_to_date: Bool) -> State {

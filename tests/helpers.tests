@@ -1,4 +1,4 @@
-import regen { Description, Part, Style, regenerate, survey }
+import regen { Description, Orphan, Outcome, Part, Style, regenerate, regenerate_with, survey }
 
 pub fn describe(parts: [Part]) -> Description { Description(Style { open: "#" }, parts) }
 
@@ -19,6 +19,28 @@ pub fn clean(description: Description, file: Str) -> Text {
   :clean(text) = outcome else panic("not clean: {outcome}")
   expect regenerate(description, text) == :clean(text)
   text
+}
+
+// Regenerates a file that should have no conflicts, and checks that the result stays as it is, with
+// the same choices or none.
+pub fn settle(
+  description: Description,
+  file: Str,
+  reset: [Text] = [],
+  is_forced: Bool = false,
+) -> (Text, List<Orphan>) {
+  (text, orphans) = text_and_orphans(regenerate_with(description, file, reset, is_forced))
+  expect regenerate_with(description, text, reset, is_forced) == :clean(text)
+  expect regenerate(description, text) == :clean(text)
+  (text, orphans)
+}
+
+pub fn text_and_orphans(outcome: Outcome) -> (Text, List<Orphan>) {
+  match outcome {
+    :clean(text) => (copy text, List<Orphan>())
+    :orphaned(text, orphans) => (copy text, copy orphans)
+    :conflicts(conflicts) => panic("expected a new text, but got {conflicts}")
+  }
 }
 
 // Returns the lines that aren't markers, with a space between them.

@@ -4,7 +4,7 @@
 import random { Rng }
 import regen { Conflict, Description, Orphan, Outcome, Part, Style }
 import regen { generate, lines, regenerate, regenerate_forced, region }
-import ./helpers { describe }
+import ./helpers { describe, text_and_orphans }
 
 // With so few names, they're often dropped, renamed, merged and used again.
 const names: List<Text> = ["a", "b", "c", "d", "e", "f"]
@@ -272,14 +272,6 @@ fn World.reformat(edit self, edit rng: Rng) {
 fn World.has_edited_ancestor(self, name: Str) -> Bool {
   parent = @plan.parents.get(name) else return false
   @edited.any(old_name => @plan.new_names.get(old_name) == parent) or @has_edited_ancestor(parent)
-}
-
-fn text_and_orphans(outcome: Outcome) -> (Text, List<Orphan>) {
-  match outcome {
-    :clean(text) => (copy text, List<Orphan>())
-    :orphaned(text, orphans) => (copy text, copy orphans)
-    :conflicts(conflicts) => panic("no marker was broken, but got {conflicts}")
-  }
 }
 
 // No handwritten line is lost or doubled, and a second run changes nothing.

@@ -6,6 +6,7 @@ test "a mistake says what the generator got wrong" {
   expect "{Mistake.bad_indent("a")}" == "region a has an indent that isn't all spaces and tabs"
   expect "{Mistake.looks_like_marker("# regen:seal")}"
     == "this generated line would be read as a marker: # regen:seal"
+  expect "{Mistake.unknown_region("a")}" == "no region is called a in today's description"
 }
 
 test "a mistake in a style quotes the text, and says what's allowed" {

@@ -43,3 +43,16 @@ pub fn two_edited() -> Text {
 }
 
 pub fn both_as_one() -> Description { describe([region("c", [lines("c1")], formerly: ["a", "b"])]) }
+
+// A file whose regions `x`, `i` in it, and `y` were all edited, and a description with `i` in `y`.
+pub fn three_edited() -> Text {
+  inner = region("i", [lines("i1")])
+  generate(describe([region("x", [lines("x1"), inner]), region("y", [lines("y1")])]))
+    .replace("x1\n", "mx\n")
+    .replace("i1\n", "mi\n")
+    .replace("y1\n", "my\n")
+}
+
+pub fn with_i_in_y() -> Description {
+  describe([region("x", [lines("x1")]), region("y", [lines("y1"), region("i", [lines("i1")])])])
+}

@@ -39,7 +39,7 @@ spec fn accounts_for(
 // Whether the region's content was chosen, and then written.
 spec fn is_carried(old_name: Text, description: Description, rest: Merged) -> Bool {
   description.current_names.get(old_name) is some(name)
-    and rest.sources.get(name) == old_name
+    and rest.sources.get(name)?.old_name == old_name
     and not rest.left_out.has(name)
     and not rest.contents.has(name)
 }
@@ -169,7 +169,7 @@ proof fn invents_nothing(work: Work) {
   after = reading_of(work.text, work.run.description.style)
   prove every name, _ in after.regions {
     if work.run.was_edited(name) {
-      work.merged.sources.get(name) is some(source)
+      work.merged.sources.get(name)?.old_name is some(source)
         and work.run.before().regions.get(source) is some(held)
         and is_edited(source, held)
         and work.run.has_kept(after, source, held)
@@ -192,7 +192,7 @@ proof fn follows_defaults(work: Work) {
   } by {
     prove work.merged.contents.has(name)
     if has_edits(name, work.merged.sources, work.previous) {
-      old_name = work.merged.sources[name]
+      old_name = work.merged.sources[name].old_name
       prove work.run.before().regions.get(old_name) is some(was) and is_edited(old_name, was)
     } else {
       fingerprint_ignores_endings(
@@ -228,7 +228,7 @@ proof fn is_carried_unless_stuck(work: Work, old_name: Text) {
   claim is_carried(old_name, work.run.description, work.rest) or work.run.is_stuck(old_name)
 
   name = work.run.description.current_names[old_name]
-  source = work.merged.sources[name]
+  source = work.merged.sources[name].old_name
   prove work.run.before().regions.get(source) is some(held) and is_edited(source, held)
   if work.run.has_place(name) { writes_region(work, name) }
 }
@@ -264,7 +264,7 @@ proof fn stays_in_parent(work: Work, name: Text, parent: Text) {
 
   claim has_slot(work.merged.contents[parent].pieces, name)
 
-  old_parent = work.merged.sources[parent]
+  old_parent = work.merged.sources[parent].old_name
   held = work.run.before().regions[old_parent]
   prove is_edited(old_parent, held) and description.current_names.get(old_parent) == parent
   prove any inner, _ in work.run.before().regions {

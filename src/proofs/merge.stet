@@ -126,7 +126,7 @@ spec fn is_content(
 ) -> Bool {
   content.parent == new_parent(name, description, previous, sources, stands, placement)
     and if has_edits(name, sources, previous) {
-      is_kept(name, content, previous.regions[sources[name]], placement.staying)
+      is_kept(name, content, previous.regions[sources[name].old_name], placement.staying)
     } else {
       not content.is_handwritten
         and description.regions.get(name) is some(declared)
@@ -229,7 +229,7 @@ proof fn default_fits(work: Work, pieces: [Piece], owner: Text?) {
 proof fn handwriting_fits(work: Work, name: Text) {
   require work.is_done(), has_edits(name, work.sources, work.previous)
 
-  spec pieces = work.previous.regions[work.sources[name]].pieces
+  spec pieces = work.previous.regions[work.sources[name].old_name].pieces
   spec kept = kept_pieces(pieces, work.placement.staying)
   claim holds_children(kept, name, work.contents, work.description.style)
 
@@ -261,8 +261,8 @@ proof fn stands_in(work: Work, name: Text, around: Text) {
   prove has_slot(kept_from(stand.around, work.sources, work.previous), stand.old_name)
 
   // Both are the region's parent in the file.
-  prove work.previous.regions[stand.old_name].parent == work.sources[around]
-  prove work.previous.regions[stand.old_name].parent == work.sources[stand.around]
+  prove work.previous.regions[stand.old_name].parent == work.sources[around].old_name
+  prove work.previous.regions[stand.old_name].parent == work.sources[stand.around].old_name
 }
 
 proof fn contents_fit(work: Work) {
@@ -275,11 +275,11 @@ proof fn contents_fit(work: Work) {
 
   prove every name, content in work.contents {
     if content.is_handwritten {
-      pieces = work.previous.regions[work.sources[name]].pieces
+      pieces = work.previous.regions[work.sources[name].old_name].pieces
       text_of(items_of(content.pieces)) == text_of(items_of(pieces))
     }
   } by {
-    keeps_lines(work.previous.regions[work.sources[name]].pieces, work.placement.staying)
+    keeps_lines(work.previous.regions[work.sources[name].old_name].pieces, work.placement.staying)
   }
 
   prove every name, content in work.contents {
@@ -388,7 +388,7 @@ proof fn is_unchanged(work: Work, name: Text) {
     if piece is :slot(slot) {
       is_placed_once(work, slot.name)
       is_displaced_alike(work, slot.name)
-      prove work.sources.get(name) == name and work.previous.regions.has(slot.name)
+      prove work.sources.get(name)?.old_name == name and work.previous.regions.has(slot.name)
       prove has_as_good(work.stands, slot.name, name, work.description)
       was_in_file(work, slot.name)
     }

@@ -128,7 +128,7 @@ proof fn is_own_source(work: Work, name: Text) {
   claim renames_nothing(work.run.description, work.previous)
   claim work.merged.sources.has(name) == before.regions.has(name)
   claim if before.regions.get(name) is some(held) {
-    work.merged.sources.get(name) == name
+    work.merged.sources.get(name)?.old_name == name
       and work.run.description.current_names.get(name) == name
       and has_edits(name, work.merged.sources, work.previous) == is_edited(name, held)
   }
