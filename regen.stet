@@ -77,17 +77,19 @@ pub fn regenerate_forced(description: Description, file: Str) -> Outcome {
 
 // Like `regenerate`, or with `is_forced` like `regenerate_forced`, but settles the regions that are
 // named. One that's reset gets today's default, and what was handwritten in it becomes an orphan.
-// Use today's names. Any other is a Mistake, whatever the file holds.
+// One that's accepted keeps its lines, and isn't behind until its default changes again. Use
+// today's names. Any other, or one in both lists, is a Mistake, whatever the file holds.
 pub fn regenerate_with(
   description: Description,
   file: Str,
   reset: [Text] = [],
+  accept: [Text] = [],
   is_forced: Bool = false,
 ) -> Outcome fails Mistake {
   claim never panics except ["deep recursion"]
   claim terminates
 
-  carry.next_version(description, file, Choices(description, reset), is_forced)
+  carry.next_version(description, file, Choices(description, reset, accept), is_forced)
 }
 
 pub type Entry = surveying.Entry

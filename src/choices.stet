@@ -4,12 +4,22 @@ import ./description { Description }
 import ./mistake { Mistake }
 
 // These are today's names.
-pub data Choices { reset: Set<Text> = Set() }
+pub data Choices { reset: Set<Text> = Set(), accept: Set<Text> = Set() }
 
-pub fn Choices.new(description: Description, reset: [Text]) -> Choices fails Mistake {
-  for name in reset {
+pub fn Choices.new(description: Description, reset: [Text], accept: [Text]) -> Choices
+    fails Mistake {
+  choices = Choices { reset: described(reset, description), accept: described(accept, description) }
+  for name in accept {
+    if choices.reset.has(name) { fail :reset_and_accepted(name) }
+  }
+
+  choices
+}
+
+fn described(names: [Text], description: Description) -> Set<Text> fails Mistake {
+  for name in names {
     if not description.regions.has(name) { fail :unknown_region(name) }
   }
 
-  Choices { reset: Set.of(reset) }
+  Set.of(names)
 }

@@ -3,16 +3,17 @@
 part proofs/merge
 
 import ./choices { Choices }
-import ./description { Description, is_generated, rank }
+import ./description { Declared, Description, is_generated, rank }
 import ./piece {
-  Piece, Slot, fingerprint, fingerprint_of, has_no_slot_twice, has_slot, items_of, text_of,
+  Piece, Slot, are_alike, fingerprint, fingerprint_of, has_no_slot_twice, has_slot, items_of,
+  text_of,
 }
 import ./reader { Found, Previous }
 import ./writer { Content, holds_children, is_tree }
 
 // Where a described region is in the previous file. Its text is kept if it's edited and isn't
-// reset.
-pub data Source { old_name: Text, is_kept: Bool }
+// reset. Only text that's kept, and isn't pinned, can be accepted.
+pub data Source { old_name: Text, is_kept: Bool, is_accepted: Bool }
 
 // Each described region that the previous file has.
 pub type Sources = Map<Text, Source>
@@ -53,10 +54,9 @@ pub fn merge(description: Description, previous: Previous, choices: Choices) -> 
     parent: ProofOnly<Text?> =
       proof_only(new_parent(name, description, previous, sources, stands, placement))
     contents[name] = if edited(name, sources, previous) is some(found) {
-      keep(name, found, placement.staying, parent)
+      keep(name, declared, found, sources[name].is_accepted, placement.staying, parent)
     } else {
-      default = fingerprint(name, declared.default)
-      Content { pieces: declared.default, default, is_handwritten: false, parent }
+      untouched(name, declared, parent)
     }
   }
 
@@ -85,7 +85,8 @@ fn choose_sources(description: Description, previous: Previous, choices: Choices
     name = description.current_names.get(old_name) else continue
     is_kept = found.is_edited and not choices.reset.has(name)
     if chosen.get(name) is some(first) and (first.is_kept or not is_kept) { continue }
-    chosen[name] = Source { old_name, is_kept }
+    is_accepted = is_kept and found.default is not none and choices.accept.has(name)
+    chosen[name] = Source { old_name, is_kept, is_accepted }
   }
 
   chosen
@@ -181,7 +182,19 @@ fn place(
   placement
 }
 
-fn keep(name: Str, found: Found, staying: Map<Text, Text>, parent: ProofOnly<Text?>) -> Content {
+fn untouched(name: Str, declared: Declared, parent: ProofOnly<Text?>) -> Content {
+  default = fingerprint(name, declared.default)
+  Content { pieces: declared.default, default, is_handwritten: false, parent }
+}
+
+fn keep(
+  name: Str,
+  declared: Declared,
+  found: Found,
+  is_accepted: Bool,
+  staying: Map<Text, Text>,
+  parent: ProofOnly<Text?>,
+) -> Content {
   claim is_kept(name, result, found, staying) and result.parent == parent
 
   var pieces = List<Piece>()
@@ -196,12 +209,20 @@ fn keep(name: Str, found: Found, staying: Map<Text, Text>, parent: ProofOnly<Tex
     }
   }
 
-  // The marker keeps the old default's fingerprint, so that a later default which happens to match
-  // the handwriting doesn't take it over. If a change of slots made the two match, it gets none.
-  looks_untouched = found.default == fingerprint(name, pieces)
+  // Until it's accepted, the marker keeps the old default's fingerprint, so that a later default
+  // which happens to match the handwriting doesn't take it over.
+  default: u64? = if is_accepted { fingerprint(name, declared.default) } else { found.default }
+  looks_untouched = default == fingerprint(name, pieces)
+
+  // This replaces the handwriting and returns no orphan, so a fingerprint isn't evidence enough.
+  if is_accepted and looks_untouched and are_alike(pieces, declared.default) {
+    return untouched(name, declared, parent)
+  }
+
+  // If a change of slots made the two fingerprints match, the marker gets none.
   Content {
     pieces,
-    default: if looks_untouched { none } else { found.default },
+    default: if looks_untouched { none } else { default },
     is_handwritten: true,
     parent,
   }

@@ -9,6 +9,7 @@ pub type Mistake =
   | bad_open(open: Text)
   | bad_close(close: Text)
   | unknown_region(name: Text)
+  | reset_and_accepted(name: Text)
 
 Mistake is Shown {
   fn text(self) -> Text {
@@ -22,6 +23,7 @@ Mistake is Shown {
       :bad_close(close) => "a comment can't close with \"{close}\": use text with no spaces or "
         + "control characters, or leave it empty if the comment runs to the end of its line"
       :unknown_region(name) => "no region is called {name} in today's description"
+      :reset_and_accepted(name) => "region {name} can't be both reset and accepted"
     }
   }
 }

@@ -67,6 +67,26 @@ fn add_lines(edit input: List<u8>, text: Str) {
   }
 }
 
+// Whether the two differ only in what a fingerprint ignores.
+pub fn are_alike(one: [Piece], other: [Piece]) -> Bool { outline(one) == outline(other) }
+
+// A line that ends in LF, or the name in a slot.
+type Row = line(Text) | slot(Text)
+
+fn outline(pieces: [Piece]) -> List<Row> {
+  var rows = List<Row>()
+  for piece in pieces {
+    match piece {
+      :lines(text) => for line in with_ending(text, "\n").split_inclusive('\n') {
+        rows.push(:line(line))
+      }
+      :slot(slot) => rows.push(:slot(slot.name))
+    }
+  }
+
+  rows
+}
+
 // ## How claims see pieces
 
 pub spec fn has_slot(pieces: [Piece], name: Str) -> Bool {

@@ -27,10 +27,11 @@ pub fn settle(
   description: Description,
   file: Str,
   reset: [Text] = [],
+  accept: [Text] = [],
   is_forced: Bool = false,
 ) -> (Text, List<Orphan>) {
-  (text, orphans) = text_and_orphans(regenerate_with(description, file, reset, is_forced))
-  expect regenerate_with(description, text, reset, is_forced) == :clean(text)
+  (text, orphans) = text_and_orphans(regenerate_with(description, file, reset, accept, is_forced))
+  expect regenerate_with(description, text, reset, accept, is_forced) == :clean(text)
   expect regenerate(description, text) == :clean(text)
   (text, orphans)
 }

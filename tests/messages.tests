@@ -7,6 +7,7 @@ test "a mistake says what the generator got wrong" {
   expect "{Mistake.looks_like_marker("# regen:seal")}"
     == "this generated line would be read as a marker: # regen:seal"
   expect "{Mistake.unknown_region("a")}" == "no region is called a in today's description"
+  expect "{Mistake.reset_and_accepted("a")}" == "region a can't be both reset and accepted"
 }
 
 test "a mistake in a style quotes the text, and says what's allowed" {
