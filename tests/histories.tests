@@ -2,8 +2,8 @@
 // reads a file in its own simple way, and knows what was edited because it made the edits.
 
 import random { Rng }
-import regen { Conflict, Description, Orphan, Outcome, Part, Style }
-import regen { generate, lines, regenerate, regenerate_forced, region }
+import regen { Conflict, Description, Entry, InFile, Orphan, Outcome, Part, State, Style }
+import regen { generate, lines, regenerate, regenerate_forced, regenerate_with, region, survey }
 import ./helpers { describe, text_and_orphans }
 
 // With so few names, they're often dropped, renamed, merged and used again.
@@ -38,6 +38,8 @@ fn pick<T: Copy>(choices: [T], edit rng: Rng) -> T { choices[rng.below(choices.s
 // The model calls the text outside all regions "".
 type Plan {
   style: Style,
+  seed: u64,
+  revision: Int,
   parts: List<Part> = [],
 
   // Each default's lines, with "<name>" where a region stands.
@@ -54,7 +56,12 @@ fn random_plan(last_style: Style, edit rng: Rng) -> Plan {
     pick(if rng.below(12) == 0 { own_styles } else { known_styles }, edit rng)
   }
 
-  var plan = Plan { style }, unused = copy names
+  Plan(style, u64(rng.below(1 << 60)), revision: 0)
+}
+
+// Plans with one seed have the same regions, and their revisions differ in some generated lines.
+fn Plan.new(style: Style, seed: u64, revision: Int) -> Plan {
+  var plan = Plan { style, seed, revision }, unused = copy names, rng = random.new(seed)
   rng.shuffle(edit unused)
   parts = random_parts("", edit plan, edit unused, edit rng)
   plan.parts = parts
@@ -77,7 +84,7 @@ fn random_parts(owner: Str, edit plan: Plan, edit unused: List<Text>, edit rng: 
       parts.push(region(name, default, indent, formerly))
     } else {
       line = if rng.below(2) == 0 {
-        "generated{rng.below(2)}"
+        "generated{rng.below(2) + plan.revision}"
       } else {
         pick(common_lines, edit rng)
       }
@@ -147,7 +154,10 @@ fn contents(file: [Text]) -> Map<Text, List<Text>> {
 }
 
 fn is_slot(item: Str) -> Bool { item.starts_with("<") }
+fn slot_name(slot: Str) -> Str { slot[1..slot.size - 1] }
 fn own_lines(held: [Text]) -> List<Text> { held.filter(item => not is_slot(item)) }
+
+fn without_endings(held: [Text]) -> List<Text> { held.map(item => without_ending(item)) }
 
 fn handwriting(text: Str) -> List<Text> {
   split(text).filter(line => line.starts_with("mine")).sorted()
@@ -161,11 +171,22 @@ type World {
   has_mark: Bool = false,
   edited: Set<Text> = Set(),
   written: Int = 0,
+
+  // The default that each region was last given, unless it's pinned.
+  given: Map<Text, Given> = Map(),
+
+  // The choices for the next run.
+  reset: List<Text> = [],
+  accept: List<Text> = [],
 }
+
+// `name` is what the region was called then.
+data Given { name: Text, default: List<Text> }
 
 fn World.new(edit rng: Rng) -> World {
   plan = random_plan(known_styles[0], edit rng)
-  World { file: split(generate(plan.description())), plan }
+  given = Map.of(plan.defaults.keys(), name => (name, Given { name, default: plan.defaults[name] }))
+  World { file: split(generate(plan.description())), plan, given }
 }
 
 fn World.text(self) -> Text {
@@ -189,13 +210,27 @@ fn World.end_of(self, name: Str) -> Int {
   @file.find_where(line => kind(line) == :end(name)) else panic("{name} has no end")
 }
 
+fn World.begin_of(self, name: Str) -> Int {
+  @file.find_where(line => kind(line) == :begin(name)) else panic("{name} has no beginning")
+}
+
+// A change can undo an edit, by restoring the default that the region was last given.
+fn World.note_change(edit self, name: Str) {
+  default = without_endings(contents(@file)[name])
+  if @given.get(name) == Given { name, default } {
+    @edited.swap_remove(name)
+  } else {
+    @edited.add(name)
+  }
+}
+
 fn World.edit_inside(edit self, edit rng: Rng) {
   before = owners(@file)
   at = rng.below(before.size)
   if before[at] == "" { return }
   if @file[at].starts_with("generated") and rng.below(2) == 0 {
     @file.remove(at)
-    @edited.add(before[at])
+    @note_change(before[at])
     return
   }
 
@@ -254,6 +289,35 @@ fn World.foreign_region(edit self, edit rng: Rng) -> Part {
   region("pasted{@written}", default, pick(indents, edit rng))
 }
 
+fn World.pin(edit self, name: Str) {
+  at = @begin_of(name)
+  word = @file[at].words().first_where(word => word.starts_with("default=")) else return
+  @file[at] = @file[at].replace(" {word}", "")
+  @given.swap_remove(name)
+  @edited.add(name)
+}
+
+// Replaces a region's own lines with those of today's default, around the regions that it holds.
+fn World.type_default(edit self, name: Str, edit rng: Rng) {
+  today = @plan.defaults[@plan.new_names.get(name) else return]
+  var inner = contents(@file)[name].filter(item => is_slot(item)).reversed().map(slot => {
+    copy @file[@begin_of(slot_name(slot))..=@end_of(slot_name(slot))]
+  })
+
+  var typed = List<Text>()
+  for item in today {
+    if is_slot(item) {
+      typed += inner.pop() else []
+    } else {
+      typed.push(item + pick(["\n", "\r\n"], edit rng))
+    }
+  }
+
+  while inner.pop() is some(rest) { typed += rest }
+  @file = @file[..=@begin_of(name)] + typed + @file[@end_of(name)..]
+  @note_change(name)
+}
+
 // None of this is an edit.
 fn World.reformat(edit self, edit rng: Rng) {
   if rng.below(2) == 0 { @has_mark = not @has_mark }
@@ -269,9 +333,28 @@ fn World.reformat(edit self, edit rng: Rng) {
 
 // ## What a regeneration has to do
 
+fn World.is_reset(self, old_name: Str) -> Bool {
+  @plan.new_names.get(old_name) is some(name) and @reset.has(name)
+}
+
+// Whether the region is to be written under some name, with its edits.
+fn World.keeps(self, old_name: Str) -> Bool {
+  @edited.has(old_name) and @plan.new_names.has(old_name) and not @is_reset(old_name)
+}
+
 fn World.has_edited_ancestor(self, name: Str) -> Bool {
   parent = @plan.parents.get(name) else return false
-  @edited.any(old_name => @plan.new_names.get(old_name) == parent) or @has_edited_ancestor(parent)
+  @edited.any(old_name => @keeps(old_name) and @plan.new_names[old_name] == parent)
+    or @has_edited_ancestor(parent)
+}
+
+fn World.outcome(self, is_forced: Bool) -> Outcome {
+  description = @plan.description()
+  if @reset.size + @accept.size > 0 {
+    return regenerate_with(description, @text(), @reset, @accept, is_forced)
+  }
+
+  if is_forced { regenerate_forced(description, @text()) } else { regenerate(description, @text()) }
 }
 
 // No handwritten line is lost or doubled, and a second run changes nothing.
@@ -283,14 +366,15 @@ fn check_harmless(description: Description, file: Str, outcome: Outcome) {
 
 fn World.regenerate(edit self) {
   description = @plan.description()
-  plain = regenerate(description, @text())
-  forced = regenerate_forced(description, @text())
+  plain = @outcome(is_forced: false)
+  forced = @outcome(is_forced: true)
   check_harmless(description, @text(), forced)
   (text, orphans) = text_and_orphans(forced)
+  expect regenerate_with(description, text, @reset, @accept) == :clean(text)
+  @check_survey()
 
-  // Only text that was simply removed from the description can be orphaned without force.
-  refused =
-    orphans.filter(orphan => orphan.region is none or @plan.new_names.has(orphan.region else ""))
+  // Only text that's reset, or was removed from the description, can be orphaned without force.
+  refused = orphans.filter(orphan => orphan.region is none or @keeps(orphan.region else ""))
   emptied = @empty_edited_stretches()
   if refused.is_empty() and emptied.is_empty() {
     expect plain == forced
@@ -308,9 +392,59 @@ fn World.regenerate(edit self) {
   expect orphans.map(orphan => orphan.line).is_sorted()
 
   file = split(text)
-  @edited = @check_regions(contents(file), orphans)
+  kept = @check_regions(contents(file), orphans)
+  @given = @next_given(contents(file), kept)
+  @edited = Set.of(kept.keys())
   @check_markers(file)
   @file = file
+  @check_survey()
+}
+
+// Returns the default that each region of the new file was last given.
+fn World.next_given(self, after: Map<Text, List<Text>>, kept: Map<Text, Text>) -> Map<Text, Given> {
+  var all = Map<Text, Given>()
+  for name, held in after {
+    var given = Given { name, default: @plan.defaults[name] }
+    if kept.get(name) is some(old_name) {
+      last = @given.get(old_name) else continue
+      if not @accept.has(name) { given = last }
+
+      // If it would be taken for untouched, it's pinned.
+      if given == Given { name, default: without_endings(held) } { continue }
+    }
+
+    all[name] = given
+  }
+
+  all
+}
+
+fn World.check_survey(self) {
+  description = @plan.description()
+  written = contents(split(text_and_orphans(regenerate_forced(description, @text())).0))
+  before = contents(@file)
+  expected = @plan.defaults.keys()[1..].map(name => {
+    merged = before.keys().filter(old_name => @plan.new_names.get(old_name) == name)
+    source = merged.first_where(old_name => @edited.has(old_name)) else merged.first()
+    Entry {
+      name,
+      state: if written.has(name) { @state_of(name, source) } else { :left_out },
+      in_file: source.map(old_name => {
+        InFile { line: @begin_of(old_name) + 1, text: own_lines(before[old_name]).join("") }
+      }),
+      default: own_lines(@plan.defaults[name]).map(line => line + @ending()).join(""),
+    }
+  })
+
+  expect survey(description, @text()) == expected
+}
+
+fn World.state_of(self, name: Str, source: Str?) -> State {
+  old_name = source else return :new
+  if not @edited.has(old_name) { return :untouched }
+  given = @given.get(old_name) else return :pinned
+  is_same = given.default == @plan.defaults[name] and @plan.new_names.get(given.name) == name
+  if is_same { :edited } else { :behind }
 }
 
 // A block that's pasted right against an outermost marker leaves a stretch with no text, which is a
@@ -352,10 +486,10 @@ fn World.untouched_orphans(self) -> List<Orphan> {
   due
 }
 
-// Returns the new names of the edited regions that were kept.
-fn World.check_regions(self, after: Map<Text, List<Text>>, orphans: [Orphan]) -> Set<Text> {
+// Returns the old name of each region that's still edited, by its new name.
+fn World.check_regions(self, after: Map<Text, List<Text>>, orphans: [Orphan]) -> Map<Text, Text> {
   before = contents(@file)
-  var kept = Set<Text>()
+  var kept = Map<Text, Text>()
   for old_name in @edited {
     if old_name == "" { continue }
     if orphans.first_where(orphan => orphan.region == old_name) is some(orphan) {
@@ -363,12 +497,21 @@ fn World.check_regions(self, after: Map<Text, List<Text>>, orphans: [Orphan]) ->
       expect kind(@file[orphan.line - 1]) == :begin(old_name)
       name = @plan.new_names.get(old_name) else continue
       is_merged = @edited.count(other => @plan.new_names.get(other) == name) > 1
-      expect is_merged or @has_edited_ancestor(name)
+      expect is_merged or @has_edited_ancestor(name) or @is_reset(old_name)
     } else {
-      // The inner regions that are still there have the same lines around them.
+      expect not @is_reset(old_name)
       name = @plan.new_names[old_name]
       renamed = before[old_name].map(item => @renamed(item))
-      expect own_lines(after[name]) == own_lines(before[old_name]) and kept.add(name)
+      today = @plan.defaults[name]
+      if @accept.has(name) and @given.has(old_name) and without_endings(after[name]) == today {
+        expect own_lines(without_endings(renamed)) == own_lines(today)
+        expect is_subsequence(today, without_endings(renamed))
+        continue
+      }
+
+      // The inner regions that are still there have the same lines around them.
+      expect own_lines(after[name]) == own_lines(before[old_name])
+        and kept.put(name, old_name) is none
       expect is_subsequence(after[name], renamed)
     }
   }
@@ -385,16 +528,16 @@ fn World.check_regions(self, after: Map<Text, List<Text>>, orphans: [Orphan]) ->
 // A region that stands in handwritten text is in the new file too, if both are still described.
 fn World.check_none_vanished(self, after: Map<Text, List<Text>>) {
   for old_name, held in contents(@file) {
-    if not @edited.has(old_name) or not @plan.new_names.has(old_name) { continue }
+    if not @keeps(old_name) { continue }
     for slot in held.filter(item => is_slot(item)) {
-      if @plan.new_names.get(slot[1..slot.size - 1]) is some(inner) { expect after.has(inner) }
+      if @plan.new_names.get(slot_name(slot)) is some(inner) { expect after.has(inner) }
     }
   }
 }
 
 fn World.renamed(self, item: Str) -> Text {
   if not is_slot(item) { return item }
-  "<{@plan.new_names.get(item[1..item.size - 1]) else ""}>"
+  "<{@plan.new_names.get(slot_name(item)) else ""}>"
 }
 
 fn is_subsequence(part: [Text], whole: [Text]) -> Bool {
@@ -445,6 +588,44 @@ test "every history of edits and new descriptions follows the rules" (seed: u64)
   live(seed, 12, (world, edit _) => {
     expect regenerate(world.plan.description(), world.text()) == :clean(world.text())
   })
+}
+
+test "every history of resets and accepts follows the rules" (seed: u64) {
+  var rng = random.new(seed)
+  var world = World(edit rng)
+  for _ in 0..12 {
+    world.plan = if rng.below(3) == 0 {
+      random_plan(world.plan.style, edit rng)
+    } else {
+      Plan(world.plan.style, world.plan.seed, revision: rng.below(2))
+    }
+
+    for name in contents(world.file).keys()[1..] {
+      if rng.below(4) == 0 { world.type_default(name, edit rng) }
+      if rng.below(12) == 0 { world.pin(name) }
+    }
+
+    for _ in 0..rng.below(4) { world.edit_inside(edit rng) }
+    if rng.below(4) == 0 { world.paste(rng.below(world.file.size + 1), edit rng) }
+    if rng.below(4) == 0 { world.reformat(edit rng) }
+    described = world.plan.defaults.keys()[1..]
+    world.reset = described.filter(_ => rng.below(5) == 0)
+    world.accept = described.filter(name => not world.reset.has(name) and rng.below(2) == 0)
+    world.check_accepting_moves_nothing()
+    world.regenerate()
+  }
+}
+
+// Accepting changes no conflict, no orphan and no region's place, and no line but for its ending.
+fn World.check_accepting_moves_nothing(self) {
+  without = World { ..self, accept: [] }
+  plain = without.outcome(is_forced: false)
+  expect plain is not :conflicts(_) or plain == @outcome(is_forced: false)
+
+  (text, orphans) = text_and_orphans(@outcome(is_forced: true))
+  (other_text, other_orphans) = text_and_orphans(without.outcome(is_forced: true))
+  expect orphans == other_orphans
+  expect contents(without_endings(split(text))) == contents(without_endings(split(other_text)))
 }
 
 test "with the same description, a pasted block is taken out and nothing else is" (seed: u64) {
@@ -500,6 +681,11 @@ fn mangle(edit file: List<Text>, edit rng: Rng) {
   }
 }
 
+fn survey_failure(description: Description, file: Str) -> Conflict? {
+  _ = survey(description, file) catch conflict { return conflict }
+  none
+}
+
 test "a mangled file loses no handwriting" (seed: u64) {
   live(seed, 4, (world, edit rng) => {
     var pasted = copy world
@@ -510,12 +696,15 @@ test "a mangled file loses no handwriting" (seed: u64) {
     description = random_plan(world.plan.style, edit rng).description()
     forced = regenerate_forced(description, text)
     plain = regenerate(description, text)
+    refused = survey_failure(description, text)
     if forced is :conflicts(conflicts) {
       expect plain == forced
       expect conflicts is [conflict] and file[conflict.line - 1].contains("regen:")
+      expect refused == conflicts[0]
     } else {
       check_harmless(description, text, forced)
       expect plain == forced or plain is :conflicts(_)
+      expect refused is none
     }
   })
 }
