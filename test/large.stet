@@ -2,6 +2,7 @@
 // would run out the script's time.
 
 import regen { Description, Part, Style, generate, lines, regenerate, regenerate_forced, region }
+import regen { regenerate_with, survey }
 import tasks
 
 const style = Style { open: "//" }
@@ -10,11 +11,11 @@ fn check(what: Str, is_right: Bool) {
   if not is_right { panic("wrong: {what}") }
 }
 
-fn wide(count: Int, prefix: Str, formerly: Str) -> Description {
+fn wide(count: Int, prefix: Str, formerly: Str, default: Str = "// to do") -> Description {
   var parts = List<Part>()
   for n in 0..count {
     parts.push(lines("let value{n} = compute({n});\n".repeat(10)))
-    parts.push(region("{prefix}{n}", [lines("// to do")], formerly: ["{formerly}{n}"]))
+    parts.push(region("{prefix}{n}", [lines(default)], formerly: ["{formerly}{n}"]))
   }
 
   Description(style, parts)
@@ -33,6 +34,22 @@ fn many_regions(count: Int) {
   check("orphaned", dropped is :orphaned(_, orphans) and orphans.size == count)
   edited = regenerate(first, file.replace("compute", "guess"))
   check("conflicts", edited is :conflicts(conflicts) and conflicts.size == count)
+}
+
+fn many_choices(count: Int) {
+  file = generate(wide(count, "a", "z")).replace("// to do", "mine();")
+  names = List.filled_by(count, n => "b{n}")
+  renamed = wide(count, "b", "a")
+  start = Clock.monotonic()
+  check("edited", survey(renamed, file).count(entry => entry.state is :edited) == count)
+  Console.print("a survey of them: {Clock.monotonic() - start}")
+
+  caught_up = wide(count, "b", "a", default: "mine();")
+  fresh = generate(caught_up)
+  check("behind", survey(caught_up, file).count(entry => entry.state is :behind) == count)
+  check("accepted", regenerate_with(caught_up, file, accept: names) == :clean(fresh))
+  reset = regenerate_with(caught_up, file, reset: names)
+  check("reset", reset is :orphaned(text, orphans) and text == fresh and orphans.size == count)
 }
 
 // Anyone can edit a file, so the regions that they add mustn't decide how much stack is used.
@@ -72,6 +89,9 @@ fn nested_by_hand(depth: Int) {
   for n in reverse 0..depth { file.add("// regen:end r{n}\n") }
   file.add("// regen:end top\n{fresh.trim_end().cut_last('\n').1 else ""}\n")
   check("nested by hand", regenerate(description, file) == :clean(file))
+  check("nested survey", survey(description, file).count(entry => entry.state is :pinned) == depth)
+  reset = regenerate_with(description, file, reset: List.filled_by(depth, n => "r{n}") + ["top"])
+  check("nested reset", reset is :orphaned(text, _) and text == fresh)
 }
 
 fn deep_description(depth: Int) {
@@ -121,6 +141,7 @@ fn Padded.new(long: Long, size: Int) -> Padded {
 
 fn main() {
   many_regions(100_000)
+  many_choices(100_000)
   deep_file(200_000)
   deep_paste(200_000)
   nested_by_hand(100_000)
