@@ -88,6 +88,10 @@ pub fn regenerate_with(
 ) -> Outcome fails Mistake {
   claim never panics except ["deep recursion"]
   claim terminates
+  claim if succeeds {
+    choices = Choices { reset: Set.of(reset), accept: Set.of(accept) }
+    Run { description, file, choices, is_forced, outcome: result }.keeps_every_rule()
+  }
 
   carry.next_version(description, file, Choices(description, reset, accept), is_forced)
 }
@@ -116,4 +120,22 @@ pub proof fn second_run_changes_nothing(description: Description, file: Str) {
   }
 
   claim regenerate(description, generate(description)) == :clean(generate(description))
+}
+
+// Nor does it after resetting or accepting, with the same choices or none, and forced or not.
+pub proof fn settling_again_changes_nothing(
+  description: Description,
+  file: Str,
+  reset: [Text],
+  accept: [Text],
+  is_forced: Bool,
+  is_forced_again: Bool,
+) {
+  claim if regenerate_with(description, file, reset, accept, is_forced) returns outcome {
+    if outcome is :clean(text) | :orphaned(text, _) {
+      regenerate_with(description, text, reset, accept, is_forced_again) == :clean(text)
+        and regenerate(description, text) == :clean(text)
+        and regenerate_forced(description, text) == :clean(text)
+    }
+  }
 }

@@ -7,14 +7,16 @@ import ./conflict { Conflict, Problem }
 import ./description { Description, rank }
 import ./encoding { Encoding }
 import ./layout { file_of, same_file }
-import ./merge { Merged, are_sources, has_edits, kept_from, renames_nothing }
+import ./merge { Merged, are_sources, follows_choices, has_edits, kept_from, renames_nothing }
 import ./piece {
-  ended_items, fingerprint_ignores_endings, has_slot, holds_slot, items_of, own_text, same_slots,
-  text_of,
+  ended_items, fingerprint_ignores_endings, fingerprint_of, has_slot, holds_slot, items_of,
+  own_text, same_slots, text_of,
 }
 import ./reader { OutsideEdit, Previous, nests_alike }
 import ./reading { is_edited, reading_is_closed, reading_of }
-import ./rules { Run, default_of, has_no_other_place, holds, is_settled }
+import ./rules {
+  Run, default_items, default_of, encoding_for, has_no_other_place, holds, is_settled,
+}
 import ./writer { held_by, held_is_closed, held_of, is_tree, is_written }
 
 // Text that isn't in the new file, and was handwritten or may have been pasted in. It's returned
@@ -61,7 +63,7 @@ pub fn next_version(
   is_forced: Bool,
 ) -> Outcome {
   claim never panics except ["deep recursion"]
-  claim Run { description, file, is_forced, outcome: result }.keeps_every_rule()
+  claim Run { description, file, choices, is_forced, outcome: result }.keeps_every_rule()
 
   Draft { previous, merged, rest, text, .. } = Draft(description, file, choices) catch e {
     return :conflicts([e])
@@ -70,7 +72,7 @@ pub fn next_version(
   spec written = text
   outcome = account(text, description, previous, rest, choices, is_forced)
   proof keeps_rules(Work {
-    run: Run { description, file, is_forced, outcome },
+    run: Run { description, file, choices, is_forced, outcome },
     previous,
     merged,
     rest,
@@ -92,12 +94,51 @@ pub data Draft {
 
 // Fails at the first marker that's broken.
 pub fn Draft.new(description: Description, file: Str, choices: Choices) -> Draft fails Conflict {
+  claim never panics except ["deep recursion"]
+  claim fails == reading_of(file, description.style).is_broken
+  claim if succeeds { result.is_for(description, file, choices) }
+
   previous = reader.parse(file, description.style)
   encoding = if file.is_empty() { description.encoding } else { Encoding.of_file(file) }
   var rest = merge.merge(description, previous, choices)
   spec merged = rest
   text = writer.write(description, encoding, edit rest.contents)
   Draft { previous, encoding, merged: proof_only(merged), rest, text }
+}
+
+pub spec fn Draft.is_for(self, description: Description, file: [u8], choices: Choices) -> Bool {
+  @encoding == encoding_for(description, file)
+    and is_drafted(description, file, choices, @previous, @merged, @rest, @text)
+}
+
+// What the reader, the merge and the writer promise.
+pub spec fn is_drafted(
+  description: Description,
+  file: [u8],
+  choices: Choices,
+  previous: Previous,
+  merged: Merged,
+  rest: Merged,
+  text: [u8],
+) -> Bool {
+  before = reading_of(file, description.style)
+  not before.is_broken
+    and before.open.size == 0
+    and previous.agrees_with(before)
+    and previous.is_outer_first()
+    and follows_choices(merged.sources, description, previous, choices)
+    and merged.follows_from(description, previous)
+    and merged.keeps_inner_regions(description, previous)
+    and merged.adds_nothing(description, previous)
+    and is_tree(description.top, merged.contents, description.style)
+    and identical(rest, Merged { ..merged, contents: rest.contents })
+    and is_written(
+      text,
+      description,
+      encoding_for(description, file),
+      merged.contents,
+      rest.contents,
+    )
 }
 
 // Reports whatever didn't get into `text`. `rest` has only the contents that weren't written.
@@ -110,7 +151,7 @@ fn account(
   is_forced: Bool,
 ) -> Outcome {
   proved require are_sources(rest.sources, description, previous) and previous.is_outer_first()
-  claim accounts_for(result, old text, description, previous, rest, is_forced)
+  claim accounts_for(result, old text, description, previous, rest, choices, is_forced)
 
   var conflicts = List<Conflict>(), orphans = List<Orphan>()
   for at, outside in previous.outside_edits {
@@ -119,7 +160,9 @@ fn account(
       is_reported(done, is_forced, conflicts, orphans)
     }
 
-    invariant every orphan in orphans { is_due(orphan, description, previous, rest, is_forced) }
+    invariant every orphan in orphans {
+      is_due(orphan, description, previous, rest, choices, is_forced)
+    }
 
     if not is_forced {
       conflicts.push(outside.conflict)
@@ -136,19 +179,23 @@ fn account(
         and (previous.outside_edits.size > 0 or any done, held in previous.regions {
           not _rest.has(done)
             and held.is_edited
-            and description.current_names.has(done)
-            and not is_carried(done, description, rest)
+            and needs_place(done, description, choices)
+            and not is_carried(done, description, rest, choices)
         }))
 
     invariant every done in previous.outside_edits {
       is_reported(done, is_forced, conflicts, orphans)
     }
 
-    invariant every orphan in orphans { is_due(orphan, description, previous, rest, is_forced) }
+    invariant every orphan in orphans {
+      is_due(orphan, description, previous, rest, choices, is_forced)
+    }
+
     invariant conflicts.size > 0 or every done, held in previous.regions {
       if (held.is_edited or may_be_pasted(done, description, previous, is_forced))
           and not _rest.has(done) {
-        is_carried(done, description, rest) or holds(orphans, done, text_of(items_of(held.pieces)))
+        is_carried(done, description, rest, choices)
+          or holds(orphans, done, text_of(items_of(held.pieces)))
       }
     }
 

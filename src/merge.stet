@@ -6,7 +6,7 @@ import ./choices { Choices }
 import ./description { Declared, Description, is_generated, rank }
 import ./piece {
   Piece, Slot, are_alike, fingerprint, fingerprint_of, has_no_slot_twice, has_slot, items_of,
-  text_of,
+  lf_text_of, outline_of, outlines_agree, same_slots, holds_slot, text_of,
 }
 import ./reader { Found, Previous }
 import ./writer { Content, holds_children, is_tree }
@@ -28,6 +28,7 @@ pub fn Merged.leaves_out(self, name: Str) -> Bool { @left_out.has(name) or @cont
 pub fn merge(description: Description, previous: Previous, choices: Choices) -> Merged {
   proved require previous.is_well_formed(description.style)
   claim never panics
+  claim follows_choices(result.sources, description, previous, choices)
   claim result.follows_from(description, previous)
   claim result.keeps_inner_regions(description, previous)
   claim result.adds_nothing(description, previous)
@@ -74,11 +75,12 @@ pub fn merge(description: Description, previous: Previous, choices: Choices) -> 
 // first.
 fn choose_sources(description: Description, previous: Previous, choices: Choices) -> Sources {
   claim are_sources(result, description, previous)
+  claim follows_choices(result, description, previous, choices)
 
   var chosen = Sources()
   for old_name, found in previous.regions {
     invariant every name, source in chosen {
-      previous.regions.has(source.old_name)
+      is_chosen(name, source, previous, choices)
         and description.current_names.get(source.old_name) == name
     }
 
@@ -195,7 +197,7 @@ fn keep(
   staying: Map<Text, Text>,
   parent: ProofOnly<Text?>,
 ) -> Content {
-  claim is_kept(name, result, found, staying) and result.parent == parent
+  claim is_kept(name, result, declared, found, is_accepted, staying) and result.parent == parent
 
   var pieces = List<Piece>()
   for at, piece in found.pieces {
@@ -213,6 +215,10 @@ fn keep(
   // which happens to match the handwriting doesn't take it over.
   default: u64? = if is_accepted { fingerprint(name, declared.default) } else { found.default }
   looks_untouched = default == fingerprint(name, pieces)
+
+  proof if outline_of(items_of(pieces)) == outline_of(items_of(declared.default)) {
+    outlines_agree(name, items_of(pieces), items_of(declared.default))
+  }
 
   // This replaces the handwriting and returns no orphan, so a fingerprint isn't evidence enough.
   if is_accepted and looks_untouched and are_alike(pieces, declared.default) {
@@ -235,17 +241,55 @@ pub spec fn Merged.follows_from(self, description: Description, previous: Previo
     and (every name, _ in description.regions { @contents.has(name) != @left_out.has(name) })
     and every name, content in @contents {
       description.regions.get(name) is some(declared)
-        and content.is_handwritten == has_edits(name, @sources, previous)
-        and if content.is_handwritten {
-          text_of(items_of(content.pieces))
-              == text_of(items_of(previous.regions[@sources[name].old_name].pieces))
-            // It won't be taken for an untouched default the next time.
-            and content.default != fingerprint_of(name, items_of(content.pieces))
+        and (content.is_handwritten or is_default(name, content, declared))
+        and if has_edits(name, @sources, previous) {
+          found = previous.regions[@sources[name].old_name]
+          is_made_of(name, content, declared, found, @sources[name].is_accepted)
         } else {
-          content.pieces == declared.default
-            and content.default == fingerprint_of(name, items_of(declared.default))
+          not content.is_handwritten
         }
     }
+}
+
+pub spec fn is_default(name: Text, content: Content, declared: Declared) -> Bool {
+  not content.is_handwritten
+    and content.pieces == declared.default
+    and content.default == fingerprint_of(name, items_of(declared.default))
+}
+
+// Whether the content has the edited region's lines. Only an accepted one can lose their endings.
+pub spec fn is_made_of(
+  name: Text,
+  content: Content,
+  declared: Declared,
+  found: Found,
+  is_accepted: Bool,
+) -> Bool {
+  if content.is_handwritten {
+    text_of(items_of(content.pieces)) == text_of(items_of(found.pieces))
+      and is_marked(name, content, declared, found, is_accepted)
+  } else {
+    is_accepted and lf_text_of(items_of(declared.default)) == lf_text_of(items_of(found.pieces))
+  }
+}
+
+// Whether handwriting has the right fingerprint, and won't be taken for an untouched default the
+// next time.
+pub spec fn is_marked(
+  name: Text,
+  content: Content,
+  declared: Declared,
+  found: Found,
+  is_accepted: Bool,
+) -> Bool {
+  items = items_of(content.pieces)
+  today = items_of(declared.default)
+  given: u64? = if is_accepted { fingerprint_of(name, today) } else { found.default }
+  (if given == fingerprint_of(name, items) {
+    content.default is none
+  } else {
+    content.default == given
+  }) and not (is_accepted and outline_of(items) == outline_of(today))
 }
 
 // An edited region has slots only for regions that the description has no other place for. It has
@@ -268,18 +312,20 @@ pub spec fn Merged.keeps_inner_regions(self, description: Description, previous:
 }
 
 // A displaced region isn't made anew. If nothing is renamed, an edited one whose inner regions all
-// stay is unchanged.
+// stay has the same pieces, unless it's accepted and they're today's default.
 pub spec fn Merged.adds_nothing(self, description: Description, previous: Previous) -> Bool {
   opaque
   every name, content in @contents {
     (@sources.has(name) or not @displaces(name, description))
-      and if content.is_handwritten
+      and if has_edits(name, @sources, previous)
           and renames_nothing(description, previous)
           and previous.regions.get(name) is some(found)
           and @all_stay(found.pieces, description) {
-            content.pieces == found.pieces
-              and (content.default == found.default
-                or found.default == fingerprint_of(name, items_of(found.pieces)))
+            if content.is_handwritten {
+              content.pieces == found.pieces
+            } else {
+              content.default == fingerprint_of(name, items_of(found.pieces))
+            }
           }
   }
 }
@@ -294,30 +340,50 @@ pub spec fn renames_nothing(description: Description, previous: Previous) -> Boo
   every name, _ in previous.regions { description.current_names.get(name) == name }
 }
 
-// Whether the description puts the region in a default that isn't in use.
+// Whether the description puts the region in one that's left out, or whose edits are kept.
 pub spec fn Merged.displaces(self, name: Text, description: Description) -> Bool {
   description.regions.get(name) is some(declared)
     and declared.parent is some(parent)
-    and not (@contents.get(parent) is some(outer) and not outer.is_handwritten)
+    and (not @contents.has(parent) or (@sources.get(parent) is some(source) and source.is_kept))
 }
 
-// A source has its region's name or a former one, and is never chosen over one that was edited.
+// A source has its region's name or a former one.
 pub spec fn are_sources(sources: Sources, description: Description, previous: Previous) -> Bool {
   (every name, source in sources {
     previous.regions.has(source.old_name) and description.current_names.get(source.old_name) == name
   })
+    and every old_name, _ in previous.regions {
+      if description.current_names.get(old_name) is some(name) { sources.has(name) }
+    }
+}
+
+// Unless the region is reset, an untouched source is never chosen over one that was edited.
+pub spec fn follows_choices(
+  sources: Sources,
+  description: Description,
+  previous: Previous,
+  choices: Choices,
+) -> Bool {
+  (every name, source in sources { is_chosen(name, source, previous, choices) })
     and every old_name, found in previous.regions {
-      if description.current_names.get(old_name) is some(name) {
-        sources.has(name) and (not found.is_edited or has_edits(name, sources, previous))
+      if description.current_names.get(old_name) is some(name) and found.is_edited {
+        choices.reset.has(name) or has_edits(name, sources, previous)
       }
     }
+}
+
+pub spec fn is_chosen(name: Text, source: Source, previous: Previous, choices: Choices) -> Bool {
+  previous.regions.get(source.old_name) is some(found)
+    and source.is_kept == (found.is_edited and not choices.reset.has(name))
+    and source.is_accepted
+      == (source.is_kept and found.default is not none and choices.accept.has(name))
 }
 
 pub spec fn has_edits(name: Text, sources: Sources, previous: Previous) -> Bool {
   sources.get(name) is some(source) and source.is_kept and previous.regions.has(source.old_name)
 }
 
-// What a described region holds in the previous file, if that was edited.
+// What a described region holds in the previous file, if that's an edit which is kept.
 pub spec fn kept_from(name: Text, sources: Sources, previous: Previous) -> [Piece] {
   if has_edits(name, sources, previous) {
     previous.regions[sources[name].old_name].pieces

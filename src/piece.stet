@@ -1,8 +1,8 @@
 // What a file or a region is made of, and its fingerprint.
 
 import sha256
-import ./encoding { ended, has_only_lf, is_ending, with_ending }
-import ./lines { joined, lines_of }
+import ./encoding { ended, ends_again, has_only_lf, is_ending, with_ending }
+import ./lines { joined, lines_are_as_split, lines_of }
 
 // A nested region counts only as a slot, so that each region is judged by its own lines.
 pub type Piece = lines(Text) | slot(Slot)
@@ -68,23 +68,40 @@ fn add_lines(edit input: List<u8>, text: Str) {
 }
 
 // Whether the two differ only in what a fingerprint ignores.
-pub fn are_alike(one: [Piece], other: [Piece]) -> Bool { outline(one) == outline(other) }
+pub fn are_alike(one: [Piece], other: [Piece]) -> Bool {
+  claim result == (outline_of(items_of(one)) == outline_of(items_of(other)))
+
+  rows = outline(one)
+  other_rows = outline(other)
+  proof same_rows(rows, other_rows)
+  rows == other_rows
+}
 
 // A line that ends in LF, or the name in a slot.
 type Row = line(Text) | slot(Text)
 
 fn outline(pieces: [Piece]) -> List<Row> {
+  claim row_items(result) == outline_of(items_of(pieces))
+
   var rows = List<Row>()
-  for piece in pieces {
+  for at, piece in pieces {
+    invariant row_items(rows) == outline_of(items_of(pieces[..at]))
+
     match piece {
-      :lines(text) => for line in with_ending(text, "\n").split_inclusive('\n') {
-        rows.push(:line(line))
-      }
+      :lines(text) => rows += line_rows(text)
       :slot(slot) => rows.push(:slot(slot.name))
     }
   }
 
   rows
+}
+
+fn line_rows(text: Str) -> List<Row> {
+  claim row_items(result) == outline_of(line_items(lines_of(text)))
+
+  ended_text = with_ending(text, "\n")
+  proof lines_are_as_split(ended_text)
+  ended_text.split_inclusive('\n').map(line => Row.line(line))
 }
 
 // ## How claims see pieces
@@ -127,6 +144,28 @@ pub spec fn ended_items(items: [Item], ending: [u8]) -> [Item] {
 // The items' lines, in order and byte for byte.
 pub spec fn text_of(items: [Item]) -> [u8] { items.flat_map(text_in) }
 
+// The items' lines, whatever their endings.
+pub spec fn lf_text_of(items: [Item]) -> [u8] { text_of(ended_items(items, "\n")) }
+
+// The items, whatever their line endings and indents.
+pub spec fn outline_of(items: [Item]) -> [Item] { items.map(outlined) }
+
+spec fn outlined(item: Item) -> Item {
+  match item {
+    :line(line) => :line(ended(line, "\n"))
+    :slot(name, _) => :slot(name, [])
+  }
+}
+
+spec fn row_items(rows: [Row]) -> [Item] { rows.map(row_item) }
+
+spec fn row_item(row: Row) -> Item {
+  match row {
+    :line(line) => :line(line.bytes)
+    :slot(name) => :slot(name, [])
+  }
+}
+
 spec fn text_in(item: Item) -> [u8] {
   if item is :line(line) { line } else { [] }
 }
@@ -165,4 +204,30 @@ pub proof fn fingerprint_ignores_endings(region: [u8], items: [Item], ending: [u
 pub proof fn same_slots(pieces: [Piece], name: Text, ending: [u8]) {
   claim holds_slot(items_of(pieces), name) == has_slot(pieces, name)
   claim holds_slot(ended_items(items_of(pieces), ending), name) == has_slot(pieces, name)
+}
+
+proof fn same_rows(one: [Row], other: [Row]) {
+  claim (row_items(one) == row_items(other)) == (one == other)
+
+  if row_items(one) == row_items(other) {
+    prove every i in 0..one.size { one[i] == other[i] } by {
+      prove row_items(one)[i] == row_items(other)[i]
+    }
+  }
+}
+
+// Items with one outline have the same lines, slots and fingerprint.
+pub proof fn outlines_agree(region: [u8], one: [Item], other: [Item]) {
+  require outline_of(one) == outline_of(other)
+  claim lf_text_of(one) == lf_text_of(other)
+  claim fingerprint_of(region, one) == fingerprint_of(region, other)
+  claim every name: Text { holds_slot(one, name) == holds_slot(other, name) }
+
+  prove one.size == other.size
+  prove every i in 0..one.size { outlined(one[i]) == outlined(other[i]) } by {
+    prove outline_of(one)[i] == outline_of(other)[i]
+  }
+
+  flat_map_same(one, hashed, other, hashed)
+  flat_map_same(ended_items(one, "\n"), text_in, ended_items(other, "\n"), text_in)
 }

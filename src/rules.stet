@@ -2,23 +2,34 @@
 // None of this is built.
 
 import ./carry { Orphan, Outcome }
+import ./choices { Choices }
 import ./description { Description, rank }
 import ./encoding { Encoding, encoding_of }
 import ./layout { file_of }
-import ./piece { ended_items, fingerprint_of, holds_slot, items_of, text_of }
+import ./piece {
+  Item, ended_items, fingerprint_of, holds_slot, items_of, lf_text_of, outline_of, text_of,
+}
 import ./reading { Held, Reading, is_edited, reading_of }
 
 // One call.
-pub spec data Run { description: Description, file: [u8], is_forced: Bool, outcome: Outcome }
+pub spec data Run {
+  description: Description,
+  file: [u8],
+  choices: Choices = Choices {},
+  is_forced: Bool,
+  outcome: Outcome,
+}
 
 // An edited region's lines are, in order and byte for byte, all the lines between the markers of
-// its new name, where they still count as edited. Or else they're an orphan, or there's no new
-// text.
+// its new name, where they still count as edited. Or else they're an orphan, or they were accepted
+// and are today's default, or there's no new text.
 pub spec fn Run.keeps_handwriting(self) -> Bool {
   after = @after() else return true
   every old_name, held in @before().regions {
     if is_edited(old_name, held) {
-      @has_kept(after, old_name, held) or holds(@outcome.orphans(), old_name, text_of(held.items))
+      @has_kept(after, old_name, held)
+        or @has_caught_up(after, old_name, held)
+        or holds(@outcome.orphans(), old_name, text_of(held.items))
     }
   }
 }
@@ -56,15 +67,16 @@ pub spec fn Run.drops_only_generated_regions(self) -> Bool {
   }
 }
 
-// A region that was edited holds one edit's lines, even if force had to choose among several.
+// A region that was edited and isn't reset holds one edit's lines, even if force had to choose
+// among several.
 pub spec fn Run.invents_nothing(self) -> Bool {
   after = @after() else return true
   every name, _ in after.regions {
-    if @was_edited(name) {
+    if @keeps_edits(name) {
       any old_name, held in @before().regions {
         @description.current_names.get(old_name) == name
           and is_edited(old_name, held)
-          and @has_kept(after, old_name, held)
+          and (@has_kept(after, old_name, held) or @has_caught_up(after, old_name, held))
       }
     }
   }
@@ -75,6 +87,66 @@ pub spec fn Run.has_kept(self, after: Reading, old_name: Text, held: Held) -> Bo
     and after.regions.get(name) is some(kept)
     and text_of(kept.items) == text_of(held.items)
     and is_edited(name, kept)
+}
+
+// Whether the region was accepted, and is written as today's default, which has the same lines.
+pub spec fn Run.has_caught_up(self, after: Reading, old_name: Text, held: Held) -> Bool {
+  @description.current_names.get(old_name) is some(name)
+    and @accepts(name, held)
+    and after.regions.get(name) == default_of(name, @description, @encoding())
+    and lf_text_of(default_items(name, @description)) == lf_text_of(held.items)
+}
+
+// Accepting a pinned region does nothing.
+pub spec fn Run.accepts(self, name: Text, held: Held) -> Bool {
+  @choices.accept.has(name) and held.default is not none
+}
+
+pub spec fn Run.is_reset(self, old_name: Text) -> Bool {
+  @description.current_names.get(old_name) is some(name) and @choices.reset.has(name)
+}
+
+// Each edited region that's reset is an orphan, even if it's merged or left out. Wherever a reset
+// region is written, it's just today's default.
+pub spec fn Run.resets(self) -> Bool {
+  after = @after() else return true
+  (every old_name, held in @before().regions {
+    if is_edited(old_name, held) and @is_reset(old_name) {
+      holds(@outcome.orphans(), old_name, text_of(held.items))
+    }
+  })
+    and every name, held in after.regions {
+      if @choices.reset.has(name) {
+        held == default_of(name, @description, @encoding()) and not is_edited(name, held)
+      }
+    }
+}
+
+// A region that's still edited has the marker that came with its lines.
+pub spec fn Run.remembers_defaults(self) -> Bool {
+  after = @after() else return true
+  every name, kept in after.regions {
+    if is_edited(name, kept) {
+      any old_name, held in @before().regions {
+        @description.current_names.get(old_name) == name
+          and is_edited(old_name, held)
+          and text_of(kept.items) == text_of(held.items)
+          and @has_marked(name, held, kept)
+      }
+    }
+  }
+}
+
+// The marker has the default that the region was last given, or today's if it's accepted, or else
+// none if that would make it look untouched. An accepted one isn't edited if it's today's default.
+pub spec fn Run.has_marked(self, name: Text, held: Held, kept: Held) -> Bool {
+  today = default_items(name, @description)
+  given: u64? = if @accepts(name, held) { fingerprint_of(name, today) } else { held.default }
+  (if given == fingerprint_of(name, kept.items) {
+    kept.default is none
+  } else {
+    kept.default == given
+  }) and not (@accepts(name, held) and outline_of(kept.items) == outline_of(today))
 }
 
 pub spec fn holds(orphans: [Orphan], region: Text?, text: [u8]) -> Bool {
@@ -94,21 +166,29 @@ pub spec fn Run.reports_outside_edits(self) -> Bool {
 }
 
 // The new text has just the described lines and regions outside. Each region in it is described,
-// and holds just its new default, unless it was edited under its name or a former one.
+// and holds just its new default, unless it was edited under its name or a former one, and isn't
+// reset.
 pub spec fn Run.follows_defaults(self) -> Bool {
   after = @after() else return true
   after.outside == ended_items(items_of(@description.top), @encoding().ending())
     and every name, held in after.regions {
       @description.regions.has(name)
-        and (@was_edited(name)
+        and (@keeps_edits(name)
           or (held == default_of(name, @description, @encoding()) and not is_edited(name, held)))
     }
 }
 
 pub spec fn default_of(name: Text, description: Description, encoding: Encoding) -> Held {
-  items =
-    items_of(if description.regions.get(name) is some(declared) { declared.default } else { [] })
+  items = default_items(name, description)
   Held { default: fingerprint_of(name, items), items: ended_items(items, encoding.ending()) }
+}
+
+pub spec fn default_items(name: Text, description: Description) -> [Item] {
+  items_of(if description.regions.get(name) is some(declared) { declared.default } else { [] })
+}
+
+pub spec fn Run.keeps_edits(self, name: Text) -> Bool {
+  @was_edited(name) and not @choices.reset.has(name)
 }
 
 pub spec fn Run.was_edited(self, name: Text) -> Bool {
@@ -125,11 +205,25 @@ pub spec fn Run.reads_back(self) -> Bool {
     and encoding_of(text) == @encoding()
 }
 
-// The new text is settled, and a settled file is returned as it is. So a second run changes
-// nothing.
+// The new text is settled and meets the choices, and such a file is returned as it is. So a second
+// run changes nothing, with the same choices or none.
 pub spec fn Run.settles(self) -> Bool {
-  (if @outcome.text() is some(text) { is_settled(@description, text) })
-    and if is_settled(@description, @file) { @outcome is :clean(same) and same.bytes == @file }
+  (if @outcome.text() is some(text) { is_settled(@description, text) and @is_met_by(text) })
+    and if is_settled(@description, @file) and @is_met_by(@file) {
+      @outcome is :clean(same) and same.bytes == @file
+    }
+}
+
+// Whether the file has no edited region that the choices would reset, or give another default.
+pub spec fn Run.is_met_by(self, file: [u8]) -> Bool {
+  every name, held in reading_of(file, @description.style).regions {
+    if is_edited(name, held) {
+      not @choices.reset.has(name)
+        and if @accepts(name, held) {
+          held.default == fingerprint_of(name, default_items(name, @description))
+        }
+    }
+  }
 }
 
 // Whether the file is just as the package would write it, whatever lines its edited regions have.
@@ -160,14 +254,16 @@ pub spec fn has_no_other_place(name: Text, description: Description, reading: Re
 }
 
 // Whatever is returned as an orphan was edited, or may have been pasted in. It's a region that
-// isn't described, or with force, something that would have been a conflict.
+// isn't described or is reset, or with force, something that would have been a conflict.
 pub spec fn Run.orphans_only_with_cause(self) -> Bool {
   before = @before()
   (@outcome is not :orphaned(_, [])) and every orphan in @outcome.orphans() {
     if orphan.region is some(old_name) {
       before.regions.get(old_name) is some(held)
         and if is_edited(old_name, held) {
-          not @description.current_names.has(old_name) or (@is_forced and @is_stuck(old_name))
+          not @description.current_names.has(old_name)
+            or @is_reset(old_name)
+            or (@is_forced and @is_stuck(old_name))
         } else {
           @may_be_pasted(old_name, held)
         }
@@ -189,23 +285,28 @@ pub spec fn Run.refuses_only_with_cause(self) -> Bool {
       or any old_name, held in before.regions { is_edited(old_name, held) and @is_stuck(old_name) })
 }
 
-// Whether the region is still described, but has no place, or becomes one with another edited one.
+// Whether the region is still described and isn't reset, but has no place, or becomes one with
+// another edited one.
 pub spec fn Run.is_stuck(self, old_name: Text) -> Bool {
   name = @description.current_names.get(old_name) else return false
+  if @choices.reset.has(name) { return false }
   not @has_place(name) or any other, held in @before().regions {
     other != old_name and @description.current_names.get(other) == name and is_edited(other, held)
   }
 }
 
 // Whether each edited region that the description puts around this one, at any depth, already has
-// markers for the next region on the way in, under its name or a former one.
+// markers for the next region on the way in, under its name or a former one. One that's reset
+// doesn't count as edited.
 pub spec fn Run.has_place(self, name: Text) -> Bool {
   decreases rank(name, @description.regions)
 
   declared = @description.regions.get(name) else return false
   parent = declared.parent else return true
   @has_place(parent) and every old_parent, held in @before().regions {
-    if @description.current_names.get(old_parent) == parent and is_edited(old_parent, held) {
+    if @description.current_names.get(old_parent) == parent
+        and is_edited(old_parent, held)
+        and not @choices.reset.has(parent) {
       any inner, _ in @before().regions {
         holds_slot(held.items, inner) and @description.current_names.get(inner) == name
       }
@@ -226,6 +327,8 @@ pub spec fn Run.keeps_every_rule(self) -> Bool {
     and @returns_pasted_regions()
     and @drops_only_generated_regions()
     and @invents_nothing()
+    and @resets()
+    and @remembers_defaults()
     and @reports_outside_edits()
     and @follows_defaults()
     and @writes_regions()
@@ -239,6 +342,8 @@ pub spec fn Run.before(self) -> Reading { reading_of(@file, @description.style) 
 
 pub spec fn Run.after(self) -> Reading? { reading_of(try @outcome.text(), @description.style) }
 
-pub spec fn Run.encoding(self) -> Encoding {
-  if @file.size == 0 { @description.encoding } else { encoding_of(@file) }
+pub spec fn Run.encoding(self) -> Encoding { encoding_for(@description, @file) }
+
+pub spec fn encoding_for(description: Description, file: [u8]) -> Encoding {
+  if file.size == 0 { description.encoding } else { encoding_of(file) }
 }

@@ -8,13 +8,14 @@ spec fn accounts_for(
   description: Description,
   previous: Previous,
   rest: Merged,
+  choices: Choices,
   is_forced: Bool,
 ) -> Bool {
   has_cause = not is_forced
     and (previous.outside_edits.size > 0 or any name, found in previous.regions {
       found.is_edited
-        and description.current_names.has(name)
-        and not is_carried(name, description, rest)
+        and needs_place(name, description, choices)
+        and not is_carried(name, description, rest, choices)
     })
 
   if outcome is :conflicts(conflicts) {
@@ -27,18 +28,32 @@ spec fn accounts_for(
   not has_cause
     and outcome.text() == text
     and outcome is not :orphaned(_, [])
-    and (every orphan in orphans { is_due(orphan, description, previous, rest, is_forced) })
+    and (every orphan in orphans {
+      is_due(orphan, description, previous, rest, choices, is_forced)
+    })
     and (every outside in previous.outside_edits { is_reported(outside, true, [], orphans) })
     and every name, found in previous.regions {
       if found.is_edited or may_be_pasted(name, description, previous, is_forced) {
-        is_carried(name, description, rest) or holds(orphans, name, text_of(items_of(found.pieces)))
+        is_carried(name, description, rest, choices)
+          or holds(orphans, name, text_of(items_of(found.pieces)))
       }
     }
 }
 
+// Whether the region is described, and isn't reset.
+spec fn needs_place(old_name: Text, description: Description, choices: Choices) -> Bool {
+  description.current_names.get(old_name) is some(name) and not choices.reset.has(name)
+}
+
 // Whether the region's content was chosen, and then written.
-spec fn is_carried(old_name: Text, description: Description, rest: Merged) -> Bool {
+spec fn is_carried(
+  old_name: Text,
+  description: Description,
+  rest: Merged,
+  choices: Choices,
+) -> Bool {
   description.current_names.get(old_name) is some(name)
+    and not choices.reset.has(name)
     and rest.sources.get(name)?.old_name == old_name
     and not rest.left_out.has(name)
     and not rest.contents.has(name)
@@ -49,13 +64,14 @@ spec fn is_due(
   description: Description,
   previous: Previous,
   rest: Merged,
+  choices: Choices,
   is_forced: Bool,
 ) -> Bool {
   name = orphan.region else return is_forced and previous.outside_edits.size > 0
   previous.regions.get(name) is some(found)
     and (found.is_edited or may_be_pasted(name, description, previous, is_forced))
-    and not is_carried(name, description, rest)
-    and (is_forced or not description.current_names.has(name))
+    and not is_carried(name, description, rest, choices)
+    and (is_forced or not needs_place(name, description, choices))
 }
 
 spec fn may_be_pasted(
@@ -90,17 +106,10 @@ spec data Work { run: Run, previous: Previous, merged: Merged, rest: Merged, tex
 
 spec fn Work.is_done(self) -> Bool {
   description = @run.description
-  not @run.before().is_broken
-    and @run.before().open.size == 0
-    and @previous.agrees_with(@run.before())
-    and @previous.is_outer_first()
-    and @merged.follows_from(description, @previous)
-    and @merged.keeps_inner_regions(description, @previous)
-    and @merged.adds_nothing(description, @previous)
-    and is_tree(description.top, @merged.contents, description.style)
-    and identical(@rest, Merged { ..@merged, contents: @rest.contents })
-    and is_written(@text, description, @run.encoding(), @merged.contents, @rest.contents)
-    and accounts_for(@run.outcome, @text, description, @previous, @rest, @run.is_forced)
+  is_drafted(description, @run.file, @run.choices, @previous, @merged, @rest, @text)
+    and accounts_for(
+      @run.outcome, @text, description, @previous, @rest, @run.choices, @run.is_forced,
+    )
 }
 
 proof fn keeps_rules(work: Work) {
@@ -114,6 +123,8 @@ proof fn keeps_rules(work: Work) {
   returns_pasted_regions(work)
   invents_nothing(work)
   follows_defaults(work)
+  resets(work)
+  remembers_defaults(work)
   prove every name, _ in work.run.description.regions {
     if work.run.has_place(name) {
       reading_of(work.text, work.run.description.style).regions.has(name)
@@ -124,7 +135,8 @@ proof fn keeps_rules(work: Work) {
 
   has_causes(work)
   writes_settled(work)
-  if is_settled(work.run.description, work.run.file) { leaves_settled(work) }
+  meets_choices(work)
+  if work.has_settled_file() { leaves_settled(work) }
 }
 
 proof fn keeps_handwriting(work: Work) {
@@ -133,14 +145,76 @@ proof fn keeps_handwriting(work: Work) {
 
   after = reading_of(work.text, work.run.description.style)
   prove every old_name, held in work.run.before().regions {
-    if is_edited(old_name, held) and is_carried(old_name, work.run.description, work.rest) {
-      work.run.has_kept(after, old_name, held)
+    if is_edited(old_name, held)
+        and is_carried(old_name, work.run.description, work.rest, work.run.choices) {
+      work.run.has_kept(after, old_name, held) or work.run.has_caught_up(after, old_name, held)
     }
   } by {
     name = work.run.description.current_names[old_name]
     prove work.previous.regions.get(old_name) is some(found) and found.is_edited
-    prove work.merged.contents.get(name) is some(content) and content.is_handwritten
-    prove after.regions.has(name)
+    prove has_edits(name, work.merged.sources, work.previous) and after.regions.has(name)
+    writes_source(work, name)
+  }
+}
+
+// A region whose edits are kept, and that's written, has its source's lines.
+proof fn writes_source(work: Work, name: Text) {
+  spec after = reading_of(work.text, work.run.description.style)
+
+  require work.is_done(),
+    has_edits(name, work.merged.sources, work.previous),
+    after.regions.has(name)
+
+  spec old_name = work.merged.sources[name].old_name
+  claim work.run.description.current_names.get(old_name) == name
+    and not work.run.choices.reset.has(name)
+    and work.run.before().regions.get(old_name) is some(held)
+    and is_edited(old_name, held)
+    and if is_edited(name, after.regions[name]) {
+      work.run.has_kept(after, old_name, held)
+        and work.run.has_marked(name, held, after.regions[name])
+    } else {
+      work.run.has_caught_up(after, old_name, held)
+    }
+
+  reads_as_chosen(work, name)
+  prove work.previous.regions.get(old_name) is some(found) and found.is_edited
+  prove work.run.before().regions.has(old_name)
+  prove work.merged.sources[name].is_accepted
+    == work.run.accepts(name, work.run.before().regions[old_name])
+}
+
+proof fn resets(work: Work) {
+  require work.is_done(), work.run.follows_defaults()
+  claim work.run.resets()
+
+  prove every old_name, held in work.run.before().regions {
+    if work.run.outcome is not :conflicts(_)
+        and is_edited(old_name, held)
+        and work.run.is_reset(old_name) {
+      holds(work.run.outcome.orphans(), old_name, text_of(held.items))
+    }
+  } by {
+    prove work.previous.regions.get(old_name) is some(found) and found.is_edited
+  }
+}
+
+proof fn remembers_defaults(work: Work) {
+  require work.is_done()
+  claim work.run.remembers_defaults()
+
+  prove every name, kept in reading_of(work.text, work.run.description.style).regions {
+    if is_edited(name, kept) {
+      work.merged.sources.get(name) is some(source)
+        and work.run.description.current_names.get(source.old_name) == name
+        and work.run.before().regions.get(source.old_name) is some(held)
+        and is_edited(source.old_name, held)
+        and text_of(kept.items) == text_of(held.items)
+        and work.run.has_marked(name, held, kept)
+    }
+  } by {
+    reads_as_chosen(work, name)
+    writes_source(work, name)
   }
 }
 
@@ -168,14 +242,15 @@ proof fn invents_nothing(work: Work) {
 
   after = reading_of(work.text, work.run.description.style)
   prove every name, _ in after.regions {
-    if work.run.was_edited(name) {
+    if work.run.keeps_edits(name) {
       work.merged.sources.get(name)?.old_name is some(source)
         and work.run.before().regions.get(source) is some(held)
         and is_edited(source, held)
-        and work.run.has_kept(after, source, held)
+        and (work.run.has_kept(after, source, held) or work.run.has_caught_up(after, source, held))
     }
   } by {
     prove has_edits(name, work.merged.sources, work.previous) and work.merged.contents.has(name)
+    writes_source(work, name)
   }
 }
 
@@ -186,7 +261,7 @@ proof fn follows_defaults(work: Work) {
   description = work.run.description
   prove every name, held in reading_of(work.text, description.style).regions {
     description.regions.has(name)
-      and (work.run.was_edited(name)
+      and (work.run.keeps_edits(name)
         or (held == default_of(name, description, work.run.encoding())
           and not is_edited(name, held)))
   } by {
@@ -213,8 +288,8 @@ proof fn has_causes(work: Work) {
   prove work.run.before().outside_edits.size == work.previous.outside_edits.size
   prove every old_name, found in work.previous.regions {
     if found.is_edited
-        and work.run.description.current_names.has(old_name)
-        and not is_carried(old_name, work.run.description, work.rest) {
+        and needs_place(old_name, work.run.description, work.run.choices)
+        and not is_carried(old_name, work.run.description, work.rest, work.run.choices) {
       work.run.is_stuck(old_name)
     }
   } by {
@@ -224,8 +299,9 @@ proof fn has_causes(work: Work) {
 
 proof fn is_carried_unless_stuck(work: Work, old_name: Text) {
   require work.is_done(), work.previous.regions.get(old_name) is some(found) and found.is_edited
-  require work.run.description.current_names.has(old_name)
-  claim is_carried(old_name, work.run.description, work.rest) or work.run.is_stuck(old_name)
+  require needs_place(old_name, work.run.description, work.run.choices)
+  claim is_carried(old_name, work.run.description, work.rest, work.run.choices)
+    or work.run.is_stuck(old_name)
 
   name = work.run.description.current_names[old_name]
   source = work.merged.sources[name].old_name

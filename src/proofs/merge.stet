@@ -108,11 +108,22 @@ spec fn kept_pieces(pieces: [Piece], staying: Map<Text, Text>) -> [Piece] {
   before + [Piece.slot(Slot { name: new_name, indent: slot.indent })]
 }
 
-spec fn is_kept(name: Text, content: Content, found: Found, staying: Map<Text, Text>) -> Bool {
-  looks_untouched = found.default == fingerprint_of(name, items_of(content.pieces))
-  content.is_handwritten
-    and content.pieces == kept_pieces(found.pieces, staying)
-    and if looks_untouched { content.default is none } else { content.default == found.default }
+spec fn is_kept(
+  name: Text,
+  content: Content,
+  declared: Declared,
+  found: Found,
+  is_accepted: Bool,
+  staying: Map<Text, Text>,
+) -> Bool {
+  pieces = kept_pieces(found.pieces, staying)
+  if content.is_handwritten {
+    content.pieces == pieces and is_marked(name, content, declared, found, is_accepted)
+  } else {
+    is_accepted
+      and outline_of(items_of(pieces)) == outline_of(items_of(declared.default))
+      and is_default(name, content, declared)
+  }
 }
 
 spec fn is_content(
@@ -125,25 +136,35 @@ spec fn is_content(
   placement: Placement,
 ) -> Bool {
   content.parent == new_parent(name, description, previous, sources, stands, placement)
+    and description.regions.get(name) is some(declared)
     and if has_edits(name, sources, previous) {
-      is_kept(name, content, previous.regions[sources[name].old_name], placement.staying)
+      found = previous.regions[sources[name].old_name]
+      is_kept(name, content, declared, found, sources[name].is_accepted, placement.staying)
     } else {
-      not content.is_handwritten
-        and description.regions.get(name) is some(declared)
-        and content.pieces == declared.default
-        and content.default == fingerprint_of(name, items_of(declared.default))
+      is_default(name, content, declared)
     }
 }
 
 proof fn keeps_lines(pieces: [Piece], staying: Map<Text, Text>) {
   decreases pieces.size
   claim text_of(items_of(kept_pieces(pieces, staying))) == text_of(items_of(pieces))
+  claim lf_text_of(items_of(kept_pieces(pieces, staying))) == lf_text_of(items_of(pieces))
 
   if pieces.last() is some(last) {
     first = pieces[..pieces.size - 1]
     keeps_lines(first, staying)
     prove pieces == first + [last]
+    lf_text_grows(first, last)
+    if kept_pieces(pieces, staying).last() is some(kept) {
+      lf_text_grows(kept_pieces(first, staying), kept)
+    }
   }
+}
+
+proof fn lf_text_grows(pieces: [Piece], last: Piece) {
+  claim lf_text_of(items_of(pieces + [last]))
+    == lf_text_of(items_of(pieces))
+      + if last is :slot(_) { [] } else { lf_text_of(items_of([last])) }
 }
 
 proof fn keeps_slots(pieces: [Piece], staying: Map<Text, Text>, stands: Stands) {
@@ -246,6 +267,43 @@ proof fn handwriting_fits(work: Work, name: Text) {
   }
 }
 
+// An accepted region that's written as its default holds the regions that would have stayed in it.
+proof fn accepted_default_fits(work: Work, name: Text) {
+  spec description = work.description
+
+  require work.is_done(), has_edits(name, work.sources, work.previous)
+  require work.contents.get(name) is some(content) and not content.is_handwritten
+
+  claim holds_children(description.regions[name].default, name, work.contents, description.style)
+
+  default = description.regions[name].default
+  kept = kept_pieces(kept_from(name, work.sources, work.previous), work.placement.staying)
+  handwriting_fits(work, name)
+  outlines_agree(name, items_of(kept), items_of(default))
+  prove every piece in default {
+    if piece is :slot(slot) { has_slot(kept, slot.name) }
+  } by {
+    if piece is :slot(slot) {
+      same_slots(default, slot.name, "")
+      same_slots(kept, slot.name, "")
+    }
+  }
+}
+
+proof fn has_its_lines(work: Work, name: Text) {
+  require work.is_done(), has_edits(name, work.sources, work.previous), work.contents.has(name)
+
+  spec declared = work.description.regions[name]
+  spec found = work.previous.regions[work.sources[name].old_name]
+  claim is_made_of(name, work.contents[name], declared, found, work.sources[name].is_accepted)
+
+  keeps_lines(found.pieces, work.placement.staying)
+  if not work.contents[name].is_handwritten {
+    kept = kept_pieces(found.pieces, work.placement.staying)
+    outlines_agree(name, items_of(kept), items_of(declared.default))
+  }
+}
+
 proof fn was_in_file(work: Work, name: Text) {
   require work.is_done(), work.stands.has(name)
   claim work.previous.regions.has(work.stands[name].old_name) and work.sources.has(name)
@@ -274,12 +332,13 @@ proof fn contents_fit(work: Work) {
   claim is_tree(description.top, work.contents, description.style)
 
   prove every name, content in work.contents {
-    if content.is_handwritten {
-      pieces = work.previous.regions[work.sources[name].old_name].pieces
-      text_of(items_of(content.pieces)) == text_of(items_of(pieces))
+    if has_edits(name, work.sources, work.previous) {
+      source = work.sources[name]
+      found = work.previous.regions[source.old_name]
+      is_made_of(name, content, description.regions[name], found, source.is_accepted)
     }
   } by {
-    keeps_lines(work.previous.regions[work.sources[name].old_name].pieces, work.placement.staying)
+    has_its_lines(work, name)
   }
 
   prove every name, content in work.contents {
@@ -287,6 +346,8 @@ proof fn contents_fit(work: Work) {
   } by {
     if content.is_handwritten {
       handwriting_fits(work, name)
+    } else if has_edits(name, work.sources, work.previous) {
+      accepted_default_fits(work, name)
     } else {
       default_fits(work, content.pieces, name)
     }
@@ -321,7 +382,8 @@ proof fn keeps_only_displaced(work: Work, name: Text, inner: Text) {
 proof fn keeps_inner_region(work: Work, name: Text, old_inner: Text, inner: Text) {
   spec pieces = kept_from(name, work.sources, work.previous)
 
-  require work.is_done(), work.contents.has(name), has_slot(pieces, old_inner)
+  require work.is_done(), work.contents.get(name) is some(content) and content.is_handwritten
+  require has_slot(pieces, old_inner)
   require work.description.current_names.get(old_inner) == inner,
     is_described_in(inner, name, work.description)
 
@@ -348,7 +410,8 @@ proof fn keeps_inner_regions(work: Work) {
 
   prove every name, content in work.contents {
     every old_inner, inner in work.description.current_names {
-      if has_slot(kept_from(name, work.sources, work.previous), old_inner)
+      if content.is_handwritten
+          and has_slot(kept_from(name, work.sources, work.previous), old_inner)
           and is_described_in(inner, name, work.description) {
         has_slot(content.pieces, inner)
       }
@@ -410,14 +473,21 @@ proof fn adds_nothing(work: Work) {
   }
 
   prove every name, content in work.contents {
-    if content.is_handwritten
+    if has_edits(name, work.sources, work.previous)
         and renames_nothing(work.description, work.previous)
         and work.previous.regions.get(name) is some(found)
         and work.merged().all_stay(found.pieces, work.description) {
-      content.pieces == found.pieces
+      if content.is_handwritten {
+        content.pieces == found.pieces
+      } else {
+        content.default == fingerprint_of(name, items_of(found.pieces))
+      }
     }
   } by {
     is_unchanged(work, name)
+    if not content.is_handwritten {
+      outlines_agree(name, items_of(work.previous.regions[name].pieces), items_of(content.pieces))
+    }
   }
 
   unfold work.merged().adds_nothing(work.description, work.previous)

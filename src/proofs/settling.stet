@@ -44,6 +44,7 @@ proof fn writes_settled(work: Work) {
         held == default_of(name, description, work.run.encoding())
       }
   } by {
+    reads_as_chosen(work, name)
     if is_edited(name, held) {
       prove every inner, _ in after.regions {
         if holds_slot(held.items, inner) { has_no_other_place(inner, description, after) }
@@ -90,13 +91,38 @@ proof fn stays_for_cause(work: Work, name: Text, inner: Text) {
 
   if description.regions[inner].parent is some(parent) and after.regions.has(parent) {
     reads_as_chosen(work, parent)
+
+    // If the parent were written as its default, `inner` would have two slots.
+    prove has_slot(description.regions[parent].default, inner)
+    prove work.merged.contents.get(inner) is some(content) and content.parent == name
   }
+}
+
+proof fn meets_choices(work: Work) {
+  require work.is_done()
+  claim work.run.is_met_by(work.text)
+
+  prove every name, held in reading_of(work.text, work.run.description.style).regions {
+    if is_edited(name, held) {
+      not work.run.choices.reset.has(name)
+        and if work.run.accepts(name, held) {
+          held.default == fingerprint_of(name, default_items(name, work.run.description))
+        }
+    }
+  } by {
+    reads_as_chosen(work, name)
+    writes_source(work, name)
+  }
+}
+
+spec fn Work.has_settled_file(self) -> Bool {
+  is_settled(@run.description, @run.file) and @run.is_met_by(@run.file)
 }
 
 proof fn leaves_settled(work: Work) {
   spec description = work.run.description
 
-  require work.is_done(), is_settled(description, work.run.file)
+  require work.is_done(), work.has_settled_file()
 
   claim work.run.outcome is :clean(text) and text.bytes == work.run.file
 
@@ -111,19 +137,24 @@ proof fn leaves_settled(work: Work) {
   is_laid_out_alike(work, work.run.file)
   prove work.text.bytes == work.run.file
   prove work.previous.outside_edits.size == before.outside_edits.size
-  prove every name, _ in work.previous.regions { is_carried(name, description, work.rest) } by {
+  prove every name, found in work.previous.regions {
+    description.current_names.has(name)
+      and (not found.is_edited or is_carried(name, description, work.rest, work.run.choices))
+  } by {
     is_own_source(work, name)
   }
 
   if work.run.outcome.orphans().first() is some(orphan) {
-    prove is_due(orphan, description, work.previous, work.rest, work.run.is_forced)
+    prove is_due(
+      orphan, description, work.previous, work.rest, work.run.choices, work.run.is_forced,
+    )
   }
 }
 
 proof fn is_own_source(work: Work, name: Text) {
   spec before = work.run.before()
 
-  require work.is_done(), is_settled(work.run.description, work.run.file)
+  require work.is_done(), work.has_settled_file()
 
   claim renames_nothing(work.run.description, work.previous)
   claim work.merged.sources.has(name) == before.regions.has(name)
@@ -146,7 +177,7 @@ proof fn is_own_source(work: Work, name: Text) {
 proof fn was_there(work: Work, name: Text) {
   spec description = work.run.description
 
-  require work.is_done(), is_settled(description, work.run.file), work.merged.contents.has(name)
+  require work.is_done(), work.has_settled_file(), work.merged.contents.has(name)
   decreases rank(name, description.regions)
 
   claim work.run.before().regions.has(name)
@@ -176,9 +207,7 @@ proof fn was_there(work: Work, name: Text) {
 proof fn is_chosen_again(work: Work, name: Text) {
   spec description = work.run.description
 
-  require work.is_done(),
-    is_settled(description, work.run.file),
-    work.run.before().regions.has(name)
+  require work.is_done(), work.has_settled_file(), work.run.before().regions.has(name)
 
   claim if work.merged.contents.get(name) is some(content) {
     held_of(content, work.run.encoding().ending()) == work.run.before().regions[name]
@@ -204,7 +233,7 @@ proof fn stays_again(work: Work, name: Text, inner: Text) {
   spec description = work.run.description
   spec before = work.run.before()
 
-  require work.is_done(), is_settled(description, work.run.file)
+  require work.is_done(), work.has_settled_file()
   require before.regions.get(name) is some(held)
     and is_edited(name, held)
     and has_slot(work.previous.regions[name].pieces, inner)
