@@ -105,6 +105,15 @@ pub type State = surveying.State
 pub fn survey(description: Description, file: Str) -> List<Entry> fails Conflict {
   claim never panics except ["deep recursion"]
   claim terminates
+  claim if fails conflict {
+    regenerate(description, file) == :conflicts([conflict])
+      and regenerate_forced(description, file) == :conflicts([conflict])
+  }
+
+  claim if succeeds {
+    outcome = regenerate_forced(description, file)
+    Run { description, file, is_forced: true, outcome }.is_surveyed_by(result)
+  }
 
   surveying.survey(description, file)
 }

@@ -65,6 +65,12 @@ pub fn next_version(
   claim never panics except ["deep recursion"]
   claim Run { description, file, choices, is_forced, outcome: result }.keeps_every_rule()
 
+  // A survey relies on these, to agree with a run.
+  claim if Draft(description, file, choices) fails conflict { result == :conflicts([conflict]) }
+  claim if is_forced and Draft(description, file, choices) returns draft {
+    result.text() == draft.text
+  }
+
   Draft { previous, merged, rest, text, .. } = Draft(description, file, choices) catch e {
     return :conflicts([e])
   }

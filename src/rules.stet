@@ -4,12 +4,14 @@
 import ./carry { Orphan, Outcome }
 import ./choices { Choices }
 import ./description { Description, rank }
-import ./encoding { Encoding, encoding_of }
+import ./encoding { Encoding, encoding_of, ended_lines }
 import ./layout { file_of }
+import ./lines { joined }
 import ./piece {
   Item, ended_items, fingerprint_of, holds_slot, items_of, lf_text_of, outline_of, text_of,
 }
 import ./reading { Held, Reading, is_edited, reading_of }
+import ./survey { Entry, State }
 
 // One call.
 pub spec data Run {
@@ -346,4 +348,63 @@ pub spec fn Run.encoding(self) -> Encoding { encoding_for(@description, @file) }
 
 pub spec fn encoding_for(description: Description, file: [u8]) -> Encoding {
   if file.size == 0 { description.encoding } else { encoding_of(file) }
+}
+
+// ## A survey, judged by a forced run on the same file
+
+// There's an entry for each described region, in the description's order.
+pub spec fn Run.is_surveyed_by(self, entries: [Entry]) -> Bool {
+  after = @after() else return false
+  entries.size == @description.regions.size and every i, entry in entries {
+    entry.name == @description.regions.key_at(i)
+      and @is_told_by(entry, after)
+      and @does_as_told(entry, after)
+  }
+}
+
+// The entry has today's default, and the first state that fits. If the file has the region, it has
+// its lines, which are edited ones if there are any.
+pub spec fn Run.is_told_by(self, entry: Entry, after: Reading) -> Bool {
+  name = entry.name
+  default = text_of(default_items(name, @description))
+  entry.default.bytes == joined(ended_lines(default, @encoding().ending()))
+    and (entry.state is :left_out) == not after.regions.has(name)
+    and if entry.in_file is some(in_file) {
+      any old_name, held in @before().regions {
+        @description.current_names.get(old_name) == name
+          and in_file.text.bytes == text_of(held.items)
+          and is_edited(old_name, held) == @was_edited(name)
+          and (entry.state is :left_out or entry.state == @state_of(name, old_name, held))
+      }
+    } else {
+      entry.state is :left_out | :new and every old_name, _ in @before().regions {
+        @description.current_names.get(old_name) != name
+      }
+    }
+}
+
+pub spec fn Run.state_of(self, name: Text, old_name: Text, held: Held) -> State {
+  if not is_edited(old_name, held) { return :untouched }
+  if held.default is none { return :pinned }
+  if is_todays(held.default, name, @description) { :edited } else { :behind }
+}
+
+// Whether this is the fingerprint of today's default, under the region's name or a former one.
+pub spec fn is_todays(default: u64?, name: Text, description: Description) -> Bool {
+  any known, current in description.current_names {
+    current == name and default == fingerprint_of(known, default_items(name, description))
+  }
+}
+
+// Whatever a survey says of a region, that's what the run writes in it.
+pub spec fn Run.does_as_told(self, entry: Entry, after: Reading) -> Bool {
+  written = after.regions.get(entry.name)
+  match entry.state {
+    :left_out => written is none
+    :new | :untouched => written == default_of(entry.name, @description, @encoding())
+    :pinned | :behind | :edited => written is some(kept)
+      and is_edited(entry.name, kept)
+      and entry.in_file is some(in_file)
+      and text_of(kept.items) == in_file.text.bytes
+  }
 }
