@@ -7,7 +7,7 @@ pub module
 must only panic explicitly
 
 import ./src/carry
-import ./src/choices { Choices }
+import ./src/choices { Choices, is_refused, names_refused }
 import ./src/conflict
 import ./src/description as described
 import ./src/rules { Run }
@@ -88,6 +88,8 @@ pub fn regenerate_with(
 ) -> Outcome fails Mistake {
   claim never panics except ["deep recursion"]
   claim terminates
+  claim fails == any name in reset + accept { is_refused(name, description, reset, accept) }
+  claim if fails mistake { names_refused(mistake, description, reset, accept) }
   claim if succeeds {
     choices = Choices { reset: Set.of(reset), accept: Set.of(accept) }
     Run { description, file, choices, is_forced, outcome: result }.keeps_every_rule()

@@ -12,6 +12,9 @@ pub fn Choices.new(description: Description, reset: [Text], accept: [Text]) -> C
     identical(result, Choices { reset: Set.of(reset), accept: Set.of(accept) })
   }
 
+  claim fails == any name in reset + accept { is_refused(name, description, reset, accept) }
+  claim if fails mistake { names_refused(mistake, description, reset, accept) }
+
   choices = Choices { reset: described(reset, description), accept: described(accept, description) }
   for name in accept {
     if choices.reset.has(name) { fail :reset_and_accepted(name) }
@@ -26,4 +29,28 @@ fn described(names: [Text], description: Description) -> Set<Text> fails Mistake
   }
 
   Set.of(names)
+}
+
+// Whether the name is chosen but isn't a region's name today, or is chosen both ways.
+pub spec fn is_refused(
+  name: Text,
+  description: Description,
+  reset: [Text],
+  accept: [Text],
+) -> Bool {
+  if description.regions.has(name) {
+    reset.has(name) and accept.has(name)
+  } else {
+    reset.has(name) or accept.has(name)
+  }
+}
+
+pub spec fn names_refused(
+  mistake: Mistake,
+  description: Description,
+  reset: [Text],
+  accept: [Text],
+) -> Bool {
+  mistake is :unknown_region(name) | :reset_and_accepted(name)
+    and is_refused(name, description, reset, accept)
 }
