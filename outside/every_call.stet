@@ -11,6 +11,14 @@ fn forced(description: Description, file: Str) -> Text? {
   if regen.regenerate_forced(description, file) is :clean(text) { text } else { none }
 }
 
+fn accepted(description: Description, file: Str) -> Text? {
+  claim if result is some(text) { regen.regenerate(description, text) == :clean(text) }
+
+  proof regen.settling_again_changes_nothing(description, file, [], ["methods"], false, false)
+  outcome = regen.regenerate_with(description, file, accept: ["methods"]) catch _ { return none }
+  if outcome is :clean(text) { text } else { none }
+}
+
 fn from_settings(open: Str, close: Str) -> Style? {
   claim never panics
 
@@ -23,5 +31,7 @@ fn main() {
   description =
     Description(style, [lines("class User:"), region("methods", [lines("    pass")], "    ")])
   text = forced(description, regen.generate(description)) else panic("a new file has no edits")
+  if accepted(description, text) != text { panic("accepting changed an untouched region") }
+  if regen.survey(description, text)[0].state is not :untouched { panic("wrong state") }
   Console.print(text.trim_suffix("\n"))
 }
