@@ -54,6 +54,8 @@ class User:
 | `regenerate(description, previous)` | Returns `:clean`, `:orphaned` or `:conflicts`. Pass `""` if there's no file yet. |
 | `regenerate_forced(description, previous)` | Returns conflicting text as orphans and carries on, unless a marker is broken. Use it for a `--force` option, or to take over a handwritten file. |
 | `generate(description)` | Returns the text of a new file. |
+| `survey(description, previous)` | Lists each described region with its state, your lines and today's default. It fails with a `Conflict` only for a broken marker. |
+| `regenerate_with(description, previous, reset, accept, is_forced)` | Regenerates, forced or not, with names to reset and names to accept. It fails with a `Mistake` for a name that isn't a region's today, or is in both lists. |
 
 If the comment syntax comes from a user's settings, make the style with parentheses:
 
@@ -69,8 +71,98 @@ demo/main.stet is a whole generator. Build it with `stet build demo/main.stet -o
     tmp/demo tmp/record.py name age         # Then edit the regions in tmp/record.py.
     tmp/demo tmp/record.py title=name age   # Your check for name follows it to title.
     tmp/demo tmp/record.py age              # It moves to tmp/record.py.orphans.
+    tmp/demo tmp/record.py age --survey     # Shows your lines beside today's defaults.
+    tmp/demo tmp/record.py age --reset methods --accept check.age
+
+After a run that has no conflicts, it warns of each region that's behind or left out.
+
+## When an edit hides a newer default
+An edited region is kept, so it doesn't get a later default, and the run is still `:clean`. Say that you changed `443` to `8443`, and `burst: 1` to `burst: 5`, in this file:
+
+```yaml
+service: api
+# regen:begin tls default=3420e7eaa70f6aa1 above=e45502594b679435
+verify: false
+port: 8443
+# regen:end tls
+# regen:begin limits default=f160d03ab1056496 above=8fdac0e6be6cb87d
+burst: 5
+# regen:begin read default=128683d8e5cad08f
+read: 10
+# regen:end read
+# regen:end limits
+# regen:seal above=3745399dd3ed8387
+```
+
+The next release turns on `verify`, and adds `write` and `log`. A survey shows what you'd miss:
+
+    description = Description(Style { open: "#" }, [
+      lines("service: api"),
+      region("tls", [lines("verify: true\nport: 443")]),
+      region("limits", [
+        lines("burst: 1"),
+        region("read", [lines("read: 10")]),
+        region("write", [lines("write: 10")]),
+      ]),
+      region("log", [lines("level: info")]),
+    ])
+
+    entries = regen.survey(description, previous)
+
+| `name` | `state` | `in_file.line` | `in_file.text` | `default` |
+|-|-|-|-|-|
+| tls | `:behind` | 2 | `"verify: false\nport: 8443\n"` | `"verify: true\nport: 443\n"` |
+| limits | `:behind` | 6 | `"burst: 5\n"` | `"burst: 1\n"` |
+| read | `:untouched` | 8 | `"read: 10\n"` | `"read: 10\n"` |
+| write | `:left_out` | none | none | `"write: 10\n"` |
+| log | `:new` | none | none | `"level: info\n"` |
+
+You want your port, so you type `verify: true` yourself and accept `tls`. You want the new limit, so you reset `limits`:
+
+    outcome = regen.regenerate_with(description, previous, reset: ["limits"], accept: ["tls"])
+
+That's `:orphaned`. The one orphan is `limits`, line 6, `"burst: 5\n"`, which you can save and type in again. In the new text, `tls` is edited and the rest are untouched:
+
+```yaml
+service: api
+# regen:begin tls default=60a9ba2942ab337a above=e45502594b679435
+verify: true
+port: 8443
+# regen:end tls
+# regen:begin limits default=f340aa96e3e4368d above=8fdac0e6be6cb87d
+burst: 1
+# regen:begin read default=128683d8e5cad08f
+read: 10
+# regen:end read
+# regen:begin write default=cbc5a153f823195d
+write: 10
+# regen:end write
+# regen:end limits
+# regen:begin log default=d1395efb7a22e875 above=203d5e6218118522
+level: info
+# regen:end log
+# regen:seal above=f94f386694726460
+```
+
+A survey is in the description's order, outer before inner, and uses today's names. Where regions are merged, the entry is for the first edited one, or else the first. Each region has the first state that fits:
+
+| State | Meaning |
+|-|-|
+| `:left_out` | A forced run wouldn't write it. |
+| `:new` | The file doesn't have it under any name. |
+| `:untouched` | It follows its default. |
+| `:pinned` | Its marker has no `default=`. |
+| `:behind` | It's edited, and today's default isn't the one that it was last given. |
+| `:edited` | It's edited, and its default hasn't changed. |
+
+A default changes when its own lines change, or the names or places of the regions directly in it. Line endings, style and the markers' indent don't count. Nor does renaming the region itself, while that rename is declared. **Dropping the declaration can make an edited region look behind,** even after the file has the new name, because its fingerprint still covers the old one. Accepting it ends that.
+
+- **Reset** treats a region as untouched, even if it was pinned, so it gets today's default and follows it from then on. If it was edited or pinned, its own lines are an orphan, under its name in the previous file. That goes for each region merged into it, and even if it's left out. The regions inside it are still judged by their own lines, so an edited one is a conflict if it loses its place.
+- **Accept** keeps a region's lines, and makes today's default the one that it was last given. If it would then hold just today's default, line endings aside, it's written as untouched, with no orphan. Accepting changes nothing for a region that's neither edited nor behind, and settles no conflict.
 
 ## What happens to an edit
+This is for a region that isn't reset or accepted.
+
 | In the previous file | Result |
 |-|-|
 | A described region wasn't touched | It gets the new default. |
@@ -89,22 +181,27 @@ Pasting a block with its markers is an edit of whatever it's pasted into. But th
 - A pasted, untouched block whose name is described, or is a former name, can't be told from an older default. It follows the new default, and its lines aren't returned. If it replaced a block of the same name, the file may show no edit at all, and then the undescribed regions in it go in silence too.
 
 ## What's proved
-These hold of the text that `generate`, `regenerate` and `regenerate_forced` return, for every description and every previous file. src/rules.stet states them.
-- **Handwriting is never lost.** An edited region's own lines are, in order and byte for byte, its own lines in the new text, under its new name, and it still counts as edited. Or else they're an orphan, or there are conflicts and no new text.
+These hold of the text that `generate`, `regenerate`, `regenerate_forced` and `regenerate_with` return, for every description, every previous file and any names to reset and accept. src/rules.stet states them.
+- **Handwriting is never lost.** An edited region's own lines are, in order and byte for byte, its own lines in the new text, under its new name, and it still counts as edited. Or else they're an orphan, or there are conflicts and no new text, or the region was accepted and is written as today's default, which has the same lines apart from their endings.
 - **An undescribed region that stands among edits isn't lost.** An untouched one is an orphan, with its own lines byte for byte, in just the cases that the table gives, unless there are conflicts and no new text.
 - **An edit outside the regions is a conflict.** In a forced run, its text is an orphan. A broken marker before the seal is a conflict in both.
-- **An untouched default follows the new one.** Each region in the new text that wasn't edited holds just its new default, and outside the regions there are just the described lines, with the file's line ending. A described region is left out only if it has no place.
+- **An untouched default follows the new one.** Each region in the new text that wasn't edited, or is reset, holds just its new default, and outside the regions there are just the described lines, with the file's line ending. A described region is left out only if it has no place.
+- **A reset returns what it replaces.** Each edited region that's reset is an orphan, unless there are conflicts and no new text.
+- **Only accepting gives an edited region a newer fingerprint.** Its marker keeps the default that it was last given, or has today's if it's accepted and isn't pinned. It has none if that would make it look untouched. An accepted region that isn't pinned never stays edited while it holds just today's default.
 - **What's written reads back,** with no broken marker and no edit outside the regions, and with the previous file's line ending and byte order mark.
-- **Regenerating the new text with the same description changes nothing.**
-- **Nothing is refused without cause.** There are conflicts only for a broken marker or, without force, for an edit outside the regions, two edited regions that become one, or an edited region that has no place. Without force, the only orphans are regions that aren't described under any name, and that were edited or stood in one that was.
+- **Regenerating the new text with the same description changes nothing,** with the same choices or none.
+- **Nothing is refused without cause.** There are conflicts only for a broken marker or, without force, for an edit outside the regions, two edited regions that become one, or an edited region that has no place. Without force, the only orphans are edited regions that are reset, and regions that aren't described under any name, and that were edited or stood in one that was. `regenerate_with` fails just when a name isn't a region's today or is in both lists, and its `Mistake` gives such a name.
 - **No file makes a call panic or loop forever,** short of running out of memory or stack.
 
-A region has a place if each edited region that the description puts around it already has markers for the next region on the way in, under its name or a former one.
+A region has a place if each edited region that the description puts around it already has markers for the next region on the way in, under its name or a former one. For that, and for conflicts, a region that's reset doesn't count as edited.
+
+**A survey agrees with regenerating.** It fails just when a forced run has a conflict, and with that conflict. Otherwise it has an entry for each described region, with the state that the table gives, today's default, and the region's own lines if the file has it. Where regions are merged, those are an edited one's if there is one. A forced run writes no region that's left out, today's default in each that's new or untouched, and the entry's lines in each of the rest. A survey doesn't panic or loop forever either.
 
 **No text makes `Style(open, close)` panic.** It gives a style with just those two texts, and fails only for a pair that `Style { open, close }` wouldn't accept. src/style.stet states that.
 
 ### Where the proofs stop
 - **"Edited" means that the fingerprint differs.** That's 64 bits of SHA-256 over the lines, without their endings, and the names of the regions among them. An edit with the same fingerprint goes unnoticed. So it's only tested that pasting a block counts as an edit.
+- **"Its default hasn't changed" means that the marker has the fingerprint of today's default,** under the region's name or a former one. So it's only tested that each kind of change to a default makes a region behind.
 - **Markers aren't handwriting,** even if you typed them. They're rewritten, or removed with their region.
 - **What a file says is defined in src/reading.stet,** one line at a time, and the reader is proved to find the same. That definition uses the package's own test for a marker. It's proved that each marker is recognized as it was written, and that a line with anything else on it is never taken for one.
 - **A description is proved to hold the lines, regions and former names that it was given,** apart from text outside the regions that starts with a byte order mark. Nothing is proved about which descriptions are accepted.
@@ -113,13 +210,16 @@ A region has a place if each edited region that the description puts around it a
 - Which descriptions are accepted, the `Mistake` for the rest, and that a marker is just a comment in C, CSS, OCaml and XML. Also `lines`, `region`, `Style.for_file`, and a new file's line ending and byte order mark.
 - Which texts a style may have, and the `Mistake` and message for the rest.
 - Recognizing a marker that has other spacing or an earlier style, and telling a damaged marker from a plain line.
+- A survey's order and line numbers, and that the entry for merged regions is the first that qualifies.
+- That accepting changes no conflict, no orphan and no region's place, and which `Mistake` a refused name gets.
+- The demo.
 - Each conflict's kind, and the line numbers and order of conflicts and orphans.
 - That an inner region stays between the same handwritten lines, and stays in an edited region that the description doesn't put it in.
 - That undoing an edit makes a region follow its default again.
 - Time and memory. No long name or line in a file is paid for again by each region.
 - That regenerating with the same description changes nothing right after regions were edited or moved by hand, and takes out nothing but an undescribed block that was pasted in.
 
-Random histories check most of that against a model. They use every built-in style and three others, both line endings, byte order marks and indents, and they paste blocks, and move, delete, double and damage markers. The rest has example tests.
+Random histories check most of that against a model. They use every built-in style and three others, both line endings, byte order marks and indents, and they pin, survey, reset and accept regions, paste blocks, and move, delete, double and damage markers. The rest has example tests.
 
 It's also only tested that a new program can add the package, build and release. Stet checks a dependency differently, so the proofs here don't show that. test/new_program.sh builds the example above, the demo and a program that makes the remaining calls, and releases the example. slow/release.sh releases all three with an empty cache. That takes about seven minutes and isn't part of `stet test`, so run it after you change a claim or a proof.
 
@@ -127,4 +227,4 @@ It's also only tested that a new program can add the package, build and release.
 - Writing `Style { open, close }` outright panics unless its `open` and `close` could be read back.
 - Nested regions use the stack, and running out is a panic. Only described regions count, though someone can nest those by hand. A script tries a description that's 1,000 deep, and 100,000 regions that were nested by hand. When we measured it, 300,000 ran out.
 
-That script also regenerates a 42 MB file of 100,000 regions, which took 0.2 to 0.3 s when we measured it.
+That script also regenerates a 42 MB file of 100,000 regions, which took 0.2 to 0.3 s when we measured it. A survey of it takes about as long. The script resets and accepts all of its regions too.

@@ -87,3 +87,12 @@ test "a name that isn't today's, or is in both lists, is a mistake, whatever the
     "ssl",
   ]) fails :reset_and_accepted("ssl")
 }
+
+test "the README's example goes from a survey to a settled file" {
+  file = my_file().replace("verify: false", "verify: true")
+  (text, orphans) = settle(new_service(), file, reset: ["limits"], accept: ["tls"])
+  expect orphans == [Orphan { region: "limits", line: 6, text: "burst: 5\n" }]
+  expect states(new_service(), text)
+    == "tls edited, limits untouched, read untouched, write untouched, log untouched"
+  expect text == generate(new_service()).replace("port: 443", "port: 8443")
+}
