@@ -14,6 +14,7 @@ fn forced(description: Description, file: Str) -> Text? {
 fn accepted(description: Description, file: Str) -> Text? {
   claim if result is some(text) { regen.regenerate(description, text) == :clean(text) }
 
+  // This too is cited so that the release proves it.
   proof regen.settling_again_changes_nothing(description, file, [], ["methods"], false, false)
   outcome = regen.regenerate_with(description, file, accept: ["methods"]) catch _ { return none }
   if outcome is :clean(text) { text } else { none }

@@ -79,11 +79,6 @@ fn choose_sources(description: Description, previous: Previous, choices: Choices
 
   var chosen = Sources()
   for old_name, found in previous.regions {
-    invariant every name, source in chosen {
-      is_chosen(name, source, previous, choices)
-        and description.current_names.get(source.old_name) == name
-    }
-
     name = description.current_names.get(old_name) else continue
     is_kept = found.is_edited and not choices.reset.has(name)
     if chosen.get(name) is some(first) and (first.is_kept or not is_kept) { continue }

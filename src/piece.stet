@@ -71,10 +71,7 @@ fn add_lines(edit input: List<u8>, text: Str) {
 pub fn are_alike(one: [Piece], other: [Piece]) -> Bool {
   claim result == (outline_of(items_of(one)) == outline_of(items_of(other)))
 
-  rows = outline(one)
-  other_rows = outline(other)
-  proof same_rows(rows, other_rows)
-  rows == other_rows
+  outline(one) == outline(other)
 }
 
 // A line that ends in LF, or the name in a slot.
@@ -206,27 +203,12 @@ pub proof fn same_slots(pieces: [Piece], name: Text, ending: [u8]) {
   claim holds_slot(ended_items(items_of(pieces), ending), name) == has_slot(pieces, name)
 }
 
-proof fn same_rows(one: [Row], other: [Row]) {
-  claim (row_items(one) == row_items(other)) == (one == other)
-
-  if row_items(one) == row_items(other) {
-    prove every i in 0..one.size { one[i] == other[i] } by {
-      prove row_items(one)[i] == row_items(other)[i]
-    }
-  }
-}
-
 // Items with one outline have the same lines, slots and fingerprint.
 pub proof fn outlines_agree(region: [u8], one: [Item], other: [Item]) {
   require outline_of(one) == outline_of(other)
   claim lf_text_of(one) == lf_text_of(other)
   claim fingerprint_of(region, one) == fingerprint_of(region, other)
   claim every name: Text { holds_slot(one, name) == holds_slot(other, name) }
-
-  prove one.size == other.size
-  prove every i in 0..one.size { outlined(one[i]) == outlined(other[i]) } by {
-    prove outline_of(one)[i] == outline_of(other)[i]
-  }
 
   flat_map_same(one, hashed, other, hashed)
   flat_map_same(ended_items(one, "\n"), text_in, ended_items(other, "\n"), text_in)

@@ -152,7 +152,6 @@ proof fn keeps_handwriting(work: Work) {
   } by {
     name = work.run.description.current_names[old_name]
     prove work.previous.regions.get(old_name) is some(found) and found.is_edited
-    prove has_edits(name, work.merged.sources, work.previous) and after.regions.has(name)
     writes_source(work, name)
   }
 }
@@ -249,7 +248,6 @@ proof fn invents_nothing(work: Work) {
         and (work.run.has_kept(after, source, held) or work.run.has_caught_up(after, source, held))
     }
   } by {
-    prove has_edits(name, work.merged.sources, work.previous) and work.merged.contents.has(name)
     writes_source(work, name)
   }
 }
@@ -266,10 +264,7 @@ proof fn follows_defaults(work: Work) {
           and not is_edited(name, held)))
   } by {
     prove work.merged.contents.has(name)
-    if has_edits(name, work.merged.sources, work.previous) {
-      old_name = work.merged.sources[name].old_name
-      prove work.run.before().regions.get(old_name) is some(was) and is_edited(old_name, was)
-    } else {
+    if not has_edits(name, work.merged.sources, work.previous) {
       fingerprint_ignores_endings(
         name,
         items_of(description.regions[name].default),

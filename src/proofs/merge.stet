@@ -468,7 +468,6 @@ proof fn adds_nothing(work: Work) {
     work.sources.has(name) or not work.merged().displaces(name, work.description)
   } by {
     is_displaced_alike(work, name)
-    is_placed_once(work, name)
     if work.stands.has(name) { was_in_file(work, name) }
   }
 

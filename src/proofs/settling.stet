@@ -164,9 +164,7 @@ proof fn is_own_source(work: Work, name: Text) {
       and has_edits(name, work.merged.sources, work.previous) == is_edited(name, held)
   }
 
-  prove every other, _ in before.regions { work.run.description.regions.has(other) } by {
-    unfold is_settled(work.run.description, work.run.file)
-  }
+  prove every other, _ in before.regions { work.run.description.regions.has(other) }
 
   prove every other, _ in work.previous.regions {
     work.run.description.current_names.get(other) == other
