@@ -6,7 +6,7 @@ import ./choices { Choices }
 import ./description { Declared, Description, is_generated, rank }
 import ./piece {
   Piece, Slot, are_alike, fingerprint, fingerprint_of, has_no_slot_twice, has_slot, items_of,
-  lf_text_of, outline_of, outlines_agree, same_slots, holds_slot, text_of,
+  lf_text_of, outline_of, outlines_agree, same_slots, text_of,
 }
 import ./reader { Found, Previous }
 import ./writer { Content, holds_children, is_tree }

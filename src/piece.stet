@@ -1,7 +1,7 @@
 // What a file or a region is made of, and its fingerprint.
 
 import sha256
-import ./encoding { ended, ends_again, has_only_lf, is_ending, with_ending }
+import ./encoding { ended, has_only_lf, is_ending, with_ending }
 import ./lines { joined, lines_are_as_split, lines_of }
 
 // A nested region counts only as a slot, so that each region is judged by its own lines.

@@ -1,8 +1,7 @@
-import regen { Conflict, Orphan, generate, lines, regenerate, regenerate_forced, regenerate_with }
-import regen { region, survey }
+import regen { Conflict, Orphan, generate, lines, regenerate, regenerate_with, region, survey }
 import ./helpers { bare, block, clean, code, describe, pin, settle, states }
 import ./service { both_as_one, my_file, new_service, old_service, renamed_service, tls }
-import ./service { three_edited, two_edited, with_i_in_y }
+import ./service { three_edited, two_edited }
 
 test "an accepted region keeps its lines, and isn't behind until its default changes again" {
   (text, orphans) = settle(new_service(), my_file(), accept: each(["tls"], ["tls", "tls"]))
