@@ -1,7 +1,7 @@
 # Notes
 
 ## Open questions about the spec
-- **Should I be warned about a region that the package pinned itself?** If my only edit to a region was to paste a block into it, regenerating takes the block out and drops the region's `default=`, as it always has. From then on the survey calls it pinned, and never behind, even when its default changes. Resetting it ends that. Changing it would change what the existing calls answer.
+- **Does "today's generators build unchanged" cover one that lists every case of `Mistake`, or every field of `Region` in a pattern?** A bad hint is the new case `:bad_hint`, since each older case would name the wrong fault, and `Region` has a new field. Such a generator needs one more arm, or a `..`. Every call, and every `Region { … }` that's built, works as it is.
 
 ## Rules that must always hold
 1. What I wrote by hand is never lost. It's in the new file, or it's returned as an orphan, or I get conflicts and no new file. That includes the lines of a region that I add and that isn't described, even if they're an untouched default. The limit is such a region inside a described block that replaces an untouched one of the same name. The file can then be just what an older description would have generated, so those lines go in silence.
@@ -15,6 +15,8 @@
 9. The survey agrees with what regenerating does, and never calls a region just "edited" when its default has changed.
 10. Resetting or accepting never loses my handwriting, in that region or any other.
 11. After a run that resets or accepts, regenerating the result with the same description changes nothing, with the same choices or none.
+12. Adding, rewording or dropping a hint in the description changes only that region's begin marker, and changes no survey.
+13. A marker with a hint is still a single comment on a single line.
 
 ## Other rules that a user would notice
 - Each region is judged by its own lines. Editing an inner region leaves the outer one untouched, and an untouched inner region follows its default inside an edited outer one.
@@ -23,6 +25,7 @@
 - A description that uses a rename's old name again, as in a swap, is refused.
 - Handwritten text is never indented anew, even if its region's `indent` changes.
 - Markers belong to the package. Their spacing and comment style are rewritten, and so is their indentation unless they're inside an edited region, where an end marker takes its begin marker's. Changing those isn't an edit.
+- Words that I add to a hint in the file, or change in it, damage its marker, since the next run would write over them (rule 1). Changing its spacing, or deleting all of it along with its `hint=`, isn't an edit.
 - A marker is recognized in the file's own style and in each one that `Style.for_file` knows, so a generator can change a file's style, though not from one of its own. Generated text can't contain such a line, and in handwritten text it counts as a marker.
 - Anything after the seal is an edit outside the regions, even a blank line.
 - An edited region stays edited even if a later default happens to match it, unless I accept it. Restoring the default that it was last given makes it follow again, unless it has been renamed since, or a region in it has been renamed or taken out.
@@ -32,4 +35,5 @@
 - An inner region that's deleted by hand stays deleted, and one that's moved by hand into another region stays there.
 - A region that the generator moves from one edited region to another stays where it is, with no conflict, because a move by hand must not be one.
 - A name has no spaces, control characters or backslashes, and nothing that would end or nest a block comment. In a `//` comment it doesn't end with `??/`, and in a `(*` one it has no `"`, nor both `{` and `|`.
+- In a `(*` comment, a hint can't have a word that ends like `{%sql` before one that starts like `|` or `id|`, though each could be a name. OCaml would read the two as the start of a string (rule 13).
 - Generated lines end as the previous file's first line does. A new file takes its line ending and byte order mark from the start of the description's text.
