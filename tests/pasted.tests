@@ -1,7 +1,7 @@
 // Regions that aren't described, and whose own lines weren't edited.
 
 import regen { Description, Orphan, Part, generate, lines, regenerate, regenerate_forced, region }
-import ./helpers { block, clean, code, describe }
+import ./helpers { block, clean, code, describe, settle, states }
 
 fn class_a() -> Description {
   describe([lines("class A:"), region("methods", [lines("pass")])])
@@ -20,6 +20,13 @@ test "a block that's pasted into a region is taken out once, and returned" {
   expect regenerate(class_a(), file)
     == :orphaned(kept, [Orphan { region: "check", line: 4, text: "return True\n" }])
   expect clean(class_a(), kept) == kept
+}
+
+test "a region whose only edit was a pasted block is pinned, until it's reset" {
+  (pinned, _) = settle(class_a(), with_methods("pass\n" + copied([lines("return True")])))
+  newer = describe([lines("class A:"), region("methods", [lines("...")])])
+  expect states(newer, pinned) == "methods pinned" and clean(newer, pinned) == pinned
+  expect settle(newer, pinned, reset: ["methods"]).0 == generate(newer)
 }
 
 test "each region of a pasted block is an orphan, if it has lines of its own" {
