@@ -38,7 +38,7 @@ pub spec fn Layout.region_lines(self, name: Text, indent: [u8], above: u64?, dep
 
   if depth <= 0 or name.size > Size.max_items() { return [] }
   held = @regions.get(name) else return []
-  [@marker_line(indent, :begin(name, held.default, above))]
+  [@marker_line(indent, :begin(name, held.default, above, ""))]
     + @inner_lines(held.items, depth - 1)
     + [@marker_line(indent, :end(name))]
 }

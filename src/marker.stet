@@ -1,21 +1,24 @@
 // The comment lines that mark out a generated file:
 //
-//     # regen:begin NAME default=FINGERPRINT above=FINGERPRINT
+//     # regen:begin NAME default=FINGERPRINT above=FINGERPRINT hint=FINGERPRINT HINT
 //     # regen:end NAME
 //     # regen:seal above=FINGERPRINT
 //
 // `default` is the fingerprint of the default that the region was given. `above` is that of the
 // generated text since the last region, so a nested region has none. The seal ends the file.
+//
+// Each run writes over a hint, so it comes with a fingerprint too, which tells it from words that
+// someone typed there. A region with no hint has neither.
 
 part proofs/marker
 
 import ./encoding { byte_order_mark, ended, is_ending }
 import ./lines { is_line, is_whole, lines_of }
-import ./piece { Piece }
-import ./style { Style, built_in, is_readable, is_word }
+import ./piece { Piece, fingerprint_of }
+import ./style { Style, built_in, is_hint, is_readable, is_word }
 
 pub type Marker =
-  | begin(name: Text, default: u64?, above: u64?)
+  | begin(name: Text, default: u64?, above: u64?, hint: Text)
   | end(name: Text)
   | seal(above: u64?)
 
@@ -32,12 +35,19 @@ pub fn Marker.comment(self, style: Style) -> Text {
   claim result.bytes == comment_of(self, style)
 
   words = match self {
-    :begin(name, default, above) => "begin {name}{field("default", default)}{field("above", above)}"
+    :begin(name, default, above, hint) =>
+      "begin {name}{field("default", default)}{field("above", above)}{hint_field(hint)}"
     :end(name) => "end {name}"
     :seal(above) => "seal{field("above", above)}"
   }
 
   "{style.open} {prefix}{words}{if style.close.is_empty() { "" } else { " " }}{style.close}"
+}
+
+fn hint_field(hint: Str) -> Text {
+  claim result.bytes == hint_field_of(hint)
+
+  if hint.is_empty() { "" } else { "{field("hint", piece.fingerprint(hint, []))} {hint}" }
 }
 
 fn field(label: Str, fingerprint: u64?) -> Text {
@@ -127,23 +137,37 @@ fn classify_words(rest: Str, close: Str) -> Line {
 fn parse(words: [Str]) -> Marker? {
   claim if result is some(found) { are_only(words, found) }
   claim every marker: Marker {
-    if words == words_of(marker) { result == marker }
+    if is_writable(marker) and words == words_of(marker) { result == marker }
   }
 
   match words {
-    ["begin", name] => :begin(name, none, none)
-    ["begin", name, only] => if parse_field(only, "default=") is some(default) {
-      :begin(name, default, none)
-    } else {
-      :begin(name, none, try parse_field(only, "above="))
+    ["begin", name, ..] => {
+      (default, after_default) = optional_field(words[2..], "default=")
+      (above, after_above) = optional_field(after_default, "above=")
+      :begin(name, default, above, try parse_hint(after_above))
     }
-    ["begin", name, default, above] =>
-      :begin(name, try parse_field(default, "default="), try parse_field(above, "above="))
     ["end", name] => :end(name)
     ["seal"] => :seal(none)
     ["seal", above] => :seal(try parse_field(above, "above="))
     else => none
   }
+}
+
+// Returns the field, if the words start with it, and the words that are left.
+fn optional_field(words: [Str], label: Str) -> (u64?, [Str]) {
+  if words.first() is some(first) and parse_field(first, label) is some(value) {
+    (value, words[1..])
+  } else {
+    (none, words)
+  }
+}
+
+// Returns none unless the words are just a hint that the package wrote, or there aren't any.
+fn parse_hint(words: [Str]) -> Text? {
+  [first, ..] = words else return ""
+  given = try parse_field(first, "hint=")
+  hint = words[1..].join(" ")
+  if not hint.is_empty() and given == piece.fingerprint(hint, []) { hint } else { none }
 }
 
 fn parse_field(word: Str, label: Str) -> u64? {
@@ -219,7 +243,8 @@ pub spec fn is_plain(text: [u8], style: Style) -> Bool {
 
 pub spec fn is_writable(marker: Marker) -> Bool {
   match marker {
-    :begin(name, _, _) | :end(name) => is_word(name)
+    :begin(name, _, _, hint) => is_word(name) and is_hint(hint)
+    :end(name) => is_word(name)
     :seal(_) => true
   }
 }
@@ -230,8 +255,11 @@ pub spec fn comment_of(marker: Marker, style: Style) -> [u8] {
 
 spec fn spelled(marker: Marker) -> [u8] {
   match marker {
-    :begin(name, default, above) =>
-      "begin ".bytes + name.bytes + field_of("default", default) + field_of("above", above)
+    :begin(name, default, above, hint) => "begin ".bytes
+      + name.bytes
+      + field_of("default", default)
+      + field_of("above", above)
+      + hint_field_of(hint)
     :end(name) => "end ".bytes + name.bytes
     :seal(above) => "seal".bytes + field_of("above", above)
   }
@@ -247,10 +275,25 @@ spec fn has_only(line: [u8], marker: Marker, style: Style) -> Bool {
 }
 
 spec fn are_only(words: [[u8]], marker: Marker) -> Bool {
-  expected = words_of(marker)
-  words.size == expected.size and every i, word in words {
-    word == expected[i] or is_field(word, "default=") or is_field(word, "above=")
-  }
+  expected = words_before_hint(marker)
+  words.size >= expected.size
+    and (every i, word in words[..expected.size] {
+      word == expected[i] or is_field(word, "default=") or is_field(word, "above=")
+    })
+    and are_only_hint(words[expected.size..], hint_in(marker))
+}
+
+// Whether the words are the hint's, after a fingerprint that vouches for them.
+spec fn are_only_hint(words: [[u8]], hint: [u8]) -> Bool {
+  if hint.size == 0 { return words.size == 0 }
+  words.first() is some(first)
+    and is_field(first, "hint=")
+    and value_of_digits(first[5..], 16) == fingerprint_of(hint, [])
+    and words[1..].join(" ") == hint
+}
+
+spec fn hint_in(marker: Marker) -> [u8] {
+  if marker is :begin(_, _, _, hint) { hint.bytes } else { [] }
 }
 
 spec fn is_field(word: [u8], label: [u8]) -> Bool {
@@ -261,6 +304,10 @@ spec fn is_field(word: [u8], label: [u8]) -> Bool {
 
 spec fn closing(close: [u8]) -> [u8] {
   if close.size == 0 { [] } else { [' '] + close }
+}
+
+spec fn hint_field_of(hint: [u8]) -> [u8] {
+  if hint.size == 0 { [] } else { field_of("hint", fingerprint_of(hint, [])) + [' '] + hint }
 }
 
 spec fn field_of(label: [u8], fingerprint: u64?) -> [u8] {

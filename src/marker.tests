@@ -1,6 +1,6 @@
-import ./style { hash, markup, slashes }
+import ./style { hash, markup, slash_star, slashes }
 
-expect Marker.begin("body", 1, 0xab).comment(hash)
+expect Marker.begin("body", 1, 0xab, "").comment(hash)
   == "# regen:begin body default=0000000000000001 above=00000000000000ab"
 
 expect Marker.end("body").comment(markup) == "<!-- regen:end body -->"
@@ -8,7 +8,8 @@ expect Marker.end("body").comment(markup) == "<!-- regen:end body -->"
 test "a marker reads back, in any style" (name: Text, default: u64?, above: u64?) {
   for style in built_in {
     if not style.can_hold(name) { continue }
-    for marker in [Marker.begin(name, default, above), :end(name), :seal(above)] {
+    hinted = Marker.begin(name, default, above, "{name} goes {name}")
+    for marker in [Marker.begin(name, default, above, ""), hinted, :end(name), :seal(above)] {
       expect classify("\t {marker.comment(style)}\r\n", slashes) == :marker(marker)
     }
   }
@@ -57,4 +58,35 @@ test "a marker with something missing or added is damaged" {
   )
 
   expect classify(line, slashes) == :damaged
+}
+
+fn hinted(take hint: Text) -> Marker { :begin("a", none, none, hint) }
+
+test "a hint reads back, even if its words look like a marker's own" {
+  marker =
+    hinted(each("default=0000000000000001", "above=0000000000000001 x", "# regen:end a", "#"))
+  expect classify(marker.comment(hash), each(hash, Style { open: "#", close: "#" }))
+    == :marker(marker)
+}
+
+test "a formatter may change a hint's spacing" {
+  line = hinted("your own port").comment(slash_star)
+  expect classify(each(line.replace(" ", " \t"), line.replace(" */", "*/")), hash)
+    == :marker(hinted("your own port"))
+}
+
+test "a marker is damaged if its hint was changed by hand" {
+  line = hinted("your own port").comment(hash)
+  changed = each(
+    "{line} or ask Kim",
+    line.replace("your", "my"),
+    line.replace("own port", "ownport"),
+    line.replace(" hint=", " note hint="),
+    line.replace(" port", ""),
+    line.replace(" your own port", ""),
+    "# regen:begin a your own port",
+    line.replace("begin", "end"),
+  )
+
+  expect classify(changed, hash) == :damaged
 }

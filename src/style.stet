@@ -91,6 +91,11 @@ pub spec fn has_no_space(text: [u8]) -> Bool {
 
 pub spec fn is_word(text: [u8]) -> Bool { text.size > 0 and has_no_space(text) }
 
+// Whether the text is empty, or is words with one space between them.
+pub spec fn is_hint(text: [u8]) -> Bool {
+  text.size == 0 or every word in text.parts(' ') { is_word(word) }
+}
+
 pub proof fn is_readable(style: Style) {
   claim is_word(style.open) and has_no_space(style.close)
   claim not style.open.bytes.contains("regen:")

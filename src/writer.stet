@@ -125,7 +125,7 @@ fn Output.add_region(
   content = unwritten.swap_remove(slot.name) else panic("no region has two slots")
   spec ending = @encoding.ending()
   prove wanted.get(slot.name) == held_of(content, ending)
-  @add_marker(slot.indent, :begin(slot.name, content.default, above))
+  @add_marker(slot.indent, :begin(slot.name, content.default, above, ""))
   spec begun = @seen
   spec first_lines = @lines
   proof reads_begin(old @seen, slot, content.default, above, wanted)

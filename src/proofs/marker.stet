@@ -1,8 +1,20 @@
 part of marker
 
 spec fn words_of(marker: Marker) -> [[u8]] {
+  words_before_hint(marker) + hint_words(hint_in(marker))
+}
+
+spec fn hint_words(hint: [u8]) -> [[u8]] {
+  if hint.size == 0 {
+    []
+  } else {
+    field_words("hint", fingerprint_of(hint, [])) + hint.parts(' ')
+  }
+}
+
+spec fn words_before_hint(marker: Marker) -> [[u8]] {
   match marker {
-    :begin(name, default, above) =>
+    :begin(name, default, above, _) =>
       ["begin".bytes, name.bytes] + field_words("default", default) + field_words("above", above)
     :end(name) => ["end".bytes, name.bytes]
     :seal(above) => ["seal".bytes] + field_words("above", above)
@@ -41,7 +53,7 @@ proof fn spelled_words(marker: Marker) {
   require is_writable(marker)
   claim spelled(marker).word_list() == words_of(marker)
 
-  if marker is :begin(name, default, above) {
+  if marker is :begin(name, default, above, _) {
     one_word("begin")
     one_word(name)
     words_of_both("begin", name)
