@@ -33,13 +33,15 @@ pub fn lines(take text: Text) -> Part { :lines(text) }
 // A place for handwritten text. Its name is one word, which no other region of the file has.
 // `default` may hold more regions. `indent` goes before the markers, and not before the default.
 // `formerly` declares renames: list every name that a file may still have for this region.
+// `hint` is shown on the begin marker. It's words that could be names, with one space between them.
 pub fn region(
   take name: Text,
   take default: List<Part> = [],
   take indent: Text = "",
   take formerly: List<Text> = [],
+  take hint: Text = "",
 ) -> Part {
-  :region(Region { name, default, indent, formerly })
+  :region(Region { name, default, indent, formerly, hint })
 }
 
 pub type Outcome = carry.Outcome

@@ -6,13 +6,23 @@ import ./encoding { Encoding, byte_order_mark, ended, ended_lines, first_ends_in
 import ./lines { lines_are_as_split, lines_of }
 import ./marker { ending_is_ignored, is_indent, is_plain, is_sound, kind_of }
 import ./piece { Item, Piece, Slot, has_no_slot_twice, has_slot, items_of }
-import ./style { Style, is_word }
+import ./style { Style, is_hint, is_word }
 import ./mistake { Mistake }
 
 pub type Part = lines(Text) | region(Region)
-pub data Region { name: Text, default: List<Part>, indent: Text, formerly: List<Text> }
+
+pub data Region {
+  name: Text,
+  default: List<Part>,
+  indent: Text,
+  formerly: List<Text>,
+  hint: Text = "",
+}
 
 pub data Declared { parent: Text?, default: List<Piece> }
+
+// The hint of each region that has one.
+pub type Hints = Map<Text, Text>
 
 pub type Description {
   internal readonly style: Style,
@@ -24,10 +34,13 @@ pub type Description {
   // Leads from each region's name, and from each of its former names, to its name.
   internal readonly current_names: Map<Text, Text>,
 
+  // Only the writer looks at these, so they can't affect what a region holds.
+  internal readonly hints: Hints,
+
   // For a new file. It's taken from the start of the generated text, and its first line ending.
   internal readonly encoding: Encoding,
 }
-  claim names_agree(@regions, @current_names)
+  claim names_agree(@regions, @current_names) and are_hints(@hints)
   claim is_generated(@top, none, @regions, @style) and not starts_with_mark(items_of(@top))
   claim every name, declared in @regions {
     is_generated(declared.default, name, @regions, @style)
@@ -45,6 +58,7 @@ pub fn Description.new(take style: Style, parts: [Part]) -> Description fails Mi
     top,
     regions: take builder.regions,
     current_names: take builder.current_names,
+    hints: take builder.hints,
     encoding: builder.encoding,
   }
 }
@@ -53,6 +67,7 @@ type Builder {
   style: Style,
   regions: Map<Text, Declared> = Map(),
   current_names: Map<Text, Text> = Map(),
+  hints: Hints = Map(),
   encoding: Encoding = Encoding { has_mark: false, is_crlf: false },
   has_lines: Bool = false,
   has_line_ending: Bool = false,
@@ -133,6 +148,7 @@ fn Builder.declare(edit self, region: Region, parent: Str?) fails Mistake {
 
   if not @style.can_hold(region.name) { fail :bad_name(region.name) }
   if not region.indent.trim_chars(marker.indentation).is_empty() { fail :bad_indent(region.name) }
+  if not @style.can_show(region.hint) { fail :bad_hint(region.name) }
 
   // If a former name were still in use, each run would move that region's text again.
   for at, name in [region.name] + region.formerly {
@@ -157,6 +173,7 @@ fn Builder.declare(edit self, region: Region, parent: Str?) fails Mistake {
   }
 
   @regions[region.name] = Declared { parent, default: [] }
+  if not region.hint.is_empty() { @hints[region.name] = region.hint }
 }
 
 // Ends the last line too, so that a marker which follows has a line of its own.
@@ -249,6 +266,12 @@ spec fn names_agree(regions: Map<Text, Declared>, current_names: Map<Text, Text>
   (every _, name in current_names { regions.has(name) })
     and every name, _ in regions { is_word(name) and current_names.get(name) == name }
 }
+
+pub spec fn are_hints(hints: Hints) -> Bool {
+  every _, hint in hints { is_hint(hint) }
+}
+
+pub spec fn hint_of(name: Text, hints: Hints) -> Text { hints.get(name) else "" }
 
 // Whether the pieces can be written and read back, and their slots are those of `owner`'s children.
 pub spec fn is_generated(

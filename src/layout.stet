@@ -1,6 +1,6 @@
 // The text that the package writes, given what each region is to hold. None of this is built.
 
-import ./description { Description }
+import ./description { Description, Hints, hint_of }
 import ./encoding { Encoding, ended_lines, mark_of }
 import ./lines { joined }
 import ./marker { Marker, comment_of }
@@ -8,14 +8,22 @@ import ./piece { Item, Piece, fingerprint_of, items_of }
 import ./reading { Held, has_slots_of, is_closed }
 import ./style { Style }
 
-pub spec data Layout { regions: SpecMap<Text, Held>, style: Style, ending: [u8] }
+pub spec data Layout { regions: SpecMap<Text, Held>, hints: Hints, style: Style, ending: [u8] }
+
+pub spec fn Layout.new(
+  description: Description,
+  encoding: Encoding,
+  regions: SpecMap<Text, Held>,
+) -> Layout {
+  Layout { regions, hints: description.hints, style: description.style, ending: encoding.ending() }
+}
 
 pub spec fn file_of(
   description: Description,
   encoding: Encoding,
   regions: SpecMap<Text, Held>,
 ) -> [u8] {
-  layout = Layout { regions, style: description.style, ending: encoding.ending() }
+  layout = Layout(description, encoding, regions)
   seal = layout.marker_line("", :seal(stretch_fingerprint(description.top)))
   mark_of(encoding) + joined(layout.top_lines(description.top, description.regions.size) + [seal])
 }
@@ -38,7 +46,7 @@ pub spec fn Layout.region_lines(self, name: Text, indent: [u8], above: u64?, dep
 
   if depth <= 0 or name.size > Size.max_items() { return [] }
   held = @regions.get(name) else return []
-  [@marker_line(indent, :begin(name, held.default, above, ""))]
+  [@marker_line(indent, :begin(name, held.default, above, hint_of(name, @hints)))]
     + @inner_lines(held.items, depth - 1)
     + [@marker_line(indent, :end(name))]
 }
@@ -90,7 +98,7 @@ pub proof fn same_file(
 
   claim file_of(description, encoding, one) == file_of(description, encoding, other)
 
-  layout = Layout { regions: one, style: description.style, ending: encoding.ending() }
+  layout = Layout(description, encoding, one)
   same_top(layout, other, description.top, description.regions.size)
 }
 

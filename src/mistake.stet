@@ -5,6 +5,7 @@ pub type Mistake =
   | bad_name(name: Text)
   | repeated_name(name: Text)
   | bad_indent(region: Text)
+  | bad_hint(region: Text)
   | looks_like_marker(line: Text)
   | bad_open(open: Text)
   | bad_close(close: Text)
@@ -17,6 +18,8 @@ Mistake is Shown {
       :bad_name(name) => "the name \"{name}\" can't stand in a comment as one word"
       :repeated_name(name) => "the name {name} is used twice"
       :bad_indent(region) => "region {region} has an indent that isn't all spaces and tabs"
+      :bad_hint(region) => "region {region} has a hint that can't stand in its comment: use words "
+        + "that could each name a region, with one space between them"
       :looks_like_marker(line) => "this generated line would be read as a marker: {line}"
       :bad_open(open) => "a comment can't open with \"{open}\": use one or more characters, "
         + "with no spaces, control characters or regen: among them, and no byte order mark first"

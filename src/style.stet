@@ -85,6 +85,13 @@ pub fn Style.can_hold(self, name: Str) -> Bool {
   not (name.contains(@close) or name.contains(@open) or (self == markup and name.contains("--")))
 }
 
+// Whether a hint can stand at the end of a comment, and be read back from it.
+pub fn Style.can_show(self, hint: Str) -> Bool {
+  claim if result { is_hint(hint) }
+
+  hint.is_empty() or hint.split(' ').list().all(word => @can_hold(word))
+}
+
 pub spec fn has_no_space(text: [u8]) -> Bool {
   every byte in text { byte is not ' ' | '\t' | '\n' | '\r' | 12 }
 }

@@ -2,7 +2,7 @@
 
 part proofs/writer
 
-import ./description { Description, has_lf_endings, starts_with_mark }
+import ./description { Description, Hints, are_hints, has_lf_endings, starts_with_mark }
 import ./encoding {
   Encoding, byte_order_mark, can_start, ended, ended_can_start, ended_lines, encoding_of,
   encoding_reads_back, is_ending, mark_of, with_ending,
@@ -38,7 +38,7 @@ pub fn write(
   claim never panics except ["deep recursion"]
   claim is_written(result, description, encoding, old unwritten, unwritten)
 
-  var out = Output(description.style, encoding, proof_only(unwritten)), start = 0
+  var out = Output(description, encoding, proof_only(unwritten)), start = 0
   for at, piece in description.top {
     invariant out.keeps_up(unwritten)
       and are_unwritten(description.top[at..], unwritten)
@@ -83,6 +83,7 @@ pub fn write(
 
 type Output {
   style: Style,
+  hints: Hints,
   encoding: Encoding,
   text: Text,
 
@@ -94,10 +95,15 @@ type Output {
   claim @text.bytes == mark_of(@encoding) + joined(@lines)
     and every line in @lines { is_line(line) }
   claim if @lines.first() is some(first) { can_start(first, @encoding.ending()) }
-  claim identical(@seen, scan(@lines, @style))
+  claim identical(@seen, scan(@lines, @style)) and are_hints(@hints)
 
-fn Output.new(take style: Style, encoding: Encoding, all: ProofOnly<Map<Text, Content>>) -> Output {
-  Output { style, encoding, text: if encoding.has_mark { byte_order_mark } else { "" }, all }
+fn Output.new(
+  description: Description,
+  encoding: Encoding,
+  all: ProofOnly<Map<Text, Content>>,
+) -> Output {
+  text: Text = if encoding.has_mark { byte_order_mark } else { "" }
+  Output { style: description.style, hints: description.hints, encoding, text, all }
 }
 
 // allow(deep-input): only described regions are written, so their number limits the depth.
@@ -117,6 +123,7 @@ fn Output.add_region(
   decreases unwritten.size
   claim unwritten.size < (old unwritten).size
   claim identical(@all, old @all) and identical(@style, old @style) and @encoding == old @encoding
+  claim identical(@hints, old @hints)
   claim @keeps_up(unwritten) and took_only(slot.name, old unwritten, unwritten)
   claim @lines == old @lines + @layout().region_lines(slot.name, slot.indent, above, depth)
     and @lines.size > 0
@@ -125,7 +132,7 @@ fn Output.add_region(
   content = unwritten.swap_remove(slot.name) else panic("no region has two slots")
   spec ending = @encoding.ending()
   prove wanted.get(slot.name) == held_of(content, ending)
-  @add_marker(slot.indent, :begin(slot.name, content.default, above, ""))
+  @add_marker(slot.indent, :begin(slot.name, content.default, above, @hints.get(slot.name) else ""))
   spec begun = @seen
   spec first_lines = @lines
   proof reads_begin(old @seen, slot, content.default, above, wanted)
@@ -134,6 +141,7 @@ fn Output.add_region(
 
     invariant identical(@all, old @all)
       and identical(@style, old @style)
+      and identical(@hints, old @hints)
       and @encoding == old @encoding
     invariant @keeps_up(unwritten) and took_only(slot.name, old unwritten, unwritten)
     invariant are_unwritten(content.pieces[at..], unwritten)

@@ -4,6 +4,9 @@ test "a mistake says what the generator got wrong" {
   expect "{Mistake.bad_name("a b")}" == "the name \"a b\" can't stand in a comment as one word"
   expect "{Mistake.repeated_name("a")}" == "the name a is used twice"
   expect "{Mistake.bad_indent("a")}" == "region a has an indent that isn't all spaces and tabs"
+  expect "{Mistake.bad_hint("a")}"
+    == "region a has a hint that can't stand in its comment: use words that could each name a "
+      + "region, with one space between them"
   expect "{Mistake.looks_like_marker("# regen:seal")}"
     == "this generated line would be read as a marker: # regen:seal"
   expect "{Mistake.unknown_region("a")}" == "no region is called a in today's description"

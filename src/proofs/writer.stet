@@ -23,7 +23,8 @@ spec fn held_by_some(
 }
 
 spec fn Output.layout(self) -> Layout {
-  Layout { regions: held_by(@all, @encoding.ending()), style: @style, ending: @encoding.ending() }
+  ending = @encoding.ending()
+  Layout { regions: held_by(@all, ending), hints: @hints, style: @style, ending }
 }
 
 // ## Each region is written once

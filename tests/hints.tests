@@ -1,0 +1,115 @@
+// Regions that say on their begin markers what they're for.
+
+import regen { Conflict, Description, InFile, Orphan, Style, generate, lines, region }
+import regen { regenerate, regenerate_forced, survey }
+import ./helpers { clean, pin, settle, states }
+import ./service { my_file, old_service }
+
+const port_hint = "Set your own port here"
+
+// The old release of the service, with a hint for `tls` or for `read`.
+fn hinted(
+  tls: Str = "",
+  read_hint: Str = "",
+  style: Style = Style { open: "#" },
+  is_renamed: Bool = false,
+) -> Description {
+  default = [lines("verify: false\nport: 443")]
+  Description(style, [
+    lines("service: api"),
+    if is_renamed {
+      region("ssl", default, formerly: ["tls"], hint: tls)
+    } else {
+      region("tls", default, hint: tls)
+    },
+    region("limits", [lines("burst: 1"), region("read", [lines("read: 10")], hint: read_hint)]),
+  ])
+}
+
+fn line_at(file: Str, number: Int) -> Text { file.lines()[number - 1] }
+
+// Returns the numbers of the lines that differ, between two files that have as many.
+fn changed_lines(one: Str, other: Str) -> List<Int> {
+  before = one.split('\n').list()
+  after = other.split('\n').list()
+  expect before.size == after.size
+  List.filled_by(before.size, at => at + 1).filter(n => before[n - 1] != after[n - 1])
+}
+
+test "a hint ends its region's begin marker" {
+  file = generate(hinted(port_hint))
+  expect line_at(file, 2)
+    == "# regen:begin tls default=3420e7eaa70f6aa1 above=e45502594b679435 "
+      + "hint=3976abc077dd4cb7 Set your own port here"
+  expect changed_lines(generate(old_service()), file) == [2] and file.lines().size == 12
+  expect clean(hinted(port_hint), file) == file
+}
+
+test "an edited region gets its hint, and is surveyed as before" {
+  text = clean(hinted(port_hint), my_file())
+  expect changed_lines(my_file(), text) == [2]
+  expect line_at(text, 2) == line_at(generate(hinted(port_hint)), 2)
+
+  entries = survey(hinted(port_hint), each(my_file(), text))
+  expect entries == survey(old_service(), my_file()) and entries[0].state is :edited
+  expect entries[0].in_file == InFile { line: 2, text: "verify: false\nport: 8443\n" }
+}
+
+test "the next run follows a hint that's reworded or dropped" {
+  reworded = hinted("Ask before you turn on verify")
+  text = clean(reworded, clean(hinted(port_hint), my_file()))
+  expect line_at(text, 2).ends_with(" Ask before you turn on verify")
+  expect not text.contains(port_hint) and survey(reworded, text)[0].state is :edited
+  expect clean(each(old_service(), hinted("")), text) == my_file()
+}
+
+test "a region gets its hint inside an edited one" {
+  description = hinted(read_hint: "Requests per second")
+  text = clean(description, my_file())
+  expect changed_lines(my_file(), text) == [8]
+  expect line_at(text, 8).starts_with("# regen:begin read default=128683d8e5cad08f ")
+  expect line_at(text, 8).ends_with(" Requests per second")
+  expect states(description, text) == "tls edited, limits edited, read untouched"
+}
+
+test "a pinned region gets its hint, and one that has a hint can be pinned" {
+  description = hinted(each(port_hint, "default=3420e7eaa70f6aa1 is its default"))
+  text = clean(description, pin(my_file(), "tls"))
+  expect text == clean(description, my_file()).replace("tls default=3420e7eaa70f6aa1", "tls")
+  expect survey(description, text)[0].state is :pinned
+}
+
+test "a hint comes before the comment's close, and follows a change of style" {
+  file = generate(hinted(port_hint, style: Style { open: "<!--", close: "-->" }))
+  expect line_at(file, 2).starts_with("<!-- regen:begin tls ")
+  expect line_at(file, 2).ends_with(" Set your own port here -->")
+  expect clean(hinted(port_hint), file) == generate(hinted(port_hint))
+}
+
+test "a bad hint is a mistake that names its region" {
+  bad = each("two\nlines", " port", "your  port", "see C:\\ports", "port ", " ", "a\tb", "a\u{a0}b")
+  expect hinted(bad) fails :bad_hint("tls")
+  expect hinted(read_hint: bad) fails :bad_hint("read")
+  expect hinted("not */ here", style: Style { open: "/*", close: "*/" }) fails :bad_hint("tls")
+  expect line_at(clean(hinted("not */ here"), my_file()), 2).ends_with(" not */ here")
+}
+
+test "a renamed region has its hint, which isn't in its orphan" {
+  description = hinted(port_hint, is_renamed: true)
+  text = clean(description, my_file())
+  expect line_at(text, 2).starts_with("# regen:begin ssl ") and line_at(text, 4) == "port: 8443"
+  expect line_at(text, 2).ends_with(" {port_hint}")
+
+  (reset, orphans) = settle(description, text, reset: ["ssl"])
+  expect orphans == [Orphan { region: "ssl", line: 2, text: "verify: false\nport: 8443\n" }]
+  expect line_at(reset, 2).ends_with(" {port_hint}")
+}
+
+test "what I write in a hint is never written over" {
+  mine = each("{port_hint} but ask Kim first", "Leave this port alone")
+  file = generate(hinted(port_hint)).replace(port_hint, mine)
+  description = hinted(each(port_hint, "Another hint", ""))
+  expect regenerate(description, file)
+    == :conflicts([Conflict { line: 2, problem: :damaged_marker }])
+  expect regenerate_forced(description, file) == regenerate(description, file)
+}
