@@ -89,7 +89,31 @@ pub fn Style.can_hold(self, name: Str) -> Bool {
 pub fn Style.can_show(self, hint: Str) -> Bool {
   claim if result { is_hint(hint) }
 
-  hint.is_empty() or hint.split(' ').list().all(word => @can_hold(word))
+  if hint.is_empty() { return true }
+  words = hint.split(' ').list()
+  if not words.all(word => @can_hold(word)) { return false }
+  if self == paren_star {
+    for at in 1..words.size {
+      if start_ocaml_string(words[at - 1], words[at]) { return false }
+    }
+  }
+
+  true
+}
+
+// One kind of string in OCaml has a space in its opening, as in `{%sql id|`.
+fn start_ocaml_string(word: Str, next: Str) -> Bool {
+  extension = (word.cut_last_text("\{%").1 else return false).trim_prefix("%")
+  (tag, quoted) = next.cut('|')
+  quoted is not none
+    and tag.bytes.all(b => b is 'a'..='z' | '_' | 0x80..)
+    and extension.split('.').all(name => is_ocaml_name(name))
+}
+
+fn is_ocaml_name(name: [u8]) -> Bool {
+  name.first() is some(first)
+    and first is not '0'..='9' | '\''
+    and name.all(b => b.is_letter() or b is '0'..='9' | '\'' | '_' | 0x80..)
 }
 
 pub spec fn has_no_space(text: [u8]) -> Bool {

@@ -1,14 +1,20 @@
-// A marker has to be just a comment to the file's own language, whatever its region is called.
+// A marker has to be just a comment to the file's own language, whatever its region's name and
+// hint.
 
 import regen { Description, Style, generate, region }
 
-fn describe_for(path: Str, name: Str) -> Description {
-  Description(Style.for_file(path) else panic("{path} is known"), [region(name)])
+fn describe_for(path: Str, name: Str, hint: Str = "") -> Description {
+  Description(Style.for_file(path) else panic("{path} is known"), [region(name, hint: hint)])
 }
 
 test "a name that would make its comment swallow the next lines is refused" {
   expect describe_for("a.ml", each("pipe.3\"", "\{|", "\{sql|")) fails :bad_name(_)
   expect describe_for("a.c", "why??/") fails :bad_name(_)
+}
+
+test "a hint that would make its comment swallow the next lines is refused" {
+  expect describe_for("a.ml", "a", each("a \"", "\{%sql |", "\{%sql id|")) fails :bad_hint("a")
+  expect describe_for("a.c", "a", "but why??/") fails :bad_hint("a")
 }
 
 // The characters that mean something in a comment of one of these languages, and one that doesn't.
@@ -32,6 +38,40 @@ test "each marker is one whole comment, and a harmless name is accepted" {
   }
 }
 
+test "a marker with a hint is one whole comment, and each hint of names is accepted" {
+  path = each("a.c", "a.css", "a.ml", "a.xml")
+  for first in short_names(2) {
+    for second in short_names(1) {
+      for hint in ["{first} {second}", "{second} {first}"] {
+        is_of_names = can_name(path, first) and can_name(path, second)
+        description = describe_for(path, "a", hint) catch :bad_hint("a") {
+          expect not is_of_names
+          continue
+        }
+
+        written = generate(description).lines()
+        expect is_of_names and written.size == 3 and is_one_comment(path, written[0])
+      }
+    }
+  }
+}
+
+fn can_name(path: Str, name: Str) -> Bool {
+  _ = describe_for(path, name) catch :bad_name(_) { return false }
+  true
+}
+
+test "a hint is refused just if two of its words would start a string in OCaml" {
+  first = each("\{%sql", "x\{%%Db.sql2'", "\{", "\{sql", "\{%", "\{%2", "\{%a.", "\{%a%}", "%a")
+  hint = "use {first} {each("|", "my_id|x", "id", "Id|", "-|", "a |")}"
+  expect can_name("a.ml", first) and generate(describe_for("a.css", "a", hint)).contains(hint)
+  if is_one_comment("a.ml", "(* {hint} *)") {
+    expect generate(describe_for("a.ml", "a", hint)).contains(hint)
+  } else {
+    expect describe_for("a.ml", "a", hint) fails :bad_hint("a")
+  }
+}
+
 // These follow each language's own rules, and know nothing of the package's.
 fn is_one_comment(path: Str, line: Str) -> Bool {
   match path {
@@ -46,7 +86,7 @@ fn is_one_comment(path: Str, line: Str) -> Bool {
 fn after_ocaml_comment(text: Str) -> Str? {
   if text.is_empty() { return none }
   if text.starts_with("*)") { return text[2..] }
-  (tag, quoted) = text[1..].cut('|')
+  (tag, quoted) = after_extension(text[1..]).cut('|')
   after_ocaml_comment(
     if text.starts_with("(*") {
       try after_ocaml_comment(text[2..])
@@ -55,11 +95,25 @@ fn after_ocaml_comment(text: Str) -> Str? {
     } else if text.starts_with("\"") {
       try text[1..].cut('"').1
     } else if text.starts_with("\{")
-        and tag.bytes.all(b => b is 'a'..='z')
+        and tag.bytes.all(b => b is 'a'..='z' | '_')
         and quoted is some(rest) {
       try rest.cut_text("|{tag}}").1
     } else {
       text[1..]
     }
   )
+}
+
+const name_starts = ascii_set_where(c => c is 'a'..='z' | 'A'..='Z' | '_')
+const name_bytes = ascii_set_where(c => c is 'a'..='z' | 'A'..='Z' | '_' | '0'..='9' | '\'')
+
+// Skips the `%name.name ` that may follow the brace of a quoted string.
+fn after_extension(text: Str) -> Str {
+  var rest = (text.strip_prefix("%") else return text).trim_prefix("%")
+  while rest.get(0) is some(first) and name_starts.has(first) {
+    rest = rest.trim_start_chars(name_bytes)
+    rest = rest.strip_prefix(".") else return rest.trim_start_chars(" ")
+  }
+
+  text
 }
