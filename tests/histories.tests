@@ -13,6 +13,7 @@ const names: List<Text> = ["a", "b", "c", "d", "e", "f"]
 const common_lines: List<Text> = ["pass", "}", "", "  return é", "# regen: run make"]
 
 const indents: List<Text> = ["", "", "  ", "\t"]
+const some_hints: List<Text> = ["", "", "Yours", "Put your é here", "up to regen:end a"]
 const mark = "\u{feff}"
 
 const known_styles: List<Style> = [
@@ -40,6 +41,7 @@ type Plan {
   style: Style,
   seed: u64,
   revision: Int,
+  hints: Map<Text, Text>,
   parts: List<Part> = [],
 
   // Each default's lines, with "<name>" where a region stands.
@@ -56,12 +58,16 @@ fn random_plan(last_style: Style, edit rng: Rng) -> Plan {
     pick(if rng.below(12) == 0 { own_styles } else { known_styles }, edit rng)
   }
 
-  Plan(style, u64(rng.below(1 << 60)), revision: 0)
+  Plan(style, u64(rng.below(1 << 60)), revision: 0, hints: random_hints(edit rng))
+}
+
+fn random_hints(edit rng: Rng) -> Map<Text, Text> {
+  Map.of(names, name => (name, pick(some_hints, edit rng)))
 }
 
 // Plans with one seed have the same regions, and their revisions differ in some generated lines.
-fn Plan.new(style: Style, seed: u64, revision: Int) -> Plan {
-  var plan = Plan { style, seed, revision }, unused = copy names, rng = random.new(seed)
+fn Plan.new(style: Style, seed: u64, revision: Int, take hints: Map<Text, Text>) -> Plan {
+  var plan = Plan { style, seed, revision, hints }, unused = copy names, rng = random.new(seed)
   rng.shuffle(edit unused)
   parts = random_parts("", edit plan, edit unused, edit rng)
   plan.parts = parts
@@ -81,7 +87,7 @@ fn random_parts(owner: Str, edit plan: Plan, edit unused: List<Text>, edit rng: 
       plan.parents[name] = owner
       plan.defaults[owner].push("<{name}>")
       default = random_parts(name, edit plan, edit unused, edit rng)
-      parts.push(region(name, default, indent, formerly))
+      parts.push(region(name, default, indent, formerly, plan.hints[name]))
     } else {
       line = if rng.below(2) == 0 {
         "generated{rng.below(2) + plan.revision}"
@@ -286,7 +292,7 @@ fn World.foreign_region(edit self, edit rng: Rng) -> Part {
   }
 
   @written += 1
-  region("pasted{@written}", default, pick(indents, edit rng))
+  region("pasted{@written}", default, pick(indents, edit rng), hint: pick(some_hints, edit rng))
 }
 
 fn World.pin(edit self, name: Str) {
@@ -550,7 +556,7 @@ fn is_subsequence(part: [Text], whole: [Text]) -> Bool {
 }
 
 // Each marker has the new style and the file's line ending. It has the described indent too, unless
-// it stands among handwritten lines.
+// it stands among handwritten lines. A begin marker ends with today's hint.
 fn World.check_markers(self, file: [Text]) {
   around = owners(file)
   for at, line in file {
@@ -565,6 +571,10 @@ fn World.check_markers(self, file: [Text]) {
     expect comment.starts_with("{@plan.style.open} regen:") and comment.ends_with(@plan.style.close)
     expect line.ends_with(comment + @ending())
     expect @edited.has(owner) or line == (@plan.indents.get(name) else "") + comment + @ending()
+
+    hint = if kind(line) is :begin(_) { copy @plan.hints[name] } else { "" }
+    expect comment.contains(" hint=") == (hint != "")
+    expect hint == "" or comment.ends_with(" {hint} {@plan.style.close}".trim_end())
   }
 }
 
@@ -597,7 +607,7 @@ test "every history of resets and accepts follows the rules" (seed: u64) {
     world.plan = if rng.below(3) == 0 {
       random_plan(world.plan.style, edit rng)
     } else {
-      Plan(world.plan.style, world.plan.seed, revision: rng.below(2))
+      Plan(world.plan.style, world.plan.seed, revision: rng.below(2), hints: random_hints(edit rng))
     }
 
     for name in contents(world.file).keys()[1..] {
@@ -612,6 +622,7 @@ test "every history of resets and accepts follows the rules" (seed: u64) {
     world.reset = described.filter(_ => rng.below(5) == 0)
     world.accept = described.filter(name => not world.reset.has(name) and rng.below(2) == 0)
     world.check_accepting_moves_nothing()
+    world.check_other_hints(random_hints(edit rng))
     world.regenerate()
   }
 }
@@ -626,6 +637,31 @@ fn World.check_accepting_moves_nothing(self) {
   (other_text, other_orphans) = text_and_orphans(without.outcome(is_forced: true))
   expect orphans == other_orphans
   expect contents(without_endings(split(text))) == contents(without_endings(split(other_text)))
+}
+
+// Other hints change the begin markers of their regions, and nothing else in a run or a survey.
+fn World.check_other_hints(self, other_hints: Map<Text, Text>) {
+  other = World { ..self, plan: Plan(@plan.style, @plan.seed, @plan.revision, other_hints) }
+  expect survey(other.plan.description(), @text()) == survey(@plan.description(), @text())
+  plain = @outcome(is_forced: false)
+  other_plain = other.outcome(is_forced: false)
+  expect plain == other_plain or (plain is not :conflicts(_) and other_plain is not :conflicts(_))
+
+  (text, orphans) = text_and_orphans(@outcome(is_forced: true))
+  (other_text, other_orphans) = text_and_orphans(other.outcome(is_forced: true))
+  expect orphans == other_orphans
+  expect regenerate(other.plan.description(), text) == :clean(other_text)
+  expect survey(other.plan.description(), other_text) == survey(@plan.description(), text)
+
+  other_file = split(other_text)
+  expect other_file.size == split(text).size
+  for at, line in split(text) {
+    if kind(line) is :begin(name) and other_hints[name] != @plan.hints[name] {
+      expect other_file[at] != line and kind(other_file[at]) == :begin(name)
+    } else {
+      expect other_file[at] == line
+    }
+  }
 }
 
 test "with the same description, a pasted block is taken out and nothing else is" (seed: u64) {
@@ -710,8 +746,8 @@ test "a mangled file loses no handwriting" (seed: u64) {
 }
 
 test "changing any one character of generated text or its markers is a conflict" {
-  description =
-    describe([lines("head"), region("a"), lines("middle\n\n"), region("b"), lines("tail")])
+  b = region("b", hint: each("", "Put it here"))
+  description = describe([lines("head"), region("a"), lines("middle\n\n"), b, lines("tail")])
   file = generate(description)
   for at in 0..file.size {
     changed = file[..at] + "7" + file[at + 1..]
@@ -732,6 +768,15 @@ test "any generated text that's accepted reads back" (outside: Text, inside: Tex
   }
 
   expect regenerate(description, generate(description)) == :clean(generate(description))
+}
+
+test "any hint that's accepted reads back, and adds no line" (words: List<Text>) {
+  hint = words.join(" ")
+  style = each(known_styles + own_styles)
+  description = Description(style, [region("a", hint: hint)]) catch :bad_hint("a") { return }
+  file = generate(description)
+  expect split(file).size == 3 and split(file)[0].contains(hint)
+  expect regenerate(description, file) == :clean(file)
 }
 
 test "any handwriting without markers is kept byte for byte" (mine: Text) {
