@@ -47,8 +47,8 @@ class User:
 | Call | What it does |
 |-|-|
 | `lines(text)` | Generated lines. The last one is ended if it wasn't. |
-| `region(name, default, indent, formerly)` | A place for handwriting. Its name is one word, and unique in the file. Its default is a list of lines and regions. `formerly` lists its old names. |
-| `Description(style, parts)` | Checks the parts. It fails with a `Mistake` for a bad or repeated name, a bad indent, or a line that looks like a marker. |
+| `region(name, default, indent, formerly, hint)` | A place for handwriting. Its name is one word, and unique in the file. Its default is a list of lines and regions. `formerly` lists its old names, and `hint` says what it's for. |
+| `Description(style, parts)` | Checks the parts. It fails with a `Mistake` for a bad or repeated name, a bad indent or hint, or a line that looks like a marker. |
 | `Style { open, close }`, `Style.for_file(path)` | The file's comment syntax, given outright or looked up by the file's name. |
 | `Style(open, close)` | The same style as `Style { open, close }`, but it fails with a `Mistake` where that would panic. |
 | `regenerate(description, previous)` | Returns `:clean`, `:orphaned` or `:conflicts`. Pass `""` if there's no file yet. |
@@ -75,6 +75,27 @@ demo/main.stet is a whole generator. Build it with `stet build demo/main.stet -o
     tmp/demo tmp/record.py age --reset methods --accept check.age
 
 After a run that has no conflicts, it warns of each region that's behind or left out.
+
+## Saying what a region is for
+Give it a hint:
+
+    region("tls", [lines("verify: false\nport: 443")], hint: "Set your own port here")
+
+The hint ends the begin marker, before the comment's close if the style has one:
+
+```yaml
+service: api
+# regen:begin tls default=3420e7eaa70f6aa1 above=e45502594b679435 hint=3976abc077dd4cb7 Set your own port here
+verify: false
+port: 443
+# regen:end tls
+```
+
+Each run writes today's hint, even if the region is edited or pinned, or stands in an edited one. A hint isn't part of a default or of a region's own lines, so adding, rewording or dropping one leaves nobody behind.
+
+A hint is words with one space between them, and each must be one that could name a region in that style. Any other is the mistake `:bad_hint`, which names the region. So is a pair such as `{%sql id|` in a `(*` comment, where OCaml would start a string. An empty hint is the same as none.
+
+`hint=` is a fingerprint of the hint. If someone adds to a hint or rewords it in the file, the marker is damaged, so their words aren't written over. They can move those words into the region, and delete `hint=` and the rest of the hint. The next run puts it back.
 
 ## When an edit hides a newer default
 An edited region is kept, so it doesn't get a later default, and the run is still `:clean`. Say that you changed `443` to `8443`, and `burst: 1` to `burst: 5`, in this file:

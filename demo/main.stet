@@ -24,7 +24,7 @@ Options is cli.Cli {
 fn describe(fields: [Text]) -> Description {
   var parts: List<Part> = [
     lines("# Generated. Write only between a regen:begin and its regen:end."),
-    region("imports"),
+    region("imports", hint: "Put your own imports here"),
     lines("\nclass Record:"),
   ]
 

@@ -24,6 +24,14 @@ test "a check follows its field's rename, and is saved when the field goes" with
   })
 }
 
+test "the marker of the imports says what belongs there" with scenarios {
+  with_edited_record(() => {
+    marker = record().lines()[1]
+    expect marker.starts_with("# regen:begin imports ")
+    expect marker.ends_with(" Put your own imports here")
+  })
+}
+
 test "the file isn't replaced if its orphans can't be saved" with scenarios {
   with_edited_record(() => {
     before = record()

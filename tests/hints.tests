@@ -113,3 +113,8 @@ test "what I write in a hint is never written over" {
     == :conflicts([Conflict { line: 2, problem: :damaged_marker }])
   expect regenerate_forced(description, file) == regenerate(description, file)
 }
+
+test "if I delete all of a hint, the next run puts it back" {
+  file = generate(hinted(port_hint))
+  expect clean(hinted(port_hint), file.replace("hint=3976abc077dd4cb7 {port_hint}", "")) == file
+}
