@@ -11,11 +11,17 @@ fn check(what: Str, is_right: Bool) {
   if not is_right { panic("wrong: {what}") }
 }
 
-fn wide(count: Int, prefix: Str, formerly: Str, default: Str = "// to do") -> Description {
+fn wide(
+  count: Int,
+  prefix: Str,
+  formerly: Str,
+  default: Str = "// to do",
+  hint: Str = "",
+) -> Description {
   var parts = List<Part>()
   for n in 0..count {
     parts.push(lines("let value{n} = compute({n});\n".repeat(10)))
-    parts.push(region("{prefix}{n}", [lines(default)], formerly: ["{formerly}{n}"]))
+    parts.push(region("{prefix}{n}", [lines(default)], formerly: ["{formerly}{n}"], hint: hint))
   }
 
   Description(style, parts)
@@ -50,6 +56,27 @@ fn many_choices(count: Int) {
   check("accepted", regenerate_with(caught_up, file, accept: names) == :clean(fresh))
   reset = regenerate_with(caught_up, file, reset: names)
   check("reset", reset is :orphaned(text, orphans) and text == fresh and orphans.size == count)
+}
+
+fn many_hints(count: Int) {
+  plain = wide(count, "a", "z")
+  hinted = wide(count, "a", "z", hint: "Put your own code here")
+  file = generate(plain).replace("// to do", "mine();")
+  :clean(text) = regenerate(hinted, file) else panic("wrong: hints added")
+  check("hints added", text.count(" Put your own code here\n") == count)
+  start = Clock.monotonic()
+  check("hints unchanged", regenerate(hinted, text) == :clean(text))
+  Console.print("with a hint for each: {Clock.monotonic() - start}")
+
+  check("hints surveyed", survey(hinted, text) == survey(plain, file))
+  check("hints dropped", regenerate(plain, text) == :clean(file))
+}
+
+fn long_hint(words: Int) {
+  hint = "\{%a ".repeat(words) + "end"
+  description = Description(Style { open: "(*", close: "*)" }, [region("top", hint: hint)])
+  file = generate(description)
+  check("long hint", file.contains("{hint} *)") and regenerate(description, file) == :clean(file))
 }
 
 // Anyone can edit a file, so the regions that they add mustn't decide how much stack is used.
@@ -142,6 +169,8 @@ fn Padded.new(long: Long, size: Int) -> Padded {
 fn main() {
   many_regions(100_000)
   many_choices(100_000)
+  many_hints(100_000)
+  long_hint(1_000_000)
   deep_file(200_000)
   deep_paste(200_000)
   nested_by_hand(100_000)
