@@ -85,7 +85,7 @@ The hint ends the begin marker, before the comment's close if the style has one:
 
 ```yaml
 service: api
-# regen:begin tls default=3420e7eaa70f6aa1 above=e45502594b679435 hint=3976abc077dd4cb7 Set your own port here
+# regen:begin tls default=3420e7eaa70f6aa1 above=e45502594b679435 hint=381e2122656a6055 Set your own port here
 verify: false
 port: 443
 # regen:end tls

@@ -72,6 +72,7 @@ type Builder {
   has_lines: Bool = false,
   has_line_ending: Bool = false,
 }
+  claim are_hints(@hints)
 
 fn Builder.add_parts(edit self, parts: [Part], parent: Str?) -> List<Piece> fails Mistake {
   proved require names_agree(@regions, @current_names)

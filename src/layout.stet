@@ -24,7 +24,7 @@ pub spec fn file_of(
   regions: SpecMap<Text, Held>,
 ) -> [u8] {
   layout = Layout(description, encoding, regions)
-  seal = layout.marker_line("", :seal(stretch_fingerprint(description.top)))
+  seal = layout.marker_line("", :seal(stretch_fingerprint(description.top)), "")
   mark_of(encoding) + joined(layout.top_lines(description.top, description.regions.size) + [seal])
 }
 
@@ -46,9 +46,9 @@ pub spec fn Layout.region_lines(self, name: Text, indent: [u8], above: u64?, dep
 
   if depth <= 0 or name.size > Size.max_items() { return [] }
   held = @regions.get(name) else return []
-  [@marker_line(indent, :begin(name, held.default, above, hint_of(name, @hints)))]
+  [@marker_line(indent, :begin(name, held.default, above), hint_of(name, @hints))]
     + @inner_lines(held.items, depth - 1)
-    + [@marker_line(indent, :end(name))]
+    + [@marker_line(indent, :end(name), "")]
 }
 
 pub spec fn Layout.inner_lines(self, items: [Item], depth: Int) -> [[u8]] {
@@ -61,8 +61,8 @@ pub spec fn Layout.inner_lines(self, items: [Item], depth: Int) -> [[u8]] {
   }
 }
 
-pub spec fn Layout.marker_line(self, indent: [u8], marker: Marker) -> [u8] {
-  indent + comment_of(marker, @style) + @ending
+pub spec fn Layout.marker_line(self, indent: [u8], marker: Marker, hint: [u8]) -> [u8] {
+  indent + comment_of(marker, @style, hint) + @ending
 }
 
 // Where the last slot is, or else the start.

@@ -8,17 +8,19 @@
 // generated text since the last region, so a nested region has none. The seal ends the file.
 //
 // Each run writes over a hint, so it comes with a fingerprint too, which tells it from words that
-// someone typed there. A region with no hint has neither.
+// someone typed there. It's checked against that, and never read. A region with no hint has
+// neither.
 
 part proofs/marker
 
+import sha256 { Sha256 }
 import ./encoding { byte_order_mark, ended, is_ending }
 import ./lines { is_line, is_whole, lines_of }
-import ./piece { Piece, fingerprint_of }
+import ./piece { Piece }
 import ./style { Style, built_in, is_hint, is_readable, is_word }
 
 pub type Marker =
-  | begin(name: Text, default: u64?, above: u64?, hint: Text)
+  | begin(name: Text, default: u64?, above: u64?)
   | end(name: Text)
   | seal(above: u64?)
 
@@ -31,23 +33,57 @@ pub const indentation = ascii_set(" \t")
 const prefix = "regen:"
 
 // Returns the marker as a comment, with no indentation or line ending.
-pub fn Marker.comment(self, style: Style) -> Text {
-  claim result.bytes == comment_of(self, style)
+pub fn Marker.comment(self, style: Style, hint: Str = "") -> Text {
+  claim result.bytes == comment_of(self, style, hint)
 
   words = match self {
-    :begin(name, default, above, hint) =>
-      "begin {name}{field("default", default)}{field("above", above)}{hint_field(hint)}"
+    :begin(name, default, above) => "begin {name}{field("default", default)}{field("above", above)}"
     :end(name) => "end {name}"
     :seal(above) => "seal{field("above", above)}"
   }
 
-  "{style.open} {prefix}{words}{if style.close.is_empty() { "" } else { " " }}{style.close}"
+  gap = if style.close.is_empty() { "" } else { " " }
+  "{style.open} {prefix}{words}{hint_field(hint)}{gap}{style.close}"
 }
 
 fn hint_field(hint: Str) -> Text {
   claim result.bytes == hint_field_of(hint)
 
-  if hint.is_empty() { "" } else { "{field("hint", piece.fingerprint(hint, []))} {hint}" }
+  if hint.is_empty() {
+    ""
+  } else {
+    "{field("hint", hint_fingerprint(hint.words().list()))} {hint}"
+  }
+}
+
+// Hashes each word with the digest of those before it, so a formatter may change the spacing
+// between them.
+fn hint_fingerprint(words: [Str]) -> u64 {
+  claim result == hint_fingerprint_of(words)
+
+  var digest: [u8; 32] = [0; 32]
+  for at, word in words {
+    invariant digest[..] == chained(words[..at])
+
+    digest = digest_of_both(digest, word)
+  }
+
+  digest.load_be64(0)
+}
+
+// This builds no list, since claims about a file need `classify` to return for any line.
+fn digest_of_both(first: [u8], second: [u8]) -> [u8; 32] {
+  claim result == sha256.sha256_of(first + second)
+
+  var hash = Sha256()
+  spec empty = hash
+  hash.add(first)
+  proof {
+    hash.add_appends_input(empty, [], first)
+    hash.digest_after_matches_spec(first, second)
+  }
+
+  hash.digest_with(second)
 }
 
 fn field(label: Str, fingerprint: u64?) -> Text {
@@ -77,21 +113,22 @@ fn classify_trimmed(line: Str, own: Style) -> Line {
     has_only(line, found, own) or any style in built_in { has_only(line, found, style) }
   }
 
-  claim every marker: Marker {
-    if is_writable(marker) and line.bytes.trim_start_chars(indentation) == comment_of(marker, own) {
+  claim every marker: Marker, hint: Text {
+    if is_writable(marker, hint)
+        and line.bytes.trim_start_chars(indentation) == comment_of(marker, own, hint) {
       result == :marker(marker)
     }
   }
 
   (before, after) = line.cut_text(prefix)
-  prove every marker: Marker {
-    if line.bytes.trim_start_chars(indentation) == comment_of(marker, own) {
+  prove every marker: Marker, hint: Text {
+    if line.bytes.trim_start_chars(indentation) == comment_of(marker, own, hint) {
       after is some(rest)
-        and rest.bytes == spelled(marker) + closing(own.close)
+        and rest.bytes == spelled(marker, hint) + closing(own.close)
         and before.bytes.trim_chars(indentation) == own.open.bytes
     }
   } by {
-    cuts_at_prefix(line, own, spelled(marker) + closing(own.close))
+    cuts_at_prefix(line, own, spelled(marker, hint) + closing(own.close))
   }
 
   rest = after else return :plain
@@ -111,20 +148,20 @@ fn classify_words(rest: Str, close: Str) -> Line {
     rest.bytes.strip_suffix(close) is some(kept) and are_only(kept.word_list(), found)
   }
 
-  claim every marker: Marker {
-    if is_writable(marker) and rest.bytes == spelled(marker) + closing(close) {
+  claim every marker: Marker, hint: Text {
+    if is_writable(marker, hint) and rest.bytes == spelled(marker, hint) + closing(close) {
       result == :marker(marker)
     }
   }
 
-  prove every marker: Marker {
-    if is_writable(marker) and rest.bytes == spelled(marker) + closing(close) {
+  prove every marker: Marker, hint: Text {
+    if is_writable(marker, hint) and rest.bytes == spelled(marker, hint) + closing(close) {
       rest.bytes.strip_suffix(close) is some(kept)
-        and kept.word_list() == words_of(marker)
+        and kept.word_list() == words_of(marker) + hint_words(hint)
         and rest.bytes.starts_with(words_of(marker)[0])
     }
   } by {
-    splits_into_words(marker, close)
+    splits_into_words(marker, hint, close)
   }
 
   inside = rest.strip_suffix(close)
@@ -136,15 +173,17 @@ fn classify_words(rest: Str, close: Str) -> Line {
 
 fn parse(words: [Str]) -> Marker? {
   claim if result is some(found) { are_only(words, found) }
-  claim every marker: Marker {
-    if is_writable(marker) and words == words_of(marker) { result == marker }
+  claim every marker: Marker, hint: Text {
+    if is_writable(marker, hint) and words == words_of(marker) + hint_words(hint) {
+      result == marker
+    }
   }
 
   match words {
     ["begin", name, ..] => {
       (default, after_default) = optional_field(words[2..], "default=")
-      (above, after_above) = optional_field(after_default, "above=")
-      :begin(name, default, above, try parse_hint(after_above))
+      (above, rest) = optional_field(after_default, "above=")
+      if rest.is_empty() or is_untouched_hint(rest) { :begin(name, default, above) } else { none }
     }
     ["end", name] => :end(name)
     ["seal"] => :seal(none)
@@ -162,16 +201,20 @@ fn optional_field(words: [Str], label: Str) -> (u64?, [Str]) {
   }
 }
 
-// Returns none unless the words are just a hint that the package wrote, or there aren't any.
-fn parse_hint(words: [Str]) -> Text? {
-  [first, ..] = words else return ""
-  given = try parse_field(first, "hint=")
-  hint = words[1..].join(" ")
-  if not hint.is_empty() and given == piece.fingerprint(hint, []) { hint } else { none }
+fn is_untouched_hint(words: [Str]) -> Bool {
+  claim if result { are_only_hint(words) }
+  claim every hint: Text {
+    if hint.size > 0 and is_hint(hint) and words == hint_words(hint) { result }
+  }
+
+  words.size > 1 and parse_field(words[0], "hint=") == hint_fingerprint(words[1..])
 }
 
 fn parse_field(word: Str, label: Str) -> u64? {
-  claim if result is not none { is_field(word, label) }
+  claim if result is some(value) {
+    is_field(word, label) and value == value_of_digits(word.bytes[label.size..], 16)
+  }
+
   claim every value: u64 {
     if word.bytes == label.bytes + hex_of(value) { result == value }
   }
@@ -193,23 +236,25 @@ pub spec fn kind_of(line: [u8], own: Style) -> Line {
   if trimmed.size <= 1 << 48 and is_utf8(trimmed) { classify_trimmed(trimmed, own) } else { :plain }
 }
 
-// A marker is read back as it was written, with any indent, style and line ending.
+// A marker is read back as it was written, with any indent, style, hint and line ending.
 pub proof fn marker_reads_back(
   line: Str,
   indent: [u8],
   marker: Marker,
   style: Style,
+  hint: Text,
   ending: [u8],
 ) {
-  require is_indent(indent), is_writable(marker), is_ending(ending)
-  require line.size <= Size.max_items(), line.bytes == indent + comment_of(marker, style) + ending
+  require is_indent(indent), is_writable(marker, hint), is_ending(ending)
+  require line.size <= Size.max_items(),
+    line.bytes == indent + comment_of(marker, style, hint) + ending
   claim kind_of(line, style) == :marker(marker) and indent_of(line) == indent
   claim is_line(line) and ended(line, ending) == line.bytes
   claim not line.bytes.starts_with(byte_order_mark)
 
-  comment = comment_of(marker, style)
+  comment = comment_of(marker, style, hint)
   is_readable(style)
-  comment_is_one_line(marker, style)
+  comment_is_one_line(marker, style, hint)
   prove line.bytes.skip_back(white_space) == indent.size + comment.size
   prove line.bytes.skip(0, indentation) == indent.size
   prove (indent + comment).skip(0, indentation) == indent.size
@@ -241,31 +286,31 @@ pub spec fn is_plain(text: [u8], style: Style) -> Bool {
   every line in lines_of(text) { kind_of(line, style) is :plain }
 }
 
-pub spec fn is_writable(marker: Marker) -> Bool {
+pub spec fn is_writable(marker: Marker, hint: [u8]) -> Bool {
   match marker {
-    :begin(name, _, _, hint) => is_word(name) and is_hint(hint)
-    :end(name) => is_word(name)
-    :seal(_) => true
+    :begin(name, _, _) => is_word(name) and is_hint(hint)
+    :end(name) => is_word(name) and hint.size == 0
+    :seal(_) => hint.size == 0
   }
 }
 
-pub spec fn comment_of(marker: Marker, style: Style) -> [u8] {
-  style.open.bytes + " regen:" + spelled(marker) + closing(style.close)
+pub spec fn comment_of(marker: Marker, style: Style, hint: [u8]) -> [u8] {
+  style.open.bytes + " regen:" + spelled(marker, hint) + closing(style.close)
 }
 
-spec fn spelled(marker: Marker) -> [u8] {
+spec fn spelled(marker: Marker, hint: [u8]) -> [u8] { head_of(marker) + hint_field_of(hint) }
+
+spec fn head_of(marker: Marker) -> [u8] {
   match marker {
-    :begin(name, default, above, hint) => "begin ".bytes
-      + name.bytes
-      + field_of("default", default)
-      + field_of("above", above)
-      + hint_field_of(hint)
+    :begin(name, default, above) =>
+      "begin ".bytes + name.bytes + field_of("default", default) + field_of("above", above)
     :end(name) => "end ".bytes + name.bytes
     :seal(above) => "seal".bytes + field_of("above", above)
   }
 }
 
-// Whether the line is a comment in this style, with the marker's words and no others.
+// Whether the line is a comment in this style, with the marker's words and no others, but for a
+// hint that its fingerprint vouches for.
 spec fn has_only(line: [u8], marker: Marker, style: Style) -> Bool {
   at = first_split_index(line, prefix, 0)
   at >= 0
@@ -275,25 +320,19 @@ spec fn has_only(line: [u8], marker: Marker, style: Style) -> Bool {
 }
 
 spec fn are_only(words: [[u8]], marker: Marker) -> Bool {
-  expected = words_before_hint(marker)
+  expected = words_of(marker)
   words.size >= expected.size
-    and (every i, word in words[..expected.size] {
-      word == expected[i] or is_field(word, "default=") or is_field(word, "above=")
+    and (every i in 0..expected.size {
+      words[i] == expected[i] or is_field(words[i], "default=") or is_field(words[i], "above=")
     })
-    and are_only_hint(words[expected.size..], hint_in(marker))
+    and (words.size == expected.size
+      or (marker is :begin(..) and are_only_hint(words[expected.size..])))
 }
 
-// Whether the words are the hint's, after a fingerprint that vouches for them.
-spec fn are_only_hint(words: [[u8]], hint: [u8]) -> Bool {
-  if hint.size == 0 { return words.size == 0 }
-  words.first() is some(first)
-    and is_field(first, "hint=")
-    and value_of_digits(first[5..], 16) == fingerprint_of(hint, [])
-    and words[1..].join(" ") == hint
-}
-
-spec fn hint_in(marker: Marker) -> [u8] {
-  if marker is :begin(_, _, _, hint) { hint.bytes } else { [] }
+spec fn are_only_hint(words: [[u8]]) -> Bool {
+  words.size > 1
+    and is_field(words[0], "hint=")
+    and value_of_digits(words[0]["hint=".size..], 16) == hint_fingerprint_of(words[1..])
 }
 
 spec fn is_field(word: [u8], label: [u8]) -> Bool {
@@ -307,7 +346,18 @@ spec fn closing(close: [u8]) -> [u8] {
 }
 
 spec fn hint_field_of(hint: [u8]) -> [u8] {
-  if hint.size == 0 { [] } else { field_of("hint", fingerprint_of(hint, [])) + [' '] + hint }
+  if hint.size == 0 { return [] }
+  field_of("hint", hint_fingerprint_of(hint.word_list())) + [' '] + hint
+}
+
+spec fn hint_fingerprint_of(words: [[u8]]) -> u64 {
+  opaque
+  chained(words).be64(0) else 0
+}
+
+spec fn chained(words: [[u8]]) -> [u8] {
+  last = words.last() else return repeated_byte(0, 32)
+  sha256.sha256_of(chained(words[..words.size - 1]) + last)
 }
 
 spec fn field_of(label: [u8], fingerprint: u64?) -> [u8] {

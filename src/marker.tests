@@ -1,6 +1,6 @@
 import ./style { hash, markup, slash_star, slashes }
 
-expect Marker.begin("body", 1, 0xab, "").comment(hash)
+expect Marker.begin("body", 1, 0xab).comment(hash)
   == "# regen:begin body default=0000000000000001 above=00000000000000ab"
 
 expect Marker.end("body").comment(markup) == "<!-- regen:end body -->"
@@ -8,10 +8,12 @@ expect Marker.end("body").comment(markup) == "<!-- regen:end body -->"
 test "a marker reads back, in any style" (name: Text, default: u64?, above: u64?) {
   for style in built_in {
     if not style.can_hold(name) { continue }
-    hinted = Marker.begin(name, default, above, "{name} goes {name}")
-    for marker in [Marker.begin(name, default, above, ""), hinted, :end(name), :seal(above)] {
+    begin = Marker.begin(name, default, above)
+    for marker in [begin, :end(name), :seal(above)] {
       expect classify("\t {marker.comment(style)}\r\n", slashes) == :marker(marker)
     }
+
+    expect classify(begin.comment(style, "{name} goes {name}"), slashes) == :marker(begin)
   }
 }
 
@@ -60,23 +62,22 @@ test "a marker with something missing or added is damaged" {
   expect classify(line, slashes) == :damaged
 }
 
-fn hinted(take hint: Text) -> Marker { :begin("a", none, none, hint) }
+const pinned = Marker.begin("a", none, none)
 
-test "a hint reads back, even if its words look like a marker's own" {
-  marker =
-    hinted(each("default=0000000000000001", "above=0000000000000001 x", "# regen:end a", "#"))
-  expect classify(marker.comment(hash), each(hash, Style { open: "#", close: "#" }))
-    == :marker(marker)
+test "a marker reads back, even if its hint's words look like a marker's own" {
+  hint = each("default=0000000000000001", "above=0000000000000001 x", "# regen:end a", "#")
+  expect classify(pinned.comment(hash, hint), each(hash, Style { open: "#", close: "#" }))
+    == :marker(pinned)
 }
 
 test "a formatter may change a hint's spacing" {
-  line = hinted("your own port").comment(slash_star)
+  line = pinned.comment(slash_star, "your own port")
   expect classify(each(line.replace(" ", " \t"), line.replace(" */", "*/")), hash)
-    == :marker(hinted("your own port"))
+    == :marker(pinned)
 }
 
 test "a marker is damaged if its hint was changed by hand" {
-  line = hinted("your own port").comment(hash)
+  line = pinned.comment(hash, "your own port")
   changed = each(
     "{line} or ask Kim",
     line.replace("your", "my"),

@@ -152,7 +152,7 @@ pub fn parse(whole_file: Str, style: Style) -> Previous fails Conflict {
     reader.add_lines(file[text_start..line_start])
     text_start = at
     match marker {
-      :begin(name, default, above, _) => {
+      :begin(name, default, above) => {
         slot = Slot { name, indent: line[..line.bytes.skip(0, indentation)] }
         reader.begin(slot, default, above, line_number)
       }

@@ -74,7 +74,7 @@ pub spec fn Reading.step(self, line: [u8], style: Style) -> Reading {
 
 pub spec fn Reading.meet(self, marker: Marker, indent: [u8]) -> Reading {
   match marker {
-    :begin(name, default, above, _) => @begin(name, indent, default, above)
+    :begin(name, default, above) => @begin(name, indent, default, above)
     :end(name) => @end(name)
     :seal(above) => @seal(above)
   }
@@ -214,7 +214,7 @@ proof fn scan_is_closed(lines: [[u8]], style: Style) {
     before = scan(lines[..lines.size - 1], style)
     scan_is_closed(lines[..lines.size - 1], style)
     add_is_closed(before, [:line(last)])
-    if kind_of(last, style) is :marker(:begin(name, default, _, _)) {
+    if kind_of(last, style) is :marker(:begin(name, default, _)) {
       add_is_closed(before.declare(name, default), [:slot(name, indent_of(last))])
     }
   }

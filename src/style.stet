@@ -92,6 +92,11 @@ pub fn Style.can_show(self, hint: Str) -> Bool {
   if hint.is_empty() { return true }
   words = hint.split(' ').list()
   if not words.all(word => @can_hold(word)) { return false }
+  proof {
+    words_make_hint(hint.bytes.parts(' '))
+    parts_rejoin(hint, hint.bytes.parts(' '), " ")
+  }
+
   if self == paren_star {
     for at in 1..words.size {
       if start_ocaml_string(words[at - 1], words[at]) { return false }
@@ -122,9 +127,20 @@ pub spec fn has_no_space(text: [u8]) -> Bool {
 
 pub spec fn is_word(text: [u8]) -> Bool { text.size > 0 and has_no_space(text) }
 
-// Whether the text is empty, or is words with one space between them.
+// Whether the text is empty, or is words with spaces between them.
 pub spec fn is_hint(text: [u8]) -> Bool {
-  text.size == 0 or every word in text.parts(' ') { is_word(word) }
+  text.size == 0
+    or (text[0] != ' '
+      and text[text.size - 1] != ' '
+      and every byte in text { byte is not '\t' | '\n' | '\r' | 12 })
+}
+
+proof fn words_make_hint(words: [[u8]]) {
+  require every word in words { is_word(word) }
+  decreases words.size
+  claim is_hint(words.join(" ")) and (words.size == 0 or words.join(" ").size > 0)
+
+  if words.size > 1 { words_make_hint(words[..words.size - 1]) }
 }
 
 pub proof fn is_readable(style: Style) {

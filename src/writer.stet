@@ -132,7 +132,7 @@ fn Output.add_region(
   content = unwritten.swap_remove(slot.name) else panic("no region has two slots")
   spec ending = @encoding.ending()
   prove wanted.get(slot.name) == held_of(content, ending)
-  @add_marker(slot.indent, :begin(slot.name, content.default, above, @hints.get(slot.name) else ""))
+  @add_marker(slot.indent, :begin(slot.name, content.default, above), @hints.get(slot.name) else "")
   spec begun = @seen
   spec first_lines = @lines
   proof reads_begin(old @seen, slot, content.default, above, wanted)
@@ -175,13 +175,13 @@ fn Output.add_region(
   @add_marker(slot.indent, :end(slot.name))
 }
 
-fn Output.add_marker(edit self, indent: Str, marker: Marker) {
-  proved require is_indent(indent) and is_writable(marker) and @seen.is_going()
-  claim @lines == old @lines + [@layout().marker_line(indent, marker)]
+fn Output.add_marker(edit self, indent: Str, marker: Marker, hint: Str = "") {
+  proved require is_indent(indent) and is_writable(marker, hint) and @seen.is_going()
+  claim @lines == old @lines + [@layout().marker_line(indent, marker, hint)]
   claim identical(@seen, (old @seen).meet(marker, indent))
 
-  line = "{indent}{marker.comment(@style)}{@encoding.ending()}"
-  proof marker_reads_back(line, indent, marker, @style, @encoding.ending())
+  line = "{indent}{marker.comment(@style, hint)}{@encoding.ending()}"
+  proof marker_reads_back(line, indent, marker, @style, hint, @encoding.ending())
   @text.add(line)
   @lines = proof_only(@lines + [line.bytes])
   @seen = proof_only(@seen.step(line, @style))

@@ -40,7 +40,7 @@ test "a hint ends its region's begin marker" {
   file = generate(hinted(port_hint))
   expect line_at(file, 2)
     == "# regen:begin tls default=3420e7eaa70f6aa1 above=e45502594b679435 "
-      + "hint=3976abc077dd4cb7 Set your own port here"
+      + "hint=381e2122656a6055 Set your own port here"
   expect changed_lines(generate(old_service()), file) == [2] and file.lines().size == 12
   expect clean(hinted(port_hint), file) == file
 }
@@ -116,5 +116,5 @@ test "what I write in a hint is never written over" {
 
 test "if I delete all of a hint, the next run puts it back" {
   file = generate(hinted(port_hint))
-  expect clean(hinted(port_hint), file.replace("hint=3976abc077dd4cb7 {port_hint}", "")) == file
+  expect clean(hinted(port_hint), file.replace("hint=381e2122656a6055 {port_hint}", "")) == file
 }

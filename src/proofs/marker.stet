@@ -1,24 +1,17 @@
 part of marker
 
 spec fn words_of(marker: Marker) -> [[u8]] {
-  words_before_hint(marker) + hint_words(hint_in(marker))
-}
-
-spec fn hint_words(hint: [u8]) -> [[u8]] {
-  if hint.size == 0 {
-    []
-  } else {
-    field_words("hint", fingerprint_of(hint, [])) + hint.parts(' ')
-  }
-}
-
-spec fn words_before_hint(marker: Marker) -> [[u8]] {
   match marker {
-    :begin(name, default, above, _) =>
+    :begin(name, default, above) =>
       ["begin".bytes, name.bytes] + field_words("default", default) + field_words("above", above)
     :end(name) => ["end".bytes, name.bytes]
     :seal(above) => ["seal".bytes] + field_words("above", above)
   }
+}
+
+spec fn hint_words(hint: [u8]) -> [[u8]] {
+  if hint.size == 0 { return [] }
+  field_words("hint", hint_fingerprint_of(hint.word_list())) + hint.word_list()
 }
 
 spec fn field_words(label: [u8], fingerprint: u64?) -> [[u8]] {
@@ -49,11 +42,21 @@ proof fn words_with_field(left: [u8], label: [u8], fingerprint: u64?) {
   if fingerprint is some(value) { one_word(label + ['='] + hex_of(value)) }
 }
 
-proof fn spelled_words(marker: Marker) {
-  require is_writable(marker)
-  claim spelled(marker).word_list() == words_of(marker)
+proof fn words_with_hint(left: [u8], hint: [u8]) {
+  claim (left + hint_field_of(hint)).word_list() == left.word_list() + hint_words(hint)
 
-  if marker is :begin(name, default, above, _) {
+  if hint.size > 0 {
+    fingerprint = hint_fingerprint_of(hint.word_list())
+    words_with_field(left, "hint", fingerprint)
+    words_of_both(left + field_of("hint", fingerprint), hint)
+  }
+}
+
+proof fn head_words(marker: Marker) {
+  require is_writable(marker, [])
+  claim head_of(marker).word_list() == words_of(marker)
+
+  if marker is :begin(name, default, above) {
     one_word("begin")
     one_word(name)
     words_of_both("begin", name)
@@ -64,15 +67,20 @@ proof fn spelled_words(marker: Marker) {
   if marker is :end(name) { words_of_both("end", name) }
 }
 
-proof fn splits_into_words(marker: Marker, close: [u8]) {
-  require is_writable(marker)
-  claim (spelled(marker) + closing(close)).strip_suffix(close) is some(kept)
-    and kept.word_list() == words_of(marker)
-  claim (spelled(marker) + closing(close)).starts_with(words_of(marker)[0])
+proof fn splits_into_words(marker: Marker, hint: [u8], close: [u8]) {
+  spec text = spelled(marker, hint)
 
-  spelled_words(marker)
-  prove (spelled(marker) + closing(close)).strip_suffix(close)
-    == some(if close.size == 0 { spelled(marker) } else { spelled(marker) + [' '] })
+  require is_writable(marker, hint)
+
+  claim (text + closing(close)).strip_suffix(close) is some(kept)
+    and kept.word_list() == words_of(marker) + hint_words(hint)
+  claim (text + closing(close)).starts_with(words_of(marker)[0])
+
+  head_words(marker)
+  words_with_hint(head_of(marker), hint)
+  words_of_both(text, [])
+  prove (text + closing(close)).strip_suffix(close)
+    == some(if close.size == 0 { text } else { text + [' '] })
 }
 
 proof fn digits_are_unique(digits: [u8]) {
@@ -99,9 +107,9 @@ proof fn cuts_at_prefix(line: Str, style: Style, rest: [u8]) {
   prove line.bytes[..at].skip_back(indentation) == at - 1
 }
 
-proof fn comment_is_one_line(marker: Marker, style: Style) {
-  require is_writable(marker)
+proof fn comment_is_one_line(marker: Marker, style: Style, hint: [u8]) {
+  require is_writable(marker, hint)
 
-  spec comment = comment_of(marker, style)
+  spec comment = comment_of(marker, style, hint)
   claim not comment.has('\n') and not white_space.has(comment[comment.size - 1])
 }
