@@ -72,7 +72,7 @@ type Builder {
   has_lines: Bool = false,
   has_line_ending: Bool = false,
 }
-  claim are_hints(@hints)
+  claim are_hints(@hints) and every name, _ in @hints { @regions.has(name) }
 
 fn Builder.add_parts(edit self, parts: [Part], parent: Str?) -> List<Piece> fails Mistake {
   proved require names_agree(@regions, @current_names)
@@ -145,7 +145,9 @@ fn Builder.declare(edit self, region: Region, parent: Str?) fails Mistake {
       and (every name, _ in @regions { name == region.name or (old @regions).has(name) })
   }
 
-  claim if succeeds { @has_named(old self, [region]) }
+  claim if succeeds {
+    @has_named(old self, [region]) and @has_hinted(old self, [region])
+  }
 
   if not @style.can_hold(region.name) { fail :bad_name(region.name) }
   if not region.indent.trim_chars(marker.indentation).is_empty() { fail :bad_indent(region.name) }
@@ -180,6 +182,7 @@ fn Builder.declare(edit self, region: Region, parent: Str?) fails Mistake {
 // Ends the last line too, so that a marker which follows has a line of its own.
 fn Builder.checked_lines(edit self, given: Str) -> Text fails Mistake {
   claim identical(@regions, old @regions) and identical(@current_names, old @current_names)
+  claim identical(@hints, old @hints)
   claim identical(@style, old @style) and ((old self).is_at_start() or not @is_at_start())
   claim if succeeds { has_same_lines(result, given, (old self).is_at_start()) }
   claim if succeeds { is_sound(:lines(result), @style) and has_lf_endings(result) }
@@ -223,13 +226,14 @@ fn Builder.is_at_start(self) -> Bool { not @has_lines and @regions.is_empty() }
 
 // ## What a Description promises
 
-// Whether its tables have the lines, regions and former names that the generator gave, and no
-// others.
+// Whether its tables have the lines, regions, hints and former names that the generator gave, and
+// no others.
 spec fn Description.says(self, parts: [Part]) -> Bool {
   is_made_from(@top, parts, true)
     and (every region in regions_in(parts) {
       @regions.get(region.name) is some(declared)
         and is_made_from(declared.default, region.default, false)
+        and hint_of(region.name, @hints) == region.hint
         and every known in region.formerly { @current_names.get(known) == region.name }
     })
     and every known, _ in @current_names {

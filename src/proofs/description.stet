@@ -150,8 +150,14 @@ spec fn Builder.has_named(self, before: Builder, added: [Region]) -> Bool {
     }
 }
 
+// Whether these regions have their hints, and the earlier ones have kept theirs.
+spec fn Builder.has_hinted(self, before: Builder, added: [Region]) -> Bool {
+  (every name, _ in before.regions { hint_of(name, @hints) == hint_of(name, before.hints) })
+    and every region in added { hint_of(region.name, @hints) == region.hint }
+}
+
 spec fn Builder.has_declared(self, before: Builder, added: [Region]) -> Bool {
-  @has_named(before, added) and every region in added {
+  @has_named(before, added) and @has_hinted(before, added) and every region in added {
     not before.regions.has(region.name)
       and @regions.get(region.name) is some(declared)
       and is_made_from(declared.default, region.default, false)
@@ -192,6 +198,7 @@ proof fn declares_region(
     declared.regions.has(region.name)
   require declared.has_named(first, [region]),
     nested.has_declared(declared, regions_in(region.default))
+  require declared.has_hinted(first, [region]), identical(last.hints, nested.hints)
   require identical(last.current_names, nested.current_names)
   require last.regions.get(region.name) is some(filled)
     and is_made_from(filled.default, region.default, false)
