@@ -10,6 +10,7 @@ import ./src/carry
 import ./src/choices { Choices, is_refused, names_refused }
 import ./src/conflict
 import ./src/description as described
+import ./src/hinting { are_alike_but_for_hints, is_rehinted_file, rehints_file }
 import ./src/rules { Run }
 import ./src/style
 import ./src/mistake
@@ -151,4 +152,15 @@ pub proof fn settling_again_changes_nothing(
         and regenerate_forced(description, text) == :clean(text)
     }
   }
+}
+
+// If a file is up to date, adding, rewording or dropping hints changes only the begin markers of
+// their regions, with no conflict or orphan.
+pub proof fn hints_change_only_their_markers(one: Description, other: Description, file: Str) {
+  require are_alike_but_for_hints(one, other)
+  claim if regenerate(one, file) is :clean(same) and same == file {
+    regenerate(other, file) is :clean(text) and is_rehinted_file(file, text, one, other)
+  }
+
+  rehints_file(file, one, other)
 }

@@ -13,9 +13,10 @@ import ./piece {
   own_text, same_slots, text_of,
 }
 import ./reader { OutsideEdit, Previous, nests_alike }
-import ./reading { is_edited, reading_is_closed, reading_of }
+import ./reading { is_edited, reading_is_closed, reading_is_connected, reading_of }
 import ./rules {
   Run, default_items, default_of, encoding_for, has_no_other_place, holds, is_settled,
+  reads_as_settled,
 }
 import ./writer { held_by, held_is_closed, held_of, is_tree, is_written }
 

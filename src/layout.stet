@@ -23,9 +23,17 @@ pub spec fn file_of(
   encoding: Encoding,
   regions: SpecMap<Text, Held>,
 ) -> [u8] {
+  mark_of(encoding) + joined(file_lines(description, encoding, regions))
+}
+
+pub spec fn file_lines(
+  description: Description,
+  encoding: Encoding,
+  regions: SpecMap<Text, Held>,
+) -> [[u8]] {
   layout = Layout(description, encoding, regions)
   seal = layout.marker_line("", :seal(stretch_fingerprint(description.top)), "")
-  mark_of(encoding) + joined(layout.top_lines(description.top, description.regions.size) + [seal])
+  layout.top_lines(description.top, description.regions.size) + [seal]
 }
 
 // Regions can't be nested deeper than their number, so `depth` only shows that this ends.

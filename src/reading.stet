@@ -229,3 +229,44 @@ proof fn add_is_closed(before: Reading, items: [Item]) {
 
   claim is_closed(reading.regions) and has_slots_of(reading.regions, reading.outside)
 }
+
+// Whether `other` has each outermost region, and along with any region, those directly in it.
+pub spec fn Reading.is_traced_by(self, other: SpecMap<Text, Held>) -> Bool {
+  has_slots_of(other, @outside) and every name, held in @regions {
+    if other.has(name) { has_slots_of(other, held.items) }
+  }
+}
+
+// Every region of a file is reached by going inward from the outermost ones.
+pub proof fn reading_is_connected(file: [u8], style: Style, other: SpecMap<Text, Held>) {
+  require reading_of(file, style).is_traced_by(other)
+  claim every name, _ in reading_of(file, style).regions { other.has(name) }
+
+  unfold reading_of(file, style)
+  if without_mark(file).size > 0 {
+    scan_is_connected(lines_of(without_mark(file)), style, other)
+  }
+}
+
+proof fn scan_is_connected(lines: [[u8]], style: Style, other: SpecMap<Text, Held>) {
+  require scan(lines, style).is_traced_by(other)
+  decreases lines.size
+  claim every name, _ in scan(lines, style).regions { other.has(name) }
+
+  if lines.last() is some(last) {
+    before = scan(lines[..lines.size - 1], style)
+    add_is_traced(before, [:line(last)], other)
+    if kind_of(last, style) is :marker(:begin(name, default, _)) {
+      add_is_traced(before.declare(name, default), [:slot(name, indent_of(last))], other)
+    }
+
+    scan_is_connected(lines[..lines.size - 1], style, other)
+  }
+}
+
+proof fn add_is_traced(before: Reading, items: [Item], other: SpecMap<Text, Held>) {
+  claim if before.add(items).is_traced_by(other) {
+    before.is_traced_by(other)
+      and (has_slots_of(other, items) or (before.open.last() is some(name) and not other.has(name)))
+  }
+}

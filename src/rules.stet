@@ -216,6 +216,13 @@ pub spec fn Run.settles(self) -> Bool {
     }
 }
 
+// A file that's settled but for its markers is laid out again with just the regions that it has.
+pub spec fn Run.only_rewrites_markers(self) -> Bool {
+  if reads_as_settled(@description, @file) and @is_met_by(@file) {
+    @outcome is :clean(text) and text.bytes == file_of(@description, @encoding(), @before().regions)
+  }
+}
+
 // Whether the file has no edited region that the choices would reset, or give another default.
 pub spec fn Run.is_met_by(self, file: [u8]) -> Bool {
   every name, held in reading_of(file, @description.style).regions {
@@ -231,12 +238,18 @@ pub spec fn Run.is_met_by(self, file: [u8]) -> Bool {
 // Whether the file is just as the package would write it, whatever lines its edited regions have.
 pub spec fn is_settled(description: Description, file: [u8]) -> Bool {
   opaque
+  reads_as_settled(description, file)
+    and file == file_of(description, encoding_of(file), reading_of(file, description.style).regions)
+}
+
+// The same, however its markers are spelled, and whatever hints they have.
+pub spec fn reads_as_settled(description: Description, file: [u8]) -> Bool {
+  opaque
   reading = reading_of(file, description.style)
   encoding = encoding_of(file)
   file.size > 0
     and reading.is_intact()
     and reading.outside == ended_items(items_of(description.top), encoding.ending())
-    and file == file_of(description, encoding, reading.regions)
     and every name, held in reading.regions {
       description.regions.has(name)
         and if is_edited(name, held) {
@@ -336,6 +349,7 @@ pub spec fn Run.keeps_every_rule(self) -> Bool {
     and @writes_regions()
     and @reads_back()
     and @settles()
+    and @only_rewrites_markers()
     and @orphans_only_with_cause()
     and @refuses_only_with_cause()
 }

@@ -116,7 +116,7 @@ proof fn meets_choices(work: Work) {
 }
 
 spec fn Work.has_settled_file(self) -> Bool {
-  is_settled(@run.description, @run.file) and @run.is_met_by(@run.file)
+  reads_as_settled(@run.description, @run.file) and @run.is_met_by(@run.file)
 }
 
 proof fn leaves_settled(work: Work) {
@@ -124,7 +124,8 @@ proof fn leaves_settled(work: Work) {
 
   require work.is_done(), work.has_settled_file()
 
-  claim work.run.outcome is :clean(text) and text.bytes == work.run.file
+  claim work.run.outcome is :clean(text)
+    and text.bytes == file_of(description, work.run.encoding(), work.run.before().regions)
 
   before = work.run.before()
   wanted = held_by(work.merged.contents, work.run.encoding().ending())
@@ -135,7 +136,9 @@ proof fn leaves_settled(work: Work) {
   }
 
   is_laid_out_alike(work, work.run.file)
-  prove work.text.bytes == work.run.file
+  after = reading_of(work.text, description.style)
+  reading_is_closed(work.text, description.style)
+  reading_is_connected(work.run.file, description.style, after.regions)
   prove work.previous.outside_edits.size == before.outside_edits.size
   prove every name, found in work.previous.regions {
     description.current_names.has(name)
@@ -183,7 +186,7 @@ proof fn was_there(work: Work, name: Text) {
   before = work.run.before()
   ending = work.run.encoding().ending()
   reading_is_closed(work.run.file, description.style)
-  unfold is_settled(description, work.run.file)
+  unfold reads_as_settled(description, work.run.file)
   if work.merged.displaces(name, description) {
     prove work.merged.sources.has(name) by {
       unfold work.merged.adds_nothing(description, work.previous)
@@ -223,7 +226,7 @@ proof fn is_chosen_again(work: Work, name: Text) {
     prove work.merged.all_stay(pieces, description)
     unfold work.merged.adds_nothing(description, work.previous)
   } else {
-    unfold is_settled(description, work.run.file)
+    unfold reads_as_settled(description, work.run.file)
   }
 }
 
