@@ -102,6 +102,8 @@ proof fn rehints_region(
 
   if depth > 0 and name.size <= Size.max_items() and layout.regions.get(name) is some(held) {
     rehints_inner(layout, hints, held.items, depth - 1)
+
+    // This is the only one of the region's own lines that can differ.
     begin = Begin { indent, marker: :begin(name, held.default, above) }
     prove is_rehinted(begin.line(layout, layout.hints), begin.line(layout, hints), layout, hints)
   }

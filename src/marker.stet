@@ -76,12 +76,8 @@ fn digest_of_both(first: [u8], second: [u8]) -> [u8; 32] {
   claim result == sha256.sha256_of(first + second)
 
   var hash = Sha256()
-  spec empty = hash
   hash.add(first)
-  proof {
-    hash.add_appends_input(empty, [], first)
-    hash.digest_after_matches_spec(first, second)
-  }
+  proof { hash.digest_after_matches_spec(first, second) }
 
   hash.digest_with(second)
 }
@@ -255,12 +251,8 @@ pub proof fn marker_reads_back(
   comment = comment_of(marker, style, hint)
   is_readable(style)
   comment_is_one_line(marker, style, hint)
-  prove line.bytes.skip_back(white_space) == indent.size + comment.size
   prove line.bytes.skip(0, indentation) == indent.size
   prove (indent + comment).skip(0, indentation) == indent.size
-  prove line.bytes.trim_end_chars(white_space) == indent + comment
-  prove is_utf8(indent + comment)
-  unfold kind_of(line, style)
 }
 
 pub proof fn ending_is_ignored(line: [u8], style: Style, ending: [u8]) {

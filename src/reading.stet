@@ -242,7 +242,6 @@ pub proof fn reading_is_connected(file: [u8], style: Style, other: SpecMap<Text,
   require reading_of(file, style).is_traced_by(other)
   claim every name, _ in reading_of(file, style).regions { other.has(name) }
 
-  unfold reading_of(file, style)
   if without_mark(file).size > 0 {
     scan_is_connected(lines_of(without_mark(file)), style, other)
   }

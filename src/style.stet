@@ -92,10 +92,7 @@ pub fn Style.can_show(self, hint: Str) -> Bool {
   if hint.is_empty() { return true }
   words = hint.split(' ').list()
   if not words.all(word => @can_hold(word)) { return false }
-  proof {
-    words_make_hint(hint.bytes.parts(' '))
-    parts_rejoin(hint, hint.bytes.parts(' '), " ")
-  }
+  proof { words_make_hint(hint.bytes.parts(' ')) }
 
   if self == paren_star {
     for at in 1..words.size {

@@ -136,7 +136,6 @@ proof fn keeps_rules(work: Work) {
   has_causes(work)
   writes_settled(work)
   meets_choices(work)
-  unfold is_settled(work.run.description, work.run.file)
   if work.has_settled_file() { leaves_settled(work) }
 }
 

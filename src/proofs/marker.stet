@@ -48,7 +48,6 @@ proof fn words_with_hint(left: [u8], hint: [u8]) {
   if hint.size > 0 {
     fingerprint = hint_fingerprint_of(hint.word_list())
     words_with_field(left, "hint", fingerprint)
-    words_of_both(left + field_of("hint", fingerprint), hint)
   }
 }
 
@@ -60,7 +59,6 @@ proof fn head_words(marker: Marker) {
     one_word("begin")
     one_word(name)
     words_of_both("begin", name)
-    words_with_field("begin ".bytes + name.bytes, "default", default)
     words_with_field("begin ".bytes + name.bytes + field_of("default", default), "above", above)
   }
 
@@ -78,7 +76,6 @@ proof fn splits_into_words(marker: Marker, hint: [u8], close: [u8]) {
 
   head_words(marker)
   words_with_hint(head_of(marker), hint)
-  words_of_both(text, [])
   prove (text + closing(close)).strip_suffix(close)
     == some(if close.size == 0 { text } else { text + [' '] })
 }
