@@ -212,6 +212,7 @@ These hold of the text that `generate`, `regenerate`, `regenerate_forced` and `r
 - **A reset returns what it replaces.** Each edited region that's reset is an orphan, unless there are conflicts and no new text.
 - **Only accepting gives an edited region a newer fingerprint.** Its marker keeps the default that it was last given, or has today's if it's accepted and isn't pinned. It has none if that would make it look untouched. An accepted region that isn't pinned never stays edited while it holds just today's default.
 - **What's written reads back,** with no broken marker and no edit outside the regions, and with the previous file's line ending and byte order mark.
+- **Each begin marker has today's hint,** or none if its region has none, and is one line.
 - **Regenerating the new text with the same description changes nothing,** with the same choices or none.
 - **Nothing is refused without cause.** There are conflicts only for a broken marker or, without force, for an edit outside the regions, two edited regions that become one, or an edited region that has no place. Without force, the only orphans are edited regions that are reset, and regions that aren't described under any name, and that were edited or stood in one that was. `regenerate_with` fails just when a name isn't a region's today or is in both lists, and its `Mistake` gives such a name.
 - **No file makes a call panic or loop forever,** short of running out of memory or stack.
@@ -220,19 +221,22 @@ A region has a place if each edited region that the description puts around it a
 
 **A survey agrees with regenerating.** It fails just when a forced run has a conflict, and with that conflict. Otherwise it has an entry for each described region, with the state that the table gives, today's default, and the region's own lines if the file has it. Where regions are merged, those are an edited one's if there is one. A forced run writes no region that's left out, today's default in each that's new or untouched, and the entry's lines in each of the rest. A survey doesn't panic or loop forever either.
 
+**Other hints change only their own markers.** Take a file that regenerating leaves as it is, and a description that differs only in its hints. The run is `:clean`, and each line stays as it was, apart from the hints on begin markers. src/hinting.stet states that.
+
 **No text makes `Style(open, close)` panic.** It gives a style with just those two texts, and fails only for a pair that `Style { open, close }` wouldn't accept. src/style.stet states that.
 
 ### Where the proofs stop
 - **"Edited" means that the fingerprint differs.** That's 64 bits of SHA-256 over the lines, without their endings, and the names of the regions among them. An edit with the same fingerprint goes unnoticed. So it's only tested that pasting a block counts as an edit.
 - **"Its default hasn't changed" means that the marker has the fingerprint of today's default,** under the region's name or a former one. So it's only tested that each kind of change to a default makes a region behind.
 - **Markers aren't handwriting,** even if you typed them. They're rewritten, or removed with their region.
-- **What a file says is defined in src/reading.stet,** one line at a time, and the reader is proved to find the same. That definition uses the package's own test for a marker. It's proved that each marker is recognized as it was written, and that a line with anything else on it is never taken for one.
-- **A description is proved to hold the lines, regions and former names that it was given,** apart from text outside the regions that starts with a byte order mark. Nothing is proved about which descriptions are accepted.
+- **What a file says is defined in src/reading.stet,** one line at a time, and the reader is proved to find the same. That definition uses the package's own test for a marker. It's proved that each marker is recognized as it was written, and that a line with anything else on it is never taken for one, apart from a hint that matches its fingerprint.
+- **A description is proved to hold the lines, regions, hints and former names that it was given,** apart from text outside the regions that starts with a byte order mark. Nothing is proved about which descriptions are accepted.
 
 ## What's only tested
-- Which descriptions are accepted, the `Mistake` for the rest, and that a marker is just a comment in C, CSS, OCaml and XML. Also `lines`, `region`, `Style.for_file`, and a new file's line ending and byte order mark.
+- Which descriptions and hints are accepted, the `Mistake` for the rest, and that a marker, with or without a hint, is just a comment in C, CSS, OCaml and XML. Also `lines`, `region`, `Style.for_file`, and a new file's line ending and byte order mark.
 - Which texts a style may have, and the `Mistake` and message for the rest.
 - Recognizing a marker that has other spacing or an earlier style, and telling a damaged marker from a plain line.
+- That other hints change no survey, and change just their markers in a run that has more to do. Also that changing a hint in the file alters its fingerprint.
 - A survey's order and line numbers, and that the entry for merged regions is the first that qualifies.
 - That accepting changes no conflict, no orphan and no region's place, and which `Mistake` a refused name gets.
 - The demo.
@@ -242,7 +246,7 @@ A region has a place if each edited region that the description puts around it a
 - Time and memory. No long name or line in a file is paid for again by each region.
 - That regenerating with the same description changes nothing right after regions were edited or moved by hand, and takes out nothing but an undescribed block that was pasted in.
 
-Random histories check most of that against a model. They use every built-in style and three others, both line endings, byte order marks and indents, and they pin, survey, reset and accept regions, paste blocks, and move, delete, double and damage markers. The rest has example tests.
+Random histories check most of that against a model. They use every built-in style and three others, both line endings, byte order marks, indents and hints, and they pin, survey, reset and accept regions, paste blocks, and move, delete, double and damage markers. The rest has example tests.
 
 It's also only tested that a new program can add the package, build and release. Stet checks a dependency differently, so the proofs here don't show that. test/new_program.sh builds the example above, the demo and a program that makes the remaining calls, and releases the example. slow/release.sh releases all three with an empty cache. That takes about seven minutes and isn't part of `stet test`, so run it after you change a claim or a proof.
 
@@ -250,4 +254,4 @@ It's also only tested that a new program can add the package, build and release.
 - Writing `Style { open, close }` outright panics unless its `open` and `close` could be read back.
 - Nested regions use the stack, and running out is a panic. Only described regions count, though someone can nest those by hand. A script tries a description that's 1,000 deep, and 100,000 regions that were nested by hand. When we measured it, 300,000 ran out.
 
-That script also regenerates a 42 MB file of 100,000 regions, which took 0.2 to 0.3 s when we measured it. A survey of it takes about as long. The script resets and accepts all of its regions too.
+That script also regenerates a 42 MB file of 100,000 regions, which took 0.2 to 0.3 s when we measured it. A survey of it takes about as long. The script also resets and accepts all of its regions, and gives each a hint.
