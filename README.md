@@ -236,7 +236,7 @@ A region has a place if each edited region that the description puts around it a
 - Which descriptions and hints are accepted, the `Mistake` for the rest, and that a marker, with or without a hint, is just a comment in C, CSS, OCaml and XML. Also `lines`, `region`, `Style.for_file`, and a new file's line ending and byte order mark.
 - Which texts a style may have, and the `Mistake` and message for the rest.
 - Recognizing a marker that has other spacing or an earlier style, and telling a damaged marker from a plain line.
-- That other hints change no survey, and change just their markers in a run that has more to do. Also that changing a hint in the file alters its fingerprint.
+- That other hints change no survey, and change just their markers in a run that has more to do. Also that giving a region another hint changes nothing else in the `Description`, and that changing a hint in the file alters its fingerprint.
 - A survey's order and line numbers, and that the entry for merged regions is the first that qualifies.
 - That accepting changes no conflict, no orphan and no region's place, and which `Mistake` a refused name gets.
 - The demo.
