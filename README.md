@@ -204,33 +204,34 @@ Pasting a block with its markers is an edit of whatever it's pasted into. But th
 - A pasted, untouched block whose name is described, or is a former name, can't be told from an older default. It follows the new default, and its lines aren't returned. If it replaced a block of the same name, the file may show no edit at all, and then the undescribed regions in it go in silence too.
 
 ## What's proved
-These hold of the text that `generate`, `regenerate`, `regenerate_forced` and `regenerate_with` return, for every description, every previous file and any names to reset and accept. src/rules.stet states them.
-- **Handwriting is never lost.** An edited region's own lines are, in order and byte for byte, its own lines in the new text, under its new name, and it still counts as edited. Or else they're an orphan, or there are conflicts and no new text, or the region was accepted and is written as today's default, which has the same lines apart from their endings.
-- **An undescribed region that stands among edits isn't lost.** An untouched one is an orphan, with its own lines byte for byte, in just the cases that the table gives, unless there are conflicts and no new text.
-- **An edit outside the regions is a conflict.** In a forced run, its text is an orphan. A broken marker before the seal is a conflict in both.
-- **An untouched default follows the new one.** Each region in the new text that wasn't edited, or is reset, holds just its new default, and outside the regions there are just the described lines, with the file's line ending. A described region is left out only if it has no place.
-- **A reset returns what it replaces.** Each edited region that's reset is an orphan, unless there are conflicts and no new text.
-- **Only accepting gives an edited region a newer fingerprint.** Its marker keeps the default that it was last given, or has today's if it's accepted and isn't pinned. It has none if that would make it look untouched. An accepted region that isn't pinned never stays edited while it holds just today's default.
-- **What's written reads back,** with no broken marker and no edit outside the regions, and with the previous file's line ending and byte order mark.
+These hold of `generate`, `regenerate`, `regenerate_forced` and `regenerate_with`, for every description, every previous file and any names to reset and accept. src/rules.stet states them. A run that has conflicts gives no new text and no orphans, so the rules about those are for the other runs. A region's *own lines* leave out the regions inside it.
+- **An edited region's lines are never lost.** They're kept, in order and byte for byte, under the region's new name, where they still count as edited. Or else they're an orphan. Only an accepted region that holds just today's default is written anew, which can change its line endings.
+- **An undescribed region that stands among edits is returned.** Even if it's untouched, its own lines are an orphan, byte for byte, in just the cases that the table above gives.
+- **An edit outside the regions is a conflict.** In a forced run, its text is an orphan. A broken marker before the seal is a conflict, forced or not.
+- **An untouched default follows the new one.** Each region in the new text that wasn't edited, or is reset, holds just its new default. Outside the regions there are just the described lines.
+- **A described region is left out only if it has no place.** It has one if each edited region that the description puts around it already has markers for the next region on the way in, under its name or a former one. A region that's reset doesn't count as edited here, or for conflicts.
+- **A reset returns what it replaces.** Each edited region that's reset is an orphan.
+- **An edited region remembers the default that it was last given.** Only accepting changes that to today's, and an accepted region that holds just today's default becomes untouched. A pinned region stays pinned until it's reset. An edited one becomes pinned if it would otherwise look untouched, as when a block that you pasted or moved into it is taken out.
+- **What's written reads back,** with no broken marker and no edit outside the regions. It keeps the previous file's byte order mark, and generated lines end as that file's first line does.
 - **Each begin marker has today's hint,** or none if its region has none, and is one line.
-- **Regenerating the new text with the same description changes nothing,** with the same choices or none.
-- **Nothing is refused without cause.** There are conflicts only for a broken marker or, without force, for an edit outside the regions, two edited regions that become one, or an edited region that has no place. Without force, the only orphans are edited regions that are reset, and regions that aren't described under any name, and that were edited or stood in one that was. `regenerate_with` fails just when a name isn't a region's today or is in both lists, and its `Mistake` gives such a name.
-- **No file makes a call panic or loop forever,** short of running out of memory or stack.
+- **Regenerating the new text with the same description changes nothing,** with the same resets and accepts, or none.
+- **Nothing is refused without cause.** Only a broken marker stops a forced run. Without force, so can an edit outside the regions, two edited regions that become one, or an edited region that has no place. `regenerate_with` fails just when a name isn't a region's today or is in both lists, and its `Mistake` gives such a name.
+- **Nothing is an orphan without cause.** Without force, an orphan is an edited region that's reset or isn't described, or an undescribed one inside an edited one.
+- **No file makes a call panic or loop forever,** short of running out of memory or stack. That goes for a survey too.
 
-A region has a place if each edited region that the description puts around it already has markers for the next region on the way in, under its name or a former one. For that, and for conflicts, a region that's reset doesn't count as edited.
+**A survey agrees with a forced run.** It fails just when that run has a conflict, and with that conflict, so a file that can be surveyed may still have conflicts without force. Each described region has an entry, with the state that the table of states gives, today's default, and its own lines if the file has it. Where regions are merged, those are an edited one's if there is one. A forced run writes no region that's left out, today's default in each that's new or untouched, and the entry's lines in each of the rest.
 
-**A survey agrees with regenerating.** It fails just when a forced run has a conflict, and with that conflict. Otherwise it has an entry for each described region, with the state that the table gives, today's default, and the region's own lines if the file has it. Where regions are merged, those are an edited one's if there is one. A forced run writes no region that's left out, today's default in each that's new or untouched, and the entry's lines in each of the rest. A survey doesn't panic or loop forever either.
-
-**Other hints change only their own markers.** Take a file that regenerating leaves as it is, and a description that differs only in its hints. The run is `:clean`, and each line stays as it was, apart from the hints on begin markers. src/hinting.stet states that.
+**Changing hints changes only their markers, in a file that's up to date.** That's a file that regenerating leaves as it is. If the next description differs only in its hints, the run is `:clean`, and each line stays as it was, apart from the hints on begin markers. src/hinting.stet states that.
 
 **No text makes `Style(open, close)` panic.** It gives a style with just those two texts, and fails only for a pair that `Style { open, close }` wouldn't accept. src/style.stet states that.
 
 ### Where the proofs stop
-- **"Edited" means that the fingerprint differs.** That's 64 bits of SHA-256 over the lines, without their endings, and the names of the regions among them. An edit with the same fingerprint goes unnoticed. So it's only tested that pasting a block counts as an edit.
+- **"Edited" means that the text doesn't match its marker's fingerprint,** or that the marker has none. A fingerprint is 64 bits of SHA-256 over the lines, without their endings, and the names of the regions among them. An edit with the same fingerprint goes unnoticed. So it's only tested that pasting a block counts as an edit.
+- **A pasted block can go with no orphan,** if its lines are untouched and its name is described or is a former name. So can untouched regions inside it, if it replaced a block of the same name. "What happens to an edit" says why.
 - **"Its default hasn't changed" means that the marker has the fingerprint of today's default,** under the region's name or a former one. So it's only tested that each kind of change to a default makes a region behind.
-- **Markers aren't handwriting,** even if you typed them. They're rewritten, or removed with their region.
-- **What a file says is defined in src/reading.stet,** one line at a time, and the reader is proved to find the same. That definition uses the package's own test for a marker. It's proved that each marker is recognized as it was written, and that a line with anything else on it is never taken for one, apart from a hint that matches its fingerprint.
-- **A description is proved to hold the lines, regions, hints and former names that it was given,** apart from text outside the regions that starts with a byte order mark. Nothing is proved about which descriptions are accepted.
+- **Markers aren't handwriting,** even if you typed them, or quoted them as an example. They're rewritten, or removed with their region.
+- **The rules rely on the package's own test for a marker.** It's proved that each marker is recognized as it was written. It's also proved that a line with anything else on it, apart from a hint that matches its fingerprint, is never taken for one. src/reading.stet defines what a file says from there, and the reader is proved to find the same.
+- **Nothing is proved about which descriptions are accepted.** One that's accepted is proved to hold the lines, regions, hints and former names that it was given, apart from text outside the regions that starts with a byte order mark.
 
 ## What's only tested
 - Which descriptions and hints are accepted, the `Mistake` for the rest, and that a marker, with or without a hint, is just a comment in C, CSS, OCaml and XML. Also `lines`, `region`, `Style.for_file`, and a new file's line ending and byte order mark.
