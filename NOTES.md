@@ -1,7 +1,7 @@
 # Notes
 
 ## Open questions about the spec
-- **Does "today's generators build unchanged" cover one that lists every case of `Mistake`, or every field of `Region` in a pattern?** A bad hint is the new case `:bad_hint`, since each older case would name the wrong fault, and `Region` has a new field. Such a generator needs one more arm, or a `..`. Every call, and every `Region { … }` that's built, works as it is.
+None.
 
 ## Rules that must always hold
 1. What I wrote by hand is never lost. It's in the new file, or it's returned as an orphan, or I get conflicts and no new file. That includes the lines of a region that I add and that isn't described, even if they're an untouched default. The limit is such a region inside a described block that replaces an untouched one of the same name. The file can then be just what an older description would have generated, so those lines go in silence.
@@ -37,3 +37,4 @@
 - A name has no spaces, control characters or backslashes, and nothing that would end or nest a block comment. In a `//` comment it doesn't end with `??/`, and in a `(*` one it has no `"`, nor both `{` and `|`.
 - In a `(*` comment, a hint can't have a word that ends like `{%sql` before one that starts like `|` or `id|`, though each could be a name. OCaml would read the two as the start of a string (rule 13).
 - Generated lines end as the previous file's first line does. A new file takes its line ending and byte order mark from the start of the description's text.
+- A release may add a case or a field to a public type, so a generator that lists every one may need another arm.
