@@ -1,5 +1,5 @@
-import regen { Description, generate, lines, region }
-import ./helpers { clean, describe }
+import regen { Conflict, Description, Orphan, generate, lines, regenerate, region }
+import ./helpers { bare, clean, describe, settle, states }
 
 fn version(n: Int) -> Description {
   describe([region("a", [lines("a{n}")]), lines("text{n}"), region("b", [lines("b{n}")])])
@@ -47,4 +47,35 @@ test "stray CRs and marks in generated text read back" {
   text = each("a\n\r\r\nb\r", "a\rb", "\u{feff}\u{feff}a", "a\n\u{feff}b", "\r")
   description = describe([lines(text), region("a", [lines(text)])])
   expect clean(description, generate(description)) == generate(description)
+}
+
+test "a CR that I type before a line's ending is an edit of its region" {
+  description = describe([region("mac", [lines(".DS_Store\nIcon\n")])])
+  fresh = generate(description)
+  file = fresh.replace("Icon\n", "Icon\r\r\n")
+  expect states(description, file) == "mac edited"
+  expect clean(description, file) == file
+  expect settle(description, file, accept: ["mac"]) == (file, [])
+  expect settle(description, file, reset: ["mac"])
+    == (fresh, [Orphan { region: "mac", line: 1, text: ".DS_Store\nIcon\r\r\n" }])
+  expect states(description, fresh.replace("Icon\n", "Icon\r\n")) == "mac untouched"
+}
+
+test "a CR that I type before a line's ending is a conflict outside the regions" {
+  description = describe([lines("# mac\nIcon\n")])
+  file = generate(description).replace("Icon\n", "Icon\r\r\n")
+  expect regenerate(description, file)
+    == :conflicts([Conflict { line: 1, problem: :edited_outside(3) }])
+  expect settle(description, file, is_forced: true)
+    == (generate(description), [Orphan { region: none, line: 1, text: "# mac\nIcon\r\r\n" }])
+}
+
+test "a generated line whose text ends in a CR is a mistake" {
+  part = lines(each("# mac\nIcon\r\r\n", "Icon\r\r"))
+  expect describe([each(part, region("mac", [part]))]) fails _
+}
+
+test "a last line is judged as if it had an LF, and a CR inside a line is its text" {
+  expect generate(describe([lines("a\nIcon\r")])) == generate(describe([lines("a\nIcon\n")]))
+  expect bare(generate(describe([lines("a\nIcon[\r]\n")]))) == "a\nIcon[\r]\n# regen:seal\n"
 }
