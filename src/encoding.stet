@@ -61,6 +61,13 @@ pub spec fn mark_of(encoding: Encoding) -> [u8] {
 
 pub spec fn is_ending(ending: [u8]) -> Bool { ending == "\n" or ending == "\r\n" }
 
+// Fingerprints and rules overlook only what `ended` removes, and that's one LF or one CR LF.
+pub proof fn changes_only_the_ending(text: [u8], ending: [u8]) {
+  require not text.has('\n')
+  claim ended(text + "\r\n", ending) == text + ending
+  claim text.ends_with("\r") or ended(text + "\n", ending) == text + ending
+}
+
 pub proof fn ends_again(line: [u8], first: [u8], second: [u8]) {
   require is_ending(first)
   claim ended(ended(line, first), second) == ended(line, second)

@@ -1,5 +1,5 @@
 import regen { Conflict, Description, Orphan, generate, lines, regenerate, region }
-import ./helpers { bare, clean, describe, settle, states }
+import ./helpers { bare, clean, describe, settle, states, without_ending }
 
 fn version(n: Int) -> Description {
   describe([region("a", [lines("a{n}")]), lines("text{n}"), region("b", [lines("b{n}")])])
@@ -78,4 +78,42 @@ test "a generated line whose text ends in a CR is a mistake" {
 test "a last line is judged as if it had an LF, and a CR inside a line is its text" {
   expect generate(describe([lines("a\nIcon\r")])) == generate(describe([lines("a\nIcon\n")]))
   expect bare(generate(describe([lines("a\nIcon[\r]\n")]))) == "a\nIcon[\r]\n# regen:seal\n"
+}
+
+// What a careless comparison might trim, or take for the end of a line.
+const unseen: List<Text> = ["", "\r", " ", "\t", "\u{0}", "\u{c}", "\u{85}", "\u{2028}", "\u{feff}"]
+
+test "whatever I type around a line is kept or reported, unless only its ending changes" {
+  inner = region("b", [lines("inner\n\n")])
+  description = describe([region("a", [lines("outer"), inner]), lines("outside")])
+  ending = each("\n", "\r\n")
+  fresh = generate(description).replace("\n", ending)
+  text = each("outer", "inner", "", "outside")
+  for added in unseen.flat_map(first => unseen.map(second => first + second)) {
+    for typed in ["{added}{text}\n", "{text}{added}\n", "{text}{added}\r\n"] {
+      file = fresh.replace("\n{text}{ending}", "\n{typed}")
+      if without_ending(typed) == text {
+        expect clean(description, file) == fresh
+      } else if text == "outside" {
+        expect regenerate(description, file) is :conflicts([_])
+        expect settle(description, file, is_forced: true)
+          == (fresh, [Orphan { region: none, line: 8, text: typed }])
+      } else {
+        expect settle(description, file, accept: ["a", "b"]) == (file, [])
+      }
+    }
+  }
+}
+
+test "a generated line is written with all of its text, unless that ends in a CR" {
+  given = each("", "a") + each(unseen) + each(unseen)
+  text = without_ending("{given}\n")
+  parts = [lines("head" + each("\n", "\r\n")), region("a", [lines("{given}\n")]), lines(given)]
+  if text.ends_with("\r") {
+    expect describe(parts[..2]) fails _
+    expect describe([parts[0], parts[2]]) fails _
+  } else {
+    file = clean(describe(parts), "")
+    expect file.lines()[2] == text and (given == "" or file.lines()[4] == text)
+  }
 }

@@ -44,6 +44,8 @@ pub fn text_and_orphans(outcome: Outcome) -> (Text, List<Orphan>) {
   }
 }
 
+pub fn without_ending(line: Str) -> Text { line.strip_suffix("\r\n") else line.trim_suffix("\n") }
+
 // Returns the lines that aren't markers, with a space between them.
 pub fn code(file: Str) -> Text {
   file.lines().filter(line => not line.contains("regen:")).join(" ")

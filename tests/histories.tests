@@ -4,7 +4,7 @@
 import random { Rng }
 import regen { Conflict, Description, Entry, InFile, Orphan, Outcome, Part, State, Style }
 import regen { generate, lines, regenerate, regenerate_forced, regenerate_with, region, survey }
-import ./helpers { describe, text_and_orphans }
+import ./helpers { describe, text_and_orphans, without_ending }
 
 // With so few names, they're often dropped, renamed, merged and used again.
 const names: List<Text> = ["a", "b", "c", "d", "e", "f"]
@@ -121,8 +121,6 @@ fn kind(line: Str) -> Kind {
 fn split(text: Str) -> List<Text> {
   text.trim_prefix(mark).split_inclusive('\n').map(line => copy line)
 }
-
-fn without_ending(line: Str) -> Text { line.trim_end_chars(ascii_set("\r\n")) }
 
 // Returns the innermost region that's open before each line, and after the last. Markers after the
 // seal are just text.
@@ -304,6 +302,7 @@ fn World.pin(edit self, name: Str) {
 }
 
 // Replaces a region's own lines with those of today's default, around the regions that it holds.
+// Some of them get a CR too many.
 fn World.type_default(edit self, name: Str, edit rng: Rng) {
   today = @plan.defaults[@plan.new_names.get(name) else return]
   var inner = contents(@file)[name].filter(item => is_slot(item)).reversed().map(slot => {
@@ -315,7 +314,7 @@ fn World.type_default(edit self, name: Str, edit rng: Rng) {
     if is_slot(item) {
       typed += inner.pop() else []
     } else {
-      typed.push(item + pick(["\n", "\r\n"], edit rng))
+      typed.push(item + pick(["\n", "\n", "\r\n", "\r\n", "\r\r\n"], edit rng))
     }
   }
 
@@ -333,7 +332,8 @@ fn World.reformat(edit self, edit rng: Rng) {
       line = pick(indents, edit rng) + line.words().list().join("  ") + " "
     }
 
-    line = without_ending(line) + ending
+    // A text that ends in a CR can only be followed by CR LF.
+    if not line.ends_with("\r\r\n") { line = without_ending(line) + ending }
   }
 }
 
@@ -785,6 +785,6 @@ test "any handwriting without markers is kept byte for byte" (mine: Text) {
   :clean(text) = regenerate(describe([region("b", formerly: ["a"])]), file) else panic("not clean")
 
   // Typing the default again isn't an edit.
-  held = if mine.trim_end_chars("\r") == "first default" { "" } else { "{mine}\n" }
+  held = if without_ending("{mine}\n") == "first default" { "" } else { "{mine}\n" }
   expect text.cut('\n').1 is some(rest) and rest.starts_with("{held}# regen:end b\n")
 }
