@@ -17,6 +17,7 @@ None.
 11. After a run that resets or accepts, regenerating the result with the same description changes nothing, with the same choices or none.
 12. Adding, rewording or dropping a hint in the description changes only that region's begin marker, and changes no survey.
 13. A marker with a hint is still a single comment on a single line.
+14. No change that I make to a line, other than to a marker or between LF and CR LF, is undone in silence.
 
 ## Other rules that a user would notice
 - Each region is judged by its own lines. Editing an inner region leaves the outer one untouched, and an untouched inner region follows its default inside an edited outer one.

@@ -48,7 +48,7 @@ class User:
 |-|-|
 | `lines(text)` | Generated lines. The last one is ended if it wasn't. |
 | `region(name, default, indent, formerly, hint)` | A place for handwriting. Its name is one word, and unique in the file. Its default is a list of lines and regions. `formerly` lists its old names, and `hint` says what it's for. |
-| `Description(style, parts)` | Checks the parts. It fails with a `Mistake` for a bad or repeated name, a bad indent or hint, or a line that looks like a marker. |
+| `Description(style, parts)` | Checks the parts. It fails with a `Mistake` for a bad or repeated name, a bad indent or hint, or a line that looks like a marker or whose text ends in a CR. |
 | `Style { open, close }`, `Style.for_file(path)` | The file's comment syntax, given outright or looked up by the file's name. |
 | `Style(open, close)` | The same style as `Style { open, close }`, but it fails with a `Mistake` where that would panic. |
 | `regenerate(description, previous)` | Returns `:clean`, `:orphaned` or `:conflicts`. Pass `""` if there's no file yet. |
@@ -198,6 +198,8 @@ This is for a region that isn't reset or accepted.
 | A region moves into an edited one that has no markers for it | If it stands in another edited region that's kept, it stays there. Otherwise it's left out, or is a conflict if it was edited. |
 | A marker is damaged, unmatched or repeated | A conflict, for the first such marker. |
 | Line endings changed between LF and CR LF, or a byte order mark was added | That isn't an edit, and the new text keeps them. |
+
+A line's ending is LF or one CR LF, and a last line with no LF is judged as if it had one. Any further CR is the line's text, so typing one is an edit, except on a marker. A generator can't write a line such as `"Icon\r\r\n"`, which is the mistake `:ends_in_cr`. In an ignore file, `"Icon[\r]\n"` means the same.
 
 Pasting a block with its markers is an edit of whatever it's pasted into. But the file can't show who put a region there, which has two effects:
 - A default that the generator itself dropped from the middle of your text is returned as an orphan too.

@@ -2,7 +2,9 @@
 
 part proofs/description
 
-import ./encoding { Encoding, byte_order_mark, ended, ended_lines, first_ends_in_crlf, with_ending }
+import ./encoding {
+  Encoding, byte_order_mark, ended, ended_lines, first_ends_in_crlf, with_ending, without_ending,
+}
 import ./lines { lines_are_as_split, lines_of }
 import ./marker { ending_is_ignored, is_indent, is_plain, is_sound, kind_of }
 import ./piece { Item, Piece, Slot, has_no_slot_twice, has_slot, items_of }
@@ -214,6 +216,9 @@ fn Builder.checked_lines(edit self, given: Str) -> Text fails Mistake {
   proof lines_are_as_split(text)
   for line in text.split_inclusive('\n') {
     if marker.classify(line, @style) is not :plain { fail :looks_like_marker(line.trim()) }
+
+    // In a file whose lines end in LF, that CR would be read back as part of the ending.
+    if without_ending(line).ends_with("\r") { fail :ends_in_cr(without_ending(line)) }
   }
 
   if not text.is_empty() { @has_lines = true }

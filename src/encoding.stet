@@ -19,10 +19,15 @@ pub fn Encoding.ending(self) -> Str {
   if @is_crlf { "\r\n" } else { "\n" }
 }
 
-const line_breaks = ascii_set("\r\n")
+// A line's ending is LF or one CR LF, and any further CR is its text. A last line with no LF is
+// judged as if it had one.
+pub fn without_ending(line: Str) -> Str {
+  claim result.bytes == line_text(line)
 
-// Gives every line this ending. All the CRs at its end go, or one that was left would be taken for
-// part of the ending when the line is read again.
+  line.trim_suffix("\n").trim_suffix("\r")
+}
+
+// Gives every line this ending, in place of its own.
 pub fn with_ending(lines: Str, ending: Str) -> Text {
   claim result.bytes == joined(ended_lines(lines, ending))
   claim if is_ending(ending) {
@@ -35,14 +40,19 @@ pub fn with_ending(lines: Str, ending: Str) -> Text {
   for at, line in lines.split_inclusive('\n') {
     invariant out.bytes == joined(lines_of(lines)[..at].map(done => ended(done, ending)))
 
-    out.add(line.trim_end_chars(line_breaks))
+    out.add(without_ending(line))
     out.add(ending)
   }
 
   out
 }
 
-pub spec fn ended(line: [u8], ending: [u8]) -> [u8] { line.trim_end_chars(line_breaks) + ending }
+pub spec fn line_text(line: [u8]) -> [u8] {
+  before_lf = line.strip_suffix("\n") else line
+  before_lf.strip_suffix("\r") else before_lf
+}
+
+pub spec fn ended(line: [u8], ending: [u8]) -> [u8] { line_text(line) + ending }
 
 pub spec fn ended_lines(text: [u8], ending: [u8]) -> [[u8]] {
   lines_of(text).map(line => ended(line, ending))

@@ -7,6 +7,7 @@ pub type Mistake =
   | bad_indent(region: Text)
   | bad_hint(region: Text)
   | looks_like_marker(line: Text)
+  | ends_in_cr(line: Text)
   | bad_open(open: Text)
   | bad_close(close: Text)
   | unknown_region(name: Text)
@@ -21,6 +22,9 @@ Mistake is Shown {
       :bad_hint(region) => "region {region} has a hint that can't stand in its comment: use words "
         + "that could each name a region, with one space between them"
       :looks_like_marker(line) => "this generated line would be read as a marker: {line}"
+      :ends_in_cr(line) =>
+        "this generated line's text ends in a CR, which would be read as part of its ending: "
+          + line.replace("\r", "\\r")
       :bad_open(open) => "a comment can't open with \"{open}\": use one or more characters, "
         + "with no spaces, control characters or regen: among them, and no byte order mark first"
       :bad_close(close) => "a comment can't close with \"{close}\": use text with no spaces or "

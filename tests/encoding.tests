@@ -44,7 +44,7 @@ test "text that starts with a mark is generated whole" {
 }
 
 test "stray CRs and marks in generated text read back" {
-  text = each("a\n\r\r\nb\r", "a\rb", "\u{feff}\u{feff}a", "a\n\u{feff}b", "\r")
+  text = each("a\n\r\nb\r", "a\rb", "\u{feff}\u{feff}a", "a\n\u{feff}b", "\r")
   description = describe([lines(text), region("a", [lines(text)])])
   expect clean(description, generate(description)) == generate(description)
 }
@@ -72,7 +72,8 @@ test "a CR that I type before a line's ending is a conflict outside the regions"
 
 test "a generated line whose text ends in a CR is a mistake" {
   part = lines(each("# mac\nIcon\r\r\n", "Icon\r\r"))
-  expect describe([each(part, region("mac", [part]))]) fails _
+  expect describe([each(part, region("mac", [part]))]) fails :ends_in_cr("Icon\r")
+  expect describe([lines("a\n\r\r\nb\r")]) fails :ends_in_cr("\r")
 }
 
 test "a last line is judged as if it had an LF, and a CR inside a line is its text" {
@@ -110,10 +111,15 @@ test "a generated line is written with all of its text, unless that ends in a CR
   text = without_ending("{given}\n")
   parts = [lines("head" + each("\n", "\r\n")), region("a", [lines("{given}\n")]), lines(given)]
   if text.ends_with("\r") {
-    expect describe(parts[..2]) fails _
-    expect describe([parts[0], parts[2]]) fails _
+    expect describe(parts[..2]) fails :ends_in_cr(text)
+    expect describe([parts[0], parts[2]]) fails :ends_in_cr(text)
   } else {
     file = clean(describe(parts), "")
     expect file.lines()[2] == text and (given == "" or file.lines()[4] == text)
   }
+}
+
+test "a CR that I type on a marker isn't an edit" {
+  file = generate(version(1))
+  expect clean(version(1), file.replace("end a\n", "end a\r\r\n").trim_end() + "\r\r") == file
 }

@@ -9,6 +9,8 @@ test "a mistake says what the generator got wrong" {
       + "region, with one space between them"
   expect "{Mistake.looks_like_marker("# regen:seal")}"
     == "this generated line would be read as a marker: # regen:seal"
+  expect "{Mistake.ends_in_cr("Icon\r")}"
+    == "this generated line's text ends in a CR, which would be read as part of its ending: Icon\\r"
   expect "{Mistake.unknown_region("a")}" == "no region is called a in today's description"
   expect "{Mistake.reset_and_accepted("a")}" == "region a can't be both reset and accepted"
 }
