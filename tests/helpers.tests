@@ -1,4 +1,5 @@
-import regen { Description, Orphan, Outcome, Part, Style, regenerate, regenerate_with, survey }
+import regen { Conflict, Description, Orphan, Outcome, Part, Style }
+import regen { regenerate, regenerate_forced, regenerate_with, survey }
 
 pub fn describe(parts: [Part]) -> Description { Description(Style { open: "#" }, parts) }
 
@@ -34,6 +35,17 @@ pub fn settle(
   expect regenerate_with(description, text, reset, accept, is_forced) == :clean(text)
   expect regenerate(description, text) == :clean(text)
   (text, orphans)
+}
+
+// Returns the broken marker that stops a survey, and checks that it stops a run, forced or not.
+pub fn refusal(description: Description, file: Str) -> Conflict? {
+  _ = survey(description, file) catch conflict {
+    expect regenerate(description, file) == :conflicts([conflict])
+    expect regenerate_forced(description, file) == :conflicts([conflict])
+    return conflict
+  }
+
+  none
 }
 
 pub fn text_and_orphans(outcome: Outcome) -> (Text, List<Orphan>) {

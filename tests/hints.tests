@@ -2,7 +2,7 @@
 
 import regen { Conflict, Description, InFile, Orphan, Style, generate, lines, region }
 import regen { regenerate, regenerate_forced, survey }
-import ./helpers { clean, pin, settle, states }
+import ./helpers { clean, describe, pin, refusal, settle, states }
 import ./service { my_file, old_service }
 
 const port_hint = "Set your own port here"
@@ -117,4 +117,33 @@ test "what I write in a hint is never written over" {
 test "if I delete all of a hint, the next run puts it back" {
   file = generate(hinted(port_hint))
   expect clean(hinted(port_hint), file.replace("hint=381e2122656a6055 {port_hint}", "")) == file
+}
+
+const hint_word = "hint=381e2122656a6055"
+
+test "a hint that's wrapped onto a line of its own is a damaged marker" {
+  description = hinted(port_hint, style: Style("//"))
+  fresh = generate(description)
+  wrapped = each("// {hint_word} {port_hint}\n", "// {hint_word}\n")
+  file = fresh.replace(" {hint_word} {port_hint}\n", "\n{wrapped}")
+  expect refusal(description, file) == Conflict { line: 3, problem: :damaged_marker }
+  expect clean(description, file.replace(wrapped, "")) == fresh
+}
+
+test "a copy of a hint that an earlier run left is a damaged marker" {
+  file = generate(hinted(port_hint)).replace("port: 443\n", "# {hint_word} {port_hint}\n")
+  expect refusal(hinted(each(port_hint, "")), file)
+    == Conflict { line: 4, problem: :damaged_marker }
+}
+
+test "a generated line that looks like a wrapped hint is a mistake" {
+  part = lines("a\n  // {hint_word} x\n")
+  expect describe([each(part, region("a", [part]))]) fails :looks_like_marker("// {hint_word} x")
+}
+
+test "a line that only mentions a hint is an ordinary edit" {
+  description = hinted(port_hint, style: Style("//"))
+  mine = each("// hint=use the proxy", "x = 1 // {hint_word}")
+  file = generate(description).replace("verify:", "{mine}\nverify:")
+  expect clean(description, file) == file and survey(description, file)[0].state is :edited
 }
