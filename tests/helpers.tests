@@ -1,6 +1,24 @@
 import regen { Conflict, Description, Orphan, Outcome, Part, Style }
 import regen { regenerate, regenerate_forced, regenerate_with, survey }
 
+pub const known_styles: List<Style> = [
+  Style { open: "#" },
+  Style { open: "//" },
+  Style { open: "--" },
+  Style { open: ";" },
+  Style { open: "%" },
+  Style { open: "/*", close: "*/" },
+  Style { open: "(*", close: "*)" },
+  Style { open: "<!--", close: "-->" },
+]
+
+// A file can change to one of these, but not back.
+pub const own_styles: List<Style> = [
+  Style { open: "REM" },
+  Style { open: "#", close: "#" },
+  Style { open: "\{#", close: "#}" },
+]
+
 pub fn describe(parts: [Part]) -> Description { Description(Style { open: "#" }, parts) }
 
 // Leaves out the fingerprints, so that a test can spell out the rest of a file.

@@ -2,7 +2,7 @@
 
 import regen { Conflict, Description, InFile, Orphan, Style, generate, lines, region }
 import regen { regenerate, regenerate_forced, survey }
-import ./helpers { clean, describe, pin, refusal, settle, states }
+import ./helpers { clean, describe, known_styles, own_styles, pin, refusal, settle, states }
 import ./service { my_file, old_service }
 
 const port_hint = "Set your own port here"
@@ -146,4 +146,38 @@ test "a line that only mentions a hint is an ordinary edit" {
   mine = each("// hint=use the proxy", "x = 1 // {hint_word}")
   file = generate(description).replace("verify:", "{mine}\nverify:")
   expect clean(description, file) == file and survey(description, file)[0].state is :edited
+}
+
+test "wherever a formatter wraps a hint, in any style, no part of it becomes handwriting" {
+  style = each(known_styles + own_styles)
+  hint = each("Yours", port_hint, "regen:end tls comes next")
+  description = hinted(hint, hint, style)
+  fresh = generate(description)
+  for number in [2, 8] {
+    line = line_at(fresh, number)
+    words = line.trim_suffix(style.close).words().list()
+    start = words.size - hint.words().count() - 1
+    for at in start..words.size {
+      for (indent, gap, ending) in [("", " ", "\n"), ("\t ", "", "\r\n"), ("  ", " \t", "\n")] {
+        first = "{words[..at].join(" ")} {style.close}{ending}"
+        second = "{indent}{style.open}{gap}{words[at..].join(" ")}{gap}{style.close}{ending}"
+        expect refusal(description, fresh.replace("{line}\n", first + second)) == Conflict {
+          line: if at == start { number + 1 } else { number },
+          problem: :damaged_marker,
+        }
+      }
+    }
+  }
+}
+
+test "a wrapped hint counts in just the styles and places that a marker does" {
+  own = each([Style("#")] + own_styles)
+  style = each(known_styles + own_styles)
+  description = hinted(style: own)
+  file = generate(description).split_inclusive('\n').map(line => copy line)
+  for at in 0..=file.size {
+    (above, below) = (file[..at].join(""), file[at..].join(""))
+    expect refusal(description, "{above}{style.open} {hint_word} x {style.close}\n{below}")
+      == refusal(description, "{above}{style.open} regen:seal x {style.close}\n{below}")
+  }
 }

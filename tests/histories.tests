@@ -4,7 +4,7 @@
 import random { Rng }
 import regen { Conflict, Description, Entry, InFile, Orphan, Outcome, Part, State, Style }
 import regen { generate, lines, regenerate, regenerate_forced, regenerate_with, region, survey }
-import ./helpers { describe, text_and_orphans, without_ending }
+import ./helpers { describe, known_styles, own_styles, text_and_orphans, without_ending }
 
 // With so few names, they're often dropped, renamed, merged and used again.
 const names: List<Text> = ["a", "b", "c", "d", "e", "f"]
@@ -15,24 +15,6 @@ const common_lines: List<Text> = ["pass", "}", "", "  return é", "# regen: run 
 const indents: List<Text> = ["", "", "  ", "\t"]
 const some_hints: List<Text> = ["", "", "Yours", "Put your é here", "up to regen:end a"]
 const mark = "\u{feff}"
-
-const known_styles: List<Style> = [
-  Style { open: "#" },
-  Style { open: "//" },
-  Style { open: "--" },
-  Style { open: ";" },
-  Style { open: "%" },
-  Style { open: "/*", close: "*/" },
-  Style { open: "(*", close: "*)" },
-  Style { open: "<!--", close: "-->" },
-]
-
-// A file can change to one of these, but not back.
-const own_styles: List<Style> = [
-  Style { open: "REM" },
-  Style { open: "#", close: "#" },
-  Style { open: "\{#", close: "#}" },
-]
 
 fn pick<T: Copy>(choices: [T], edit rng: Rng) -> T { choices[rng.below(choices.size)] }
 
