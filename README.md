@@ -97,6 +97,8 @@ A hint is words with one space between them, and each must be one that could nam
 
 `hint=` is a fingerprint of the hint. If someone adds to a hint or rewords it in the file, the marker is damaged, so their words aren't written over. They can move those words into the region, and delete `hint=` and the rest of the hint. The next run puts it back.
 
+A hint that's wrapped onto a line of its own is a damaged marker too. That's any line that opens a comment, in a style in which markers are recognized, and whose first word is `hint=` and 16 hex digits. Delete that line, and the next run puts the hint back. In generated text, such a line is a `Mistake`.
+
 ## When an edit hides a newer default
 An edited region is kept, so it doesn't get a later default, and the run is still `:clean`. Say that you changed `443` to `8443`, and `burst: 1` to `burst: 5`, in this file:
 
@@ -238,7 +240,7 @@ These hold of `generate`, `regenerate`, `regenerate_forced` and `regenerate_with
 ## What's only tested
 - Which descriptions and hints are accepted, the `Mistake` for the rest, and that a marker, with or without a hint, is just a comment in C, CSS, OCaml and XML. Also `lines`, `region`, `Style.for_file`, and a new file's line ending and byte order mark.
 - Which texts a style may have, and the `Mistake` and message for the rest.
-- Recognizing a marker that has other spacing or an earlier style, and telling a damaged marker from a plain line.
+- Recognizing a marker that has other spacing or an earlier style, and telling a damaged marker or a wrapped hint from a plain line.
 - That other hints change no survey, and change just their markers in a run that has more to do. Also that giving a region another hint changes nothing else in the `Description`, and that changing a hint in the file alters its fingerprint.
 - A survey's order and line numbers, and that the entry for merged regions is the first that qualifies.
 - That accepting changes no conflict, no orphan and no region's place, and which `Mistake` a refused name gets.

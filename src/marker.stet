@@ -25,7 +25,8 @@ pub type Marker =
   | seal(above: u64?)
 
 // A line is damaged if it starts as a marker does, but has something missing or added. It can't
-// count as a marker, since rewriting it would lose what was added.
+// count as a marker, since rewriting it would lose what was added. A hint that was wrapped onto a
+// line of its own is damaged too, or it would pass for handwriting.
 pub type Line = plain | marker(Marker) | damaged
 
 pub const indentation = ascii_set(" \t")
@@ -104,7 +105,10 @@ fn classify_trimmed(line: Str, own: Style) -> Line {
   claim terminates
 
   // Markers are rewritten, so a line that has anything else on it is never taken for one.
-  claim if not line.contains(prefix) { result is :plain }
+  claim if not line.contains(prefix) {
+    result is :plain or (result is :damaged and line.contains("hint="))
+  }
+
   claim if result is :marker(found) {
     has_only(line, found, own) or any style in built_in { has_only(line, found, style) }
   }
@@ -127,15 +131,33 @@ fn classify_trimmed(line: Str, own: Style) -> Line {
     cuts_at_prefix(line, own, spelled(marker, hint) + closing(own.close))
   }
 
-  rest = after else return :plain
+  // A hint may mention the prefix, and a style's `open` may look like a hint, so markers come
+  // first.
+  unmarked: Line = if is_wrapped_hint(line, own) { :damaged } else { :plain }
+  rest = after else return unmarked
   open = before.trim_chars(indentation)
-  in_own: Line = if open == own.open { classify_words(rest, own.close) } else { :plain }
+  in_own: Line = if open == own.open { classify_words(rest, own.close) } else { unmarked }
   if in_own is :marker(_) { return in_own }
 
   // The file's own style may open as a built-in one does, and close differently.
   known = built_in.first_where(style => style.open == open) else return in_own
   in_known = classify_words(rest, known.close)
   if in_known is :plain { in_own } else { in_known }
+}
+
+fn is_wrapped_hint(line: Str, own: Style) -> Bool {
+  line.contains("hint=")
+    and (opens_with_hint(line, own) or built_in.any(style => opens_with_hint(line, style)))
+}
+
+// Whether the line opens a comment whose first word is a hint's fingerprint. As in a marker, the
+// word may touch the comment's `open` or `close`.
+fn opens_with_hint(line: Str, style: Style) -> Bool {
+  comment = line.trim_start_chars(indentation).strip_prefix(style.open) else return false
+  word = comment.words().first() else return false
+  parse_field(word, "hint=") is not none
+    or (not style.close.is_empty()
+      and parse_field(word.cut_text(style.close).0, "hint=") is not none)
 }
 
 // `rest` is what follows the prefix.

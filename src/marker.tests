@@ -91,3 +91,29 @@ test "a marker is damaged if its hint was changed by hand" {
 
   expect classify(changed, hash) == :damaged
 }
+
+test "a comment is a wrapped hint only if its first word is `hint=` and 16 hex digits" {
+  word = "hint=381e2122656a6055"
+  damaged = each("/* {word}", "/*{word}*/run();", "# {word}\r\r\n", "# hint=381E2122656A6055")
+  expect classify(damaged, hash) == :damaged
+
+  plain = each(
+    word,
+    "# hint=381e2122656a605",
+    "# hint=381e2122656a605g",
+    "# {word}0",
+    "# {word},",
+    "# {word}*/",
+    "# see {word}",
+    "# # {word}",
+    "REM {word}",
+  )
+
+  expect classify(plain, hash) == :plain
+}
+
+test "a marker reads back, even if its style opens like a wrapped hint" {
+  style = Style { open: each("#hint=381e2122656a6055", "hint=") }
+  expect classify(pinned.comment(style, each("", "yours")), style) == :marker(pinned)
+  expect classify("{style.open} hint=381e2122656a6055", style) == :damaged
+}
