@@ -2,6 +2,7 @@
 // hint.
 
 import regen { Description, Style, generate, region }
+import ./helpers { bare, clean, describe }
 
 fn describe_for(path: Str, name: Str, hint: Str = "") -> Description {
   Description(Style.for_file(path) else panic("{path} is known"), [region(name, hint: hint)])
@@ -15,6 +16,31 @@ test "a name that would make its comment swallow the next lines is refused" {
 test "a hint that would make its comment swallow the next lines is refused" {
   expect describe_for("a.ml", "a", each("a \"", "\{%sql |", "\{%sql id|")) fails :bad_hint("a")
   expect describe_for("a.c", "a", "but why??/") fails :bad_hint("a")
+}
+
+test "a name or a hint that would end a JSX comment is refused" {
+  jsx = Style("\{/*", "*/}")
+  hint = each("not */ here", "see /* this")
+  expect Description(jsx, [region("a", hint: hint)]) fails :bad_hint("a")
+  expect Description(jsx, [region("a*/b")]) fails :bad_name("a*/b")
+  expect Description(jsx, [region("a", hint: "Your props here")]) succeeds
+}
+
+test "a name or a hint that would set a Python file's encoding is refused" {
+  hint = each("Choose an encoding: see the docs", "Usual encoding: latin-1", "coding=latin-1")
+  expect describe_for("a.py", "a", hint) fails :bad_hint("a")
+  expect describe_for("a.py", "encoding:") fails :bad_name("encoding:")
+  expect describe([region("a"), region("b", [region("c", hint: hint)])]) fails :bad_hint("c")
+  expect describe_for("a.c", "encoding:", hint) succeeds
+  expect describe_for(each("a.py", "a.c"), "a", "Choose an encoding") succeeds
+}
+
+test "a name that's refused may still be a former name" {
+  file = generate(describe_for("a.c", "encoding:"))
+    .replace("//", "#")
+    .replace("# regen:end", "mine\n# regen:end")
+  expect bare(clean(describe([region("charset", formerly: ["encoding:"])]), file))
+    == "# regen:begin charset\nmine\n# regen:end charset\n# regen:seal\n"
 }
 
 // The characters that mean something in a comment of one of these languages, and one that doesn't.
