@@ -98,7 +98,53 @@ test "a hint is refused just if two of its words would start a string in OCaml" 
   }
 }
 
+fn accepts(style: Style, name: Str, hint: Str = "") -> Bool {
+  _ = Description(style, [region(name, hint: hint)]) catch _ { return false }
+  true
+}
+
+test "a style that's built on a block comment accepts just the names and hints which that does" {
+  inner = each(Style("/*", "*/"), Style("(*", "*)"), Style("<!--", "-->"))
+  (before, after) = each(("\{", ""), ("", "*"), ("<%", "!"))
+  outer = Style(before + inner.open + after, each(inner.close, after + inner.close + before))
+  for name in short_names(2) + ["a<!--b", "a-->b", "\{sql|", "why??/"] {
+    expect accepts(outer, name) == accepts(inner, name)
+    for hint in ["{name} a", "\{%sql {name}"] {
+      expect accepts(outer, "a", hint) == accepts(inner, "a", hint)
+    }
+  }
+}
+
+test "a style that has only half of a block comment has none of its rules" {
+  expect accepts(each(Style("(*"), Style("(*", ")"), Style("<", "*)")), "a\"", "\{%sql id|")
+}
+
+fn phrases(max_parts: Int) -> List<Text> {
+  if max_parts == 0 { return [""] }
+  parts = ["coding", "en", ":", "=", " ", "latin-1"]
+  [""] + phrases(max_parts - 1).flat_map(start => parts.map(next => start + next))
+}
+
+test "no marker sets a Python file's encoding, and a harmless name or hint is accepted" {
+  for phrase in phrases(4) {
+    for (name, hint) in [(phrase, ""), ("a", phrase), ("coding", phrase)] {
+      is_harmless = not phrase.contains("coding:") and not phrase.contains("coding=")
+      expect accepts(Style("#"), name, hint) == (is_harmless and accepts(Style("//"), name, hint))
+      description = describe_for("a.py", name, hint) catch _ { continue }
+      for line in generate(description).lines() { expect not sets_python_encoding(line) }
+    }
+  }
+}
+
 // These follow each language's own rules, and know nothing of the package's.
+fn sets_python_encoding(comment: Str) -> Bool {
+  rest = comment.cut_text("coding").1 else return false
+  (rest.get(0) is some(':' | '=')
+      and rest[1..].trim_start().get(0)
+        is some('a'..='z' | 'A'..='Z' | '0'..='9' | '-' | '_' | '.'))
+    or sets_python_encoding(rest)
+}
+
 fn is_one_comment(path: Str, line: Str) -> Bool {
   match path {
     "a.c" => line.starts_with("//") and not line.replace("??/", "\\").ends_with("\\")
