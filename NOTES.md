@@ -35,7 +35,7 @@ None.
 - Whether an accepted region holds just today's default is judged as it would be written: after the regions in it have been renamed or taken out, and whatever their markers' indent.
 - An inner region that's deleted by hand stays deleted, and one that's moved by hand into another region stays there.
 - A region that the generator moves from one edited region to another stays where it is, with no conflict, because a move by hand must not be one.
-- A name has no spaces, control characters or backslashes, and nothing that would end or nest a block comment. In a `//` comment it doesn't end with `??/`, and in a `(*` one it has no `"`, nor both `{` and `|`.
+- A name has no spaces, control characters or backslashes, and nothing that would end or nest a block comment. In a `//` comment it doesn't end with `??/`, and in a `(*` one it has no `"`, nor both `{` and `|`. In a `<!--` one it has no `--`.
 - In a `(*` comment, a hint can't have a word that ends like `{%sql` before one that starts like `|` or `id|`, though each could be a name. OCaml would read the two as the start of a string (rule 13).
 - Generated lines end as the previous file's first line does. A new file takes its line ending and byte order mark from the start of the description's text.
 - A release may add a case or a field to a public type, so a generator that lists every one may need another arm.

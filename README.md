@@ -95,6 +95,8 @@ Each run writes today's hint, even if the region is edited or pinned, or stands 
 
 A hint is words with one space between them, and each must be one that could name a region in that style. Any other is the mistake `:bad_hint`, which names the region. So is a pair such as `{%sql id|` in a `(*` comment, where OCaml would start a string. An empty hint is the same as none.
 
+A style whose `open` and `close` contain those of a built-in block style, as `{/*` and `*/}` do, also refuses each name and hint that the built-in one refuses. The `#` style refuses any that contains `coding:` or `coding=`, from which Python would take the file's encoding. A name that's refused may still be a former name.
+
 `hint=` is a fingerprint of the hint. If someone adds to a hint or rewords it in the file, the marker is damaged, so their words aren't written over. They can move those words into the region, and delete `hint=` and the rest of the hint. The next run puts it back.
 
 A hint that's wrapped onto a line of its own is a damaged marker too. That's any line that opens a comment, in a style in which markers are recognized, and whose first word is `hint=` and 16 hex digits. Delete that line, and the next run puts the hint back. In generated text, such a line is a `Mistake`.
@@ -238,7 +240,7 @@ These hold of `generate`, `regenerate`, `regenerate_forced` and `regenerate_with
 - **Nothing is proved about which descriptions are accepted.** One that's accepted is proved to hold the lines, regions, hints and former names that it was given, apart from text outside the regions that starts with a byte order mark.
 
 ## What's only tested
-- Which descriptions and hints are accepted, the `Mistake` for the rest, and that a marker, with or without a hint, is just a comment in C, CSS, OCaml and XML. Also `lines`, `region`, `Style.for_file`, and a new file's line ending and byte order mark.
+- Which descriptions and hints are accepted, the `Mistake` for the rest, and that a marker, with or without a hint, is just a comment in C, CSS, OCaml and XML, and sets no encoding in Python. Also `lines`, `region`, `Style.for_file`, and a new file's line ending and byte order mark.
 - Which texts a style may have, and the `Mistake` and message for the rest.
 - Recognizing a marker that has other spacing or an earlier style, and telling a damaged marker or a wrapped hint from a plain line.
 - That other hints change no survey, and change just their markers in a run that has more to do. Also that giving a region another hint changes nothing else in the `Description`, and that changing a hint in the file alters its fingerprint.

@@ -68,7 +68,8 @@ pub fn Style.for_file(path: Str) -> Style? {
   }
 }
 
-// Whether a region's name can stand in a comment as one word, without moving the comment's end.
+// Whether a region's name can stand in a comment as one word, without moving the comment's end or
+// giving it a meaning.
 pub fn Style.can_hold(self, name: Str) -> Bool {
   claim if result { is_word(name) }
 
@@ -76,13 +77,31 @@ pub fn Style.can_hold(self, name: Str) -> Bool {
 
   // In C, a backslash or its trigraph at the end of a comment would swallow the next line.
   if name.has('\\') or (self == slashes and name.ends_with("??/")) { return false }
+
+  // Python takes a file's encoding from such a comment, and any region could be moved to the top.
+  if self == hash and (name.contains("coding:") or name.contains("coding=")) { return false }
   if @close.is_empty() { return true }
 
   // OCaml reads strings inside comments, and one that starts in a marker would run past its end.
-  if self == paren_star and (name.has('"') or (name.has('{') and name.has('|'))) { return false }
+  if @is_built_on(paren_star) and (name.has('"') or (name.has('{') and name.has('|'))) {
+    return false
+  }
 
-  // Block comments nest in some languages, and XML allows no "--" in one.
-  not (name.contains(@close) or name.contains(@open) or (self == markup and name.contains("--")))
+  // XML allows no "--" in a comment.
+  if @is_built_on(markup) and name.contains("--") { return false }
+
+  // Block comments nest in some languages, so opening one is as bad as closing it.
+  not @opens_or_closes_in(name)
+    and not built_in.any(block => @is_built_on(block) and block.opens_or_closes_in(name))
+}
+
+// Whether a comment in this style is also such a block comment, as `{/* */}` is a `/* */`.
+fn Style.is_built_on(self, block: Style) -> Bool {
+  not block.close.is_empty() and @open.contains(block.open) and @close.contains(block.close)
+}
+
+fn Style.opens_or_closes_in(self, text: Str) -> Bool {
+  text.contains(@open) or text.contains(@close)
 }
 
 // Whether a hint can stand at the end of a comment, and be read back from it.
@@ -94,7 +113,7 @@ pub fn Style.can_show(self, hint: Str) -> Bool {
   if not words.all(word => @can_hold(word)) { return false }
   proof { words_make_hint(hint.bytes.parts(' ')) }
 
-  if self == paren_star {
+  if @is_built_on(paren_star) {
     for at in 1..words.size {
       if start_ocaml_string(words[at - 1], words[at]) { return false }
     }
