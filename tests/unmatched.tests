@@ -30,3 +30,56 @@ test "a seal isn't blamed if a region around it has no end" {
   expect told(pasted_after(9, seal()).replace("# regen:end limits\n", ""))
     == "line 6: region limits begins here, but isn't ended"
 }
+
+// The names are in the order of their begin markers.
+const names: List<Text> = ["a", "b", "c", "d", "e"]
+
+fn nested_file() -> List<Text> {
+  parts = [region("a", [region("b", [region("c", [lines("x")])]), region("d")]), region("e")]
+  generate(describe(parts)).split_inclusive('\n').map(line => copy line)
+}
+
+// A region, and the positions of its markers among a file's lines.
+data Span { name: Text, begin: Int, end: Int }
+
+fn spans_in(file: [Text]) -> List<Span> {
+  names.map(name => Span {
+    name,
+    begin: file.find_where(line => line.starts_with("# regen:begin {name}")) else panic("no begin"),
+    end: file.find("# regen:end {name}\n") else panic("no end"),
+  })
+}
+
+fn Span.unended(self) -> Text {
+  "line {@begin + 1}: region {@name} begins here, but isn't ended"
+}
+
+fn subsets(spans: [Span]) -> List<List<Span>> {
+  last = spans.last() else return [[]]
+  others = subsets(spans[..spans.size - 1])
+  others + others.map(some_others => some_others + [last])
+}
+
+test "a seal in any region is blamed just if each region around it has a sound end below" {
+  whole = nested_file()
+  spans = spans_in(whole)
+  is_damaged = each(false, true)
+  for at in 0..whole.size {
+    around = spans.filter(span => span.begin < at <= span.end)
+    innermost = around.last() else continue
+    for lost in subsets(spans.filter(span => at <= span.end)) {
+      var file = copy whole
+      for span in lost {
+        file[span.end] = if is_damaged { "# regen:end {span.name} x\n" } else { "" }
+      }
+
+      file.insert(at, whole[whole.size - 1])
+      if around.first_where(span => lost.has(span)) is some(first) {
+        expect told(file.join("")) == first.unended()
+      } else {
+        expect told(file.join(""))
+          == "line {at + 1}: this seal stands inside region {innermost.name}"
+      }
+    }
+  }
+}
