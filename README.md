@@ -201,6 +201,7 @@ This is for a region that isn't reset or accepted.
 | Two edited regions are renamed to one | A conflict. Move the text by hand, or force it. |
 | A region moves into an edited one that has no markers for it | If it stands in another edited region that's kept, it stays there. Otherwise it's left out, or is a conflict if it was edited. |
 | A marker is damaged, unmatched or repeated | A conflict, for the first such marker. |
+| A seal stands inside a region | A conflict at the seal, which names the innermost region. But if a region around it has no sound end marker further down, the conflict is that the first such region isn't ended. |
 | Line endings changed between LF and CR LF, or a byte order mark was added | That isn't an edit, and the new text keeps them. |
 
 A line's ending is LF or one CR LF, and a last line with no LF is judged as if it had one. Any further CR is the line's text, so typing one is an edit, except on a marker. A generator can't write a line such as `"Icon\r\r\n"`, which is the mistake `:ends_in_cr`. In an ignore file, `"Icon[\r]\n"` means the same.

@@ -12,6 +12,8 @@ pub type Problem =
   | never_begun(region: Text)
   | never_ended(region: Text)
   | repeated(region: Text)
+  // Each region that's open at this seal is ended further down. `region` is the innermost.
+  | seal_inside(region: Text)
   // An edited region now belongs inside another edited one, which has no markers for it.
   | no_place(region: Text)
   // A rename makes one region of two that were both edited.
@@ -26,6 +28,7 @@ Conflict is Shown {
       :never_begun(region) => "region {region} ends here, but isn't open"
       :never_ended(region) => "region {region} begins here, but isn't ended"
       :repeated(region) => "region {region} appears a second time"
+      :seal_inside(region) => "this seal stands inside region {region}"
       :no_place(region) =>
         "region {region} now belongs in an edited region that has no place for it"
       :both_edited(region, other) =>

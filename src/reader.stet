@@ -157,7 +157,7 @@ pub fn parse(whole_file: Str, style: Style) -> Previous fails Conflict {
         reader.begin(slot, default, above, line_number)
       }
       :end(name) => reader.end(name, line_number)
-      :seal(above) => return reader.seal(above, file[at..], line_number)
+      :seal(above) => return reader.seal(above, file[at..], line_number, style)
     }
   }
 
@@ -256,14 +256,24 @@ fn Reader.end(edit self, name: Str, line: Size) fails Conflict {
   @seen = proof_only(@seen.end(name))
 }
 
-fn Reader.seal(take self, above: u64?, rest: Str, line: Size) -> Previous fails Conflict {
+fn Reader.seal(take self, above: u64?, rest: Str, line: Size, style: Style) -> Previous
+    fails Conflict {
   spec last = (old @seen).seal(above).with_after_seal(rest).finish()
   claim fails == last.is_broken
   claim if succeeds {
     result.agrees_with(last) and result.is_well_formed(old @style) and result.is_outer_first()
   }
 
-  @expect_none_open()
+  if @open.last() is some(innermost) {
+    // The seal is at fault only if the regions around it do end.
+    ended = regions_ended_in(rest, style)
+    for at in @open {
+      if not ended.has(@previous.regions.key_at(at)) { fail @never_ended(at) }
+    }
+
+    fail Conflict { line, problem: :seal_inside(@previous.regions.key_at(innermost)) }
+  }
+
   var previous = take @previous
   previous.check_stretch(@stretch, above, @stretch_line, line)
   if not rest.is_empty() {
@@ -275,9 +285,25 @@ fn Reader.seal(take self, above: u64?, rest: Str, line: Size) -> Previous fails 
   previous
 }
 
+// Returns the names that have a sound end marker in the text, whatever else it holds.
+fn regions_ended_in(text: Str, style: Style) -> Set<Text> {
+  var names = Set<Text>()
+  for line in text.split('\n') {
+    if classify(line, style) is :marker(:end(name)) { names.add(name) }
+  }
+
+  names
+}
+
 fn Reader.expect_none_open(self) fails Conflict {
-  name = @previous.regions.key_at(@open.last() else return)
-  fail Conflict { line: @previous.regions[name].line, problem: :never_ended(name) }
+  if @open.last() is some(at) { fail @never_ended(at) }
+}
+
+fn Reader.never_ended(self, at: Int) -> Conflict {
+  proved require 0 <= at < @previous.regions.size
+
+  name = @previous.regions.key_at(at)
+  Conflict { line: @previous.regions.value_at(at).line, problem: :never_ended(name) }
 }
 
 // `last` is the line of the marker which ends the stretch and holds its fingerprint.

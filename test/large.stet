@@ -89,6 +89,18 @@ fn deep_file(depth: Int) {
   check("deep file", outcome is :orphaned(_, orphans) and orphans.size == depth)
 }
 
+// The regions around a seal mustn't each search the rest of the file for their end.
+fn deep_seal(depth: Int) {
+  var file = ""
+  for n in 0..depth { file.add("// regen:begin r{n}\n") }
+  file.add("// regen:seal\n")
+  for n in reverse 0..depth { file.add("// regen:end r{n}\n") }
+  description = Description(style, [])
+  limits = tasks.Limits { cpu: :total(10s) }
+  outcome = tasks.isolated(limits: limits, () => regenerate(description, file))
+  check("deep seal", outcome is :conflicts([conflict]) and conflict.line == depth + 1)
+}
+
 // Only the outermost region is edited, so the others mustn't each search outward for it.
 fn deep_paste(depth: Int) {
   description = Description(style, [region("top", [lines("// to do")])])
@@ -172,6 +184,7 @@ fn main() {
   many_hints(100_000)
   long_hint(1_000_000)
   deep_file(200_000)
+  deep_seal(200_000)
   deep_paste(200_000)
   nested_by_hand(100_000)
   deep_description(1000)

@@ -1,6 +1,6 @@
 // Which line is blamed when a file's markers don't match.
 
-import regen { generate, lines, region }
+import regen { Conflict, Description, Style, generate, lines, region }
 import ./helpers { describe, refusal }
 import ./service { old_service }
 
@@ -82,4 +82,15 @@ test "a seal in any region is blamed just if each region around it has a sound e
       }
     }
   }
+}
+
+test "an end marker below a seal counts in any style that's recognized, and past a second seal" {
+  description = Description(Style("REM"), [region("a", [lines("x")])])
+  file = generate(description).replace("x\n", seal().repeat(2))
+  expect refusal(
+    description,
+    file.replace("REM regen:end a", each("REM regen:end a", " /*regen:end a*/\r")),
+  ) == Conflict { line: 2, problem: :seal_inside("a") }
+  expect refusal(description, file.replace("REM regen:end a", "rem regen:end a"))
+    == Conflict { line: 1, problem: :never_ended("a") }
 }
