@@ -31,6 +31,32 @@ test "a seal isn't blamed if a region around it has no end" {
     == "line 6: region limits begins here, but isn't ended"
 }
 
+test "with two end markers missing, the conflict names the first region" {
+  expect told(service_file().replace("# regen:end tls\n", "").replace("# regen:end limits\n", ""))
+    == "line 2: region tls begins here, but isn't ended"
+}
+
+test "in a file that's cut short, the conflict names the first region that's open" {
+  expect told(service_file().split_inclusive('\n')[..9].join(""))
+    == "line 6: region limits begins here, but isn't ended"
+}
+
+test "at an outer region's end, the conflict names the first that's open inside it" {
+  file = generate(describe([region("a", [region("b", [region("c")])])]))
+  expect told(file.replace("# regen:end c\n# regen:end b\n", ""))
+    == "line 2: region b begins here, but isn't ended"
+}
+
+test "a region that's ended isn't blamed for one inside it" {
+  expect told(service_file().replace("# regen:end read\n", ""))
+    == "line 8: region read begins here, but isn't ended"
+}
+
+test "a broken marker that's met first is reported, since it may be the missing end" {
+  expect told(service_file().replace("# regen:end tls\n", "").replace("end read", "end read now"))
+    == "line 9: this marker has something missing or added"
+}
+
 // The names are in the order of their begin markers.
 const names: List<Text> = ["a", "b", "c", "d", "e"]
 
