@@ -76,6 +76,8 @@ fn spans_in(file: [Text]) -> List<Span> {
   })
 }
 
+fn Span.holds(self, inner: Span) -> Bool { @begin < inner.begin < @end }
+
 fn Span.unended(self) -> Text {
   "line {@begin + 1}: region {@name} begins here, but isn't ended"
 }
@@ -119,4 +121,29 @@ test "an end marker below a seal counts in any style that's recognized, and past
   ) == Conflict { line: 2, problem: :seal_inside("a") }
   expect refusal(description, file.replace("REM regen:end a", "rem regen:end a"))
     == Conflict { line: 1, problem: :never_ended("a") }
+}
+
+test "whichever end markers are lost, the first region that's found to lack one is blamed" {
+  whole = nested_file()
+  spans = spans_in(whole)
+  for size in 1..=whole.size {
+    for deleted in subsets(spans.filter(span => span.end < size)) {
+      var file = copy whole[..size]
+      for span in deleted { file[span.end] = "plain\n" }
+      var unended = spans.filter(span => deleted.has(span) or span.begin < size <= span.end)
+
+      // A loss shows at the first end marker around it, or else at the seal or the file's end.
+      around =
+        spans.filter(span => not unended.has(span) and unended.any(inner => span.holds(inner)))
+      if around.min_by(span => span.end) is some(outer) {
+        unended.retain(span => outer.holds(span))
+      }
+
+      if unended.first() is some(first) {
+        expect told(file.join("")) == first.unended()
+      } else {
+        expect refusal(old_service(), file.join("")) is none
+      }
+    }
+  }
 }
