@@ -28,6 +28,7 @@ None.
 - Markers belong to the package. Their spacing and comment style are rewritten, and so is their indentation unless they're inside an edited region, where an end marker takes its begin marker's. Changing those isn't an edit.
 - Words that I add to a hint in the file, or change in it, damage its marker, since the next run would write over them (rule 1). Changing its spacing, or deleting all of it along with its `hint=`, isn't an edit.
 - A marker is recognized in the file's own style and in each one that `Style.for_file` knows, so a generator can change a file's style, though not from one of its own. Generated text can't contain such a line, and in handwritten text it counts as a marker.
+- At an outer region's end marker, the conflict names the first region that's still open inside it, even if one further out has no end either.
 - Below a seal that stands in a region, any undamaged end marker with the region's name counts as its end, whatever other markers come between.
 - Anything after the seal is an edit outside the regions, even a blank line.
 - An edited region stays edited even if a later default happens to match it, unless I accept it. Restoring the default that it was last given makes it follow again, unless it has been renamed since, or a region in it has been renamed or taken out.

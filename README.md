@@ -200,7 +200,7 @@ This is for a region that isn't reset or accepted.
 | Generated text was edited, or the seal is missing | A conflict for each stretch, with its lines. |
 | Two edited regions are renamed to one | A conflict. Move the text by hand, or force it. |
 | A region moves into an edited one that has no markers for it | If it stands in another edited region that's kept, it stays there. Otherwise it's left out, or is a conflict if it was edited. |
-| A marker is damaged, unmatched or repeated | A conflict, for the first such marker. |
+| A marker is damaged, unmatched or repeated | A conflict, for the first such marker. But a missing end marker only shows at an outer region's end, at a seal or at the file's end. A broken marker that's met before then is reported instead, since it may be the missing end. |
 | A seal stands inside a region | A conflict at the seal, which names the innermost region. But if a region around it has no sound end marker further down, the conflict is that the first such region isn't ended. |
 | Line endings changed between LF and CR LF, or a byte order mark was added | That isn't an edit, and the new text keeps them. |
 

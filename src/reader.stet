@@ -162,7 +162,7 @@ pub fn parse(whole_file: Str, style: Style) -> Previous fails Conflict {
   }
 
   proof last_lines(file, text_start, style)
-  reader.expect_none_open()
+  if reader.open.first() is some(outermost) { fail reader.never_ended(outermost) }
   reader.add_lines(file[text_start..])
   conflict = Conflict { line: min(reader.stretch_line, line_number), problem: :missing_seal }
   var previous = take reader.previous
@@ -245,7 +245,7 @@ fn Reader.end(edit self, name: Str, line: Size) fails Conflict {
 
   at = @previous.regions.position(name) else fail Conflict { line, problem: :never_begun(name) }
   if @open.last() != at {
-    if @open.has(at) { @expect_none_open() }
+    if @open.find(at) is some(depth) { fail @never_ended(@open[depth + 1]) }
     fail Conflict { line, problem: :never_begun(name) }
   }
 
@@ -293,10 +293,6 @@ fn regions_ended_in(text: Str, style: Style) -> Set<Text> {
   }
 
   names
-}
-
-fn Reader.expect_none_open(self) fails Conflict {
-  if @open.last() is some(at) { fail @never_ended(at) }
 }
 
 fn Reader.never_ended(self, at: Int) -> Conflict {
