@@ -4,7 +4,7 @@ part proofs/carry, proofs/settling
 
 import ./choices { Choices }
 import ./conflict { Conflict, Problem }
-import ./description { Description, rank }
+import ./description { Description, generated_can_end, rank }
 import ./encoding { Encoding }
 import ./layout { file_of, same_file }
 import ./merge { Merged, are_sources, follows_choices, has_edits, kept_from, renames_nothing }

@@ -3,11 +3,12 @@
 part proofs/description
 
 import ./encoding {
-  Encoding, byte_order_mark, ended, ended_lines, first_ends_in_crlf, with_ending, without_ending,
+  Encoding, byte_order_mark, can_end, ended, ended_lines, first_ends_in_crlf, is_ending,
+  with_ending, without_ending,
 }
 import ./lines { lines_are_as_split, lines_of }
 import ./marker { ending_is_ignored, is_indent, is_plain, is_sound, kind_of }
-import ./piece { Item, Piece, Slot, has_no_slot_twice, has_slot, items_of }
+import ./piece { Item, Piece, Slot, can_all_end, has_no_slot_twice, has_slot, items_of }
 import ./style { Style, is_hint, is_word }
 import ./mistake { Mistake }
 

@@ -78,8 +78,13 @@ pub proof fn changes_only_the_ending(text: [u8], ending: [u8]) {
   claim text.ends_with("\r") or ended(text + "\n", ending) == text + ending
 }
 
+// Whether the line reads back with all of its text, once it's given this ending.
+pub spec fn can_end(line: [u8], ending: [u8]) -> Bool {
+  ending == "\r\n" or (ending == "\n" and not line_text(line).ends_with("\r"))
+}
+
 pub proof fn ends_again(line: [u8], first: [u8], second: [u8]) {
-  require is_ending(first)
+  require can_end(line, first)
   claim ended(ended(line, first), second) == ended(line, second)
 }
 
@@ -111,7 +116,7 @@ pub spec fn can_start(line: [u8], ending: [u8]) -> Bool {
 }
 
 pub proof fn ended_can_start(line: [u8], ending: [u8]) {
-  require is_ending(ending), not line.starts_with(byte_order_mark)
+  require can_end(line, ending), not line.starts_with(byte_order_mark)
   claim can_start(ended(line, ending), ending)
 }
 

@@ -1,7 +1,7 @@
 // What a file or a region is made of, and its fingerprint.
 
 import sha256
-import ./encoding { ended, has_only_lf, is_ending, with_ending }
+import ./encoding { can_end, ended, has_only_lf, is_ending, with_ending }
 import ./lines { joined, lines_are_as_split, lines_of }
 
 // A nested region counts only as a slot, so that each region is judged by its own lines.
@@ -188,9 +188,15 @@ proof fn hashed_lines(lines: [[u8]]) {
 
 proof fn text_of_lines(text: [u8]) { claim text_of(line_items(lines_of(text))) == text }
 
+pub spec fn can_all_end(items: [Item], ending: [u8]) -> Bool {
+  every item in items {
+    if item is :line(line) { can_end(line, ending) }
+  }
+}
+
 // A change of line endings isn't an edit.
 pub proof fn fingerprint_ignores_endings(region: [u8], items: [Item], ending: [u8]) {
-  require is_ending(ending)
+  require can_all_end(items, ending)
   claim fingerprint_of(region, ended_items(items, ending)) == fingerprint_of(region, items)
 
   changed = ended_items(items, ending)

@@ -2,7 +2,9 @@
 
 part proofs/writer
 
-import ./description { Description, Hints, are_hints, has_lf_endings, starts_with_mark }
+import ./description {
+  Description, Hints, are_hints, generated_can_end, has_lf_endings, starts_with_mark,
+}
 import ./encoding {
   Encoding, byte_order_mark, can_start, ended, ended_can_start, ended_lines, encoding_of,
   encoding_reads_back, is_ending, mark_of, with_ending,
@@ -11,8 +13,8 @@ import ./layout { Layout, file_of, stretch_start }
 import ./lines { is_line, is_whole, joined, lines_of, lines_of_joined, lines_rejoin, whole_lines }
 import ./marker { Marker, is_indent, is_plain, is_sound, is_writable, kind_of, marker_reads_back }
 import ./piece {
-  Item, Piece, Slot, ended_items, fingerprint, fingerprint_ignores_endings, fingerprint_of,
-  has_no_slot_twice, items_in, items_of, line_items, same_slots,
+  Item, Piece, Slot, can_all_end, ended_items, fingerprint, fingerprint_ignores_endings,
+  fingerprint_of, has_no_slot_twice, items_in, items_of, line_items, same_slots,
 }
 import ./reading { Held, Reading, has_slots_of, is_closed, reading_of, scan, scan_plain }
 import ./style { Style, is_word }
@@ -59,6 +61,7 @@ pub fn write(
         // With the slots on both sides in it, this also shows a region that's deleted or moved.
         above = fingerprint("", description.top[start..at + 1])
         out.add_region(slot, above, edit unwritten, proof_only(description.regions.size))
+        proof generated_can_end(description.top[start..at + 1], encoding.ending())
         proof reads_top_slot(
           before,
           out.seen,
@@ -75,6 +78,7 @@ pub fn write(
 
   spec unsealed = out.seen
   out.add_marker("", :seal(fingerprint("", description.top[start..])))
+  proof generated_can_end(description.top[start..], encoding.ending())
   proof fingerprint_ignores_endings("", items_of(description.top[start..]), encoding.ending())
   prove identical(out.seen.finish(), unsealed.sealed())
   proof reads_as_seen(out)

@@ -265,6 +265,7 @@ proof fn follows_defaults(work: Work) {
   } by {
     prove work.merged.contents.has(name)
     if not has_edits(name, work.merged.sources, work.previous) {
+      generated_can_end(description.regions[name].default, work.run.encoding().ending())
       fingerprint_ignores_endings(
         name,
         items_of(description.regions[name].default),

@@ -33,7 +33,7 @@ spec fn Builder.has_added(self, before: Builder, pieces: [Piece], parent: Text?)
 }
 
 proof fn stays_plain(text: [u8], style: Style) {
-  require is_plain(text, style)
+  require is_plain(text, style), every line in lines_of(text) { can_end(line, "\n") }
   claim every line in ended_lines(text, "\n") {
     kind_of(line, style) is :plain and ended(line, "\n") == line
   }
@@ -43,6 +43,22 @@ proof fn stays_plain(text: [u8], style: Style) {
       and ended(ended(line, "\n"), "\n") == ended(line, "\n")
   } by {
     ending_is_ignored(line, style, "\n")
+  }
+}
+
+// No generated line's text ends in a CR, so either ending suits it.
+pub proof fn generated_can_end(pieces: [Piece], ending: [u8]) {
+  require is_ending(ending),
+    every piece in pieces {
+      if piece is :lines(text) { has_lf_endings(text) }
+    }
+
+  decreases pieces.size
+  claim can_all_end(items_of(pieces), ending)
+
+  if pieces.last() is some(last) {
+    generated_can_end(pieces[..pieces.size - 1], ending)
+    prove can_all_end(items_of([last]), ending)
   }
 }
 

@@ -66,11 +66,11 @@ proof fn reads_as_chosen(work: Work, name: Text) {
   claim is_edited(name, after.regions[name])
     or after.regions[name] == default_of(name, description, work.run.encoding())
 
-  fingerprint_ignores_endings(
-    name,
-    items_of(work.merged.contents[name].pieces),
-    work.run.encoding().ending(),
-  )
+  content = work.merged.contents[name]
+  if not content.is_handwritten {
+    generated_can_end(content.pieces, work.run.encoding().ending())
+    fingerprint_ignores_endings(name, items_of(content.pieces), work.run.encoding().ending())
+  }
 }
 
 proof fn stays_for_cause(work: Work, name: Text, inner: Text) {

@@ -280,6 +280,7 @@ proof fn reads_top_slot(
   require has_read_top(before, done, wanted, ending),
     has_read_region(before, now, slot, above, wanted)
   require is_ending(ending), above == fingerprint_of("", items_of(next[stretch_start(done)..]))
+  require can_all_end(items_of(next[stretch_start(done)..]), ending)
 
   claim has_read_top(now, next, wanted, ending)
 
@@ -294,7 +295,7 @@ proof fn reads_top_slot(
 }
 
 proof fn starts_file(top: [Piece], at: Int, ending: [u8]) {
-  require 0 <= at < top.size, is_ending(ending)
+  require 0 <= at < top.size, is_ending(ending), if top[at] is :lines(text) { has_lf_endings(text) }
   require not starts_with_mark(items_of(top)), items_of(top[..at]).size == 0
   claim if top[at] is :lines(text) and ended_lines(text, ending).first() is some(first) {
     can_start(first, ending)
