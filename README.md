@@ -182,7 +182,7 @@ A survey is in the description's order, outer before inner, and uses today's nam
 
 A default changes when its own lines change, or the names or places of the regions directly in it. Line endings, style and the markers' indent don't count. Nor does renaming the region itself, while that rename is declared. **Dropping the declaration can make an edited region look behind,** even after the file has the new name, because its fingerprint still covers the old one. Accepting it ends that.
 
-**A region can be pinned without your asking, and then you get no warning.** If your only edit to it was to paste in a block that isn't described, regenerating takes the block out and drops the region's `default=`. From then on it's `:pinned`, and never `:behind`, even when its default changes. Resetting it ends that.
+**A region can be pinned without your asking, and then you get no warning.** If your only edit to it was to paste in a block that isn't described, regenerating takes the block out and drops the region's `default=`. So it does if you moved a block there, which the generator later drops or takes back. From then on it's `:pinned`, and never `:behind`, even when its default changes. Resetting it ends that.
 
 - **Reset** treats a region as untouched, even if it was pinned, so it gets today's default and follows it from then on. If it was edited or pinned, its own lines are an orphan, under its name in the previous file. That goes for each region merged into it, and even if it's left out. The regions inside it are still judged by their own lines, so an edited one is a conflict if it loses its place.
 - **Accept** keeps a region's lines, and makes today's default the one that it was last given. If it would then hold just today's default, line endings aside, it's written as untouched, with no orphan. Accepting changes nothing for a region that's neither edited nor behind, and settles no conflict.
@@ -210,6 +210,18 @@ Pasting a block with its markers is an edit of whatever it's pasted into. But th
 - A default that the generator itself dropped from the middle of your text is returned as an orphan too.
 - A pasted, untouched block whose name is described, or is a former name, can't be told from an older default. It follows the new default, and its lines aren't returned. If it replaced a block of the same name, the file may show no edit at all, and then the undescribed regions in it go in silence too.
 
+## Limits
+- **A formatter or a find-and-replace can damage a marker,** by wrapping it or changing a word of its hint. Even a forced run then stops until you mend it. `stet check --fix` wraps long comments, and gofmt curls their quotes. A line comment that's wrapped just before `default=` or `above=` isn't seen as damaged. Its second half becomes handwriting, and an inner region is then pinned with no conflict.
+- **Handwriting keeps its old indent, which can change its meaning.** If the generator nests the YAML or Python around a region more deeply, your lines stay as they were, and neither the run nor a survey warns you.
+- **A region that stays in an edited one gets its new default there.** Say that the generator moves `debug` from `prod` to `dev`, and turns it on. If you've edited both of those, it's turned on in `prod`, and the run is `:clean`.
+- Swapping two nested regions inside an edited one can be a conflict, though the file has markers for both.
+- Markers that you quote as an example count as markers, even in a code fence.
+- A survey calls a region `:new` if it can't see its markers, as when they're below the seal, or in a style of its own that the generator no longer uses.
+- A generator can't change an existing file's line endings or byte order mark.
+- Names and hints are checked by the style, and not by the file's language. So `##` accepts `coding:`, which Python still reads.
+- The example above and the demo lose an edit that's saved while they run.
+- Under `must only panic explicitly`, write `Style("#")`, since Stet can't prove that the braces are safe.
+
 ## What's proved
 These hold of `generate`, `regenerate`, `regenerate_forced` and `regenerate_with`, for every description, every previous file and any names to reset and accept. src/rules.stet states them. A run that has conflicts gives no new text and no orphans, so the rules about those are for the other runs. A region's *own lines* leave out the regions inside it.
 - **An edited region's lines are never lost.** They're kept, in order and byte for byte, under the region's new name, where they still count as edited. Or else they're an orphan. Only an accepted region that holds just today's default is written anew, which can change its line endings.
@@ -229,6 +241,8 @@ These hold of `generate`, `regenerate`, `regenerate_forced` and `regenerate_with
 **A survey agrees with a forced run.** It fails just when that run has a conflict, and with that conflict, so a file that can be surveyed may still have conflicts without force. Each described region has an entry, with the state that the table of states gives, today's default, and its own lines if the file has it. Where regions are merged, those are an edited one's if there is one. A forced run writes no region that's left out, today's default in each that's new or untouched, and the entry's lines in each of the rest.
 
 **Changing hints changes only their markers, in a file that's up to date.** That's a file that regenerating leaves as it is. If the next description differs only in its hints, the run is `:clean`, and each line stays as it was, apart from the hints on begin markers. src/hinting.stet states that.
+
+**Only LF or one CR LF counts as a line's ending.** That's all that a fingerprint leaves out of a line, and all that changes when a line is given the file's ending. src/encoding.stet states that.
 
 **No text makes `Style(open, close)` panic.** It gives a style with just those two texts, and fails only for a pair that `Style { open, close }` wouldn't accept. src/style.stet states that.
 
@@ -254,7 +268,7 @@ These hold of `generate`, `regenerate`, `regenerate_forced` and `regenerate_with
 - Time and memory. No long name or line in a file is paid for again by each region.
 - That regenerating with the same description changes nothing right after regions were edited or moved by hand, and takes out nothing but an undescribed block that was pasted in.
 
-Random histories check most of that against a model. They use every built-in style and three others, both line endings, byte order marks, indents and hints, and they pin, survey, reset and accept regions, paste blocks, and move, delete, double and damage markers. The rest has example tests.
+Random histories check most of that against a model. They use every built-in style and three others, both line endings, byte order marks, indents and hints, and they pin, survey, reset and accept regions, paste blocks, and move, delete, double and damage markers. Other tests try every small case of unseen characters around a line, a wrapped hint, a pasted seal and missing end markers. The rest has example tests.
 
 It's also only tested that a new program can add the package, build and release. Stet checks a dependency differently, so the proofs here don't show that. test/new_program.sh builds the example above, the demo and a program that makes the remaining calls, and releases the example. slow/release.sh releases all three with an empty cache. That takes about seven minutes and isn't part of `stet test`, so run it after you change a claim or a proof.
 
