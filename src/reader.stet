@@ -97,7 +97,6 @@ pub fn Previous.regions_in_edited(self) -> Set<Text> {
 
     around = @regions.key_at(at)
     found = @regions.value_at(at)
-    prove every other, _ in @regions { (other == around) == (@rank(other) == at) }
 
     // The regions around this one have all been visited, so its answer is final.
     prove inside.has(around) == @is_in_edited(around)

@@ -48,7 +48,6 @@ pub fn write(
     invariant start == stretch_start(description.top[..at])
     invariant has_read_top(out.seen, description.top[..at], wanted, encoding.ending())
     invariant out.lines == out.layout().top_lines(description.top[..at], description.regions.size)
-    invariant out.lines.size > 0 or items_of(description.top[..at]).size == 0
 
     spec before = out.seen
     match piece {

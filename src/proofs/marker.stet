@@ -56,13 +56,10 @@ proof fn head_words(marker: Marker) {
   claim head_of(marker).word_list() == words_of(marker)
 
   if marker is :begin(name, default, above) {
-    one_word("begin")
     one_word(name)
     words_of_both("begin", name)
     words_with_field("begin ".bytes + name.bytes + field_of("default", default), "above", above)
   }
-
-  if marker is :end(name) { words_of_both("end", name) }
 }
 
 proof fn splits_into_words(marker: Marker, hint: [u8], close: [u8]) {

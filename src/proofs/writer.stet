@@ -202,8 +202,6 @@ proof fn next_piece(layout: Layout, pieces: [Piece], at: Int, is_handwritten: Bo
 
   prove items_of(pieces[..at + 1]) == items_of(pieces[..at]) + items_in(pieces[at])
   if pieces[at] is :lines(text) {
-    prove ended_items(items_in(pieces[at]), layout.ending)
-      == line_items(ended_lines(text, layout.ending))
     lays_out_lines(layout, done, written_lines(text, is_handwritten, layout.ending), depth)
   }
 }
@@ -301,6 +299,7 @@ proof fn starts_file(top: [Piece], at: Int, ending: [u8]) {
     can_start(first, ending)
   }
 
+  // If its text ended in a CR, the whole file would be taken to have CR LF endings.
   if top[at] is :lines(text) and lines_of(text).first() is some(line) {
     ended_can_start(line, ending)
   }
