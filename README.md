@@ -242,7 +242,7 @@ These hold of `generate`, `regenerate`, `regenerate_forced` and `regenerate_with
 
 **Changing hints changes only their markers, in a file that's up to date.** That's a file that regenerating leaves as it is. If the next description differs only in its hints, the run is `:clean`, and each line stays as it was, apart from the hints on begin markers. src/hinting.stet states that.
 
-**Only LF or one CR LF counts as a line's ending.** That's all that a fingerprint leaves out of a line, and all that changes when a line is given the file's ending. src/encoding.stet states that.
+**Only LF or one CR LF counts as a line's ending.** That's all that a fingerprint leaves out of a line, and all that changes when a line is given the file's ending. A last line with no LF is judged as if it had one. src/encoding.stet states that.
 
 **No text makes `Style(open, close)` panic.** It gives a style with just those two texts, and fails only for a pair that `Style { open, close }` wouldn't accept. src/style.stet states that.
 

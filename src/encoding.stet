@@ -76,6 +76,7 @@ pub proof fn changes_only_the_ending(text: [u8], ending: [u8]) {
   require not text.has('\n')
   claim ended(text + "\r\n", ending) == text + ending
   claim text.ends_with("\r") or ended(text + "\n", ending) == text + ending
+  claim ended(text, ending) == ended(text + "\n", ending)
 }
 
 // Whether the line reads back with all of its text, once it's given this ending.
