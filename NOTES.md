@@ -1,9 +1,5 @@
 # Notes
 
-## Open questions about the spec
-- **Should a begin marker that's wrapped just before `default=` or `above=` be damaged too?** For an inner region, the run is `:clean`, the region is pinned, and the marker's second half becomes handwriting. That's the harm that a wrapped hint did, but only a line that starts with `hint=` was ruled damaged. README.md gives it as a limit.
-- **Should every style that opens with `#`, such as `##`, refuse `coding:` and `coding=`?** Python reads those comments too. Only the `#` style itself refuses them, and README.md gives that as a limit.
-
 ## Rules that must always hold
 1. What I wrote by hand is never lost. It's in the new file, or it's returned as an orphan, or I get conflicts and no new file. That includes the lines of a region that I add and that isn't described, even if they're an untouched default. The limit is such a region inside a described block that replaces an untouched one of the same name. The file can then be just what an older description would have generated, so those lines go in silence.
 2. Regenerating with the same description changes nothing, even after I've edited regions. The exception is a region that I add myself and that isn't described, which is taken out once and returned.
