@@ -5,7 +5,7 @@ part proofs/carry, proofs/settling
 import ./choices { Choices }
 import ./conflict { Conflict, Problem }
 import ./description { Description, generated_can_end, rank }
-import ./encoding { Encoding }
+import ./draft { Draft }
 import ./layout { file_of, same_file }
 import ./merge { Merged, are_sources, follows_choices, has_edits, kept_from, renames_nothing }
 import ./piece {
@@ -72,94 +72,25 @@ pub fn next_version(
     result.text() == draft.text
   }
 
-  Draft { previous, merged, rest, text, .. } = Draft(description, file, choices) catch e {
-    return :conflicts([e])
-  }
-
-  spec written = text
-  outcome = account(text, description, previous, rest, choices, is_forced)
-  proof keeps_rules(Work {
-    run: Run { description, file, choices, is_forced, outcome },
-    previous,
-    merged,
-    rest,
-    text: written,
-  })
-
+  draft = Draft(description, file, choices) catch broken { return :conflicts([broken]) }
+  spec drafted = draft
+  outcome = account(draft, description, choices, is_forced)
+  proof keeps_rules(Run { description, file, choices, is_forced, outcome }, drafted)
   outcome
 }
 
-// The next version's text, before anything that's missing from it has been accounted for. `rest` is
-// `merged` with only the contents that weren't written.
-pub data Draft {
-  previous: Previous,
-  encoding: Encoding,
-  merged: ProofOnly<Merged>,
-  rest: Merged,
-  text: Text,
-}
-
-// Fails at the first marker that's broken.
-pub fn Draft.new(description: Description, file: Str, choices: Choices) -> Draft fails Conflict {
-  claim never panics except ["deep recursion"]
-  claim fails == reading_of(file, description.style).is_broken
-  claim if succeeds { result.is_for(description, file, choices) }
-
-  previous = reader.parse(file, description.style)
-  encoding = if file.is_empty() { description.encoding } else { Encoding.of_file(file) }
-  var rest = merge.merge(description, previous, choices)
-  spec merged = rest
-  text = writer.write(description, encoding, edit rest.contents)
-  Draft { previous, encoding, merged: proof_only(merged), rest, text }
-}
-
-pub spec fn Draft.is_for(self, description: Description, file: [u8], choices: Choices) -> Bool {
-  @encoding == encoding_for(description, file)
-    and is_drafted(description, file, choices, @previous, @merged, @rest, @text)
-}
-
-// What the reader, the merge and the writer promise.
-pub spec fn is_drafted(
-  description: Description,
-  file: [u8],
-  choices: Choices,
-  previous: Previous,
-  merged: Merged,
-  rest: Merged,
-  text: [u8],
-) -> Bool {
-  before = reading_of(file, description.style)
-  not before.is_broken
-    and before.open.size == 0
-    and previous.agrees_with(before)
-    and previous.is_outer_first()
-    and follows_choices(merged.sources, description, previous, choices)
-    and merged.follows_from(description, previous)
-    and merged.keeps_inner_regions(description, previous)
-    and merged.adds_nothing(description, previous)
-    and is_tree(description.top, merged.contents, description.style)
-    and identical(rest, Merged { ..merged, contents: rest.contents })
-    and is_written(
-      text,
-      description,
-      encoding_for(description, file),
-      merged.contents,
-      rest.contents,
-    )
-}
-
-// Reports whatever didn't get into `text`. `rest` has only the contents that weren't written.
+// Reports whatever didn't get into the draft's text.
 fn account(
-  take text: Text,
+  take draft: Draft,
   description: Description,
-  previous: Previous,
-  rest: Merged,
   choices: Choices,
   is_forced: Bool,
 ) -> Outcome {
-  proved require are_sources(rest.sources, description, previous) and previous.is_outer_first()
-  claim accounts_for(result, old text, description, previous, rest, choices, is_forced)
+  proved require are_sources(draft.sources, description, draft.previous)
+    and draft.previous.is_outer_first()
+  claim accounts_for(result, old draft, description, choices, is_forced)
 
+  previous = draft.previous
   var conflicts = List<Conflict>(), orphans = List<Orphan>()
   for at, outside in previous.outside_edits {
     invariant conflicts.size == if is_forced { 0 } else { at }
@@ -167,9 +98,7 @@ fn account(
       is_reported(done, is_forced, conflicts, orphans)
     }
 
-    invariant every orphan in orphans {
-      is_due(orphan, description, previous, rest, choices, is_forced)
-    }
+    invariant every orphan in orphans { is_due(orphan, draft, description, choices, is_forced) }
 
     if not is_forced {
       conflicts.push(outside.conflict)
@@ -187,21 +116,19 @@ fn account(
           not _rest.has(done)
             and held.is_edited
             and needs_place(done, description, choices)
-            and not is_carried(done, description, rest, choices)
+            and not is_carried(done, draft, description, choices)
         }))
 
     invariant every done in previous.outside_edits {
       is_reported(done, is_forced, conflicts, orphans)
     }
 
-    invariant every orphan in orphans {
-      is_due(orphan, description, previous, rest, choices, is_forced)
-    }
+    invariant every orphan in orphans { is_due(orphan, draft, description, choices, is_forced) }
 
     invariant conflicts.size > 0 or every done, held in previous.regions {
       if (held.is_edited or may_be_pasted(done, description, previous, is_forced))
           and not _rest.has(done) {
-        is_carried(done, description, rest, choices)
+        is_carried(done, draft, description, choices)
           or holds(orphans, done, text_of(items_of(held.pieces)))
       }
     }
@@ -216,9 +143,9 @@ fn account(
       }
     } else if description.current_names.get(old_name) is some(name)
         and not choices.reset.has(name) {
-      problem: Problem = if rest.sources[name].old_name != old_name {
-        :both_edited(old_name, rest.sources[name].old_name)
-      } else if rest.leaves_out(name) {
+      problem: Problem = if draft.sources[name].old_name != old_name {
+        :both_edited(old_name, draft.sources[name].old_name)
+      } else if draft.left_out.has(name) {
         :no_place(old_name)
       } else {
         continue
@@ -237,6 +164,6 @@ fn account(
     return :conflicts(conflicts.sorted_by(conflict => conflict.line))
   }
 
-  if orphans.is_empty() { return :clean(text) }
-  :orphaned(text, orphans.sorted_by(orphan => orphan.line))
+  if orphans.is_empty() { return :clean(draft.text) }
+  :orphaned(draft.text, orphans.sorted_by(orphan => orphan.line))
 }

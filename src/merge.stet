@@ -18,12 +18,9 @@ pub data Source { old_name: Text, is_kept: Bool, is_accepted: Bool }
 // Each described region that the previous file has.
 pub type Sources = Map<Text, Source>
 
-// Each described region has a content, or else is left out because it has nowhere to stand.
-pub data Merged { sources: Sources, contents: Map<Text, Content>, left_out: Set<Text> }
-
-// Whether the region is missing from the text, once the writer has taken the contents that it
-// wrote.
-pub fn Merged.leaves_out(self, name: Str) -> Bool { @left_out.has(name) or @contents.has(name) }
+// What's to be written. Each described region has a content, or else is unplaced, because neither a
+// default that's in use nor any handwritten text has a slot for it.
+pub data Merged { sources: Sources, contents: Map<Text, Content>, unplaced: Set<Text> }
 
 pub fn merge(description: Description, previous: Previous, choices: Choices) -> Merged {
   proved require previous.is_well_formed(description.style)
@@ -43,15 +40,15 @@ pub fn merge(description: Description, previous: Previous, choices: Choices) -> 
     invariant contents.size + _rest.size() <= description.regions.size
     invariant every done, content in contents {
       description.regions.has(done)
-        and not placement.left_out.has(done)
+        and not placement.unplaced.has(done)
         and is_content(done, content, description, previous, sources, stands, placement)
     }
 
     invariant every done, _ in description.regions {
-      _rest.has(done) or placement.left_out.has(done) or contents.has(done)
+      _rest.has(done) or placement.unplaced.has(done) or contents.has(done)
     }
 
-    if placement.left_out.has(name) { continue }
+    if placement.unplaced.has(name) { continue }
     parent: ProofOnly<Text?> =
       proof_only(new_parent(name, description, previous, sources, stands, placement))
     contents[name] = if edited(name, sources, previous) is some(found) {
@@ -68,7 +65,7 @@ pub fn merge(description: Description, previous: Previous, choices: Choices) -> 
     adds_nothing(work)
   }
 
-  Merged { sources, contents, left_out: take placement.left_out }
+  Merged { sources, contents, unplaced: take placement.unplaced }
 }
 
 // If renames bring several regions together, the first whose text is kept is chosen, or else the
@@ -142,10 +139,10 @@ fn Stand.merit(self, name: Str, description: Description, sources: Sources) -> (
 }
 
 // `staying` leads from old names to new ones.
-data Placement { staying: Map<Text, Text> = Map(), left_out: Set<Text> = Set() }
+data Placement { staying: Map<Text, Text> = Map(), unplaced: Set<Text> = Set() }
 
 // A region goes where the description puts it, if that's at the top or in a default which is in
-// use. Otherwise it stays in the edited region where it stands now, or else it's left out.
+// use. Otherwise it stays in the edited region where it stands now, or else it's unplaced.
 fn place(
   description: Description,
   previous: Previous,
@@ -168,11 +165,11 @@ fn place(
 
     parent = description.regions.value_at(at).parent else continue
     prove rank(parent, description.regions) < at
-    if not placement.left_out.has(parent) and edited(parent, sources, previous) is none { continue }
+    if not placement.unplaced.has(parent) and edited(parent, sources, previous) is none { continue }
     if stands.get(name) is some(stand) {
       placement.staying[stand.old_name] = name
     } else {
-      placement.left_out.add(name)
+      placement.unplaced.add(name)
     }
   }
 
@@ -233,7 +230,7 @@ fn keep(
 
 pub spec fn Merged.follows_from(self, description: Description, previous: Previous) -> Bool {
   are_sources(@sources, description, previous)
-    and (every name, _ in description.regions { @contents.has(name) != @left_out.has(name) })
+    and (every name, _ in description.regions { @contents.has(name) != @unplaced.has(name) })
     and every name, content in @contents {
       description.regions.get(name) is some(declared)
         and (content.is_handwritten or is_default(name, content, declared))
@@ -335,7 +332,7 @@ pub spec fn renames_nothing(description: Description, previous: Previous) -> Boo
   every name, _ in previous.regions { description.current_names.get(name) == name }
 }
 
-// Whether the description puts the region in one that's left out, or whose edits are kept.
+// Whether the description puts the region in one that's unplaced, or whose edits are kept.
 pub spec fn Merged.displaces(self, name: Text, description: Description) -> Bool {
   description.regions.get(name) is some(declared)
     and declared.parent is some(parent)

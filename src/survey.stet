@@ -2,10 +2,11 @@
 
 part proofs/survey
 
-import ./carry { Draft, next_version }
+import ./carry { next_version }
 import ./choices { Choices }
 import ./conflict { Conflict }
 import ./description { Description }
+import ./draft { Draft }
 import ./encoding { ended_lines, with_ending }
 import ./lines { joined }
 import ./merge { are_sources, has_edits }
@@ -57,7 +58,7 @@ pub fn survey(description: Description, file: Str) -> List<Entry> fails Conflict
 }
 
 fn entries(description: Description, draft: Draft) -> List<Entry> {
-  proved require are_sources(draft.rest.sources, description, draft.previous)
+  proved require are_sources(draft.sources, description, draft.previous)
   claim result.size == description.regions.size
   claim every i, entry in result {
     entry.name == description.regions.key_at(i) and is_entry(entry, description, draft)
@@ -77,7 +78,7 @@ fn entries(description: Description, draft: Draft) -> List<Entry> {
       state = state_in_file(found.is_edited, found.default is not none, up_to_date.has(name))
     }
 
-    if draft.rest.leaves_out(name) { state = :left_out }
+    if draft.left_out.has(name) { state = :left_out }
     default = with_ending(own_text(description.regions[name].default), draft.encoding.ending())
     all.push(Entry { name, state, in_file, default })
   }
@@ -87,11 +88,9 @@ fn entries(description: Description, draft: Draft) -> List<Entry> {
 
 // Returns what a described region holds in the previous file, under whichever name.
 fn source_of(name: Str, draft: Draft) -> read Found? {
-  proved require every _, source in draft.rest.sources {
-    draft.previous.regions.has(source.old_name)
-  }
+  proved require every _, source in draft.sources { draft.previous.regions.has(source.old_name) }
 
-  draft.previous.regions[(try draft.rest.sources.get(name)).old_name]
+  draft.previous.regions[(try draft.sources.get(name)).old_name]
 }
 
 table state_in_file(is_edited: Bool, has_default: Bool, is_up_to_date: Bool) -> State {
@@ -104,15 +103,15 @@ table state_in_file(is_edited: Bool, has_default: Bool, is_up_to_date: Bool) -> 
 // Returns the edited regions that were last given today's default. A fingerprint covers the name
 // that the region had then, and outlives a rename, so each former name is tried too.
 fn with_same_default(description: Description, draft: Draft) -> Set<Text> {
-  proved require are_sources(draft.rest.sources, description, draft.previous)
-  claim every name, source in draft.rest.sources {
+  proved require are_sources(draft.sources, description, draft.previous)
+  claim every name, source in draft.sources {
     found = draft.previous.regions[source.old_name]
     result.has(name) == (found.is_edited and is_todays(found.default, name, description))
   }
 
   var same = Set<Text>()
   for known, name in description.current_names {
-    invariant every region, source in draft.rest.sources {
+    invariant every region, source in draft.sources {
       held = draft.previous.regions[source.old_name]
       same.has(region)
         == (held.is_edited and any done, current in description.current_names {

@@ -38,7 +38,8 @@ pub fn write(
   proved require is_tree(description.top, unwritten, description.style)
     and unwritten.size <= description.regions.size
   claim never panics except ["deep recursion"]
-  claim is_written(result, description, encoding, old unwritten, unwritten)
+  claim is_written(result, description, encoding, old unwritten)
+  claim has_written(reading_of(result, description.style), old unwritten, unwritten)
 
   var out = Output(description, encoding, proof_only(unwritten)), start = 0
   for at, piece in description.top {
@@ -254,17 +255,15 @@ pub spec fn is_written(
   text: [u8],
   description: Description,
   encoding: Encoding,
-  all: Map<Text, Content>,
-  unwritten: Map<Text, Content>,
+  contents: Map<Text, Content>,
 ) -> Bool {
-  wanted = held_by(all, encoding.ending())
+  wanted = held_by(contents, encoding.ending())
   reading = reading_of(text, description.style)
   text == file_of(description, encoding, wanted)
     and text.size > 0
     and encoding_of(text) == encoding
     and reading.is_intact()
     and reading.outside == ended_items(items_of(description.top), encoding.ending())
-    and has_written(reading, all, unwritten)
     and every name, held in reading.regions { wanted.get(name) == held }
 }
 

@@ -4,18 +4,17 @@ part of carry
 
 spec fn accounts_for(
   outcome: Outcome,
-  text: Text,
+  draft: Draft,
   description: Description,
-  previous: Previous,
-  rest: Merged,
   choices: Choices,
   is_forced: Bool,
 ) -> Bool {
+  previous = draft.previous
   has_cause = not is_forced
     and (previous.outside_edits.size > 0 or any name, found in previous.regions {
       found.is_edited
         and needs_place(name, description, choices)
-        and not is_carried(name, description, rest, choices)
+        and not is_carried(name, draft, description, choices)
     })
 
   if outcome is :conflicts(conflicts) {
@@ -26,15 +25,13 @@ spec fn accounts_for(
 
   orphans = outcome.orphans()
   not has_cause
-    and outcome.text() == text
+    and outcome.text() == draft.text
     and outcome is not :orphaned(_, [])
-    and (every orphan in orphans {
-      is_due(orphan, description, previous, rest, choices, is_forced)
-    })
+    and (every orphan in orphans { is_due(orphan, draft, description, choices, is_forced) })
     and (every outside in previous.outside_edits { is_reported(outside, true, [], orphans) })
     and every name, found in previous.regions {
       if found.is_edited or may_be_pasted(name, description, previous, is_forced) {
-        is_carried(name, description, rest, choices)
+        is_carried(name, draft, description, choices)
           or holds(orphans, name, text_of(items_of(found.pieces)))
       }
     }
@@ -48,29 +45,28 @@ spec fn needs_place(old_name: Text, description: Description, choices: Choices) 
 // Whether the region's content was chosen, and then written.
 spec fn is_carried(
   old_name: Text,
+  draft: Draft,
   description: Description,
-  rest: Merged,
   choices: Choices,
 ) -> Bool {
   description.current_names.get(old_name) is some(name)
     and not choices.reset.has(name)
-    and rest.sources.get(name)?.old_name == old_name
-    and not rest.left_out.has(name)
-    and not rest.contents.has(name)
+    and draft.sources.get(name)?.old_name == old_name
+    and not draft.left_out.has(name)
 }
 
 spec fn is_due(
   orphan: Orphan,
+  draft: Draft,
   description: Description,
-  previous: Previous,
-  rest: Merged,
   choices: Choices,
   is_forced: Bool,
 ) -> Bool {
+  previous = draft.previous
   name = orphan.region else return is_forced and previous.outside_edits.size > 0
   previous.regions.get(name) is some(found)
     and (found.is_edited or may_be_pasted(name, description, previous, is_forced))
-    and not is_carried(name, description, rest, choices)
+    and not is_carried(name, draft, description, choices)
     and (is_forced or not needs_place(name, description, choices))
 }
 
@@ -101,225 +97,214 @@ spec fn is_reported(
 
 // ## From each step's promise to the rules
 
-// Everything that `next_version` works out, if no marker is broken.
-spec data Work { run: Run, previous: Previous, merged: Merged, rest: Merged, text: Text }
-
-spec fn Work.is_done(self) -> Bool {
-  description = @run.description
-  is_drafted(description, @run.file, @run.choices, @previous, @merged, @rest, @text)
-    and accounts_for(
-      @run.outcome, @text, description, @previous, @rest, @run.choices, @run.is_forced,
-    )
+// Whether the run made this draft, and then accounted for it.
+spec fn completes(run: Run, draft: Draft) -> Bool {
+  draft.is_for(run.description, run.file, run.choices)
+    and accounts_for(run.outcome, draft, run.description, run.choices, run.is_forced)
 }
 
-proof fn keeps_rules(work: Work) {
-  require work.is_done()
-  claim work.run.keeps_every_rule()
+proof fn keeps_rules(run: Run, draft: Draft) {
+  require completes(run, draft)
+  claim run.keeps_every_rule()
 
   // These two follow at once from what `account` and the writer promise.
-  prove work.run.reports_outside_edits() and work.run.reads_back()
+  prove run.reports_outside_edits() and run.reads_back()
 
-  keeps_handwriting(work)
-  returns_pasted_regions(work)
-  invents_nothing(work)
-  follows_defaults(work)
-  resets(work)
-  remembers_defaults(work)
-  prove every name, _ in work.run.description.regions {
-    if work.run.has_place(name) {
-      reading_of(work.text, work.run.description.style).regions.has(name)
+  keeps_handwriting(run, draft)
+  returns_pasted_regions(run, draft)
+  invents_nothing(run, draft)
+  follows_defaults(run, draft)
+  resets(run, draft)
+  remembers_defaults(run, draft)
+  prove every name, _ in run.description.regions {
+    if run.has_place(name) {
+      reading_of(draft.text, run.description.style).regions.has(name)
     }
   } by {
-    writes_region(work, name)
+    writes_region(run, draft, name)
   }
 
-  has_causes(work)
-  writes_settled(work)
-  meets_choices(work)
-  if work.has_settled_file() { leaves_settled(work) }
+  has_causes(run, draft)
+  writes_settled(run, draft)
+  meets_choices(run, draft)
+  if has_settled_file(run) { leaves_settled(run, draft) }
 }
 
-proof fn keeps_handwriting(work: Work) {
-  require work.is_done()
-  claim work.run.keeps_handwriting()
+proof fn keeps_handwriting(run: Run, draft: Draft) {
+  require completes(run, draft)
+  claim run.keeps_handwriting()
 
-  after = reading_of(work.text, work.run.description.style)
-  prove every old_name, held in work.run.before().regions {
-    if is_edited(old_name, held)
-        and is_carried(old_name, work.run.description, work.rest, work.run.choices) {
-      work.run.has_kept(after, old_name, held) or work.run.has_caught_up(after, old_name, held)
+  after = reading_of(draft.text, run.description.style)
+  prove every old_name, held in run.before().regions {
+    if is_edited(old_name, held) and is_carried(old_name, draft, run.description, run.choices) {
+      run.has_kept(after, old_name, held) or run.has_caught_up(after, old_name, held)
     }
   } by {
-    name = work.run.description.current_names[old_name]
-    prove work.previous.regions.get(old_name) is some(found) and found.is_edited
-    writes_source(work, name)
+    name = run.description.current_names[old_name]
+    prove draft.previous.regions.get(old_name) is some(found) and found.is_edited
+    writes_source(run, draft, name)
   }
 }
 
 // A region whose edits are kept, and that's written, has its source's lines.
-proof fn writes_source(work: Work, name: Text) {
-  spec after = reading_of(work.text, work.run.description.style)
+proof fn writes_source(run: Run, draft: Draft, name: Text) {
+  spec after = reading_of(draft.text, run.description.style)
 
-  require work.is_done(),
-    has_edits(name, work.merged.sources, work.previous),
+  require completes(run, draft),
+    has_edits(name, draft.sources, draft.previous),
     after.regions.has(name)
 
-  spec old_name = work.merged.sources[name].old_name
-  claim work.run.description.current_names.get(old_name) == name
-    and not work.run.choices.reset.has(name)
-    and work.run.before().regions.get(old_name) is some(held)
+  spec old_name = draft.sources[name].old_name
+  claim run.description.current_names.get(old_name) == name
+    and not run.choices.reset.has(name)
+    and run.before().regions.get(old_name) is some(held)
     and is_edited(old_name, held)
     and if is_edited(name, after.regions[name]) {
-      work.run.has_kept(after, old_name, held)
-        and work.run.has_marked(name, held, after.regions[name])
+      run.has_kept(after, old_name, held) and run.has_marked(name, held, after.regions[name])
     } else {
-      work.run.has_caught_up(after, old_name, held)
+      run.has_caught_up(after, old_name, held)
     }
 
-  reads_as_chosen(work, name)
-  prove work.previous.regions.get(old_name) is some(found) and found.is_edited
-  prove work.run.before().regions.has(old_name)
-  prove work.merged.sources[name].is_accepted
-    == work.run.accepts(name, work.run.before().regions[old_name])
+  reads_as_chosen(run, draft, name)
+  prove draft.previous.regions.get(old_name) is some(found) and found.is_edited
+  prove run.before().regions.has(old_name)
+  prove draft.sources[name].is_accepted == run.accepts(name, run.before().regions[old_name])
 }
 
-proof fn resets(work: Work) {
-  require work.is_done(), work.run.follows_defaults()
-  claim work.run.resets()
+proof fn resets(run: Run, draft: Draft) {
+  require completes(run, draft), run.follows_defaults()
+  claim run.resets()
 
-  prove every old_name, held in work.run.before().regions {
-    if work.run.outcome is not :conflicts(_)
-        and is_edited(old_name, held)
-        and work.run.is_reset(old_name) {
-      holds(work.run.outcome.orphans(), old_name, text_of(held.items))
+  prove every old_name, held in run.before().regions {
+    if run.outcome is not :conflicts(_) and is_edited(old_name, held) and run.is_reset(old_name) {
+      holds(run.outcome.orphans(), old_name, text_of(held.items))
     }
   } by {
-    prove work.previous.regions.get(old_name) is some(found) and found.is_edited
+    prove draft.previous.regions.get(old_name) is some(found) and found.is_edited
   }
 }
 
-proof fn remembers_defaults(work: Work) {
-  require work.is_done()
-  claim work.run.remembers_defaults()
+proof fn remembers_defaults(run: Run, draft: Draft) {
+  require completes(run, draft)
+  claim run.remembers_defaults()
 
-  prove every name, kept in reading_of(work.text, work.run.description.style).regions {
+  prove every name, kept in reading_of(draft.text, run.description.style).regions {
     if is_edited(name, kept) {
-      work.merged.sources.get(name) is some(source)
-        and work.run.description.current_names.get(source.old_name) == name
-        and work.run.before().regions.get(source.old_name) is some(held)
+      draft.sources.get(name) is some(source)
+        and run.description.current_names.get(source.old_name) == name
+        and run.before().regions.get(source.old_name) is some(held)
         and is_edited(source.old_name, held)
         and text_of(kept.items) == text_of(held.items)
-        and work.run.has_marked(name, held, kept)
+        and run.has_marked(name, held, kept)
     }
   } by {
-    reads_as_chosen(work, name)
-    writes_source(work, name)
+    reads_as_chosen(run, draft, name)
+    writes_source(run, draft, name)
   }
 }
 
-proof fn returns_pasted_regions(work: Work) {
-  require work.is_done()
-  claim work.run.returns_pasted_regions()
-  claim work.run.drops_only_generated_regions()
+proof fn returns_pasted_regions(run: Run, draft: Draft) {
+  require completes(run, draft)
+  claim run.returns_pasted_regions()
+  claim run.drops_only_generated_regions()
 
-  finds_pasted(work)
+  finds_pasted(run, draft)
 }
 
-proof fn finds_pasted(work: Work) {
-  require work.is_done()
-  claim every name, held in work.run.before().regions {
-    work.run.may_be_pasted(name, held)
-      == may_be_pasted(name, work.run.description, work.previous, work.run.is_forced)
+proof fn finds_pasted(run: Run, draft: Draft) {
+  require completes(run, draft)
+  claim every name, held in run.before().regions {
+    run.may_be_pasted(name, held)
+      == may_be_pasted(name, run.description, draft.previous, run.is_forced)
   } by {
-    nests_alike(work.previous, work.run.before(), name, work.run.before().regions.size())
+    nests_alike(draft.previous, run.before(), name, run.before().regions.size())
   }
 }
 
-proof fn invents_nothing(work: Work) {
-  require work.is_done()
-  claim work.run.invents_nothing()
+proof fn invents_nothing(run: Run, draft: Draft) {
+  require completes(run, draft)
+  claim run.invents_nothing()
 
-  after = reading_of(work.text, work.run.description.style)
+  after = reading_of(draft.text, run.description.style)
   prove every name, _ in after.regions {
-    if work.run.keeps_edits(name) {
-      work.merged.sources.get(name)?.old_name is some(source)
-        and work.run.before().regions.get(source) is some(held)
+    if run.keeps_edits(name) {
+      draft.sources.get(name)?.old_name is some(source)
+        and run.before().regions.get(source) is some(held)
         and is_edited(source, held)
-        and (work.run.has_kept(after, source, held) or work.run.has_caught_up(after, source, held))
+        and (run.has_kept(after, source, held) or run.has_caught_up(after, source, held))
     }
   } by {
-    writes_source(work, name)
+    writes_source(run, draft, name)
   }
 }
 
-proof fn follows_defaults(work: Work) {
-  require work.is_done()
-  claim work.run.follows_defaults()
+proof fn follows_defaults(run: Run, draft: Draft) {
+  require completes(run, draft)
+  claim run.follows_defaults()
 
-  description = work.run.description
-  prove every name, held in reading_of(work.text, description.style).regions {
+  description = run.description
+  prove every name, held in reading_of(draft.text, description.style).regions {
     description.regions.has(name)
-      and (work.run.keeps_edits(name)
-        or (held == default_of(name, description, work.run.encoding())
-          and not is_edited(name, held)))
+      and (run.keeps_edits(name)
+        or (held == default_of(name, description, run.encoding()) and not is_edited(name, held)))
   } by {
-    prove work.merged.contents.has(name)
-    if not has_edits(name, work.merged.sources, work.previous) {
-      generated_can_end(description.regions[name].default, work.run.encoding().ending())
+    prove draft.merged.contents.has(name)
+    if not has_edits(name, draft.sources, draft.previous) {
+      generated_can_end(description.regions[name].default, run.encoding().ending())
       fingerprint_ignores_endings(
         name,
         items_of(description.regions[name].default),
-        work.run.encoding().ending(),
+        run.encoding().ending(),
       )
     }
   }
 }
 
-proof fn has_causes(work: Work) {
-  require work.is_done()
-  claim work.run.orphans_only_with_cause()
-  claim work.run.refuses_only_with_cause()
+proof fn has_causes(run: Run, draft: Draft) {
+  require completes(run, draft)
+  claim run.orphans_only_with_cause()
+  claim run.refuses_only_with_cause()
 
-  finds_pasted(work)
-  prove work.run.before().outside_edits.size == work.previous.outside_edits.size
-  prove every old_name, found in work.previous.regions {
+  finds_pasted(run, draft)
+  prove run.before().outside_edits.size == draft.previous.outside_edits.size
+  prove every old_name, found in draft.previous.regions {
     if found.is_edited
-        and needs_place(old_name, work.run.description, work.run.choices)
-        and not is_carried(old_name, work.run.description, work.rest, work.run.choices) {
-      work.run.is_stuck(old_name)
+        and needs_place(old_name, run.description, run.choices)
+        and not is_carried(old_name, draft, run.description, run.choices) {
+      run.is_stuck(old_name)
     }
   } by {
-    is_carried_unless_stuck(work, old_name)
+    is_carried_unless_stuck(run, draft, old_name)
   }
 }
 
-proof fn is_carried_unless_stuck(work: Work, old_name: Text) {
-  require work.is_done(), work.previous.regions.get(old_name) is some(found) and found.is_edited
-  require needs_place(old_name, work.run.description, work.run.choices)
-  claim is_carried(old_name, work.run.description, work.rest, work.run.choices)
-    or work.run.is_stuck(old_name)
+proof fn is_carried_unless_stuck(run: Run, draft: Draft, old_name: Text) {
+  require completes(run, draft),
+    draft.previous.regions.get(old_name) is some(found) and found.is_edited
+  require needs_place(old_name, run.description, run.choices)
+  claim is_carried(old_name, draft, run.description, run.choices) or run.is_stuck(old_name)
 
-  name = work.run.description.current_names[old_name]
-  source = work.merged.sources[name].old_name
-  prove work.run.before().regions.get(source) is some(held) and is_edited(source, held)
-  if work.run.has_place(name) { writes_region(work, name) }
+  name = run.description.current_names[old_name]
+  source = draft.sources[name].old_name
+  prove run.before().regions.get(source) is some(held) and is_edited(source, held)
+  if run.has_place(name) { writes_region(run, draft, name) }
 }
 
-proof fn writes_region(work: Work, name: Text) {
-  spec description = work.run.description
+proof fn writes_region(run: Run, draft: Draft, name: Text) {
+  spec description = run.description
 
-  require work.is_done(), description.regions.has(name), work.run.has_place(name)
+  require completes(run, draft), description.regions.has(name), run.has_place(name)
   decreases rank(name, description.regions)
 
-  claim reading_of(work.text, description.style).regions.has(name)
+  claim reading_of(draft.text, description.style).regions.has(name)
 
-  after = reading_of(work.text, description.style)
-  ending = work.run.encoding().ending()
-  reading_is_closed(work.text, description.style)
+  after = reading_of(draft.text, description.style)
+  ending = run.encoding().ending()
+  reading_is_closed(draft.text, description.style)
   if description.regions[name].parent is some(parent) {
-    writes_region(work, parent)
-    content = work.merged.contents[parent]
-    if content.is_handwritten { stays_in_parent(work, name, parent) }
+    writes_region(run, draft, parent)
+    content = draft.merged.contents[parent]
+    if content.is_handwritten { stays_in_parent(run, draft, name, parent) }
     same_slots(content.pieces, name, ending)
     prove holds_slot(after.regions[parent].items, name)
   } else {
@@ -327,28 +312,28 @@ proof fn writes_region(work: Work, name: Text) {
   }
 }
 
-proof fn stays_in_parent(work: Work, name: Text, parent: Text) {
-  spec description = work.run.description
+proof fn stays_in_parent(run: Run, draft: Draft, name: Text, parent: Text) {
+  spec description = run.description
 
-  require work.is_done(), work.run.has_place(name)
+  require completes(run, draft), run.has_place(name)
   require description.regions.get(name) is some(declared) and declared.parent == parent
-  require work.merged.contents.get(parent) is some(content) and content.is_handwritten
+  require draft.merged.contents.get(parent) is some(content) and content.is_handwritten
 
-  claim has_slot(work.merged.contents[parent].pieces, name)
+  claim has_slot(draft.merged.contents[parent].pieces, name)
 
-  old_parent = work.merged.sources[parent].old_name
-  held = work.run.before().regions[old_parent]
+  old_parent = draft.sources[parent].old_name
+  held = run.before().regions[old_parent]
   prove is_edited(old_parent, held) and description.current_names.get(old_parent) == parent
-  prove any inner, _ in work.run.before().regions {
+  prove any inner, _ in run.before().regions {
     holds_slot(held.items, inner) and description.current_names.get(inner) == name
   }
 
-  pieces = work.previous.regions[old_parent].pieces
-  prove every inner, _ in work.run.before().regions {
+  pieces = draft.previous.regions[old_parent].pieces
+  prove every inner, _ in run.before().regions {
     holds_slot(held.items, inner) == has_slot(pieces, inner)
   } by {
     same_slots(pieces, inner, "")
   }
 
-  prove pieces == kept_from(parent, work.merged.sources, work.previous)
+  prove pieces == kept_from(parent, draft.sources, draft.previous)
 }

@@ -6,11 +6,11 @@ spec fn is_displaced(
   description: Description,
   previous: Previous,
   sources: Sources,
-  left_out: Set<Text>,
+  unplaced: Set<Text>,
 ) -> Bool {
   description.regions.get(name) is some(declared)
     and declared.parent is some(parent)
-    and (left_out.has(parent) or has_edits(parent, sources, previous))
+    and (unplaced.has(parent) or has_edits(parent, sources, previous))
 }
 
 spec fn are_stands(
@@ -65,7 +65,7 @@ spec fn Placement.covers(
   sources: Sources,
   stands: Stands,
 ) -> Bool {
-  (every name in @left_out {
+  (every name in @unplaced {
     description.regions.has(name) and rank(name, description.regions) < count
   })
     and (every old_name, name in @staying {
@@ -75,10 +75,10 @@ spec fn Placement.covers(
         and stand.old_name == old_name
     })
     and every name, _ in description.regions {
-      is_moved = is_displaced(name, description, previous, sources, @left_out)
+      is_moved = is_displaced(name, description, previous, sources, @unplaced)
       can_stay = stands.has(name)
       if rank(name, description.regions) < count {
-        @left_out.has(name) == (is_moved and not can_stay)
+        @unplaced.has(name) == (is_moved and not can_stay)
           and (stands.get(name) is some(stand) and @staying.has(stand.old_name))
             == (is_moved and can_stay)
       }
@@ -93,7 +93,7 @@ spec fn new_parent(
   stands: Stands,
   placement: Placement,
 ) -> Text? {
-  if is_displaced(name, description, previous, sources, placement.left_out) {
+  if is_displaced(name, description, previous, sources, placement.unplaced) {
     (try stands.get(name)).around
   } else {
     (try description.regions.get(name)).parent
@@ -208,28 +208,28 @@ spec fn Work.is_done(self) -> Bool {
     and @placement.covers(@description.regions.size, @description, @previous, @sources, @stands)
     and (every name, content in @contents {
       @description.regions.has(name)
-        and not @placement.left_out.has(name)
+        and not @placement.unplaced.has(name)
         and is_content(name, content, @description, @previous, @sources, @stands, @placement)
     })
     and every name, _ in @description.regions {
-      @placement.left_out.has(name) or @contents.has(name)
+      @placement.unplaced.has(name) or @contents.has(name)
     }
 }
 
 spec fn Work.merged(self) -> Merged {
-  Merged { sources: @sources, contents: @contents, left_out: @placement.left_out }
+  Merged { sources: @sources, contents: @contents, unplaced: @placement.unplaced }
 }
 
 proof fn is_placed_once(work: Work, name: Text) {
   spec description = work.description
   spec is_moved =
-    is_displaced(name, description, work.previous, work.sources, work.placement.left_out)
+    is_displaced(name, description, work.previous, work.sources, work.placement.unplaced)
   spec around = work.stands.get(name)?.around
 
   require work.is_done(), description.regions.has(name)
 
   claim work.contents.has(name) == (not is_moved or around is not none)
-  claim work.contents.has(name) != work.placement.left_out.has(name)
+  claim work.contents.has(name) != work.placement.unplaced.has(name)
   claim (work.stands.get(name) is some(stand) and work.placement.staying.has(stand.old_name))
     == (is_moved and around is not none)
   claim if work.contents.get(name) is some(content) {
@@ -241,7 +241,7 @@ proof fn default_fits(work: Work, pieces: [Piece], owner: Text?) {
   require work.is_done(),
     is_generated(pieces, owner, work.description.regions, work.description.style)
   require if owner is some(name) {
-    not work.placement.left_out.has(name) and not has_edits(name, work.sources, work.previous)
+    not work.placement.unplaced.has(name) and not has_edits(name, work.sources, work.previous)
   }
 
   claim holds_children(pieces, owner, work.contents, work.description.style)
@@ -366,7 +366,7 @@ proof fn keeps_slot(pieces: [Piece], staying: Map<Text, Text>, old_name: Text) {
 proof fn is_displaced_alike(work: Work, name: Text) {
   require work.is_done(), work.description.regions.has(name)
   claim work.merged().displaces(name, work.description)
-    == is_displaced(name, work.description, work.previous, work.sources, work.placement.left_out)
+    == is_displaced(name, work.description, work.previous, work.sources, work.placement.unplaced)
 }
 
 proof fn keeps_only_displaced(work: Work, name: Text, inner: Text) {

@@ -3,37 +3,37 @@ part of carry
 // Why a second run changes nothing: the new text is settled, and a settled file stays as it is.
 
 // Any text whose regions agree with what was chosen is laid out as the new text is.
-proof fn is_laid_out_alike(work: Work, file: [u8]) {
-  spec description = work.run.description
-  spec ending = work.run.encoding().ending()
+proof fn is_laid_out_alike(run: Run, draft: Draft, file: [u8]) {
+  spec description = run.description
+  spec ending = run.encoding().ending()
   spec reading = reading_of(file, description.style)
-  spec wanted = held_by(work.merged.contents, ending)
+  spec wanted = held_by(draft.merged.contents, ending)
 
-  require work.is_done(), reading.outside == ended_items(items_of(description.top), ending)
+  require completes(run, draft), reading.outside == ended_items(items_of(description.top), ending)
   require every name, held in reading.regions {
     wanted.get(name) is none or wanted.get(name) == held
   }
 
-  claim work.text.bytes == file_of(description, work.run.encoding(), reading.regions)
+  claim draft.text.bytes == file_of(description, run.encoding(), reading.regions)
 
   reading_is_closed(file, description.style)
-  held_is_closed(description.top, work.merged.contents, description.style, ending)
+  held_is_closed(description.top, draft.merged.contents, description.style, ending)
   prove every piece in description.top {
     if piece is :slot(slot) { reading.regions.has(slot.name) and wanted.has(slot.name) }
   } by {
     if piece is :slot(slot) { same_slots(description.top, slot.name, ending) }
   }
 
-  same_file(description, work.run.encoding(), reading.regions, wanted)
+  same_file(description, run.encoding(), reading.regions, wanted)
 }
 
-proof fn writes_settled(work: Work) {
-  require work.is_done()
-  claim is_settled(work.run.description, work.text)
+proof fn writes_settled(run: Run, draft: Draft) {
+  require completes(run, draft)
+  claim is_settled(run.description, draft.text)
 
-  description = work.run.description
-  after = reading_of(work.text, description.style)
-  is_laid_out_alike(work, work.text)
+  description = run.description
+  after = reading_of(draft.text, description.style)
+  is_laid_out_alike(run, draft, draft.text)
   prove every name, held in after.regions {
     description.regions.has(name)
       and if is_edited(name, held) {
@@ -41,162 +41,160 @@ proof fn writes_settled(work: Work) {
           if holds_slot(held.items, inner) { has_no_other_place(inner, description, after) }
         }
       } else {
-        held == default_of(name, description, work.run.encoding())
+        held == default_of(name, description, run.encoding())
       }
   } by {
-    reads_as_chosen(work, name)
+    reads_as_chosen(run, draft, name)
     if is_edited(name, held) {
       prove every inner, _ in after.regions {
         if holds_slot(held.items, inner) { has_no_other_place(inner, description, after) }
       } by {
-        stays_for_cause(work, name, inner)
+        stays_for_cause(run, draft, name, inner)
       }
     }
   }
 }
 
-proof fn reads_as_chosen(work: Work, name: Text) {
-  spec description = work.run.description
-  spec after = reading_of(work.text, description.style)
+proof fn reads_as_chosen(run: Run, draft: Draft, name: Text) {
+  spec description = run.description
+  spec after = reading_of(draft.text, description.style)
 
-  require work.is_done(), after.regions.has(name)
+  require completes(run, draft), after.regions.has(name)
 
-  claim description.regions.has(name) and work.merged.contents.has(name)
-  claim is_edited(name, after.regions[name]) == work.merged.contents[name].is_handwritten
+  claim description.regions.has(name) and draft.merged.contents.has(name)
+  claim is_edited(name, after.regions[name]) == draft.merged.contents[name].is_handwritten
   claim is_edited(name, after.regions[name])
-    or after.regions[name] == default_of(name, description, work.run.encoding())
+    or after.regions[name] == default_of(name, description, run.encoding())
 
-  content = work.merged.contents[name]
+  content = draft.merged.contents[name]
   if not content.is_handwritten {
-    generated_can_end(content.pieces, work.run.encoding().ending())
-    fingerprint_ignores_endings(name, items_of(content.pieces), work.run.encoding().ending())
+    generated_can_end(content.pieces, run.encoding().ending())
+    fingerprint_ignores_endings(name, items_of(content.pieces), run.encoding().ending())
   }
 }
 
-proof fn stays_for_cause(work: Work, name: Text, inner: Text) {
-  spec description = work.run.description
-  spec after = reading_of(work.text, description.style)
+proof fn stays_for_cause(run: Run, draft: Draft, name: Text, inner: Text) {
+  spec description = run.description
+  spec after = reading_of(draft.text, description.style)
 
-  require work.is_done(), after.regions.has(inner)
+  require completes(run, draft), after.regions.has(inner)
   require after.regions.get(name) is some(held)
     and is_edited(name, held)
     and holds_slot(held.items, inner)
 
   claim has_no_other_place(inner, description, after)
 
-  reads_as_chosen(work, name)
-  same_slots(work.merged.contents[name].pieces, inner, "")
-  prove has_slot(work.merged.contents[name].pieces, inner)
-  prove work.merged.displaces(inner, description)
+  reads_as_chosen(run, draft, name)
+  same_slots(draft.merged.contents[name].pieces, inner, "")
+  prove has_slot(draft.merged.contents[name].pieces, inner)
+  prove draft.merged.displaces(inner, description)
 
   if description.regions[inner].parent is some(parent) and after.regions.has(parent) {
-    reads_as_chosen(work, parent)
+    reads_as_chosen(run, draft, parent)
 
     // If the parent were written as its default, `inner` would have two slots.
     prove has_slot(description.regions[parent].default, inner)
-    prove work.merged.contents.get(inner) is some(content) and content.parent == name
+    prove draft.merged.contents.get(inner) is some(content) and content.parent == name
   }
 }
 
-proof fn meets_choices(work: Work) {
-  require work.is_done()
-  claim work.run.is_met_by(work.text)
+proof fn meets_choices(run: Run, draft: Draft) {
+  require completes(run, draft)
+  claim run.is_met_by(draft.text)
 
-  prove every name, held in reading_of(work.text, work.run.description.style).regions {
+  prove every name, held in reading_of(draft.text, run.description.style).regions {
     if is_edited(name, held) {
-      not work.run.choices.reset.has(name)
-        and if work.run.accepts(name, held) {
-          held.default == fingerprint_of(name, default_items(name, work.run.description))
+      not run.choices.reset.has(name)
+        and if run.accepts(name, held) {
+          held.default == fingerprint_of(name, default_items(name, run.description))
         }
     }
   } by {
-    reads_as_chosen(work, name)
-    writes_source(work, name)
+    reads_as_chosen(run, draft, name)
+    writes_source(run, draft, name)
   }
 }
 
-spec fn Work.has_settled_file(self) -> Bool {
-  reads_as_settled(@run.description, @run.file) and @run.is_met_by(@run.file)
+spec fn has_settled_file(run: Run) -> Bool {
+  reads_as_settled(run.description, run.file) and run.is_met_by(run.file)
 }
 
-proof fn leaves_settled(work: Work) {
-  spec description = work.run.description
+proof fn leaves_settled(run: Run, draft: Draft) {
+  spec description = run.description
 
-  require work.is_done(), work.has_settled_file()
+  require completes(run, draft), has_settled_file(run)
 
-  claim work.run.outcome is :clean(text)
-    and text.bytes == file_of(description, work.run.encoding(), work.run.before().regions)
+  claim run.outcome is :clean(text)
+    and text.bytes == file_of(description, run.encoding(), run.before().regions)
 
-  before = work.run.before()
-  wanted = held_by(work.merged.contents, work.run.encoding().ending())
+  before = run.before()
+  wanted = held_by(draft.merged.contents, run.encoding().ending())
   prove every name, held in before.regions {
     wanted.get(name) is none or wanted.get(name) == held
   } by {
-    is_chosen_again(work, name)
+    is_chosen_again(run, draft, name)
   }
 
-  is_laid_out_alike(work, work.run.file)
-  after = reading_of(work.text, description.style)
-  reading_is_closed(work.text, description.style)
-  reading_is_connected(work.run.file, description.style, after.regions)
-  prove work.previous.outside_edits.size == before.outside_edits.size
-  prove every name, found in work.previous.regions {
+  is_laid_out_alike(run, draft, run.file)
+  after = reading_of(draft.text, description.style)
+  reading_is_closed(draft.text, description.style)
+  reading_is_connected(run.file, description.style, after.regions)
+  prove draft.previous.outside_edits.size == before.outside_edits.size
+  prove every name, found in draft.previous.regions {
     description.current_names.has(name)
-      and (not found.is_edited or is_carried(name, description, work.rest, work.run.choices))
+      and (not found.is_edited or is_carried(name, draft, description, run.choices))
   } by {
-    is_own_source(work, name)
+    is_own_source(run, draft, name)
   }
 
-  if work.run.outcome.orphans().first() is some(orphan) {
-    prove is_due(
-      orphan, description, work.previous, work.rest, work.run.choices, work.run.is_forced,
-    )
+  if run.outcome.orphans().first() is some(orphan) {
+    prove is_due(orphan, draft, description, run.choices, run.is_forced)
   }
 }
 
-proof fn is_own_source(work: Work, name: Text) {
-  spec before = work.run.before()
+proof fn is_own_source(run: Run, draft: Draft, name: Text) {
+  spec before = run.before()
 
-  require work.is_done(), work.has_settled_file()
+  require completes(run, draft), has_settled_file(run)
 
-  claim renames_nothing(work.run.description, work.previous)
-  claim work.merged.sources.has(name) == before.regions.has(name)
+  claim renames_nothing(run.description, draft.previous)
+  claim draft.sources.has(name) == before.regions.has(name)
   claim if before.regions.get(name) is some(held) {
-    work.merged.sources.get(name)?.old_name == name
-      and work.run.description.current_names.get(name) == name
-      and has_edits(name, work.merged.sources, work.previous) == is_edited(name, held)
+    draft.sources.get(name)?.old_name == name
+      and run.description.current_names.get(name) == name
+      and has_edits(name, draft.sources, draft.previous) == is_edited(name, held)
   }
 
-  prove every other, _ in before.regions { work.run.description.regions.has(other) }
+  prove every other, _ in before.regions { run.description.regions.has(other) }
 
-  prove every other, _ in work.previous.regions {
-    work.run.description.current_names.get(other) == other
+  prove every other, _ in draft.previous.regions {
+    run.description.current_names.get(other) == other
   }
 }
 
 // No region is added to a settled file.
-proof fn was_there(work: Work, name: Text) {
-  spec description = work.run.description
+proof fn was_there(run: Run, draft: Draft, name: Text) {
+  spec description = run.description
 
-  require work.is_done(), work.has_settled_file(), work.merged.contents.has(name)
+  require completes(run, draft), has_settled_file(run), draft.merged.contents.has(name)
   decreases rank(name, description.regions)
 
-  claim work.run.before().regions.has(name)
+  claim run.before().regions.has(name)
 
-  before = work.run.before()
-  ending = work.run.encoding().ending()
-  reading_is_closed(work.run.file, description.style)
-  unfold reads_as_settled(description, work.run.file)
-  if work.merged.displaces(name, description) {
-    prove work.merged.sources.has(name) by {
-      unfold work.merged.adds_nothing(description, work.previous)
+  before = run.before()
+  ending = run.encoding().ending()
+  reading_is_closed(run.file, description.style)
+  unfold reads_as_settled(description, run.file)
+  if draft.merged.displaces(name, description) {
+    prove draft.sources.has(name) by {
+      unfold draft.merged.adds_nothing(description, draft.previous)
     }
 
-    is_own_source(work, name)
+    is_own_source(run, draft, name)
   } else if description.regions[name].parent is some(parent) {
-    was_there(work, parent)
-    is_own_source(work, parent)
-    prove before.regions[parent] == default_of(parent, description, work.run.encoding())
+    was_there(run, draft, parent)
+    is_own_source(run, draft, parent)
+    prove before.regions[parent] == default_of(parent, description, run.encoding())
     same_slots(description.regions[parent].default, name, ending)
     prove holds_slot(before.regions[parent].items, name)
   } else {
@@ -205,48 +203,48 @@ proof fn was_there(work: Work, name: Text) {
   }
 }
 
-proof fn is_chosen_again(work: Work, name: Text) {
-  spec description = work.run.description
+proof fn is_chosen_again(run: Run, draft: Draft, name: Text) {
+  spec description = run.description
 
-  require work.is_done(), work.has_settled_file(), work.run.before().regions.has(name)
+  require completes(run, draft), has_settled_file(run), run.before().regions.has(name)
 
-  claim if work.merged.contents.get(name) is some(content) {
-    held_of(content, work.run.encoding().ending()) == work.run.before().regions[name]
+  claim if draft.merged.contents.get(name) is some(content) {
+    held_of(content, run.encoding().ending()) == run.before().regions[name]
   }
 
-  is_own_source(work, name)
-  if is_edited(name, work.run.before().regions[name]) {
-    pieces = work.previous.regions[name].pieces
+  is_own_source(run, draft, name)
+  if is_edited(name, run.before().regions[name]) {
+    pieces = draft.previous.regions[name].pieces
     prove every piece in pieces {
-      if piece is :slot(slot) { work.merged.displaces(slot.name, description) }
+      if piece is :slot(slot) { draft.merged.displaces(slot.name, description) }
     } by {
-      if piece is :slot(slot) { stays_again(work, name, slot.name) }
+      if piece is :slot(slot) { stays_again(run, draft, name, slot.name) }
     }
 
-    prove work.merged.all_stay(pieces, description)
-    unfold work.merged.adds_nothing(description, work.previous)
+    prove draft.merged.all_stay(pieces, description)
+    unfold draft.merged.adds_nothing(description, draft.previous)
   } else {
-    unfold reads_as_settled(description, work.run.file)
+    unfold reads_as_settled(description, run.file)
   }
 }
 
-proof fn stays_again(work: Work, name: Text, inner: Text) {
-  spec description = work.run.description
-  spec before = work.run.before()
+proof fn stays_again(run: Run, draft: Draft, name: Text, inner: Text) {
+  spec description = run.description
+  spec before = run.before()
 
-  require work.is_done(), work.has_settled_file()
+  require completes(run, draft), has_settled_file(run)
   require before.regions.get(name) is some(held)
     and is_edited(name, held)
-    and has_slot(work.previous.regions[name].pieces, inner)
+    and has_slot(draft.previous.regions[name].pieces, inner)
 
-  claim work.merged.displaces(inner, description)
+  claim draft.merged.displaces(inner, description)
 
-  same_slots(work.previous.regions[name].pieces, inner, "")
+  same_slots(draft.previous.regions[name].pieces, inner, "")
   prove holds_slot(before.regions[name].items, inner) and before.regions.has(inner)
   prove has_no_other_place(inner, description, before)
 
-  if description.regions[inner].parent is some(parent) and work.merged.contents.has(parent) {
-    was_there(work, parent)
-    is_own_source(work, parent)
+  if description.regions[inner].parent is some(parent) and draft.merged.contents.has(parent) {
+    was_there(run, draft, parent)
+    is_own_source(run, draft, parent)
   }
 }

@@ -5,9 +5,8 @@ spec fn is_entry(entry: Entry, description: Description, draft: Draft) -> Bool {
   name = entry.name
   default = text_of(default_items(name, description))
   entry.default.bytes == joined(ended_lines(default, draft.encoding.ending()))
-    and (entry.state is :left_out)
-      == (draft.rest.left_out.has(name) or draft.rest.contents.has(name))
-    and if draft.rest.sources.get(name) is some(source) {
+    and (entry.state is :left_out) == draft.left_out.has(name)
+    and if draft.sources.get(name) is some(source) {
       draft.previous.regions.get(source.old_name) is some(found)
         and entry.in_file is some(in_file)
         and in_file.text.bytes == text_of(items_of(found.pieces))
@@ -65,7 +64,7 @@ proof fn tells_truly(run: Run, draft: Draft, entry: Entry) {
 
 // The source is edited if the file has an edit under any of the region's names.
 proof fn finds_edits(run: Run, draft: Draft, name: Text) {
-  spec sources = draft.merged.sources
+  spec sources = draft.sources
 
   require is_run_of(run, draft)
 
