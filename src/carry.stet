@@ -12,7 +12,7 @@ import ./piece {
   ended_items, fingerprint_ignores_endings, fingerprint_of, has_slot, holds_slot, items_of,
   own_text, same_slots, text_of,
 }
-import ./reader { OutsideEdit, Previous, nests_alike }
+import ./reader { Found, OutsideEdit, Previous, nests_alike }
 import ./reading { is_edited, reading_is_closed, reading_is_connected, reading_of }
 import ./rules {
   Run, default_items, default_of, encoding_for, has_no_other_place, holds, is_settled,
@@ -90,80 +90,110 @@ fn account(
     and draft.previous.is_outer_first()
   claim accounts_for(result, old draft, description, choices, is_forced)
 
-  previous = draft.previous
-  var conflicts = List<Conflict>(), orphans = List<Orphan>()
-  for at, outside in previous.outside_edits {
-    invariant conflicts.size == if is_forced { 0 } else { at }
-    invariant every done in previous.outside_edits[..at] {
-      is_reported(done, is_forced, conflicts, orphans)
-    }
+  var report = Report.of_outside_edits(draft.previous.outside_edits, is_forced)
+  report.add_regions(draft, description, choices, is_forced)
+  report.outcome(draft.text)
+}
 
-    invariant every orphan in orphans { is_due(orphan, draft, description, choices, is_forced) }
+type Report { conflicts: List<Conflict> = [], orphans: List<Orphan> = [] }
+
+// Each is a conflict, or with force an orphan, unless the stretch has no text left.
+fn Report.of_outside_edits(edits: [OutsideEdit], is_forced: Bool) -> Report {
+  claim result.has_just(edits, is_forced)
+
+  var report = Report {}
+  for at, outside in edits {
+    invariant report.has_just(edits[..at], is_forced)
 
     if not is_forced {
-      conflicts.push(outside.conflict)
+      report.conflicts.push(outside.conflict)
     } else if not outside.text.is_empty() {
-      orphans.push(Orphan { region: none, line: outside.conflict.line, text: outside.text })
+      report.orphans.push(Orphan { region: none, line: outside.conflict.line, text: outside.text })
     }
   }
 
+  report
+}
+
+fn Report.add_regions(
+  edit self,
+  draft: Draft,
+  description: Description,
+  choices: Choices,
+  is_forced: Bool,
+) {
+  proved require are_sources(draft.sources, description, draft.previous)
+    and draft.previous.is_outer_first()
+  proved require @has_just(draft.previous.outside_edits, is_forced)
+  claim @covers(draft.previous.regions.size, draft, description, choices, is_forced)
+
+  previous = draft.previous
   in_edited = previous.regions_in_edited()
   overwrites_outside = is_forced and not previous.outside_edits.is_empty()
-  for old_name, found in previous.regions {
-    invariant (conflicts.size > 0)
-      == (not is_forced
-        and (previous.outside_edits.size > 0 or any done, held in previous.regions {
-          not _rest.has(done)
-            and held.is_edited
-            and needs_place(done, description, choices)
-            and not is_carried(done, draft, description, choices)
-        }))
+  for at in 0..previous.regions.size {
+    invariant @covers(at, draft, description, choices, is_forced)
 
-    invariant every done in previous.outside_edits {
-      is_reported(done, is_forced, conflicts, orphans)
-    }
-
-    invariant every orphan in orphans { is_due(orphan, draft, description, choices, is_forced) }
-
-    invariant conflicts.size > 0 or every done, held in previous.regions {
-      if (held.is_edited or may_be_pasted(done, description, previous, is_forced))
-          and not _rest.has(done) {
-        is_carried(done, draft, description, choices)
-          or holds(orphans, done, text_of(items_of(held.pieces)))
-      }
-    }
-
-    if not found.is_edited {
-      // The file can't show who put a region there, so one among edits may have been pasted in.
+    old_name = previous.regions.key_at(at)
+    found = previous.regions.value_at(at)
+    fate = if found.is_edited {
+      fate_of_edited(old_name, draft, description, choices)
+    } else {
       is_among_edits = overwrites_outside or in_edited.has(old_name)
-      if not is_among_edits
-          or description.current_names.has(old_name)
-          or own_text(found.pieces).is_empty() {
-        continue
-      }
-    } else if description.current_names.get(old_name) is some(name)
-        and not choices.reset.has(name) {
-      problem: Problem = if draft.sources[name].old_name != old_name {
-        :both_edited(old_name, draft.sources[name].old_name)
-      } else if draft.left_out.has(name) {
-        :no_place(old_name)
-      } else {
-        continue
-      }
-
-      if not is_forced {
-        conflicts.push(Conflict { line: found.line, problem })
-        continue
-      }
+      fate_of_untouched(old_name, found, description, is_among_edits)
     }
 
-    orphans.push(Orphan { region: old_name, line: found.line, text: own_text(found.pieces) })
+    match fate {
+      :carried | :discarded => {}
+      :stuck(problem) if not is_forced => @conflicts.push(Conflict { line: found.line, problem })
+      :stuck(_) | :undescribed | :reset | :maybe_pasted =>
+        @orphans.push(Orphan { region: old_name, line: found.line, text: own_text(found.pieces) })
+    }
+  }
+}
+
+// What became of the own lines of a region in the previous file.
+type Fate =
+  // They were edited, and are in the new text.
+  | carried
+  // They were edited, and the description has no such region, now or formerly.
+  | undescribed
+  // They were edited, and the run was asked to replace them.
+  | reset
+  // They were edited and belong in the new text, but couldn't be put there.
+  | stuck(Problem)
+  // They're an untouched default, but someone may have pasted them in.
+  | maybe_pasted
+  // They're an untouched default, which the generator is free to replace or drop.
+  | discarded
+
+fn fate_of_edited(old_name: Str, draft: Draft, description: Description, choices: Choices) -> Fate {
+  proved require are_sources(draft.sources, description, draft.previous)
+    and draft.previous.regions.has(old_name)
+
+  name = description.current_names.get(old_name) else return :undescribed
+  if choices.reset.has(name) { return :reset }
+  chosen = draft.sources[name].old_name
+  if chosen != old_name { return :stuck(:both_edited(old_name, chosen)) }
+  if draft.left_out.has(name) { return :stuck(:no_place(old_name)) }
+  :carried
+}
+
+// The file can't show who put a region there, so one among edits may have been pasted in.
+fn fate_of_untouched(
+  old_name: Str,
+  found: Found,
+  description: Description,
+  is_among_edits: Bool,
+) -> Fate {
+  is_foreign = is_among_edits and not description.current_names.has(old_name)
+  if is_foreign and not own_text(found.pieces).is_empty() { :maybe_pasted } else { :discarded }
+}
+
+fn Report.outcome(self, take text: Text) -> Outcome {
+  if not @conflicts.is_empty() {
+    return :conflicts(@conflicts.sorted_by(conflict => conflict.line))
   }
 
-  if not conflicts.is_empty() {
-    return :conflicts(conflicts.sorted_by(conflict => conflict.line))
-  }
-
-  if orphans.is_empty() { return :clean(draft.text) }
-  :orphaned(draft.text, orphans.sorted_by(orphan => orphan.line))
+  if @orphans.is_empty() { return :clean(text) }
+  :orphaned(text, @orphans.sorted_by(orphan => orphan.line))
 }

@@ -37,6 +37,44 @@ spec fn accounts_for(
     }
 }
 
+// Whether the report has these edits outside the regions, and says nothing of any region.
+spec fn Report.has_just(self, edits: [OutsideEdit], is_forced: Bool) -> Bool {
+  @conflicts.size == (if is_forced { 0 } else { edits.size })
+    and (every outside in edits { is_reported(outside, is_forced, @conflicts, @orphans) })
+    and every orphan in @orphans { orphan.region is none and is_forced and edits.size > 0 }
+}
+
+// Whether the report is right for the edits outside the regions, and for the first `count` regions.
+spec fn Report.covers(
+  self,
+  count: Int,
+  draft: Draft,
+  description: Description,
+  choices: Choices,
+  is_forced: Bool,
+) -> Bool {
+  previous = draft.previous
+  has_stuck = any name, found in previous.regions {
+    previous.rank(name) < count
+      and found.is_edited
+      and needs_place(name, description, choices)
+      and not is_carried(name, draft, description, choices)
+  }
+
+  (@conflicts.size > 0) == (not is_forced and (previous.outside_edits.size > 0 or has_stuck))
+    and (every outside in previous.outside_edits {
+      is_reported(outside, is_forced, @conflicts, @orphans)
+    })
+    and (every orphan in @orphans { is_due(orphan, draft, description, choices, is_forced) })
+    and (@conflicts.size > 0 or every name, found in previous.regions {
+      if previous.rank(name) < count
+          and (found.is_edited or may_be_pasted(name, description, previous, is_forced)) {
+        is_carried(name, draft, description, choices)
+          or holds(@orphans, name, text_of(items_of(found.pieces)))
+      }
+    })
+}
+
 // Whether the region is described, and isn't reset.
 spec fn needs_place(old_name: Text, description: Description, choices: Choices) -> Bool {
   description.current_names.get(old_name) is some(name) and not choices.reset.has(name)
