@@ -7,7 +7,7 @@ import ./conflict { Conflict, Problem }
 import ./description { Description, generated_can_end, rank }
 import ./draft { Draft }
 import ./layout { file_of, same_file }
-import ./merge { Merged, are_sources, follows_choices, has_edits, kept_from, renames_nothing }
+import ./merge { Merged, are_sources, follows_choices, keeps_edits, kept_edits_of, renames_nothing }
 import ./piece {
   ended_items, fingerprint_ignores_endings, fingerprint_of, has_slot, holds_slot, items_of,
   own_text, same_slots, text_of,

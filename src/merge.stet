@@ -11,9 +11,9 @@ import ./piece {
 import ./reader { Found, Previous }
 import ./writer { Content, holds_children, is_tree }
 
-// Where a described region is in the previous file. Its text is kept if it's edited and isn't
-// reset. Only text that's kept, and isn't pinned, can be accepted.
-pub data Source { old_name: Text, is_kept: Bool, is_accepted: Bool }
+// Where a described region is in the previous file. It keeps its edits if it has any and isn't
+// reset. Only a region that keeps its edits, and isn't pinned, can be accepted.
+pub data Source { old_name: Text, keeps_edits: Bool, is_accepted: Bool }
 
 // Each described region that the previous file has.
 pub type Sources = Map<Text, Source>
@@ -51,7 +51,7 @@ pub fn merge(description: Description, previous: Previous, choices: Choices) -> 
     if placement.unplaced.has(name) { continue }
     parent: ProofOnly<Text?> =
       proof_only(new_parent(name, description, previous, sources, stands, placement))
-    contents[name] = if edited(name, sources, previous) is some(found) {
+    contents[name] = if kept_edits(name, sources, previous) is some(found) {
       keep(name, declared, found, sources[name].is_accepted, placement.staying, parent)
     } else {
       untouched(name, declared, parent)
@@ -68,7 +68,7 @@ pub fn merge(description: Description, previous: Previous, choices: Choices) -> 
   Merged { sources, contents, unplaced: take placement.unplaced }
 }
 
-// If renames bring several regions together, the first whose text is kept is chosen, or else the
+// If renames bring several regions together, the first that keeps its edits is chosen, or else the
 // first.
 fn choose_sources(description: Description, previous: Previous, choices: Choices) -> Sources {
   claim are_sources(result, description, previous)
@@ -77,19 +77,19 @@ fn choose_sources(description: Description, previous: Previous, choices: Choices
   var chosen = Sources()
   for old_name, found in previous.regions {
     name = description.current_names.get(old_name) else continue
-    is_kept = found.is_edited and not choices.reset.has(name)
-    if chosen.get(name) is some(first) and (first.is_kept or not is_kept) { continue }
-    is_accepted = is_kept and found.default is not none and choices.accept.has(name)
-    chosen[name] = Source { old_name, is_kept, is_accepted }
+    keeps_edits = found.is_edited and not choices.reset.has(name)
+    if chosen.get(name) is some(first) and (first.keeps_edits or not keeps_edits) { continue }
+    is_accepted = keeps_edits and found.default is not none and choices.accept.has(name)
+    chosen[name] = Source { old_name, keeps_edits, is_accepted }
   }
 
   chosen
 }
 
-// Returns what a described region holds in the previous file, if that's an edit which is kept.
-fn edited(name: Str, sources: Sources, previous: Previous) -> read Found? {
+// Returns what a described region holds in the previous file, if it keeps its edits.
+fn kept_edits(name: Str, sources: Sources, previous: Previous) -> read Found? {
   source = try sources.get(name)
-  if source.is_kept { previous.regions[source.old_name] } else { none }
+  if source.keeps_edits { previous.regions[source.old_name] } else { none }
 }
 
 // A region's markers in handwritten text. They're in the region that's now called `around`.
@@ -108,10 +108,11 @@ fn choose_stands(description: Description, previous: Previous, sources: Sources)
   for around, _ in description.regions {
     invariant are_in_handwriting(chosen, description, previous, sources)
     invariant every done, _ in description.regions {
-      _rest.has(done) or has_weighed(chosen, done, kept_from(done, sources, previous), description)
+      _rest.has(done)
+        or has_weighed(chosen, done, kept_edits_of(done, sources, previous), description)
     }
 
-    found = edited(around, sources, previous) else continue
+    found = kept_edits(around, sources, previous) else continue
     spec before = chosen
     for at, piece in found.pieces {
       invariant are_in_handwriting(chosen, description, previous, sources)
@@ -165,7 +166,10 @@ fn place(
 
     parent = description.regions.value_at(at).parent else continue
     prove rank(parent, description.regions) < at
-    if not placement.unplaced.has(parent) and edited(parent, sources, previous) is none { continue }
+    if not placement.unplaced.has(parent) and kept_edits(parent, sources, previous) is none {
+      continue
+    }
+
     if stands.get(name) is some(stand) {
       placement.staying[stand.old_name] = name
     } else {
@@ -189,7 +193,8 @@ fn keep(
   staying: Map<Text, Text>,
   parent: ProofOnly<Text?>,
 ) -> Content {
-  claim is_kept(name, result, declared, found, is_accepted, staying) and result.parent == parent
+  claim is_content_from_edits(name, result, declared, found, is_accepted, staying)
+    and result.parent == parent
 
   var pieces = List<Piece>()
   for at, piece in found.pieces {
@@ -234,7 +239,7 @@ pub spec fn Merged.follows_from(self, description: Description, previous: Previo
     and every name, content in @contents {
       description.regions.get(name) is some(declared)
         and (content.is_handwritten or is_default(name, content, declared))
-        and if has_edits(name, @sources, previous) {
+        and if keeps_edits(name, @sources, previous) {
           found = previous.regions[@sources[name].old_name]
           is_made_of(name, content, declared, found, @sources[name].is_accepted)
         } else {
@@ -294,7 +299,7 @@ pub spec fn Merged.keeps_inner_regions(self, description: Description, previous:
         if has_slot(content.pieces, inner) { @displaces(inner, description) }
       })
         and every old_inner, inner in description.current_names {
-          if has_slot(kept_from(name, @sources, previous), old_inner)
+          if has_slot(kept_edits_of(name, @sources, previous), old_inner)
               and is_described_in(inner, name, description) {
             has_slot(content.pieces, inner)
           }
@@ -309,7 +314,7 @@ pub spec fn Merged.adds_nothing(self, description: Description, previous: Previo
   opaque
   every name, content in @contents {
     (@sources.has(name) or not @displaces(name, description))
-      and if has_edits(name, @sources, previous)
+      and if keeps_edits(name, @sources, previous)
           and renames_nothing(description, previous)
           and previous.regions.get(name) is some(found)
           and @all_stay(found.pieces, description) {
@@ -336,7 +341,7 @@ pub spec fn renames_nothing(description: Description, previous: Previous) -> Boo
 pub spec fn Merged.displaces(self, name: Text, description: Description) -> Bool {
   description.regions.get(name) is some(declared)
     and declared.parent is some(parent)
-    and (not @contents.has(parent) or (@sources.get(parent) is some(source) and source.is_kept))
+    and (not @contents.has(parent) or (@sources.get(parent) is some(source) and source.keeps_edits))
 }
 
 // A source has its region's name or a former one.
@@ -359,25 +364,25 @@ pub spec fn follows_choices(
   (every name, source in sources { is_chosen(name, source, previous, choices) })
     and every old_name, found in previous.regions {
       if description.current_names.get(old_name) is some(name) and found.is_edited {
-        choices.reset.has(name) or has_edits(name, sources, previous)
+        choices.reset.has(name) or keeps_edits(name, sources, previous)
       }
     }
 }
 
 pub spec fn is_chosen(name: Text, source: Source, previous: Previous, choices: Choices) -> Bool {
   previous.regions.get(source.old_name) is some(found)
-    and source.is_kept == (found.is_edited and not choices.reset.has(name))
+    and source.keeps_edits == (found.is_edited and not choices.reset.has(name))
     and source.is_accepted
-      == (source.is_kept and found.default is not none and choices.accept.has(name))
+      == (source.keeps_edits and found.default is not none and choices.accept.has(name))
 }
 
-pub spec fn has_edits(name: Text, sources: Sources, previous: Previous) -> Bool {
-  sources.get(name) is some(source) and source.is_kept and previous.regions.has(source.old_name)
+pub spec fn keeps_edits(name: Text, sources: Sources, previous: Previous) -> Bool {
+  sources.get(name) is some(source) and source.keeps_edits and previous.regions.has(source.old_name)
 }
 
-// What a described region holds in the previous file, if that's an edit which is kept.
-pub spec fn kept_from(name: Text, sources: Sources, previous: Previous) -> [Piece] {
-  if has_edits(name, sources, previous) {
+// What a described region holds in the previous file, if it keeps its edits.
+pub spec fn kept_edits_of(name: Text, sources: Sources, previous: Previous) -> [Piece] {
+  if keeps_edits(name, sources, previous) {
     previous.regions[sources[name].old_name].pieces
   } else {
     []

@@ -9,7 +9,7 @@ import ./description { Description }
 import ./draft { Draft }
 import ./encoding { ended_lines, with_ending }
 import ./lines { joined }
-import ./merge { are_sources, has_edits }
+import ./merge { are_sources, keeps_edits }
 import ./piece { fingerprint, fingerprint_of, items_of, own_text, text_of }
 import ./reader { Found }
 import ./reading { is_edited, reading_of }

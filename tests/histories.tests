@@ -326,13 +326,13 @@ fn World.is_reset(self, old_name: Str) -> Bool {
 }
 
 // Whether the region is to be written under some name, with its edits.
-fn World.keeps(self, old_name: Str) -> Bool {
+fn World.keeps_edits(self, old_name: Str) -> Bool {
   @edited.has(old_name) and @plan.new_names.has(old_name) and not @is_reset(old_name)
 }
 
 fn World.has_edited_ancestor(self, name: Str) -> Bool {
   parent = @plan.parents.get(name) else return false
-  @edited.any(old_name => @keeps(old_name) and @plan.new_names[old_name] == parent)
+  @edited.any(old_name => @keeps_edits(old_name) and @plan.new_names[old_name] == parent)
     or @has_edited_ancestor(parent)
 }
 
@@ -362,7 +362,7 @@ fn World.regenerate(edit self) {
   @check_survey()
 
   // Only text that's reset, or was removed from the description, can be orphaned without force.
-  refused = orphans.filter(orphan => orphan.region is none or @keeps(orphan.region else ""))
+  refused = orphans.filter(orphan => orphan.region is none or @keeps_edits(orphan.region else ""))
   emptied = @empty_edited_stretches()
   if refused.is_empty() and emptied.is_empty() {
     expect plain == forced
@@ -516,7 +516,7 @@ fn World.check_regions(self, after: Map<Text, List<Text>>, orphans: [Orphan]) ->
 // A region that stands in handwritten text is in the new file too, if both are still described.
 fn World.check_none_vanished(self, after: Map<Text, List<Text>>) {
   for old_name, held in contents(@file) {
-    if not @keeps(old_name) { continue }
+    if not @keeps_edits(old_name) { continue }
     for slot in held.filter(item => is_slot(item)) {
       if @plan.new_names.get(slot_name(slot)) is some(inner) { expect after.has(inner) }
     }

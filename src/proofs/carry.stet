@@ -189,7 +189,7 @@ proof fn writes_source(run: Run, draft: Draft, name: Text) {
   spec after = reading_of(draft.text, run.description.style)
 
   require completes(run, draft),
-    has_edits(name, draft.sources, draft.previous),
+    keeps_edits(name, draft.sources, draft.previous),
     after.regions.has(name)
 
   spec old_name = draft.sources[name].old_name
@@ -287,7 +287,7 @@ proof fn follows_defaults(run: Run, draft: Draft) {
         or (held == default_of(name, description, run.encoding()) and not is_edited(name, held)))
   } by {
     prove draft.merged.contents.has(name)
-    if not has_edits(name, draft.sources, draft.previous) {
+    if not keeps_edits(name, draft.sources, draft.previous) {
       generated_can_end(description.regions[name].default, run.encoding().ending())
       fingerprint_ignores_endings(
         name,
@@ -373,5 +373,5 @@ proof fn stays_in_parent(run: Run, draft: Draft, name: Text, parent: Text) {
     same_slots(pieces, inner, "")
   }
 
-  prove pieces == kept_from(parent, draft.sources, draft.previous)
+  prove pieces == kept_edits_of(parent, draft.sources, draft.previous)
 }

@@ -10,7 +10,7 @@ spec fn is_displaced(
 ) -> Bool {
   description.regions.get(name) is some(declared)
     and declared.parent is some(parent)
-    and (unplaced.has(parent) or has_edits(parent, sources, previous))
+    and (unplaced.has(parent) or keeps_edits(parent, sources, previous))
 }
 
 spec fn are_stands(
@@ -21,7 +21,7 @@ spec fn are_stands(
 ) -> Bool {
   are_in_handwriting(stands, description, previous, sources)
     and every around, _ in description.regions {
-      has_weighed(stands, around, kept_from(around, sources, previous), description)
+      has_weighed(stands, around, kept_edits_of(around, sources, previous), description)
     }
 }
 
@@ -33,7 +33,7 @@ spec fn are_in_handwriting(
 ) -> Bool {
   every name, stand in stands {
     description.current_names.get(stand.old_name) == name
-      and has_slot(kept_from(stand.around, sources, previous), stand.old_name)
+      and has_slot(kept_edits_of(stand.around, sources, previous), stand.old_name)
   }
 }
 
@@ -108,7 +108,7 @@ spec fn kept_pieces(pieces: [Piece], staying: Map<Text, Text>) -> [Piece] {
   before + [Piece.slot(Slot { name: new_name, indent: slot.indent })]
 }
 
-spec fn is_kept(
+spec fn is_content_from_edits(
   name: Text,
   content: Content,
   declared: Declared,
@@ -137,9 +137,16 @@ spec fn is_content(
 ) -> Bool {
   content.parent == new_parent(name, description, previous, sources, stands, placement)
     and description.regions.get(name) is some(declared)
-    and if has_edits(name, sources, previous) {
+    and if keeps_edits(name, sources, previous) {
       found = previous.regions[sources[name].old_name]
-      is_kept(name, content, declared, found, sources[name].is_accepted, placement.staying)
+      is_content_from_edits(
+        name,
+        content,
+        declared,
+        found,
+        sources[name].is_accepted,
+        placement.staying,
+      )
     } else {
       is_default(name, content, declared)
     }
@@ -241,14 +248,14 @@ proof fn default_fits(work: Work, pieces: [Piece], owner: Text?) {
   require work.is_done(),
     is_generated(pieces, owner, work.description.regions, work.description.style)
   require if owner is some(name) {
-    not work.placement.unplaced.has(name) and not has_edits(name, work.sources, work.previous)
+    not work.placement.unplaced.has(name) and not keeps_edits(name, work.sources, work.previous)
   }
 
   claim holds_children(pieces, owner, work.contents, work.description.style)
 }
 
 proof fn handwriting_fits(work: Work, name: Text) {
-  require work.is_done(), has_edits(name, work.sources, work.previous)
+  require work.is_done(), keeps_edits(name, work.sources, work.previous)
 
   spec pieces = work.previous.regions[work.sources[name].old_name].pieces
   spec kept = kept_pieces(pieces, work.placement.staying)
@@ -271,13 +278,13 @@ proof fn handwriting_fits(work: Work, name: Text) {
 proof fn accepted_default_fits(work: Work, name: Text) {
   spec description = work.description
 
-  require work.is_done(), has_edits(name, work.sources, work.previous)
+  require work.is_done(), keeps_edits(name, work.sources, work.previous)
   require work.contents.get(name) is some(content) and not content.is_handwritten
 
   claim holds_children(description.regions[name].default, name, work.contents, description.style)
 
   default = description.regions[name].default
-  kept = kept_pieces(kept_from(name, work.sources, work.previous), work.placement.staying)
+  kept = kept_pieces(kept_edits_of(name, work.sources, work.previous), work.placement.staying)
   handwriting_fits(work, name)
   outlines_agree(name, items_of(kept), items_of(default))
   prove every piece in default {
@@ -291,7 +298,7 @@ proof fn accepted_default_fits(work: Work, name: Text) {
 }
 
 proof fn has_its_lines(work: Work, name: Text) {
-  require work.is_done(), has_edits(name, work.sources, work.previous), work.contents.has(name)
+  require work.is_done(), keeps_edits(name, work.sources, work.previous), work.contents.has(name)
 
   spec declared = work.description.regions[name]
   spec found = work.previous.regions[work.sources[name].old_name]
@@ -312,11 +319,11 @@ proof fn was_in_file(work: Work, name: Text) {
 // Markers are in just one region.
 proof fn stands_in(work: Work, name: Text, around: Text) {
   require work.is_done(), work.stands.has(name)
-  require has_slot(kept_from(around, work.sources, work.previous), work.stands[name].old_name)
+  require has_slot(kept_edits_of(around, work.sources, work.previous), work.stands[name].old_name)
   claim work.stands[name].around == around
 
   stand = work.stands[name]
-  prove has_slot(kept_from(stand.around, work.sources, work.previous), stand.old_name)
+  prove has_slot(kept_edits_of(stand.around, work.sources, work.previous), stand.old_name)
 
   // Both are the region's parent in the file.
   prove work.previous.regions[stand.old_name].parent == work.sources[around].old_name
@@ -332,7 +339,7 @@ proof fn contents_fit(work: Work) {
   claim is_tree(description.top, work.contents, description.style)
 
   prove every name, content in work.contents {
-    if has_edits(name, work.sources, work.previous) {
+    if keeps_edits(name, work.sources, work.previous) {
       source = work.sources[name]
       found = work.previous.regions[source.old_name]
       is_made_of(name, content, description.regions[name], found, source.is_accepted)
@@ -346,7 +353,7 @@ proof fn contents_fit(work: Work) {
   } by {
     if content.is_handwritten {
       handwriting_fits(work, name)
-    } else if has_edits(name, work.sources, work.previous) {
+    } else if keeps_edits(name, work.sources, work.previous) {
       accepted_default_fits(work, name)
     } else {
       default_fits(work, content.pieces, name)
@@ -376,11 +383,11 @@ proof fn keeps_only_displaced(work: Work, name: Text, inner: Text) {
 
   claim work.merged().displaces(inner, work.description)
 
-  keeps_slots(kept_from(name, work.sources, work.previous), work.placement.staying, work.stands)
+  keeps_slots(kept_edits_of(name, work.sources, work.previous), work.placement.staying, work.stands)
 }
 
 proof fn keeps_inner_region(work: Work, name: Text, old_inner: Text, inner: Text) {
-  spec pieces = kept_from(name, work.sources, work.previous)
+  spec pieces = kept_edits_of(name, work.sources, work.previous)
 
   require work.is_done(), work.contents.get(name) is some(content) and content.is_handwritten
   require has_slot(pieces, old_inner)
@@ -411,7 +418,7 @@ proof fn keeps_inner_regions(work: Work) {
   prove every name, content in work.contents {
     every old_inner, inner in work.description.current_names {
       if content.is_handwritten
-          and has_slot(kept_from(name, work.sources, work.previous), old_inner)
+          and has_slot(kept_edits_of(name, work.sources, work.previous), old_inner)
           and is_described_in(inner, name, work.description) {
         has_slot(content.pieces, inner)
       }
@@ -436,7 +443,7 @@ proof fn keeps_all(pieces: [Piece], staying: Map<Text, Text>) {
 
 proof fn is_unchanged(work: Work, name: Text) {
   require work.is_done(),
-    has_edits(name, work.sources, work.previous),
+    keeps_edits(name, work.sources, work.previous),
     renames_nothing(work.description, work.previous)
 
   spec pieces = work.previous.regions[name].pieces
@@ -472,7 +479,7 @@ proof fn adds_nothing(work: Work) {
   }
 
   prove every name, content in work.contents {
-    if has_edits(name, work.sources, work.previous)
+    if keeps_edits(name, work.sources, work.previous)
         and renames_nothing(work.description, work.previous)
         and work.previous.regions.get(name) is some(found)
         and work.merged().all_stay(found.pieces, work.description) {

@@ -162,7 +162,7 @@ proof fn is_own_source(run: Run, draft: Draft, name: Text) {
   claim if before.regions.get(name) is some(held) {
     draft.sources.get(name)?.old_name == name
       and run.description.current_names.get(name) == name
-      and has_edits(name, draft.sources, draft.previous) == is_edited(name, held)
+      and keeps_edits(name, draft.sources, draft.previous) == is_edited(name, held)
   }
 
   prove every other, _ in before.regions { run.description.regions.has(other) }

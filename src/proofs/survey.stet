@@ -68,17 +68,17 @@ proof fn finds_edits(run: Run, draft: Draft, name: Text) {
 
   require is_run_of(run, draft)
 
-  claim run.was_edited(name) == has_edits(name, sources, draft.previous)
+  claim run.was_edited(name) == keeps_edits(name, sources, draft.previous)
   claim if sources.get(name) is some(source) {
     run.description.current_names.get(source.old_name) == name
       and run.before().regions.get(source.old_name) is some(held)
-      and is_edited(source.old_name, held) == source.is_kept
+      and is_edited(source.old_name, held) == source.keeps_edits
       and not source.is_accepted
   }
 
   prove every old_name, held in run.before().regions {
     if run.description.current_names.get(old_name) == name and is_edited(old_name, held) {
-      has_edits(name, sources, draft.previous)
+      keeps_edits(name, sources, draft.previous)
     }
   } by {
     prove draft.previous.regions.get(old_name) is some(found) and found.is_edited
@@ -86,6 +86,6 @@ proof fn finds_edits(run: Run, draft: Draft, name: Text) {
 
   if sources.get(name) is some(source) {
     prove run.before().regions.get(source.old_name) is some(held)
-      and is_edited(source.old_name, held) == source.is_kept
+      and is_edited(source.old_name, held) == source.keeps_edits
   }
 }
