@@ -185,7 +185,7 @@ A default changes when its own lines change, or the names or places of the regio
 **A region can be pinned without your asking, and then you get no warning.** If your only edit to it was to paste in a block that isn't described, regenerating takes the block out and drops the region's `default=`. So it does if you moved a block there, which the generator later drops or takes back. From then on it's `:pinned`, and never `:behind`, even when its default changes. Resetting it ends that.
 
 - **Reset** treats a region as untouched, even if it was pinned, so it gets today's default and follows it from then on. If it was edited or pinned, its own lines are an orphan, under its name in the previous file. That goes for each region merged into it, and even if it's left out. The regions inside it are still judged by their own lines, so an edited one is a conflict if it loses its place.
-- **Accept** keeps a region's lines, and makes today's default the one that it was last given. If it would then hold just today's default, line endings aside, it's written as untouched, with no orphan. Accepting changes nothing for a region that's neither edited nor behind, and settles no conflict.
+- **Accept** keeps a region's lines, and makes today's default the one that it was last given. If it would then hold just today's default, line endings aside, it's written as untouched, with no orphan. Accepting changes nothing for a region that's neither edited nor behind, and resolves no conflict.
 
 ## What happens to an edit
 This is for a region that isn't reset or accepted.

@@ -1,13 +1,13 @@
 // Carries handwritten text into a file's next version, and accounts for any that's left over.
 
-part proofs/carry, proofs/settling
+part proofs/carry, proofs/second_run
 
 import ./choices { Choices }
 import ./conflict { Conflict, Problem }
 import ./description { Description, generated_can_end, rank }
 import ./draft { Draft }
 import ./layout { file_of, same_file }
-import ./merge { Merged, are_sources, follows_choices, keeps_edits, kept_edits_of, renames_nothing }
+import ./merge { are_sources, keeps_edits, kept_edits_of, renames_nothing }
 import ./piece {
   ended_items, fingerprint_ignores_endings, fingerprint_of, has_slot, holds_slot, items_of,
   own_text, same_slots, text_of,
@@ -15,10 +15,9 @@ import ./piece {
 import ./reader { Found, OutsideEdit, Previous, nests_alike }
 import ./reading { is_edited, reading_is_closed, reading_is_connected, reading_of }
 import ./rules {
-  Run, default_items, default_of, encoding_for, has_no_other_place, holds, is_settled,
-  reads_as_settled,
+  Run, default_items, default_of, has_no_other_place, holds, is_up_to_date, reads_as_up_to_date,
 }
-import ./writer { held_by, held_is_closed, held_of, is_tree, is_written }
+import ./writer { held_by, held_is_closed, held_of }
 
 // Text that isn't in the new file, and was handwritten or may have been pasted in. It's returned
 // only this once, so save it before you replace the file. `line` is where it began in the previous

@@ -1,4 +1,4 @@
-// The regions that a run is asked to settle.
+// The regions that a run is asked to settle, by resetting or accepting them.
 
 import ./description { Description }
 import ./mistake { Mistake }

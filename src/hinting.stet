@@ -6,7 +6,7 @@ import ./layout { Layout, file_lines, file_of, stretch_start }
 import ./marker { Marker }
 import ./piece { Item, Piece, fingerprint_of, items_of }
 import ./reading { reading_of }
-import ./rules { is_settled, reads_as_settled }
+import ./rules { is_up_to_date, reads_as_up_to_date }
 
 pub spec fn are_alike_but_for_hints(one: Description, other: Description) -> Bool {
   one.style == other.style
@@ -54,14 +54,14 @@ pub proof fn rehints_file(file: [u8], one: Description, other: Description) {
 
   require are_alike_but_for_hints(one, other)
 
-  claim if is_settled(one, file) {
-    reads_as_settled(other, file)
+  claim if is_up_to_date(one, file) {
+    reads_as_up_to_date(other, file)
       and is_rehinted_file(file, file_of(other, encoding_of(file), regions), one, other)
   }
 
-  unfold is_settled(one, file)
-  unfold reads_as_settled(one, file)
-  unfold reads_as_settled(other, file)
+  unfold is_up_to_date(one, file)
+  unfold reads_as_up_to_date(one, file)
+  unfold reads_as_up_to_date(other, file)
   rehints_top(Layout(one, encoding_of(file), regions), other.hints, one.top, one.regions.size)
 }
 

@@ -207,18 +207,18 @@ pub spec fn Run.reads_back(self) -> Bool {
     and encoding_of(text) == @encoding()
 }
 
-// The new text is settled and meets the choices, and such a file is returned as it is. So a second
-// run changes nothing, with the same choices or none.
-pub spec fn Run.settles(self) -> Bool {
-  (if @outcome.text() is some(text) { is_settled(@description, text) and @is_met_by(text) })
-    and if is_settled(@description, @file) and @is_met_by(@file) {
+// The new text is up to date and meets the choices, and such a file is returned as it is. So a
+// second run changes nothing, with the same choices or none.
+pub spec fn Run.brings_up_to_date(self) -> Bool {
+  (if @outcome.text() is some(text) { is_up_to_date(@description, text) and @is_met_by(text) })
+    and if is_up_to_date(@description, @file) and @is_met_by(@file) {
       @outcome is :clean(same) and same.bytes == @file
     }
 }
 
-// A file that's settled but for its markers is laid out again with just the regions that it has.
+// A file that's up to date but for its markers is laid out again with just the regions that it has.
 pub spec fn Run.only_rewrites_markers(self) -> Bool {
-  if reads_as_settled(@description, @file) and @is_met_by(@file) {
+  if reads_as_up_to_date(@description, @file) and @is_met_by(@file) {
     @outcome is :clean(text) and text.bytes == file_of(@description, @encoding(), @before().regions)
   }
 }
@@ -236,14 +236,14 @@ pub spec fn Run.is_met_by(self, file: [u8]) -> Bool {
 }
 
 // Whether the file is just as the package would write it, whatever lines its edited regions have.
-pub spec fn is_settled(description: Description, file: [u8]) -> Bool {
+pub spec fn is_up_to_date(description: Description, file: [u8]) -> Bool {
   opaque
-  reads_as_settled(description, file)
+  reads_as_up_to_date(description, file)
     and file == file_of(description, encoding_of(file), reading_of(file, description.style).regions)
 }
 
 // The same, however its markers are spelled, and whatever hints they have.
-pub spec fn reads_as_settled(description: Description, file: [u8]) -> Bool {
+pub spec fn reads_as_up_to_date(description: Description, file: [u8]) -> Bool {
   opaque
   reading = reading_of(file, description.style)
   encoding = encoding_of(file)
@@ -348,7 +348,7 @@ pub spec fn Run.keeps_every_rule(self) -> Bool {
     and @follows_defaults()
     and @writes_regions()
     and @reads_back()
-    and @settles()
+    and @brings_up_to_date()
     and @only_rewrites_markers()
     and @orphans_only_with_cause()
     and @refuses_only_with_cause()

@@ -64,7 +64,7 @@ fn entries(description: Description, draft: Draft) -> List<Entry> {
     entry.name == description.regions.key_at(i) and is_entry(entry, description, draft)
   }
 
-  up_to_date = with_same_default(description, draft)
+  same_default = with_same_default(description, draft)
   var all = List<Entry>()
   for at in 0..description.regions.size {
     invariant all.size == at and every i, entry in all {
@@ -75,7 +75,7 @@ fn entries(description: Description, draft: Draft) -> List<Entry> {
     var state = State.new, in_file: InFile? = none
     if source_of(name, draft) is some(found) {
       in_file = InFile { line: found.line, text: own_text(found.pieces) }
-      state = state_in_file(found.is_edited, found.default is not none, up_to_date.has(name))
+      state = state_in_file(found.is_edited, found.default is not none, same_default.has(name))
     }
 
     if draft.left_out.has(name) { state = :left_out }
@@ -93,7 +93,7 @@ fn source_of(name: Str, draft: Draft) -> read Found? {
   draft.previous.regions[(try draft.sources.get(name)).old_name]
 }
 
-table state_in_file(is_edited: Bool, has_default: Bool, is_up_to_date: Bool) -> State {
+table state_in_file(is_edited: Bool, has_default: Bool, has_same_default: Bool) -> State {
   false | _     | _     => :untouched
   true  | false | _     => :pinned
   true  | true  | false => :behind

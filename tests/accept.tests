@@ -53,7 +53,7 @@ test "accepting changes nothing for a region that's pinned, untouched, new or le
     == regenerate(new_service(), file)
 }
 
-test "accepting doesn't settle two edits that become one, even if one is today's default" {
+test "accepting doesn't resolve two edits that become one, even if one is today's default" {
   file = two_edited().replace("x\n", each("x\n", "c1\n"))
   expect regenerate_with(both_as_one(), file, accept: ["c"])
     == :conflicts([Conflict { line: 4, problem: :both_edited("b", "a") }])
@@ -87,7 +87,7 @@ test "a name that isn't today's, or is in both lists, is a mistake, whatever the
   ]) fails :reset_and_accepted("ssl")
 }
 
-test "the README's example goes from a survey to a settled file" {
+test "the README's example settles the two regions that are behind" {
   file = my_file().replace("verify: false", "verify: true")
   (text, orphans) = settle(new_service(), file, reset: ["limits"], accept: ["tls"])
   expect orphans == [Orphan { region: "limits", line: 6, text: "burst: 5\n" }]

@@ -32,7 +32,8 @@ pub fn bare(file: Str) -> Text {
     .join("\n")
 }
 
-// Regenerates a file that should have no orphans or conflicts, and checks that it has settled.
+// Regenerates a file that should have no orphans or conflicts, and checks that it's then up to
+// date.
 pub fn clean(description: Description, file: Str) -> Text {
   outcome = regenerate(description, file)
   :clean(text) = outcome else panic("not clean: {outcome}")

@@ -163,9 +163,9 @@ proof fn keeps_rules(run: Run, draft: Draft) {
   }
 
   has_causes(run, draft)
-  writes_settled(run, draft)
+  writes_up_to_date(run, draft)
   meets_choices(run, draft)
-  if has_settled_file(run) { leaves_settled(run, draft) }
+  if has_nothing_to_do(run) { changes_no_region(run, draft) }
 }
 
 proof fn keeps_handwriting(run: Run, draft: Draft) {

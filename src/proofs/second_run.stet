@@ -1,6 +1,6 @@
 part of carry
 
-// Why a second run changes nothing: the new text is settled, and a settled file stays as it is.
+// Why a second run changes nothing: the new text is up to date, and such a file stays as it is.
 
 // Any text whose regions agree with what was chosen is laid out as the new text is.
 proof fn is_laid_out_alike(run: Run, draft: Draft, file: [u8]) {
@@ -27,9 +27,9 @@ proof fn is_laid_out_alike(run: Run, draft: Draft, file: [u8]) {
   same_file(description, run.encoding(), reading.regions, wanted)
 }
 
-proof fn writes_settled(run: Run, draft: Draft) {
+proof fn writes_up_to_date(run: Run, draft: Draft) {
   require completes(run, draft)
-  claim is_settled(run.description, draft.text)
+  claim is_up_to_date(run.description, draft.text)
 
   description = run.description
   after = reading_of(draft.text, description.style)
@@ -115,14 +115,14 @@ proof fn meets_choices(run: Run, draft: Draft) {
   }
 }
 
-spec fn has_settled_file(run: Run) -> Bool {
-  reads_as_settled(run.description, run.file) and run.is_met_by(run.file)
+spec fn has_nothing_to_do(run: Run) -> Bool {
+  reads_as_up_to_date(run.description, run.file) and run.is_met_by(run.file)
 }
 
-proof fn leaves_settled(run: Run, draft: Draft) {
+proof fn changes_no_region(run: Run, draft: Draft) {
   spec description = run.description
 
-  require completes(run, draft), has_settled_file(run)
+  require completes(run, draft), has_nothing_to_do(run)
 
   claim run.outcome is :clean(text)
     and text.bytes == file_of(description, run.encoding(), run.before().regions)
@@ -155,7 +155,7 @@ proof fn leaves_settled(run: Run, draft: Draft) {
 proof fn is_own_source(run: Run, draft: Draft, name: Text) {
   spec before = run.before()
 
-  require completes(run, draft), has_settled_file(run)
+  require completes(run, draft), has_nothing_to_do(run)
 
   claim renames_nothing(run.description, draft.previous)
   claim draft.sources.has(name) == before.regions.has(name)
@@ -172,11 +172,11 @@ proof fn is_own_source(run: Run, draft: Draft, name: Text) {
   }
 }
 
-// No region is added to a settled file.
+// No region is added to a file that's up to date.
 proof fn was_there(run: Run, draft: Draft, name: Text) {
   spec description = run.description
 
-  require completes(run, draft), has_settled_file(run), draft.merged.contents.has(name)
+  require completes(run, draft), has_nothing_to_do(run), draft.merged.contents.has(name)
   decreases rank(name, description.regions)
 
   claim run.before().regions.has(name)
@@ -184,7 +184,7 @@ proof fn was_there(run: Run, draft: Draft, name: Text) {
   before = run.before()
   ending = run.encoding().ending()
   reading_is_closed(run.file, description.style)
-  unfold reads_as_settled(description, run.file)
+  unfold reads_as_up_to_date(description, run.file)
   if draft.merged.displaces(name, description) {
     prove draft.sources.has(name) by {
       unfold draft.merged.adds_nothing(description, draft.previous)
@@ -206,7 +206,7 @@ proof fn was_there(run: Run, draft: Draft, name: Text) {
 proof fn is_chosen_again(run: Run, draft: Draft, name: Text) {
   spec description = run.description
 
-  require completes(run, draft), has_settled_file(run), run.before().regions.has(name)
+  require completes(run, draft), has_nothing_to_do(run), run.before().regions.has(name)
 
   claim if draft.merged.contents.get(name) is some(content) {
     held_of(content, run.encoding().ending()) == run.before().regions[name]
@@ -224,7 +224,7 @@ proof fn is_chosen_again(run: Run, draft: Draft, name: Text) {
     prove draft.merged.all_stay(pieces, description)
     unfold draft.merged.adds_nothing(description, draft.previous)
   } else {
-    unfold reads_as_settled(description, run.file)
+    unfold reads_as_up_to_date(description, run.file)
   }
 }
 
@@ -232,7 +232,7 @@ proof fn stays_again(run: Run, draft: Draft, name: Text, inner: Text) {
   spec description = run.description
   spec before = run.before()
 
-  require completes(run, draft), has_settled_file(run)
+  require completes(run, draft), has_nothing_to_do(run)
   require before.regions.get(name) is some(held)
     and is_edited(name, held)
     and has_slot(draft.previous.regions[name].pieces, inner)
