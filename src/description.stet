@@ -94,7 +94,7 @@ fn Builder.add_parts(edit self, parts: [Part], parent: Str?) -> List<Piece> fail
 
     spec before = self
     match part {
-      :lines(text) => pieces.push(:lines(@checked_lines(text)))
+      :lines(text) => pieces.push(:lines(@add_lines(text)))
       :region(region) => {
         @add_region(region, parent)
         slot = Slot { name: region.name, indent: region.indent }
@@ -182,8 +182,9 @@ fn Builder.declare(edit self, region: Region, parent: Str?) fails Mistake {
   if not region.hint.is_empty() { @hints[region.name] = region.hint }
 }
 
-// Ends the last line too, so that a marker which follows has a line of its own.
-fn Builder.checked_lines(edit self, given: Str) -> Text fails Mistake {
+// Returns the text as it's stored: the file's encoding is noted and taken out, and every line ends
+// in LF, so that a marker which follows the last has a line of its own.
+fn Builder.add_lines(edit self, given: Str) -> Text fails Mistake {
   claim identical(@regions, old @regions) and identical(@current_names, old @current_names)
   claim identical(@hints, old @hints)
   claim identical(@style, old @style) and ((old self).is_at_start() or not @is_at_start())
@@ -199,33 +200,54 @@ fn Builder.checked_lines(edit self, given: Str) -> Text fails Mistake {
 
   var text = given
   if @is_at_start() {
-    while text.strip_prefix(byte_order_mark) is some(rest) {
-      invariant text == given or given.bytes.starts_with(byte_order_mark)
-
-      @encoding.has_mark = true
-      text = rest
-    }
-
-    proof if text.bytes.starts_with(byte_order_mark) { utf8_match(text, byte_order_mark, 0) }
+    text = without_marks(given)
+    if text.size < given.size { @encoding.has_mark = true }
   }
 
-  if not @has_line_ending and text.has('\n') {
-    @encoding.is_crlf = first_ends_in_crlf(text)
-    @has_line_ending = true
-  }
-
-  proof lines_are_as_split(text)
-  for line in text.split_inclusive('\n') {
-    if marker.classify(line, @style) is not :plain { fail :looks_like_marker(line.trim()) }
-
-    // In a file whose lines end in LF, that CR would be read back as part of the ending.
-    if without_ending(line).ends_with("\r") { fail :ends_in_cr(without_ending(line)) }
-  }
-
+  check_lines(text, @style)
+  @note_line_ending(text)
   if not text.is_empty() { @has_lines = true }
   proof stays_plain(text, @style)
   proof if not text.bytes.starts_with(byte_order_mark) { stays_unmarked(text) }
   with_ending(text, "\n")
+}
+
+// Strips every byte order mark from the start, since a file's first line can't begin with one.
+fn without_marks(given: Str) -> Str {
+  claim not result.bytes.starts_with(byte_order_mark)
+  claim result == given or given.bytes.starts_with(byte_order_mark)
+
+  var text = given
+  while text.strip_prefix(byte_order_mark) is some(rest) {
+    invariant text == given or given.bytes.starts_with(byte_order_mark)
+
+    text = rest
+  }
+
+  proof if text.bytes.starts_with(byte_order_mark) { utf8_match(text, byte_order_mark, 0) }
+  text
+}
+
+// Fails at the first line that wouldn't be read back as it was given.
+fn check_lines(text: Str, style: Style) fails Mistake {
+  claim if succeeds {
+    is_plain(text, style) and every line in lines_of(text) { can_end(line, "\n") }
+  }
+
+  proof lines_are_as_split(text)
+  for line in text.split_inclusive('\n') {
+    if marker.classify(line, style) is not :plain { fail :looks_like_marker(line.trim()) }
+
+    // In a file whose lines end in LF, that CR would be read back as part of the ending.
+    if without_ending(line).ends_with("\r") { fail :ends_in_cr(without_ending(line)) }
+  }
+}
+
+// A new file's lines end as the first line that was given an ending does.
+fn Builder.note_line_ending(edit self, text: Str) {
+  if @has_line_ending or not text.has('\n') { return }
+  @encoding.is_crlf = first_ends_in_crlf(text)
+  @has_line_ending = true
 }
 
 fn Builder.is_at_start(self) -> Bool { not @has_lines and @regions.is_empty() }
