@@ -131,19 +131,28 @@ fn classify_trimmed(line: Str, own: Style) -> Line {
     cuts_at_prefix(line, own, spelled(marker, hint) + closing(own.close))
   }
 
-  // A hint may mention the prefix, and a style's `open` may look like a hint, so markers come
-  // first.
-  unmarked: Line = if is_wrapped_hint(line, own) { :damaged } else { :plain }
-  rest = after else return unmarked
-  open = before.trim_chars(indentation)
-  in_own: Line = if open == own.open { classify_words(rest, own.close) } else { unmarked }
-  if in_own is :marker(_) { return in_own }
+  // A comment that starts with the prefix is judged by its words alone. That comes first, since a
+  // style's `open` may look like a wrapped hint.
+  if after is some(rest) {
+    open = before.trim_chars(indentation)
+    if open == own.open { return classify_in_own(rest, own) }
+    if built_in_with(open) is some(known) { return classify_words(rest, known.close) }
+  }
 
-  // The file's own style may open as a built-in one does, and close differently.
-  known = built_in.first_where(style => style.open == open) else return in_own
+  if is_wrapped_hint(line, own) { :damaged } else { :plain }
+}
+
+// The file's own style may open as a built-in one does, and close differently. Then a marker in
+// either wins, the own style's first, and otherwise damage in either does.
+fn classify_in_own(rest: Str, own: Style) -> Line {
+  in_own = classify_words(rest, own.close)
+  if in_own is :marker(_) { return in_own }
+  known = built_in_with(own.open) else return in_own
   in_known = classify_words(rest, known.close)
   if in_known is :plain { in_own } else { in_known }
 }
+
+fn built_in_with(open: Str) -> read Style? { built_in.first_where(style => style.open == open) }
 
 fn is_wrapped_hint(line: Str, own: Style) -> Bool {
   line.contains("hint=")

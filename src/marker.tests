@@ -116,4 +116,5 @@ test "a marker reads back, even if its style opens like a wrapped hint" {
   style = Style { open: each("#hint=381e2122656a6055", "hint=") }
   expect classify(pinned.comment(style, each("", "yours")), style) == :marker(pinned)
   expect classify("{style.open} hint=381e2122656a6055", style) == :damaged
+  expect classify("{style.open} regen: run make", style) == :plain
 }
