@@ -11,6 +11,7 @@ import ./marker { ending_is_ignored, is_indent, is_plain, is_sound, kind_of }
 import ./piece { Item, Piece, Slot, can_all_end, has_no_slot_twice, has_slot, items_of }
 import ./style { Style, is_hint, is_word }
 import ./mistake { Mistake }
+import ./wording { is_safe_hint, is_safe_name }
 
 pub type Part = lines(Text) | region(Region)
 
@@ -152,9 +153,9 @@ fn Builder.declare(edit self, region: Region, parent: Str?) fails Mistake {
     @has_named(old self, [region]) and @has_hinted(old self, [region])
   }
 
-  if not @style.can_hold(region.name) { fail :bad_name(region.name) }
+  if not is_safe_name(region.name, @style) { fail :bad_name(region.name) }
   if not region.indent.trim_chars(marker.indentation).is_empty() { fail :bad_indent(region.name) }
-  if not @style.can_show(region.hint) { fail :bad_hint(region.name) }
+  if not is_safe_hint(region.hint, @style) { fail :bad_hint(region.name) }
 
   // If a former name were still in use, each run would move that region's text again.
   for at, name in [region.name] + region.formerly {

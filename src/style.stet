@@ -2,6 +2,7 @@
 
 import ./encoding { byte_order_mark }
 import ./mistake { Mistake }
+import ./wording { is_safe_hint, is_safe_name }
 
 // `close` is empty for a comment that runs to the end of its line.
 pub data Style { open: Text, close: Text = "" } where can_open(open) and is_one_word(close)
@@ -73,68 +74,14 @@ pub fn Style.for_file(path: Str) -> Style? {
 pub fn Style.can_hold(self, name: Str) -> Bool {
   claim if result { is_word(name) }
 
-  if name.is_empty() or not is_one_word(name) { return false }
-
-  // In C, a backslash or its trigraph at the end of a comment would swallow the next line.
-  if name.has('\\') or (self == slashes and name.ends_with("??/")) { return false }
-
-  // Python takes a file's encoding from such a comment, and any region could be moved to the top.
-  if self == hash and (name.contains("coding:") or name.contains("coding=")) { return false }
-  if @close.is_empty() { return true }
-
-  // OCaml reads strings inside comments, and one that starts in a marker would run past its end.
-  if @is_built_on(paren_star) and (name.has('"') or (name.has('{') and name.has('|'))) {
-    return false
-  }
-
-  // XML allows no "--" in a comment.
-  if @is_built_on(markup) and name.contains("--") { return false }
-
-  // Block comments nest in some languages, so opening one is as bad as closing it.
-  not @opens_or_closes_in(name)
-    and not built_in.any(block => @is_built_on(block) and block.opens_or_closes_in(name))
-}
-
-// Whether a comment in this style is also such a block comment, as `{/* */}` is a `/* */`.
-fn Style.is_built_on(self, block: Style) -> Bool {
-  not block.close.is_empty() and @open.contains(block.open) and @close.contains(block.close)
-}
-
-fn Style.opens_or_closes_in(self, text: Str) -> Bool {
-  text.contains(@open) or text.contains(@close)
+  is_safe_name(name, self)
 }
 
 // Whether a hint can stand at the end of a comment, and be read back from it.
 pub fn Style.can_show(self, hint: Str) -> Bool {
   claim if result { is_hint(hint) }
 
-  if hint.is_empty() { return true }
-  words = hint.split(' ').list()
-  if not words.all(word => @can_hold(word)) { return false }
-  proof { words_make_hint(hint.bytes.parts(' ')) }
-
-  if @is_built_on(paren_star) {
-    for at in 1..words.size {
-      if start_ocaml_string(words[at - 1], words[at]) { return false }
-    }
-  }
-
-  true
-}
-
-// One kind of string in OCaml has a space in its opening, as in `{%sql id|`.
-fn start_ocaml_string(word: Str, next: Str) -> Bool {
-  extension = (word.cut_last_text("\{%").1 else return false).trim_prefix("%")
-  (tag, quoted) = next.cut('|')
-  quoted is not none
-    and tag.bytes.all(b => b is 'a'..='z' | '_' | 0x80..)
-    and extension.split('.').all(name => is_ocaml_name(name))
-}
-
-fn is_ocaml_name(name: [u8]) -> Bool {
-  name.first() is some(first)
-    and first is not '0'..='9' | '\''
-    and name.all(b => b.is_letter() or b is '0'..='9' | '\'' | '_' | 0x80..)
+  is_safe_hint(hint, self)
 }
 
 pub spec fn has_no_space(text: [u8]) -> Bool {
@@ -151,21 +98,13 @@ pub spec fn is_hint(text: [u8]) -> Bool {
       and every byte in text { byte is not '\t' | '\n' | '\r' | 12 })
 }
 
-proof fn words_make_hint(words: [[u8]]) {
-  require every word in words { is_word(word) }
-  decreases words.size
-  claim is_hint(words.join(" ")) and (words.size == 0 or words.join(" ").size > 0)
-
-  if words.size > 1 { words_make_hint(words[..words.size - 1]) }
-}
-
 pub proof fn is_readable(style: Style) {
   claim is_word(style.open) and has_no_space(style.close)
   claim not style.open.bytes.contains("regen:")
   claim not style.open.bytes.starts_with(byte_order_mark)
 }
 
-fn is_one_word(text: Str) -> Bool {
+pub fn is_one_word(text: Str) -> Bool {
   claim if result { has_no_space(text) }
 
   text.chars.all(c => not c.is_space() and not c.is_unsafe_to_print())

@@ -20,3 +20,9 @@ test "a bad style is a mistake, and nothing is trimmed" {
 test "if both texts are bad, the mistake is about the one that opens the comment" {
   expect Style("/ *", "* /") fails :bad_open("/ *")
 }
+
+test "a generator can ask a style about a name or a hint" {
+  css = Style("/*", "*/")
+  expect css.can_hold("a") and not css.can_hold(each("", "a b", "a*/"))
+  expect css.can_show(each("", "a b")) and not css.can_show("a */")
+}
