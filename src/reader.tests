@@ -1,3 +1,4 @@
+import /tests/helpers { split_lines }
 import ./carry
 import ./description { Description, Part, Region }
 import ./style { hash }
@@ -16,7 +17,7 @@ fn sample() -> List<Text> {
     :lines("tail"),
   ])
 
-  carry.first_version(description).split_inclusive('\n').map(line => copy line)
+  split_lines(carry.first_version(description))
 }
 
 fn edited_regions(lines: [Text]) -> List<Text> {

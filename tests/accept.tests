@@ -1,5 +1,5 @@
 import regen { Conflict, Orphan, generate, lines, regenerate, regenerate_with, region, survey }
-import ./helpers { bare, block, clean, code, describe, pin, settle, states }
+import ./helpers { bare, block, clean, code, copied, describe, pin, settle, states }
 import ./service { both_as_one, my_file, new_service, old_service, renamed_service, tls }
 import ./service { three_edited, two_edited }
 
@@ -29,7 +29,7 @@ test "it's judged after the regions in it are renamed, and whatever their marker
 }
 
 test "it's judged after a pasted block is taken out, which is still an orphan" {
-  pasted = block(generate(describe([region("check", [lines("theirs")])])), "check")
+  pasted = copied([lines("theirs")])
   file = generate(old_service()).replace("port: 443\n", "port: 443\n{pasted}")
   expect settle(old_service(), file, accept: ["tls"])
     == (generate(old_service()), [Orphan { region: "check", line: 5, text: "theirs\n" }])

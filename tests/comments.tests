@@ -4,8 +4,20 @@
 import regen { Description, Style, generate, region }
 import ./helpers { bare, clean, describe }
 
+fn style_of(path: Str) -> Style { Style.for_file(path) else panic("{path} is known") }
+
 fn describe_for(path: Str, name: Str, hint: Str = "") -> Description {
-  Description(Style.for_file(path) else panic("{path} is known"), [region(name, hint: hint)])
+  Description(style_of(path), [region(name, hint: hint)])
+}
+
+// Whether a region can have this name and hint. If not, it checks that one of them is blamed.
+fn accepts(style: Style, name: Str, hint: Str = "") -> Bool {
+  _ = Description(style, [region(name, hint: hint)]) catch mistake {
+    expect mistake == :bad_name(name) or (hint != "" and mistake == :bad_hint(name))
+    return false
+  }
+
+  true
 }
 
 test "a name that would make its comment swallow the next lines is refused" {
@@ -69,7 +81,7 @@ test "a marker with a hint is one whole comment, and each hint of names is accep
   for first in short_names(2) {
     for second in short_names(1) {
       for hint in ["{first} {second}", "{second} {first}"] {
-        is_of_names = can_name(path, first) and can_name(path, second)
+        is_of_names = accepts(style_of(path), first) and accepts(style_of(path), second)
         description = describe_for(path, "a", hint) catch :bad_hint("a") {
           expect not is_of_names
           continue
@@ -82,25 +94,16 @@ test "a marker with a hint is one whole comment, and each hint of names is accep
   }
 }
 
-fn can_name(path: Str, name: Str) -> Bool {
-  _ = describe_for(path, name) catch :bad_name(_) { return false }
-  true
-}
-
 test "a hint is refused just if two of its words would start a string in OCaml" {
   first = each("\{%sql", "x\{%%Db.sql2'", "\{", "\{sql", "\{%", "\{%2", "\{%a.", "\{%a%}", "%a")
   hint = "use {first} {each("|", "my_id|x", "id", "Id|", "-|", "a |")}"
-  expect can_name("a.ml", first) and generate(describe_for("a.css", "a", hint)).contains(hint)
+  expect accepts(style_of("a.ml"), first)
+    and generate(describe_for("a.css", "a", hint)).contains(hint)
   if is_one_comment("a.ml", "(* {hint} *)") {
     expect generate(describe_for("a.ml", "a", hint)).contains(hint)
   } else {
     expect describe_for("a.ml", "a", hint) fails :bad_hint("a")
   }
-}
-
-fn accepts(style: Style, name: Str, hint: Str = "") -> Bool {
-  _ = Description(style, [region(name, hint: hint)]) catch _ { return false }
-  true
 }
 
 test "a style that's built on a block comment accepts just the names and hints which that does" {

@@ -1,5 +1,5 @@
 import regen { Conflict, Description, Orphan, Outcome, Part, Style }
-import regen { regenerate, regenerate_forced, regenerate_with, survey }
+import regen { generate, regenerate, regenerate_forced, regenerate_with, region, survey }
 
 pub const known_styles: List<Style> = [
   Style { open: "#" },
@@ -75,6 +75,9 @@ pub fn text_and_orphans(outcome: Outcome) -> (Text, List<Orphan>) {
   }
 }
 
+// Returns the text's lines, each with its ending.
+pub fn split_lines(text: Str) -> List<Text> { text.split_inclusive('\n').map(line => copy line) }
+
 pub fn without_ending(line: Str) -> Text { line.strip_suffix("\r\n") else line.trim_suffix("\n") }
 
 // Returns the lines that aren't markers, with a space between them.
@@ -87,6 +90,11 @@ pub fn block(file: Str, name: Str) -> Text {
   start = file.bytes.find_bytes("# regen:begin {name} ") else panic("no region {name}")
   last = "# regen:end {name}\n"
   file[start..(file.bytes.find_bytes(last) else panic("no end of {name}")) + last.size]
+}
+
+// Returns the region `check` with its markers, as it stands in another generated file.
+pub fn copied(default: [Part]) -> Text {
+  block(generate(describe([region("check", default)])), "check")
 }
 
 // Returns each region's name and state, as in "a new, b edited".

@@ -2,7 +2,9 @@
 
 import regen { Conflict, Description, InFile, Orphan, Style, generate, lines, region }
 import regen { regenerate, regenerate_forced, survey }
-import ./helpers { clean, describe, known_styles, own_styles, pin, refusal, settle, states }
+import ./helpers {
+  clean, describe, known_styles, own_styles, pin, refusal, settle, split_lines, states,
+}
 import ./service { my_file, old_service }
 
 const port_hint = "Set your own port here"
@@ -174,7 +176,7 @@ test "a wrapped hint counts in just the styles and places that a marker does" {
   own = each([Style("#")] + own_styles)
   style = each(known_styles + own_styles)
   description = hinted(style: own)
-  file = generate(description).split_inclusive('\n').map(line => copy line)
+  file = split_lines(generate(description))
   for at in 0..=file.size {
     (above, below) = (file[..at].join(""), file[at..].join(""))
     expect refusal(description, "{above}{style.open} {hint_word} x {style.close}\n{below}")

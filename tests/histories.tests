@@ -4,7 +4,9 @@
 import random { Rng }
 import regen { Conflict, Description, Entry, InFile, Orphan, Outcome, Part, State, Style }
 import regen { generate, lines, regenerate, regenerate_forced, regenerate_with, region, survey }
-import ./helpers { describe, known_styles, own_styles, text_and_orphans, without_ending }
+import ./helpers {
+  describe, known_styles, own_styles, refusal, split_lines, text_and_orphans, without_ending,
+}
 
 // With so few names, they're often dropped, renamed, merged and used again.
 const names: List<Text> = ["a", "b", "c", "d", "e", "f"]
@@ -100,9 +102,7 @@ fn kind(line: Str) -> Kind {
   }
 }
 
-fn split(text: Str) -> List<Text> {
-  text.trim_prefix(mark).split_inclusive('\n').map(line => copy line)
-}
+fn split(text: Str) -> List<Text> { split_lines(text.trim_prefix(mark)) }
 
 // Returns the innermost region that's open before each line, and after the last. Markers after the
 // seal are just text.
@@ -663,26 +663,20 @@ test "a marker that's damaged, doubled or deleted stops even a forced run" (seed
 }
 
 fn World.check_broken_marker(self, at: Int) {
+  description = @plan.description()
   line = @file[at]
   noted = @file[..at] + ["{line.trim_end()} mine\n"] + @file[at + 1..]
-  expect @refusal(noted) == Conflict { line: at + 1, problem: :damaged_marker }
+  expect refusal(description, noted.join("")) == Conflict { line: at + 1, problem: :damaged_marker }
 
-  doubled = @refusal(@file[..=at] + @file[at..])
-  deleted = @refusal(@file[..at] + @file[at + 1..])
+  doubled = refusal(description, (@file[..=at] + @file[at..]).join(""))
+  deleted = refusal(description, (@file[..at] + @file[at + 1..]).join(""))
   if kind(line) is :begin(name) {
     expect doubled == Conflict { line: at + 2, problem: :repeated(name) }
     expect deleted == Conflict { line: @end_of(name), problem: :never_begun(name) }
   } else if kind(line) is :end(name) {
     expect doubled == Conflict { line: at + 2, problem: :never_begun(name) }
-    expect deleted.problem == :never_ended(name) and kind(@file[deleted.line - 1]) == :begin(name)
+    expect deleted == Conflict { line: @begin_of(name) + 1, problem: :never_ended(name) }
   }
-}
-
-fn World.refusal(self, file: [Text]) -> Conflict {
-  outcome = regenerate_forced(@plan.description(), file.join(""))
-  expect regenerate(@plan.description(), file.join("")) == outcome
-  :conflicts([conflict]) = outcome else panic("not one conflict: {outcome}")
-  conflict
 }
 
 // A bad merge or a slip in an editor can do this to any line, marker or not.
@@ -699,11 +693,6 @@ fn mangle(edit file: List<Text>, edit rng: Rng) {
   }
 }
 
-fn survey_failure(description: Description, file: Str) -> Conflict? {
-  _ = survey(description, file) catch conflict { return conflict }
-  none
-}
-
 test "a mangled file loses no handwriting" (seed: u64) {
   live(seed, 4, (world, edit rng) => {
     var pasted = copy world
@@ -714,7 +703,7 @@ test "a mangled file loses no handwriting" (seed: u64) {
     description = random_plan(world.plan.style, edit rng).description()
     forced = regenerate_forced(description, text)
     plain = regenerate(description, text)
-    refused = survey_failure(description, text)
+    refused = refusal(description, text)
     if forced is :conflicts(conflicts) {
       expect plain == forced
       expect conflicts is [conflict] and file[conflict.line - 1].contains("regen:")

@@ -1,15 +1,10 @@
 // Regions that aren't described, and whose own lines weren't edited.
 
 import regen { Description, Orphan, Part, generate, lines, regenerate, regenerate_forced, region }
-import ./helpers { block, clean, code, describe, settle, states }
+import ./helpers { block, clean, code, copied, describe, settle, states }
 
 fn class_a() -> Description {
   describe([lines("class A:"), region("methods", [lines("pass")])])
-}
-
-// Returns the region `check` with its markers, as it stands in another generated file.
-fn copied(default: [Part]) -> Text {
-  block(generate(describe([region("check", default)])), "check")
 }
 
 fn with_methods(text: Str) -> Text { generate(class_a()).replace("pass\n", text) }

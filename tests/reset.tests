@@ -1,6 +1,6 @@
 import regen { Conflict, Orphan, generate, lines, regenerate, regenerate_forced, regenerate_with }
 import regen { region }
-import ./helpers { bare, block, clean, code, describe, pin, settle, states }
+import ./helpers { bare, block, clean, code, copied, pin, settle, states }
 import ./service { both_as_one, my_file, new_service, old_service, renamed_service }
 import ./service { three_edited, two_edited, with_i_in_y }
 
@@ -79,7 +79,7 @@ test "a reset region that's left out is an orphan, and no conflict" {
 }
 
 test "a block that I pasted into a reset region is still an orphan" {
-  pasted = block(generate(describe([region("check", [lines("theirs")])])), "check")
+  pasted = copied([lines("theirs")])
   file = generate(old_service()).replace("port: 443\n", "port: 443\n{pasted}")
   expect settle(old_service(), file, reset: ["tls"])
     == (

@@ -1,14 +1,13 @@
 // Which line is blamed when a file's markers don't match.
 
 import regen { Conflict, Description, Style, generate, lines, region }
-import ./helpers { describe, refusal }
+import ./helpers { describe, refusal, split_lines }
 import ./service { old_service }
 
 fn service_file() -> Text { generate(old_service()) }
 
 fn pasted_after(line: Int, pasted: Str) -> Text {
-  file = service_file()
-  all = file.split_inclusive('\n')
+  all = split_lines(service_file())
   all[..line].join("") + pasted + all[line..].join("")
 }
 
@@ -37,7 +36,7 @@ test "with two end markers missing, the conflict names the first region" {
 }
 
 test "in a file that's cut short, the conflict names the first region that's open" {
-  expect told(service_file().split_inclusive('\n')[..9].join(""))
+  expect told(split_lines(service_file())[..9].join(""))
     == "line 6: region limits begins here, but isn't ended"
 }
 
@@ -62,7 +61,7 @@ const names: List<Text> = ["a", "b", "c", "d", "e"]
 
 fn nested_file() -> List<Text> {
   parts = [region("a", [region("b", [region("c", [lines("x")])]), region("d")]), region("e")]
-  generate(describe(parts)).split_inclusive('\n').map(line => copy line)
+  split_lines(generate(describe(parts)))
 }
 
 // A region, and the positions of its markers among a file's lines.
