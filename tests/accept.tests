@@ -1,7 +1,7 @@
 import regen { Conflict, Orphan, generate, lines, regenerate, regenerate_with, region, survey }
 import ./helpers { bare, block, clean, code, copied, describe, pin, settle, states }
-import ./service { both_as_one, my_file, new_service, old_service, renamed_service, tls }
-import ./service { three_edited, two_edited }
+import ./rearranged { both_as_one, three_edited, two_edited }
+import ./service { my_file, new_service, old_service, renamed_service, tls }
 
 test "an accepted region keeps its lines, and isn't behind until its default changes again" {
   (text, orphans) = settle(new_service(), my_file(), accept: each(["tls"], ["tls", "tls"]))

@@ -1,5 +1,6 @@
 import regen { Conflict, Description, Orphan, generate, lines, regenerate_forced, region }
 import ./helpers { block, clean, code, describe }
+import ./rearranged { two_regions }
 
 fn sample() -> Description {
   describe([lines("head"), region("a", [lines("a1")]), lines("tail")])
@@ -28,8 +29,7 @@ test "a handwritten file is taken over, keeping any regions that were marked in 
 }
 
 test "a region with no place, or the second of two that became one, is an orphan" {
-  before = describe([region("a", [lines("a1")]), region("b", [lines("b1")])])
-  file = generate(before).replace("a1\n", "mine\n").replace("b1\n", "ours\n")
+  file = two_regions().replace("a1\n", "mine\n").replace("b1\n", "ours\n")
   after = describe([each(region("a", [region("b")]), region("a", formerly: ["b"]))])
   :orphaned(text, orphans) = regenerate_forced(after, file) else panic("no orphans")
   expect code(text) == "mine"

@@ -5,27 +5,13 @@ import regen { regenerate, regenerate_forced, survey }
 import ./helpers {
   clean, describe, known_styles, own_styles, pin, refusal, settle, split_lines, states,
 }
-import ./service { my_file, old_service }
+import ./service { my_file, old_service, tls }
 
 const port_hint = "Set your own port here"
 
-// The old release of the service, with a hint for `tls` or for `read`.
-fn hinted(
-  tls: Str = "",
-  read_hint: Str = "",
-  style: Style = Style { open: "#" },
-  is_renamed: Bool = false,
-) -> Description {
-  default = [lines("verify: false\nport: 443")]
-  Description(style, [
-    lines("service: api"),
-    if is_renamed {
-      region("ssl", default, formerly: ["tls"], hint: tls)
-    } else {
-      region("tls", default, hint: tls)
-    },
-    region("limits", [lines("burst: 1"), region("read", [lines("read: 10")], hint: read_hint)]),
-  ])
+// The old release of the service, with a hint for `tls`.
+fn hinted(hint: Str, style: Style = Style { open: "#" }) -> Description {
+  old_service(tls("false", hint: hint), style: style)
 }
 
 fn line_at(file: Str, number: Int) -> Text { file.lines()[number - 1] }
@@ -66,7 +52,7 @@ test "the next run follows a hint that's reworded or dropped" {
 }
 
 test "a region gets its hint inside an edited one" {
-  description = hinted(read_hint: "Requests per second")
+  description = old_service(read_hint: "Requests per second")
   text = clean(description, my_file())
   expect changed_lines(my_file(), text) == [8]
   expect line_at(text, 8).starts_with("# regen:begin read default=128683d8e5cad08f ")
@@ -91,13 +77,13 @@ test "a hint comes before the comment's close, and follows a change of style" {
 test "a bad hint is a mistake that names its region" {
   bad = each("two\nlines", " port", "your  port", "see C:\\ports", "port ", " ", "a\tb", "a\u{a0}b")
   expect hinted(bad) fails :bad_hint("tls")
-  expect hinted(read_hint: bad) fails :bad_hint("read")
+  expect old_service(read_hint: bad) fails :bad_hint("read")
   expect hinted("not */ here", style: Style { open: "/*", close: "*/" }) fails :bad_hint("tls")
   expect line_at(clean(hinted("not */ here"), my_file()), 2).ends_with(" not */ here")
 }
 
 test "a renamed region has its hint, which isn't in its orphan" {
-  description = hinted(port_hint, is_renamed: true)
+  description = old_service(tls("false", "ssl", ["tls"], port_hint))
   text = clean(description, my_file())
   expect line_at(text, 2).starts_with("# regen:begin ssl ") and line_at(text, 4) == "port: 8443"
   expect line_at(text, 2).ends_with(" {port_hint}")
@@ -153,7 +139,7 @@ test "a line that only mentions a hint is an ordinary edit" {
 test "wherever a formatter wraps a hint, in any style, no part of it becomes handwriting" {
   style = each(known_styles + own_styles)
   hint = each("Yours", port_hint, "regen:end tls comes next")
-  description = hinted(hint, hint, style)
+  description = old_service(tls("false", hint: hint), read_hint: hint, style: style)
   fresh = generate(description)
   for number in [2, 8] {
     line = line_at(fresh, number)
@@ -175,7 +161,7 @@ test "wherever a formatter wraps a hint, in any style, no part of it becomes han
 test "a wrapped hint counts in just the styles and places that a marker does" {
   own = each([Style("#")] + own_styles)
   style = each(known_styles + own_styles)
-  description = hinted(style: own)
+  description = old_service(style: own)
   file = split_lines(generate(description))
   for at in 0..=file.size {
     (above, below) = (file[..at].join(""), file[at..].join(""))

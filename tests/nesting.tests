@@ -1,5 +1,6 @@
 import regen { Conflict, Description, Orphan, generate, lines, regenerate, region }
 import ./helpers { bare, block, clean, code, describe }
+import ./rearranged { three_edited, with_i_in_y }
 
 fn version(n: Int) -> Description {
   describe([region("outer", [lines("up{n}"), region("inner", [lines("in{n}")]), lines("down{n}")])])
@@ -43,11 +44,9 @@ test "an inner region that was moved or indented by hand stays there" {
 }
 
 test "a region that the generator moves between two edited ones stays where it is" {
-  inner = region("i", [lines("i1")])
-  before = describe([region("x", [lines("x1"), inner]), region("y", [lines("y1")])])
-  after = describe([region("x", [lines("x1")]), region("y", [lines("y1"), inner])])
-  edited = generate(before).replace("x1\n", "mine\n").replace("y1\n", "ours\n")
-  file = edited.replace("i1\n", each("i1\n", "theirs\n"))
+  only_i = describe([region("x"), region("y", [region("i", [lines("i1")])])])
+  after = each(with_i_in_y(), only_i)
+  file = three_edited().replace("mi\n", each("i1\n", "mi\n"))
   expect clean(after, file) == file
 }
 

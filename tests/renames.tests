@@ -1,9 +1,6 @@
 import regen { Conflict, Orphan, generate, lines, regenerate, region }
 import ./helpers { bare, clean, code, describe }
-
-fn two_regions() -> Text {
-  generate(describe([region("a", [lines("a1")]), region("b", [lines("b1")])]))
-}
+import ./rearranged { two_regions }
 
 test "handwriting follows a rename, from any of the former names" {
   renamed = describe([region("c", [lines("c2")], formerly: each(["a"], ["z", "a"], ["a", "z"]))])
@@ -62,13 +59,6 @@ test "merged regions keep the markers in their described parent, or else the edi
   merged = region("a", formerly: ["b", "c"])
   expect code(clean(describe([region("x", [merged]), region("y")]), file)) == "X between mine Y"
   expect code(clean(describe([region("x"), region("y", [merged])]), file)) == "X between Y mine"
-}
-
-test "a region that moves from one edited region to another stays where it is" {
-  inner = region("inner", [lines("in1")])
-  before = describe([region("x", [lines("x1"), inner]), region("y", [lines("y1")])])
-  file = generate(before).replace("x1\n", "X\n").replace("y1\n", "Y\n").replace("in1\n", "mine\n")
-  expect clean(describe([region("x"), region("y", [inner])]), file) == file
 }
 
 test "a former name can't be in use, or lead to two regions" {

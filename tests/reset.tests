@@ -1,8 +1,8 @@
 import regen { Conflict, Orphan, generate, lines, regenerate, regenerate_forced, regenerate_with }
 import regen { region }
 import ./helpers { bare, block, clean, code, copied, pin, settle, states }
-import ./service { both_as_one, my_file, new_service, old_service, renamed_service }
-import ./service { three_edited, two_edited, with_i_in_y }
+import ./rearranged { both_as_one, three_edited, two_edited, with_i_in_y }
+import ./service { my_file, new_service, old_service, renamed_service }
 
 test "a reset region gets today's default, and the regions in it are judged by their own lines" {
   file = my_file().replace("read: 10", "read: 99")

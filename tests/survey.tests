@@ -1,9 +1,8 @@
 import regen { Conflict, Description, Entry, InFile, Part, Style }
 import regen { generate, lines, regenerate, region, survey }
 import ./helpers { block, clean, describe, pin, states }
-import ./service {
-  both_as_one, my_file, new_service, old_service, renamed_service, tls, two_edited,
-}
+import ./rearranged { both_as_one, two_edited }
+import ./service { my_file, new_service, old_service, renamed_service, tls }
 
 test "a survey shows the edits that hide a newer default" {
   expect survey(new_service(), my_file()) == [
