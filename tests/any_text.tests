@@ -1,7 +1,6 @@
 // What holds of a single run, whatever text a description or a file has.
 
-import regen { Description }
-import regen { generate, lines, regenerate, region }
+import regen { Description, generate, lines, regenerate, region }
 import ./helpers { describe, known_styles, own_styles, split_lines, without_ending }
 
 test "changing any one character of generated text or its markers is a conflict" {

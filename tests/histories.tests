@@ -2,152 +2,13 @@
 // reads a file in its own simple way, and knows what was edited because it made the edits.
 
 import random { Rng }
-import regen { Conflict, Description, Entry, InFile, Orphan, Outcome, Part, State, Style }
+import regen { Conflict, Description, Entry, InFile, Orphan, Outcome, Part, State }
 import regen { generate, lines, regenerate, regenerate_forced, regenerate_with, region, survey }
-import ./helpers {
-  known_styles, own_styles, refusal, split_lines, text_and_orphans, without_ending,
+import ./helpers { known_styles, refusal, text_and_orphans, without_ending }
+import ./model/files {
+  contents, handwriting, is_slot, kind, mark, own_lines, owners, slot_name, split, without_endings,
 }
-
-// With so few names, they're often dropped, renamed, merged and used again.
-const names: List<Text> = ["a", "b", "c", "d", "e", "f"]
-
-// People write these too, so finding one in the new text doesn't show that it was kept.
-const common_lines: List<Text> = ["pass", "}", "", "  return é", "# regen: run make"]
-
-const indents: List<Text> = ["", "", "  ", "\t"]
-const some_hints: List<Text> = ["", "", "Yours", "Put your é here", "up to regen:end a"]
-const mark = "\u{feff}"
-
-fn pick<T: Copy>(choices: [T], edit rng: Rng) -> T { choices[rng.below(choices.size)] }
-
-// The model calls the text outside all regions "".
-type Plan {
-  style: Style,
-  seed: u64,
-  revision: Int,
-  hints: Map<Text, Text>,
-  parts: List<Part> = [],
-
-  // Each default's lines, with "<name>" where a region stands.
-  defaults: Map<Text, List<Text>> = Map(),
-  indents: Map<Text, Text> = Map(),
-  parents: Map<Text, Text> = Map(),
-  new_names: Map<Text, Text> = Map(),
-}
-
-fn random_plan(last_style: Style, edit rng: Rng) -> Plan {
-  style = if own_styles.has(last_style) {
-    last_style
-  } else {
-    pick(if rng.below(12) == 0 { own_styles } else { known_styles }, edit rng)
-  }
-
-  Plan(style, u64(rng.below(1 << 60)), revision: 0, hints: random_hints(edit rng))
-}
-
-fn random_hints(edit rng: Rng) -> Map<Text, Text> {
-  Map.of(names, name => (name, pick(some_hints, edit rng)))
-}
-
-// Plans with one seed have the same regions, and their revisions differ in some generated lines.
-fn Plan.new(style: Style, seed: u64, revision: Int, take hints: Map<Text, Text>) -> Plan {
-  var plan = Plan { style, seed, revision, hints }, unused = copy names, rng = random.new(seed)
-  rng.shuffle(edit unused)
-  parts = random_parts("", edit plan, edit unused, edit rng)
-  plan.parts = parts
-  plan
-}
-
-fn random_parts(owner: Str, edit plan: Plan, edit unused: List<Text>, edit rng: Rng) -> List<Part> {
-  var parts = List<Part>()
-  plan.defaults[owner] = []
-  for _ in 0..rng.below(if owner == "" { 7 } else { 4 }) {
-    if rng.below(2) == 0 and unused.pop() is some(name) {
-      var formerly = List<Text>()
-      if rng.below(4) == 0 and unused.pop() is some(former) { formerly.push(former) }
-      for known in formerly + [name] { plan.new_names[known] = name }
-      indent = pick(indents, edit rng)
-      plan.indents[name] = indent
-      plan.parents[name] = owner
-      plan.defaults[owner].push("<{name}>")
-      default = random_parts(name, edit plan, edit unused, edit rng)
-      parts.push(region(name, default, indent, formerly, plan.hints[name]))
-    } else {
-      line = if rng.below(2) == 0 {
-        "generated{rng.below(2) + plan.revision}"
-      } else {
-        pick(common_lines, edit rng)
-      }
-
-      plan.defaults[owner].push(line)
-      parts.push(lines(line + pick(["\n", "\r\n"], edit rng)))
-    }
-  }
-
-  parts
-}
-
-fn Plan.description(self) -> Description { Description(@style, @parts) }
-
-// ## How the model reads a file, which it holds as lines with their endings
-
-type Kind = plain | begin(Text) | end(Text) | seal
-
-fn kind(line: Str) -> Kind {
-  match line.words().list() {
-    [_, "regen:begin", name, ..] => :begin(name)
-    [_, "regen:end", name, ..] => :end(name)
-    [_, "regen:seal", ..] => :seal
-    else => :plain
-  }
-}
-
-fn split(text: Str) -> List<Text> { split_lines(text.trim_prefix(mark)) }
-
-// Returns the innermost region that's open before each line, and after the last. Markers after the
-// seal are just text.
-fn owners(file: [Text]) -> List<Text> {
-  var open: List<Text> = [""], all: List<Text> = [""]
-  for line in file {
-    match kind(line) {
-      :begin(name) => open.push(name)
-      :end(_) => _ = open.pop()
-      :seal => break
-      :plain => {}
-    }
-
-    all.push(open[open.size - 1])
-  }
-
-  all.grow_to(file.size + 1, "")
-  all
-}
-
-// Returns each region's own lines, with "<name>" where another region stands.
-fn contents(file: [Text]) -> Map<Text, List<Text>> {
-  var own = Map<Text, List<Text>>()
-  before = owners(file)
-  for at, line in file {
-    edit held = own.get_or_insert(before[at], [])
-    match kind(line) {
-      :plain => held.push(line)
-      :begin(name) => held.push("<{name}>")
-      else => {}
-    }
-  }
-
-  own
-}
-
-fn is_slot(item: Str) -> Bool { item.starts_with("<") }
-fn slot_name(slot: Str) -> Str { slot[1..slot.size - 1] }
-fn own_lines(held: [Text]) -> List<Text> { held.filter(item => not is_slot(item)) }
-
-fn without_endings(held: [Text]) -> List<Text> { held.map(item => without_ending(item)) }
-
-fn handwriting(text: Str) -> List<Text> {
-  split(text).filter(line => line.starts_with("mine")).sorted()
-}
+import ./model/plans { Plan, common_lines, indents, pick, random_hints, random_plan, some_hints }
 
 // ## What people and their tools do to a file
 
