@@ -14,3 +14,8 @@ done
 new_readme_program
 stet release
 check_readme_program out/main
+
+# The example also suits a program that has to prove all of its guards.
+{ printf 'must only panic explicitly\n\n'; readme_block stet; } > src/main.stet
+stet release
+check_readme_program out/main
