@@ -101,9 +101,7 @@ fn Report.of_outside_edits(edits: [OutsideEdit], is_forced: Bool) -> Report {
   claim result.has_just(edits, is_forced)
 
   var report = Report {}
-  for at, outside in edits {
-    invariant report.has_just(edits[..at], is_forced)
-
+  for outside in edits {
     if not is_forced {
       report.conflicts.push(outside.conflict)
     } else if not outside.text.is_empty() {

@@ -219,13 +219,8 @@ fn without_marks(given: Str) -> Str {
   claim result == given or given.bytes.starts_with(byte_order_mark)
 
   var text = given
-  while text.strip_prefix(byte_order_mark) is some(rest) {
-    invariant text == given or given.bytes.starts_with(byte_order_mark)
+  while text.strip_prefix(byte_order_mark) is some(rest) { text = rest }
 
-    text = rest
-  }
-
-  proof if text.bytes.starts_with(byte_order_mark) { utf8_match(text, byte_order_mark, 0) }
   text
 }
 
